@@ -1,0 +1,12 @@
+// What the daemon says about an item when it registers one.
+
+// The outbox numbers the items that it accepts from 1, and never uses a number twice.
+pub type Id = Int
+
+// A payload that the daemon wants to send.
+pub data Item {
+  // The team's position in the list that the outbox was made with.
+  team: Int,
+  // The payload's size in bytes.
+  size: Int,
+}

@@ -1,0 +1,37 @@
+// Tests each call as C sees it. The rules themselves are tested in Stet.
+#include "check.h"
+#include "outbox.h"
+
+static outbox_Outbox new_outbox(int64_t bytes) {
+  outbox_Team teams[] = {{.allowance = 30, .carry_limit = 50}, {.allowance = 10, .carry_limit = 50}};
+  outbox_Capacity capacity = {.bytes = bytes, .items = 100};
+  outbox_OutboxOrProblem made = outbox_Outbox_new(&capacity, (outbox_TeamSlice){teams, 2});
+  CHECK(made.kind == outbox_OutboxOrProblem_ok);
+  return made.ok;
+}
+
+static int64_t add(outbox_Outbox *box, outbox_Item item) {
+  outbox_IntOrProblem added = outbox_Outbox_add(box, &item);
+  CHECK(added.kind == outbox_IntOrProblem_ok);
+  return added.ok;
+}
+
+static outbox_Problem refusal(outbox_Outbox *box, outbox_Item item) {
+  outbox_IntOrProblem added = outbox_Outbox_add(box, &item);
+  CHECK(added.kind == outbox_IntOrProblem_failed);
+  return added.failed;
+}
+
+static void test_refusals(void) {
+  outbox_Outbox box = new_outbox(100);
+  CHECK(add(&box, (outbox_Item){.size = 60}) == 1);
+  CHECK(refusal(&box, (outbox_Item){.size = 60}) == outbox_Problem_full);
+  CHECK(refusal(&box, (outbox_Item){.size = INT64_MIN}) == outbox_Problem_bad_size);
+  CHECK(refusal(&box, (outbox_Item){.team = 2, .size = 1}) == outbox_Problem_unknown_team);
+  CHECK(outbox_Outbox_totals(&box).accepted == 1);
+  outbox_drop_Outbox(&box);
+}
+
+int main(void) {
+  test_refusals();
+}

@@ -1,0 +1,40 @@
+const one_team = [Team { allowance: 100, carry_limit: 0 }]
+
+fn outbox_of(bytes: Int, max_items: Int = 100) -> Outbox {
+  Outbox.new(Capacity { bytes, items: max_items }, one_team)
+}
+
+fn report(size: Int, team: Int = 0) -> Item { Item { team, size } }
+
+test "settings that are out of range are refused" {
+  capacity = Capacity { bytes: 10, items: 10 }
+  bad = each(0, -1, max_bytes + 1)
+  expect Outbox.new(Capacity { ..capacity, bytes: bad }, one_team) fails :bad_capacity
+  expect Outbox.new(Capacity { ..capacity, items: bad }, one_team) fails :bad_capacity
+  expect Outbox.new(capacity, []) fails :bad_teams
+  expect Outbox.new(capacity, [Team { allowance: bad, carry_limit: 0 }]) fails :bad_teams
+  expect Outbox.new(capacity, [Team { allowance: 1, carry_limit: -1 }]) fails :bad_teams
+}
+
+test "items are numbered from 1, and a refused one takes no number" {
+  var box = outbox_of(100)
+  expect box.add(report(10)) == 1
+  expect box.add(report(10, team: each(-1, 1))) fails :unknown_team
+  expect box.add(report(each(0, -1, 101, Int.max_value()))) fails :bad_size
+  expect box.add(report(10)) == 2
+}
+
+test "the outbox fills to exactly its bytes" {
+  var box = outbox_of(100)
+  _ = box.add(report(60))
+  expect box.add(report(41)) fails :full
+  _ = box.add(report(40))
+  expect box.totals().waiting_bytes == 100
+}
+
+test "the outbox fills to exactly its items" {
+  var box = outbox_of(100, max_items: 2)
+  for _ in 0..2 { _ = box.add(report(1)) }
+  expect box.add(report(1)) fails :full
+  expect box.totals().waiting == 2
+}
