@@ -1,8 +1,9 @@
 // A bounded outbox for a ship's satellite link. The daemon that calls it keeps the radio, the clock
 // and the payload files, and the outbox decides what to keep and what to send.
 
-import ./core/items { Id, Item }
+import ./core/items { Departure, Id, Item }
 import ./core/ledger { Ledger }
+import ./core/spans { Span }
 
 // The most that a size, a budget or a limit can be.
 export const max_bytes = 1 << 56
@@ -34,13 +35,31 @@ pub type Problem =
   | bad_size
   // There's no room for the item.
   | full
+  // As many departures as the outbox has room for items haven't been collected.
+  | collect_first
+  // No item was ever given this id.
+  | unknown_item
+  // The bytes are none, or aren't all inside the item.
+  | bad_range
+
+// What a confirmation meant for its item.
+pub type Progress =
+  // Some of its bytes are still unconfirmed.
+  | partial
+  // That was the last of it, so it's delivered.
+  | complete
+  // It had already left the outbox, and its fate stays what it was.
+  | already_gone
 
 // What has become of the items that were accepted.
-pub data Totals { accepted: Int, waiting: Int, waiting_bytes: Int }
+pub data Totals { accepted: Int, waiting: Int, waiting_bytes: Int, delivered: Int }
 
 pub type Outbox { capacity: Capacity, teams: List<Team>, ledger: Ledger }
   // **Bounded.**
   claim @ledger.waiting_bytes <= @capacity.bytes and @ledger.waiting.size <= @capacity.items
+  claim @ledger.waiting.size + @ledger.departed.size <= 2 * @capacity.items
+  // **Accounted for**, and **never sent again.**
+  claim every pub method except [collect] { @ledger.follows(old @ledger) }
 
 export fn Outbox.new(capacity: Capacity, teams: [Team]) -> Outbox fails Problem {
   claim if succeeds { result.capacity == capacity }
@@ -60,6 +79,7 @@ fn Team.is_valid(self) -> Bool {
 export fn Outbox.add(edit self, item: Item) -> Id fails Problem {
   if not 0 <= item.team < @teams.size { fail :unknown_team }
   if not 1 <= item.size <= @capacity.bytes { fail :bad_size }
+  if @ledger.departed.size >= @capacity.items { fail :collect_first }
   if not @has_room_for(item) { fail :full }
   @ledger.accept(item)
 }
@@ -68,10 +88,54 @@ fn Outbox.has_room_for(self, item: Item) -> Bool {
   item.size <= @capacity.bytes - @ledger.waiting_bytes and @ledger.waiting.size < @capacity.items
 }
 
+// Records that the shore has `size` bytes of an item, from `offset` on. Confirmations may come in
+// any order, overlap or repeat, and needn't match the pieces of a batch.
+export fn Outbox.confirm(edit self, id: Id, offset: Int, size: Int) -> Progress fails Problem {
+  // **Never sent again.** These bytes are no longer owed, and all the others still are.
+  claim if succeeds {
+    every other: Int {
+      every byte: Int {
+        @ledger.owes(other, byte)
+          == ((old @ledger).owes(other, byte)
+            and not (other == id and offset <= byte < offset + size))
+      }
+    }
+  }
+
+  claim if (old @ledger).waiting.get(id) is some(entry) {
+    succeeds == (0 <= offset < offset + size <= entry.item.size)
+  }
+
+  claim if fails { identical(self, old self) }
+
+  if not 1 <= id <= @ledger.accepted { fail :unknown_item }
+  if offset < 0 or size < 1 { fail :bad_range }
+  entry = @ledger.waiting.get(id) else return :already_gone
+  if offset > entry.item.size - size { fail :bad_range }
+
+  _ = @ledger.confirm(id, Span { start: offset, end: offset + size })
+  if @ledger.waiting.has(id) { :partial } else { :complete }
+}
+
+// Returns the items that have left since the last call, oldest first, so that their files can be
+// deleted. Each is returned once.
+export fn Outbox.collect(edit self) -> List<Departure> {
+  claim result == (old @ledger).departed.values() and @ledger.departed.is_empty()
+  claim identical(@ledger.waiting, old @ledger.waiting) and @ledger.accepted == old @ledger.accepted
+
+  @ledger.collect()
+}
+
+// Returns how many of an item's bytes the shore has yet to confirm, or none if it isn't waiting.
+export fn Outbox.unconfirmed_bytes(self, id: Id) -> Int? {
+  @ledger.waiting.get(id).map(entry => entry.unconfirmed.byte_count())
+}
+
 export fn Outbox.totals(self) -> Totals {
   Totals {
     accepted: @ledger.accepted,
     waiting: @ledger.waiting.size,
     waiting_bytes: @ledger.waiting_bytes,
+    delivered: @ledger.counts.delivered,
   }
 }

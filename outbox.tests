@@ -1,3 +1,5 @@
+import ./core/items { Fate }
+
 const one_team = [Team { allowance: 100, carry_limit: 0 }]
 
 fn outbox_of(bytes: Int, max_items: Int = 100) -> Outbox {
@@ -5,6 +7,10 @@ fn outbox_of(bytes: Int, max_items: Int = 100) -> Outbox {
 }
 
 fn report(size: Int, team: Int = 0) -> Item { Item { team, size } }
+
+fn Outbox.fates(edit self) -> List<(Id, Fate)> {
+  @collect().map(departure => (departure.id, departure.fate))
+}
 
 test "settings that are out of range are refused" {
   capacity = Capacity { bytes: 10, items: 10 }
@@ -37,4 +43,38 @@ test "the outbox fills to exactly its items" {
   for _ in 0..2 { _ = box.add(report(1)) }
   expect box.add(report(1)) fails :full
   expect box.totals().waiting == 2
+}
+
+test "an item is delivered once all of it is confirmed, in any order" {
+  var box = outbox_of(100)
+  id = box.add(report(30))
+  expect box.confirm(id, 20, 10) == :partial
+  expect box.confirm(id, 0, 9) == :partial
+  expect box.confirm(id, 10, 15) == :partial
+  expect box.unconfirmed_bytes(id) == 1 and box.fates().is_empty()
+  expect box.totals().waiting_bytes == 30
+
+  expect box.confirm(id, 9, 1) == :complete
+  expect box.confirm(id, 0, 30) == :already_gone
+  expect box.fates() == [(id, :delivered)]
+  expect box.fates().is_empty() and box.unconfirmed_bytes(id) is none
+  expect box.totals().delivered == 1 and box.totals().waiting_bytes == 0
+}
+
+test "a garbled confirmation is refused" {
+  var box = outbox_of(100)
+  id = box.add(report(30))
+  huge = Int.max_value()
+  (offset, size) = each((-1, 5), (0, 0), (5, -1), (0, 31), (30, 1), (huge, huge), (1, huge))
+  expect box.confirm(id, offset, size) fails :bad_range
+  expect box.confirm(each(0, id + 1), 0, 1) fails :unknown_item
+  expect box.unconfirmed_bytes(id) == 30
+}
+
+test "departures can't pile up without limit" {
+  var box = outbox_of(100, max_items: 2)
+  for _ in 0..2 { _ = box.confirm(box.add(report(1)), 0, 1) }
+  expect box.add(report(1)) fails :collect_first
+  expect box.collect().size == 2
+  expect box.add(report(1)) == 3
 }

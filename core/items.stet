@@ -10,3 +10,11 @@ pub data Item {
   // The payload's size in bytes.
   size: Int,
 }
+
+// Why an item is no longer waiting.
+pub type Fate =
+  // The shore confirmed every byte of it.
+  | delivered
+
+// An item that has left the outbox, so that its file can be deleted.
+pub data Departure { id: Id, item: Item, fate: Fate }

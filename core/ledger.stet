@@ -1,28 +1,105 @@
 // The record of every item that was accepted. Only this module can change it, so its claims hold
 // whatever the rest of the library does.
 
-import ./items { Id, Item }
+import ./items { Departure, Fate, Id, Item }
+import ./spans { Span, Spans }
 
 // A waiting item.
-pub data Entry { item: Item }
+pub data Entry { item: Item, unconfirmed: Spans }
+
+// How many items have met each fate.
+pub data Counts { delivered: Int = 0 }
 
 pub type Ledger {
   pub readonly waiting: Map<Id, Entry> = Map(),
   pub readonly waiting_bytes: Int = 0,
+  // The items that have left, until the daemon collects them.
+  pub readonly departed: Map<Id, Departure> = Map(),
   // How many items were ever accepted, which is also the latest id.
-  pub readonly accepted: Int = 0,
+  pub readonly accepted: Size = 0,
+  pub readonly counts: Counts = Counts {},
 }
-  claim @accepted == @waiting.size
+  // **Accounted for.**
+  claim @accepted == @waiting.size + @counts.delivered
   claim @waiting_bytes == @waiting.values().sum(entry => entry.item.size)
   claim every id, _ in @waiting { 1 <= id <= @accepted }
+  claim every id, departure in @departed {
+    departure.id == id and 1 <= id <= @accepted and not @waiting.has(id)
+  }
+  claim every pub method except [collect] { @follows(old self) }
+
+// Whether this byte of this item still has to be sent.
+pub spec fn Ledger.owes(self, id: Id, byte: Int) -> Bool {
+  @waiting.get(id) is some(entry) and entry.unconfirmed.has(byte)
+}
+
+// The item with this id, if it's waiting or its departure is yet to be collected.
+pub spec fn Ledger.item_of(self, id: Id) -> Item? {
+  if @waiting.get(id) is some(entry) { entry.item } else { @departed.get(id)?.item }
+}
+
+// What's true of any later state of a ledger, until its departures are collected.
+pub spec fn Ledger.follows(self, earlier: Ledger) -> Bool {
+  @accepted >= earlier.accepted
+    // No item is lost or altered, and none that has left comes back or changes its fate.
+    and (every id: Int {
+      if id <= earlier.accepted { @item_of(id) == earlier.item_of(id) }
+    })
+    and (every id, departure in earlier.departed { @departed.get(id) == departure })
+    // A byte that's no longer owed is never owed again.
+    and every id: Int {
+      every byte: Int {
+        if id <= earlier.accepted and @owes(id, byte) { earlier.owes(id, byte) }
+      }
+    }
+}
 
 pub fn Ledger.new() -> Ledger { Ledger {} }
 
 pub fn Ledger.accept(edit self, item: Item) -> Id {
+  require 1 <= item.size <= 1 << 56
   claim result == @accepted == old @accepted + 1
+  claim @item_of(result) == item
+  claim every byte: Int { @owes(result, byte) == (0 <= byte < item.size) }
 
   @accepted += 1
-  @waiting[@accepted] = Entry { item }
+  @waiting[@accepted] = Entry { item, unconfirmed: Spans.whole(item.size) }
   @waiting_bytes += item.size
   @accepted
+}
+
+// Records that the shore has these bytes of a waiting item, and returns how many of them are new.
+pub fn Ledger.confirm(edit self, id: Id, span: Span) -> Int {
+  require @waiting.has(id)
+  claim every other: Int {
+    every byte: Int {
+      @owes(other, byte) == ((old self).owes(other, byte) and not (other == id and span.has(byte)))
+    }
+  }
+
+  before = @waiting[id].unconfirmed
+  after = before.without(span)
+  new_bytes = before.byte_count() - after.byte_count()
+  if after.is_empty() { @retire(id, :delivered) } else { @waiting[id].unconfirmed = after }
+  new_bytes
+}
+
+// The one way for an item to leave.
+fn Ledger.retire(edit self, id: Id, fate: Fate) {
+  entry = @waiting.swap_remove(id) else panic("only a waiting item can leave")
+  @waiting_bytes -= entry.item.size
+  @departed[id] = Departure { id, item: entry.item, fate }
+  match fate {
+    :delivered => @counts.delivered += 1
+  }
+}
+
+// Returns the departures since the last call, oldest first, and forgets them.
+pub fn Ledger.collect(edit self) -> List<Departure> {
+  claim result == (old @departed).values() and @departed.is_empty()
+  claim identical(@waiting, old @waiting) and @accepted == old @accepted and @counts == old @counts
+
+  departures = @departed.values()
+  @departed.clear()
+  departures
 }

@@ -32,6 +32,22 @@ static void test_refusals(void) {
   outbox_drop_Outbox(&box);
 }
 
+static void test_delivery(void) {
+  outbox_Outbox box = new_outbox(100);
+  int64_t id = add(&box, (outbox_Item){.team = 1, .size = 60});
+  CHECK(outbox_Outbox_confirm(&box, id, 40, 20).ok == outbox_Progress_partial);
+  CHECK(outbox_Outbox_confirm(&box, id, 40, INT64_MAX).failed == outbox_Problem_bad_range);
+  CHECK(outbox_Outbox_unconfirmed_bytes(&box, id).value == 40);
+  CHECK(outbox_Outbox_confirm(&box, id, 0, 40).ok == outbox_Progress_complete);
+
+  outbox_DepartureList gone = outbox_Outbox_collect(&box);
+  CHECK(gone.size == 1 && gone.data[0].id == id && gone.data[0].item.team == 1);
+  CHECK(gone.data[0].fate == outbox_Fate_delivered);
+  outbox_drop_DepartureList(&gone);
+  outbox_drop_Outbox(&box);
+}
+
 int main(void) {
   test_refusals();
+  test_delivery();
 }
