@@ -1,7 +1,7 @@
 // A bounded outbox for a ship's satellite link. The daemon that calls it keeps the radio, the clock
 // and the payload files, and the outbox decides what to keep and what to send.
 
-import ./core/items { Departure, Id, Item }
+import ./core/items { Departure, Id, Item, Time }
 import ./core/ledger { Ledger }
 import ./core/spans { Span }
 
@@ -33,6 +33,8 @@ pub type Problem =
   | unknown_team
   // The item is empty, or larger than the whole outbox.
   | bad_size
+  // The item's deadline has already passed.
+  | too_late
   // There's no room for the item.
   | full
   // As many departures as the outbox has room for items haven't been collected.
@@ -52,7 +54,7 @@ pub type Progress =
   | already_gone
 
 // What has become of the items that were accepted.
-pub data Totals { accepted: Int, waiting: Int, waiting_bytes: Int, delivered: Int }
+pub data Totals { accepted: Int, waiting: Int, waiting_bytes: Int, delivered: Int, expired: Int }
 
 pub type Outbox { capacity: Capacity, teams: List<Team>, ledger: Ledger }
   // **Bounded.**
@@ -75,11 +77,15 @@ fn Team.is_valid(self) -> Bool {
   1 <= @allowance <= max_bytes and 0 <= @carry_limit <= max_bytes
 }
 
-// Registers an item, and returns its id.
-export fn Outbox.add(edit self, item: Item) -> Id fails Problem {
+// Registers an item, and returns its id. Overdue items expire first, to make room, and they stay
+// expired even if it then turns out that there is too little.
+export fn Outbox.add(edit self, item: Item, now: Time) -> Id fails Problem {
   if not 0 <= item.team < @teams.size { fail :unknown_team }
   if not 1 <= item.size <= @capacity.bytes { fail :bad_size }
+  if item.deadline < now { fail :too_late }
   if @ledger.departed.size >= @capacity.items { fail :collect_first }
+
+  @ledger.expire(now)
   if not @has_room_for(item) { fail :full }
   @ledger.accept(item)
 }
@@ -117,6 +123,9 @@ export fn Outbox.confirm(edit self, id: Id, offset: Int, size: Int) -> Progress 
   if @ledger.waiting.has(id) { :partial } else { :complete }
 }
 
+// Expires each item whose deadline is before `now`.
+export fn Outbox.expire(edit self, now: Time) { @ledger.expire(now) }
+
 // Returns the items that have left since the last call, oldest first, so that their files can be
 // deleted. Each is returned once.
 export fn Outbox.collect(edit self) -> List<Departure> {
@@ -137,5 +146,6 @@ export fn Outbox.totals(self) -> Totals {
     waiting: @ledger.waiting.size,
     waiting_bytes: @ledger.waiting_bytes,
     delivered: @ledger.counts.delivered,
+    expired: @ledger.counts.expired,
   }
 }

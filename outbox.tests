@@ -6,7 +6,7 @@ fn outbox_of(bytes: Int, max_items: Int = 100) -> Outbox {
   Outbox.new(Capacity { bytes, items: max_items }, one_team)
 }
 
-fn report(size: Int, team: Int = 0) -> Item { Item { team, size } }
+fn report(size: Int, team: Int = 0, deadline: Time = 1000) -> Item { Item { team, size, deadline } }
 
 fn Outbox.fates(edit self) -> List<(Id, Fate)> {
   @collect().map(departure => (departure.id, departure.fate))
@@ -24,30 +24,30 @@ test "settings that are out of range are refused" {
 
 test "items are numbered from 1, and a refused one takes no number" {
   var box = outbox_of(100)
-  expect box.add(report(10)) == 1
-  expect box.add(report(10, team: each(-1, 1))) fails :unknown_team
-  expect box.add(report(each(0, -1, 101, Int.max_value()))) fails :bad_size
-  expect box.add(report(10)) == 2
+  expect box.add(report(10), 0) == 1
+  expect box.add(report(10, team: each(-1, 1)), 0) fails :unknown_team
+  expect box.add(report(each(0, -1, 101, Int.max_value())), 0) fails :bad_size
+  expect box.add(report(10), 0) == 2
 }
 
 test "the outbox fills to exactly its bytes" {
   var box = outbox_of(100)
-  _ = box.add(report(60))
-  expect box.add(report(41)) fails :full
-  _ = box.add(report(40))
+  _ = box.add(report(60), 0)
+  expect box.add(report(41), 0) fails :full
+  _ = box.add(report(40), 0)
   expect box.totals().waiting_bytes == 100
 }
 
 test "the outbox fills to exactly its items" {
   var box = outbox_of(100, max_items: 2)
-  for _ in 0..2 { _ = box.add(report(1)) }
-  expect box.add(report(1)) fails :full
+  for _ in 0..2 { _ = box.add(report(1), 0) }
+  expect box.add(report(1), 0) fails :full
   expect box.totals().waiting == 2
 }
 
 test "an item is delivered once all of it is confirmed, in any order" {
   var box = outbox_of(100)
-  id = box.add(report(30))
+  id = box.add(report(30), 0)
   expect box.confirm(id, 20, 10) == :partial
   expect box.confirm(id, 0, 9) == :partial
   expect box.confirm(id, 10, 15) == :partial
@@ -63,7 +63,7 @@ test "an item is delivered once all of it is confirmed, in any order" {
 
 test "a garbled confirmation is refused" {
   var box = outbox_of(100)
-  id = box.add(report(30))
+  id = box.add(report(30), 0)
   huge = Int.max_value()
   (offset, size) = each((-1, 5), (0, 0), (5, -1), (0, 31), (30, 1), (huge, huge), (1, huge))
   expect box.confirm(id, offset, size) fails :bad_range
@@ -73,8 +73,40 @@ test "a garbled confirmation is refused" {
 
 test "departures can't pile up without limit" {
   var box = outbox_of(100, max_items: 2)
-  for _ in 0..2 { _ = box.confirm(box.add(report(1)), 0, 1) }
-  expect box.add(report(1)) fails :collect_first
+  for _ in 0..2 { _ = box.confirm(box.add(report(1), 0), 0, 1) }
+  expect box.add(report(1), 0) fails :collect_first
   expect box.collect().size == 2
-  expect box.add(report(1)) == 3
+  expect box.add(report(1), 0) == 3
+}
+
+test "an item waits until its deadline, and expires after it" {
+  var box = outbox_of(100)
+  expect box.add(report(10, deadline: 4), 5) fails :too_late
+  never_due = box.add(report(10, deadline: Int.max_value()), 5)
+  later = box.add(report(10, deadline: 6), 5)
+  sooner = box.add(report(10, deadline: 5), 5)
+  _ = box.confirm(later, 0, 9)
+
+  box.expire(5)
+  expect box.fates().is_empty()
+  box.expire(Int.max_value())
+  expect box.fates() == [(sooner, :expired), (later, :expired)]
+  expect box.confirm(later, 9, 1) == :already_gone
+  expect box.unconfirmed_bytes(never_due) == 10 and box.totals().expired == 2
+}
+
+test "overdue items make room for a new one" {
+  var box = outbox_of(100)
+  overdue = box.add(report(100, deadline: 5), 0)
+  expect box.add(report(100), 5) fails :full
+  _ = box.add(report(100), 6)
+  expect box.fates() == [(overdue, :expired)]
+}
+
+test "a delivered item doesn't expire later" {
+  var box = outbox_of(100)
+  id = box.add(report(10, deadline: 5), 0)
+  _ = box.confirm(id, 0, 10)
+  box.expire(6)
+  expect box.fates() == [(id, :delivered)]
 }

@@ -3,18 +3,25 @@
 // The outbox numbers the items that it accepts from 1, and never uses a number twice.
 pub type Id = Int
 
+// A time on the daemon's clock, in any one unit, such as seconds since 1970.
+pub type Time = Int
+
 // A payload that the daemon wants to send.
 pub data Item {
   // The team's position in the list that the outbox was made with.
   team: Int,
   // The payload's size in bytes.
   size: Int,
+  // The last time at which it's worth sending. It expires after that.
+  deadline: Time,
 }
 
 // Why an item is no longer waiting.
 pub type Fate =
   // The shore confirmed every byte of it.
   | delivered
+  // Its deadline passed.
+  | expired
 
 // An item that has left the outbox, so that its file can be deleted.
 pub data Departure { id: Id, item: Item, fate: Fate }

@@ -1,14 +1,15 @@
 // The record of every item that was accepted. Only this module can change it, so its claims hold
 // whatever the rest of the library does.
 
-import ./items { Departure, Fate, Id, Item }
+import sorted { SortedSet }
+import ./items { Departure, Fate, Id, Item, Time }
 import ./spans { Span, Spans }
 
 // A waiting item.
 pub data Entry { item: Item, unconfirmed: Spans }
 
 // How many items have met each fate.
-pub data Counts { delivered: Int = 0 }
+pub data Counts { delivered: Int = 0, expired: Int = 0 }
 
 pub type Ledger {
   pub readonly waiting: Map<Id, Entry> = Map(),
@@ -18,11 +19,13 @@ pub type Ledger {
   // How many items were ever accepted, which is also the latest id.
   pub readonly accepted: Size = 0,
   pub readonly counts: Counts = Counts {},
+  // An index of the waiting items, with the next to expire first.
+  deadlines: SortedSet<(Time, Id)> = SortedSet.new(),
 }
   // **Accounted for.**
-  claim @accepted == @waiting.size + @counts.delivered
+  claim @accepted == @waiting.size + @counts.delivered + @counts.expired
   claim @waiting_bytes == @waiting.values().sum(entry => entry.item.size)
-  claim every id, _ in @waiting { 1 <= id <= @accepted }
+  claim every id, entry in @waiting { 1 <= id <= @accepted and entry.item.size >= 1 }
   claim every id, departure in @departed {
     departure.id == id and 1 <= id <= @accepted and not @waiting.has(id)
   }
@@ -54,6 +57,14 @@ pub spec fn Ledger.follows(self, earlier: Ledger) -> Bool {
     }
 }
 
+// Whether nothing was added, and the items that left are among the departures.
+pub spec fn Ledger.has_shrunk_from(self, earlier: Ledger) -> Bool {
+  @accepted == earlier.accepted
+    and @waiting_bytes <= earlier.waiting_bytes
+    and @waiting.size <= earlier.waiting.size
+    and @waiting.size + @departed.size == earlier.waiting.size + earlier.departed.size
+}
+
 pub fn Ledger.new() -> Ledger { Ledger {} }
 
 pub fn Ledger.accept(edit self, item: Item) -> Id {
@@ -65,6 +76,7 @@ pub fn Ledger.accept(edit self, item: Item) -> Id {
   @accepted += 1
   @waiting[@accepted] = Entry { item, unconfirmed: Spans.whole(item.size) }
   @waiting_bytes += item.size
+  _ = @deadlines.add((item.deadline, @accepted))
   @accepted
 }
 
@@ -84,13 +96,22 @@ pub fn Ledger.confirm(edit self, id: Id, span: Span) -> Int {
   new_bytes
 }
 
+// Retires each item whose deadline is before `now`.
+pub fn Ledger.expire(edit self, now: Time) {
+  claim @has_shrunk_from(old self)
+
+  while @deadlines.first() is some((deadline, id)) and deadline < now { @retire(id, :expired) }
+}
+
 // The one way for an item to leave.
 fn Ledger.retire(edit self, id: Id, fate: Fate) {
   entry = @waiting.swap_remove(id) else panic("only a waiting item can leave")
   @waiting_bytes -= entry.item.size
+  _ = @deadlines.remove((entry.item.deadline, id))
   @departed[id] = Departure { id, item: entry.item, fate }
   match fate {
     :delivered => @counts.delivered += 1
+    :expired => @counts.expired += 1
   }
 }
 

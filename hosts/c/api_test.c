@@ -11,13 +11,13 @@ static outbox_Outbox new_outbox(int64_t bytes) {
 }
 
 static int64_t add(outbox_Outbox *box, outbox_Item item) {
-  outbox_IntOrProblem added = outbox_Outbox_add(box, &item);
+  outbox_IntOrProblem added = outbox_Outbox_add(box, &item, 0);
   CHECK(added.kind == outbox_IntOrProblem_ok);
   return added.ok;
 }
 
 static outbox_Problem refusal(outbox_Outbox *box, outbox_Item item) {
-  outbox_IntOrProblem added = outbox_Outbox_add(box, &item);
+  outbox_IntOrProblem added = outbox_Outbox_add(box, &item, 0);
   CHECK(added.kind == outbox_IntOrProblem_failed);
   return added.failed;
 }
@@ -47,7 +47,18 @@ static void test_delivery(void) {
   outbox_drop_Outbox(&box);
 }
 
+static void test_expiry(void) {
+  outbox_Outbox box = new_outbox(100);
+  CHECK(refusal(&box, (outbox_Item){.size = 1, .deadline = -1}) == outbox_Problem_too_late);
+  add(&box, (outbox_Item){.size = 1, .deadline = 5});
+  add(&box, (outbox_Item){.size = 1, .deadline = INT64_MAX});
+  outbox_Outbox_expire(&box, INT64_MAX);
+  CHECK(outbox_Outbox_totals(&box).expired == 1 && outbox_Outbox_totals(&box).waiting == 1);
+  outbox_drop_Outbox(&box);
+}
+
 int main(void) {
   test_refusals();
   test_delivery();
+  test_expiry();
 }
