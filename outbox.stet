@@ -35,6 +35,8 @@ pub type Problem =
   | bad_size
   // The item's deadline has already passed.
   | too_late
+  // The item that it would replace belongs to another team.
+  | replaces_other_team
   // There's no room for the item.
   | full
   // As many departures as the outbox has room for items haven't been collected.
@@ -54,7 +56,14 @@ pub type Progress =
   | already_gone
 
 // What has become of the items that were accepted.
-pub data Totals { accepted: Int, waiting: Int, waiting_bytes: Int, delivered: Int, expired: Int }
+pub data Totals {
+  accepted: Int,
+  waiting: Int,
+  waiting_bytes: Int,
+  delivered: Int,
+  replaced: Int,
+  expired: Int,
+}
 
 pub type Outbox { capacity: Capacity, teams: List<Team>, ledger: Ledger }
   // **Bounded.**
@@ -83,6 +92,11 @@ export fn Outbox.add(edit self, item: Item, now: Time) -> Id fails Problem {
   if not 0 <= item.team < @teams.size { fail :unknown_team }
   if not 1 <= item.size <= @capacity.bytes { fail :bad_size }
   if item.deadline < now { fail :too_late }
+  if item.replaces is some(id) and not @has_issued(id) { fail :unknown_item }
+  if @ledger.replaced_by(item) is some(outdated) and outdated.item.team != item.team {
+    fail :replaces_other_team
+  }
+
   if @ledger.departed.size >= @capacity.items { fail :collect_first }
 
   @ledger.expire(now)
@@ -90,8 +104,16 @@ export fn Outbox.add(edit self, item: Item, now: Time) -> Id fails Problem {
   @ledger.accept(item)
 }
 
+fn Outbox.has_issued(self, id: Id) -> Bool { 1 <= id <= @ledger.accepted }
+
 fn Outbox.has_room_for(self, item: Item) -> Bool {
-  item.size <= @capacity.bytes - @ledger.waiting_bytes and @ledger.waiting.size < @capacity.items
+  var bytes = @ledger.waiting_bytes + item.size, count = @ledger.waiting.size + 1
+  if @ledger.replaced_by(item) is some(outdated) {
+    bytes -= outdated.item.size
+    count -= 1
+  }
+
+  bytes <= @capacity.bytes and count <= @capacity.items
 }
 
 // Records that the shore has `size` bytes of an item, from `offset` on. Confirmations may come in
@@ -114,7 +136,7 @@ export fn Outbox.confirm(edit self, id: Id, offset: Int, size: Int) -> Progress 
 
   claim if fails { identical(self, old self) }
 
-  if not 1 <= id <= @ledger.accepted { fail :unknown_item }
+  if not @has_issued(id) { fail :unknown_item }
   if offset < 0 or size < 1 { fail :bad_range }
   entry = @ledger.waiting.get(id) else return :already_gone
   if offset > entry.item.size - size { fail :bad_range }
@@ -146,6 +168,7 @@ export fn Outbox.totals(self) -> Totals {
     waiting: @ledger.waiting.size,
     waiting_bytes: @ledger.waiting_bytes,
     delivered: @ledger.counts.delivered,
+    replaced: @ledger.counts.replaced,
     expired: @ledger.counts.expired,
   }
 }

@@ -1,12 +1,15 @@
 import ./core/items { Fate }
 
 const one_team = [Team { allowance: 100, carry_limit: 0 }]
+const two_teams = [Team { allowance: 50, carry_limit: 120 }; 2]
 
 fn outbox_of(bytes: Int, max_items: Int = 100) -> Outbox {
-  Outbox.new(Capacity { bytes, items: max_items }, one_team)
+  Outbox.new(Capacity { bytes, items: max_items }, two_teams)
 }
 
 fn report(size: Int, team: Int = 0, deadline: Time = 1000) -> Item { Item { team, size, deadline } }
+
+fn Item.replacing(self, id: Id) -> Item { Item { ..self, replaces: id } }
 
 fn Outbox.fates(edit self) -> List<(Id, Fate)> {
   @collect().map(departure => (departure.id, departure.fate))
@@ -25,7 +28,7 @@ test "settings that are out of range are refused" {
 test "items are numbered from 1, and a refused one takes no number" {
   var box = outbox_of(100)
   expect box.add(report(10), 0) == 1
-  expect box.add(report(10, team: each(-1, 1)), 0) fails :unknown_team
+  expect box.add(report(10, team: each(-1, 2)), 0) fails :unknown_team
   expect box.add(report(each(0, -1, 101, Int.max_value())), 0) fails :bad_size
   expect box.add(report(10), 0) == 2
 }
@@ -109,4 +112,33 @@ test "a delivered item doesn't expire later" {
   _ = box.confirm(id, 0, 10)
   box.expire(6)
   expect box.fates() == [(id, :delivered)]
+}
+
+test "a newer report takes the room of the one that it replaces" {
+  var box = outbox_of(100, max_items: 1)
+  first = box.add(report(80), 0)
+  _ = box.confirm(first, 0, 40)
+  second = box.add(report(100).replacing(first), 0)
+  expect box.fates() == [(first, :replaced)]
+  expect box.unconfirmed_bytes(second) == 100 and box.totals().replaced == 1
+}
+
+test "a replacement that's refused leaves the old report waiting" {
+  var box = outbox_of(100)
+  first = box.add(report(10), 0)
+  _ = box.add(report(80), 0)
+  expect box.add(report(21).replacing(first), 0) fails :full
+  expect box.add(report(10, team: 1).replacing(first), 0) fails :replaces_other_team
+  expect box.add(report(10).replacing(each(0, 3)), 0) fails :unknown_item
+  expect box.unconfirmed_bytes(first) == 10 and box.fates().is_empty()
+}
+
+test "replacing an item that has left just adds the new one" {
+  var box = outbox_of(100)
+  delivered = box.add(report(10), 0)
+  overdue = box.add(report(10, deadline: 5), 0)
+  _ = box.confirm(delivered, 0, 10)
+  _ = box.add(report(10).replacing(each(delivered, overdue)), 6)
+  expect box.fates() == [(delivered, :delivered), (overdue, :expired)]
+  expect box.totals().waiting == 1
 }

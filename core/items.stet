@@ -14,12 +14,16 @@ pub data Item {
   size: Int,
   // The last time at which it's worth sending. It expires after that.
   deadline: Time,
+  // An earlier item of the same team that this one makes outdated.
+  replaces: Id? = none,
 }
 
 // Why an item is no longer waiting.
 pub type Fate =
   // The shore confirmed every byte of it.
   | delivered
+  // A newer item took its place.
+  | replaced
   // Its deadline passed.
   | expired
 

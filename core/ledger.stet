@@ -9,7 +9,7 @@ import ./spans { Span, Spans }
 pub data Entry { item: Item, unconfirmed: Spans }
 
 // How many items have met each fate.
-pub data Counts { delivered: Int = 0, expired: Int = 0 }
+pub data Counts { delivered: Int = 0, replaced: Int = 0, expired: Int = 0 }
 
 pub type Ledger {
   pub readonly waiting: Map<Id, Entry> = Map(),
@@ -23,7 +23,7 @@ pub type Ledger {
   deadlines: SortedSet<(Time, Id)> = SortedSet.new(),
 }
   // **Accounted for.**
-  claim @accepted == @waiting.size + @counts.delivered + @counts.expired
+  claim @accepted == @waiting.size + @counts.delivered + @counts.replaced + @counts.expired
   claim @waiting_bytes == @waiting.values().sum(entry => entry.item.size)
   claim every id, entry in @waiting { 1 <= id <= @accepted and entry.item.size >= 1 }
   claim every id, departure in @departed {
@@ -67,11 +67,17 @@ pub spec fn Ledger.has_shrunk_from(self, earlier: Ledger) -> Bool {
 
 pub fn Ledger.new() -> Ledger { Ledger {} }
 
+// The waiting item that this one would replace.
+pub fn Ledger.replaced_by(self, item: Item) -> read Entry? { @waiting.get(try item.replaces) }
+
+// Adds an item, and retires the one that it replaces, if that's still waiting.
 pub fn Ledger.accept(edit self, item: Item) -> Id {
   require 1 <= item.size <= 1 << 56
   claim result == @accepted == old @accepted + 1
   claim @item_of(result) == item
   claim every byte: Int { @owes(result, byte) == (0 <= byte < item.size) }
+
+  if item.replaces is some(outdated) and @waiting.has(outdated) { @retire(outdated, :replaced) }
 
   @accepted += 1
   @waiting[@accepted] = Entry { item, unconfirmed: Spans.whole(item.size) }
@@ -111,6 +117,7 @@ fn Ledger.retire(edit self, id: Id, fate: Fate) {
   @departed[id] = Departure { id, item: entry.item, fate }
   match fate {
     :delivered => @counts.delivered += 1
+    :replaced => @counts.replaced += 1
     :expired => @counts.expired += 1
   }
 }

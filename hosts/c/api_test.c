@@ -57,8 +57,18 @@ static void test_expiry(void) {
   outbox_drop_Outbox(&box);
 }
 
+static void test_replacement(void) {
+  outbox_Outbox box = new_outbox(100);
+  int64_t first = add(&box, (outbox_Item){.size = 60});
+  add(&box, (outbox_Item){.size = 70, .replaces = {.is_some = true, .value = first}});
+  CHECK(!outbox_Outbox_unconfirmed_bytes(&box, first).is_some);
+  CHECK(outbox_Outbox_totals(&box).replaced == 1);
+  outbox_drop_Outbox(&box);
+}
+
 int main(void) {
   test_refusals();
   test_delivery();
   test_expiry();
+  test_replacement();
 }
