@@ -3,6 +3,7 @@
 
 import ./core/items { Departure, Id, Item, Time }
 import ./core/ledger { Ledger }
+import ./core/shares { Team }
 import ./core/spans { Span }
 
 // The most that a size, a budget or a limit can be.
@@ -13,14 +14,6 @@ pub data Capacity {
   // The sum of the items' sizes. An item counts in full until it leaves, as its file does.
   bytes: Int,
   items: Int,
-}
-
-// A science team's terms.
-pub data Team {
-  // Each budget is divided among the teams in proportion to their allowances.
-  allowance: Int,
-  // The most unused bytes that the team can carry from one batch to the next.
-  carry_limit: Int,
 }
 
 // Why a call was refused. Numbers come in as plain integers and are refused with one of these,
@@ -76,14 +69,14 @@ export fn Outbox.new(capacity: Capacity, teams: [Team]) -> Outbox fails Problem 
   claim if succeeds { result.capacity == capacity }
 
   if not capacity.is_valid() { fail :bad_capacity }
-  if teams.is_empty() or not teams.all(team => team.is_valid()) { fail :bad_teams }
+  if teams.is_empty() or not teams.all(is_valid_team) { fail :bad_teams }
   Outbox { capacity, teams, ledger: Ledger.new() }
 }
 
 fn Capacity.is_valid(self) -> Bool { 1 <= @bytes <= max_bytes and 1 <= @items <= max_bytes }
 
-fn Team.is_valid(self) -> Bool {
-  1 <= @allowance <= max_bytes and 0 <= @carry_limit <= max_bytes
+fn is_valid_team(team: Team) -> Bool {
+  1 <= team.allowance <= max_bytes and 0 <= team.carry_limit <= max_bytes
 }
 
 // Registers an item, and returns its id. Overdue items expire first, to make room, and they stay
