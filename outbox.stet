@@ -1,9 +1,10 @@
 // A bounded outbox for a ship's satellite link. The daemon that calls it keeps the radio, the clock
 // and the payload files, and the outbox decides what to keep and what to send.
 
+import ./core/batch { Piece }
 import ./core/items { Departure, Id, Item, Time }
 import ./core/ledger { Ledger }
-import ./core/shares { Team }
+import ./core/shares { Account, Team }
 import ./core/spans { Span }
 
 // The most that a size, a budget or a limit can be.
@@ -38,6 +39,8 @@ pub type Problem =
   | unknown_item
   // The bytes are none, or aren't all inside the item.
   | bad_range
+  // The budget isn't from 0 to max_bytes.
+  | bad_budget
 
 // What a confirmation meant for its item.
 pub type Progress =
@@ -58,7 +61,7 @@ pub data Totals {
   expired: Int,
 }
 
-pub type Outbox { capacity: Capacity, teams: List<Team>, ledger: Ledger }
+pub type Outbox { capacity: Capacity, accounts: List<Account>, ledger: Ledger }
   // **Bounded.**
   claim @ledger.waiting_bytes <= @capacity.bytes and @ledger.waiting.size <= @capacity.items
   claim @ledger.waiting.size + @ledger.departed.size <= 2 * @capacity.items
@@ -70,7 +73,7 @@ export fn Outbox.new(capacity: Capacity, teams: [Team]) -> Outbox fails Problem 
 
   if not capacity.is_valid() { fail :bad_capacity }
   if teams.is_empty() or not teams.all(is_valid_team) { fail :bad_teams }
-  Outbox { capacity, teams, ledger: Ledger.new() }
+  Outbox { capacity, accounts: teams.map(team => Account { team }), ledger: Ledger.new() }
 }
 
 fn Capacity.is_valid(self) -> Bool { 1 <= @bytes <= max_bytes and 1 <= @items <= max_bytes }
@@ -82,7 +85,7 @@ fn is_valid_team(team: Team) -> Bool {
 // Registers an item, and returns its id. Overdue items expire first, to make room, and they stay
 // expired even if it then turns out that there is too little.
 export fn Outbox.add(edit self, item: Item, now: Time) -> Id fails Problem {
-  if not 0 <= item.team < @teams.size { fail :unknown_team }
+  if not 0 <= item.team < @accounts.size { fail :unknown_team }
   if not 1 <= item.size <= @capacity.bytes { fail :bad_size }
   if item.deadline < now { fail :too_late }
   if item.replaces is some(id) and not @has_issued(id) { fail :unknown_item }
@@ -107,6 +110,32 @@ fn Outbox.has_room_for(self, item: Item) -> Bool {
   }
 
   bytes <= @capacity.bytes and count <= @capacity.items
+}
+
+// Begins a satellite window. Overdue items expire, each team gets its share of `budget`, and the
+// result is the pieces to send, in order. Whatever isn't confirmed is offered again by a later
+// call.
+export fn Outbox.plan(edit self, budget: Int, now: Time) -> List<Piece> fails Problem {
+  claim succeeds == (0 <= budget <= max_bytes)
+
+  // **Within budget.**
+  claim if succeeds { result.sum(piece => piece.size) <= budget }
+
+  // **Never sent again.**
+  claim if succeeds {
+    every piece in result {
+      piece.is_owed(@ledger)
+        and every byte in piece.offset..piece.offset + piece.size { @ledger.owes(piece.id, byte) }
+    }
+  }
+
+  // **Urgent first.**
+  claim if succeeds { batch.puts_urgent_first(result, @ledger) }
+
+  if not 0 <= budget <= max_bytes { fail :bad_budget }
+  @ledger.expire(now)
+  shares.renew(edit @accounts, budget)
+  batch.choose(@ledger, @accounts, budget)
 }
 
 // Records that the shore has `size` bytes of an item, from `offset` on. Confirmations may come in
@@ -134,7 +163,10 @@ export fn Outbox.confirm(edit self, id: Id, offset: Int, size: Int) -> Progress 
   entry = @ledger.waiting.get(id) else return :already_gone
   if offset > entry.item.size - size { fail :bad_range }
 
-  _ = @ledger.confirm(id, Span { start: offset, end: offset + size })
+  // A team pays for what arrives, so a window that's cut short doesn't cost it its share.
+  team = entry.item.team
+  new_bytes = @ledger.confirm(id, Span { start: offset, end: offset + size })
+  @accounts[team].charge(new_bytes)
   if @ledger.waiting.has(id) { :partial } else { :complete }
 }
 
@@ -153,6 +185,12 @@ export fn Outbox.collect(edit self) -> List<Departure> {
 // Returns how many of an item's bytes the shore has yet to confirm, or none if it isn't waiting.
 export fn Outbox.unconfirmed_bytes(self, id: Id) -> Int? {
   @ledger.waiting.get(id).map(entry => entry.unconfirmed.byte_count())
+}
+
+// Returns the unused bytes that a team would carry into the next batch, or none for an unknown
+// team.
+export fn Outbox.carry(self, team: Int) -> Int? {
+  @accounts.get(team).map(account => account.carry())
 }
 
 export fn Outbox.totals(self) -> Totals {

@@ -11,6 +11,24 @@ fn report(size: Int, team: Int = 0, deadline: Time = 1000) -> Item { Item { team
 
 fn Item.replacing(self, id: Id) -> Item { Item { ..self, replaces: id } }
 
+fn Item.urgent(self) -> Item { Item { ..self, is_urgent: true } }
+
+// Plans a batch, and returns each piece's id, offset and size.
+fn Outbox.offer(edit self, budget: Int, now: Time = 0) -> List<(Id, Int, Int)> {
+  @plan(budget, now).map(piece => (piece.id, piece.offset, piece.size))
+}
+
+// Plans a batch and confirms all of it. Returns how many bytes each team sent.
+fn Outbox.send(edit self, budget: Int) -> List<Int> {
+  var sent = List.filled(@accounts.size, 0)
+  for piece in @plan(budget, 0) {
+    _ = @confirm(piece.id, piece.offset, piece.size)
+    sent[piece.team] += piece.size
+  }
+
+  sent
+}
+
 fn Outbox.fates(edit self) -> List<(Id, Fate)> {
   @collect().map(departure => (departure.id, departure.fate))
 }
@@ -141,4 +159,92 @@ test "replacing an item that has left just adds the new one" {
   _ = box.add(report(10).replacing(each(delivered, overdue)), 6)
   expect box.fates() == [(delivered, :delivered), (overdue, :expired)]
   expect box.totals().waiting == 1
+}
+
+test "a batch resumes with the gaps in a partly delivered item" {
+  var box = outbox_of(100)
+  id = box.add(report(100), 0)
+  expect box.offer(40) == [(id, 0, 40)]
+  expect box.offer(40) == [(id, 0, 40)]
+  _ = box.confirm(id, 0, 10)
+  _ = box.confirm(id, 20, 20)
+  expect box.offer(40) == [(id, 10, 10), (id, 40, 30)]
+  expect box.offer(0).is_empty()
+  expect box.offer(max_bytes) == [(id, 10, 10), (id, 40, 60)]
+  expect box.plan(each(-1, max_bytes + 1), 0) fails :bad_budget
+}
+
+test "items go by urgency, then deadline, then arrival, and an overdue one never goes" {
+  var box = outbox_of(100)
+  for deadline in [9, 7, 7, 4] { _ = box.add(report(10, deadline: deadline), 0) }
+  urgent = box.add(report(10, deadline: 99).urgent(), 0)
+  expect box.offer(100, now: 5) == [(urgent, 0, 10), (2, 0, 10), (3, 0, 10), (1, 0, 10)]
+}
+
+test "urgent items come out of their team's share, and can go past it" {
+  var box = outbox_of(1000)
+  for team in 0..2 { _ = box.add(report(200, team), 0) }
+  _ = box.add(report(30).urgent(), 0)
+  expect box.send(100) == [50, 50]
+
+  _ = box.add(report(180).urgent(), 0)
+  expect box.send(100) == [100, 0]
+  expect box.send(100) == [80, 20]
+  expect box.carry(0) == 0 and box.carry(1) == 80
+}
+
+test "urgent items that don't all fit share the batch" {
+  var box = outbox_of(1000)
+  for team in 0..2 { _ = box.add(report(200, team).urgent(), 0) }
+  expect box.send(100) == [50, 50]
+}
+
+test "a quiet team carries its share forward, up to its limit" {
+  var box = outbox_of(10_000)
+  _ = box.add(report(5000, team: 0), 0)
+  for carried in [50, 100, 120, 120] {
+    expect box.send(100) == [100, 0]
+    expect box.carry(1) == carried
+  }
+
+  _ = box.add(report(5000, team: 1), 0)
+  expect box.send(100) == [23, 77]
+  expect box.carry(2) is none
+}
+
+test "a team pays once for what arrives, and not for what's lost" {
+  var box = outbox_of(1000)
+  id = box.add(report(500), 0)
+  _ = box.offer(100)
+  for _ in 0..2 { _ = box.confirm(id, 0, 20) }
+  expect box.carry(0) == 30
+}
+
+test "over many windows, busy teams get their allowances" (budgets: List<u16>, limits: [u16; 3]) {
+  allowances = [5, 3, 1]
+  teams = List.filled_by(3, team => Team { allowance: allowances[team], carry_limit: limits[team] })
+  var box = Outbox.new(Capacity { bytes: max_bytes, items: 3 }, teams), total = 0, got = [0; 3]
+  for team in 0..3 { _ = box.add(report(1 << 40, team), 0) }
+
+  for budget in budgets {
+    total += budget
+    for team, sent in box.send(budget) { got[team] += sent }
+  }
+
+  // Rounding can move up to two bytes in each window.
+  for team in 0..3 {
+    expect (got[team] - total * allowances[team] / 9).abs() <= 2 * budgets.size
+  }
+}
+
+test "a renewed report keeps its place in line until it has had a turn" {
+  var box = outbox_of(100)
+  first = box.add(report(10, deadline: 10), 0)
+  other = box.add(report(10, deadline: 20), 0)
+  second = box.add(report(10, deadline: 30).replacing(first), 0)
+  expect box.offer(5, now: 15) == [(second, 0, 5)]
+
+  _ = box.confirm(second, 0, 5)
+  _ = box.add(report(10, deadline: 40).replacing(second), 15)
+  expect box.offer(5, now: 15) == [(other, 0, 5)]
 }

@@ -14,6 +14,8 @@ pub data Item {
   size: Int,
   // The last time at which it's worth sending. It expires after that.
   deadline: Time,
+  // Urgent items are sent before routine ones, whatever their teams.
+  is_urgent: Bool = false,
   // An earlier item of the same team that this one makes outdated.
   replaces: Id? = none,
 }

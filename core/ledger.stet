@@ -5,8 +5,14 @@ import sorted { SortedSet }
 import ./items { Departure, Fate, Id, Item, Time }
 import ./spans { Span, Spans }
 
+// Where an item stands in line: earliest deadline first, and then first come, first served.
+pub type Place = (Time, Id)
+
 // A waiting item.
-pub data Entry { item: Item, unconfirmed: Spans }
+pub data Entry { item: Item, unconfirmed: Spans, place: Place }
+
+// Whether the shore has confirmed any of it.
+pub fn Entry.is_started(self) -> Bool { @unconfirmed.byte_count() < @item.size }
 
 // How many items have met each fate.
 pub data Counts { delivered: Int = 0, replaced: Int = 0, expired: Int = 0 }
@@ -77,13 +83,26 @@ pub fn Ledger.accept(edit self, item: Item) -> Id {
   claim @item_of(result) == item
   claim every byte: Int { @owes(result, byte) == (0 <= byte < item.size) }
 
+  entry = new_entry(@accepted + 1, item, @replaced_by(item))
   if item.replaces is some(outdated) and @waiting.has(outdated) { @retire(outdated, :replaced) }
 
   @accepted += 1
-  @waiting[@accepted] = Entry { item, unconfirmed: Spans.whole(item.size) }
+  @waiting[@accepted] = entry
   @waiting_bytes += item.size
   _ = @deadlines.add((item.deadline, @accepted))
   @accepted
+}
+
+fn new_entry(id: Id, item: Item, outdated: read Entry?) -> Entry {
+  var entry = Entry { item, unconfirmed: Spans.whole(item.size), place: (item.deadline, id) }
+
+  // A report that's renewed often would never reach the front if each version began at the back.
+  // Once it has had its turn it does go back, or one too large to finish would block its team.
+  if outdated is some(earlier) and not earlier.is_started() and earlier.place < entry.place {
+    entry.place = earlier.place
+  }
+
+  entry
 }
 
 // Records that the shore has these bytes of a waiting item, and returns how many of them are new.

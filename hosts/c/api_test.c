@@ -66,9 +66,26 @@ static void test_replacement(void) {
   outbox_drop_Outbox(&box);
 }
 
+static void test_batch(void) {
+  outbox_Outbox box = new_outbox(1000);
+  add(&box, (outbox_Item){.team = 0, .size = 400});
+  add(&box, (outbox_Item){.team = 1, .size = 400});
+  int64_t alarm = add(&box, (outbox_Item){.team = 1, .size = 5, .is_urgent = true});
+  CHECK(outbox_Outbox_plan(&box, -1, 0).failed == outbox_Problem_bad_budget);
+
+  outbox_PieceList batch = outbox_Outbox_plan(&box, 100, 0).ok;
+  CHECK(batch.size == 3 && batch.data[0].id == alarm && batch.data[0].size == 5);
+  CHECK(batch.data[1].team == 0 && batch.data[1].size == 75);
+  CHECK(batch.data[2].team == 1 && batch.data[2].size == 20);
+  CHECK(outbox_Outbox_carry(&box, 0).value == 50 && outbox_Outbox_carry(&box, 1).value == 25);
+  outbox_drop_PieceList(&batch);
+  outbox_drop_Outbox(&box);
+}
+
 int main(void) {
   test_refusals();
   test_delivery();
   test_expiry();
   test_replacement();
+  test_batch();
 }

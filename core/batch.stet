@@ -1,0 +1,129 @@
+// Chooses the pieces to send in one satellite window.
+
+import ./items { Id }
+import ./ledger { Entry, Ledger }
+import ./shares { Account }
+import ./spans { Span }
+
+// A run of an item's bytes to send.
+pub data Piece { id: Id, team: Int, is_urgent: Bool, offset: Int, size: Int }
+
+// Whether the piece is a true description of bytes that the shore hasn't confirmed.
+pub spec fn Piece.is_owed(self, ledger: Ledger) -> Bool {
+  ledger.waiting.get(@id) is some(entry)
+    and @team == entry.item.team
+    and @is_urgent == entry.item.is_urgent
+    and @size >= 1
+    and entry.unconfirmed.runs.any(run => run.start <= @offset and @offset + @size <= run.end)
+}
+
+// Whether the pieces hold every unconfirmed byte of the urgent items, or else of the routine ones.
+pub spec fn holds_all(pieces: [Piece], ledger: Ledger, is_urgent: Bool) -> Bool {
+  every id, entry in ledger.waiting {
+    if entry.item.is_urgent == is_urgent { holds_item(pieces, id, entry) }
+  }
+}
+
+spec fn holds_item(pieces: [Piece], id: Id, entry: Entry) -> Bool {
+  every run in entry.unconfirmed.runs { pieces.has(piece_of(id, entry, run)) }
+}
+
+// Whether routine pieces come only after all of the urgent bytes.
+pub spec fn puts_urgent_first(pieces: [Piece], ledger: Ledger) -> Bool {
+  (every i in 1..pieces.size {
+    if pieces[i].is_urgent { pieces[i - 1].is_urgent }
+  }) and (pieces.all(piece => piece.is_urgent) or holds_all(pieces, ledger, true))
+}
+
+pub fn choose(ledger: Ledger, accounts: [Account], budget: Size) -> List<Piece> {
+  claim result.sum(piece => piece.size) <= budget
+  claim every piece in result { piece.is_owed(ledger) }
+  claim puts_urgent_first(result, ledger)
+
+  urgent = backlog(ledger, true)
+  urgent_bytes = urgent.sum(piece => piece.size)
+  if urgent_bytes >= budget { return share_out(urgent, accounts, budget) }
+
+  // Urgent bytes come out of their team's share. The real charge is made when they're confirmed.
+  var after_urgent = copy accounts
+  for piece in urgent { after_urgent[piece.team].charge(piece.size) }
+  urgent + share_out(backlog(ledger, false), after_urgent, budget - urgent_bytes)
+}
+
+// Returns all that's unconfirmed of the urgent items, or else the routine ones, in sending order.
+fn backlog(ledger: Ledger, is_urgent: Bool) -> List<Piece> {
+  claim every piece in result { piece.is_owed(ledger) and piece.is_urgent == is_urgent }
+  claim holds_all(result, ledger, is_urgent)
+
+  ids = in_line(ledger, is_urgent)
+  var pieces = List<Piece>()
+  for at, id in ids {
+    invariant every piece in pieces { piece.is_owed(ledger) and piece.is_urgent == is_urgent }
+    invariant every done in ids[..at] { holds_item(pieces, done, ledger.waiting[done]) }
+
+    entry = ledger.waiting[id]
+    pieces.append(pieces_of(id, entry))
+  }
+
+  pieces
+}
+
+// Returns the ids of the urgent items, or else the routine ones, in sending order.
+fn in_line(ledger: Ledger, is_urgent: Bool) -> List<Id> {
+  claim every id in result {
+    ledger.waiting.has(id) and ledger.waiting[id].item.is_urgent == is_urgent
+  }
+
+  claim every id, entry in ledger.waiting {
+    if entry.item.is_urgent == is_urgent { result.has(id) }
+  }
+
+  var ids = ledger.waiting.keys().filter(id => ledger.waiting[id].item.is_urgent == is_urgent)
+  ids.sort_by(id => ledger.waiting[id].place)
+  ids
+}
+
+fn pieces_of(id: Id, entry: Entry) -> List<Piece> {
+  claim holds_item(result, id, entry)
+  claim every piece in result {
+    entry.unconfirmed.runs.any(run => piece == piece_of(id, entry, run))
+  }
+
+  entry.unconfirmed.runs.map(run => piece_of(id, entry, run))
+}
+
+fn piece_of(id: Id, entry: Entry, run: Span) -> Piece {
+  Piece {
+    id,
+    team: entry.item.team,
+    is_urgent: entry.item.is_urgent,
+    offset: run.start,
+    size: run.size(),
+  }
+}
+
+// Keeps as much of each team's first pieces as that team is allotted.
+fn share_out(pieces: [Piece], accounts: [Account], budget: Size) -> List<Piece> {
+  claim result.sum(piece => piece.size) <= budget
+  claim every kept in result { pieces.any(piece => kept.is_start_of(piece)) }
+
+  var demands = List.filled(accounts.size, 0)
+  for piece in pieces { demands[piece.team] += piece.size }
+
+  var grants = shares.allot(budget, accounts, demands), batch = List<Piece>()
+  for piece in pieces {
+    invariant batch.sum(kept => kept.size) + grants.sum() <= budget
+    invariant every grant in grants { grant >= 0 }
+
+    size = min(piece.size, grants[piece.team])
+    if size <= 0 { continue }
+    batch.push(Piece { ..piece, size })
+    grants[piece.team] -= size
+  }
+
+  batch
+}
+
+spec fn Piece.is_start_of(self, whole: Piece) -> Bool {
+  1 <= @size <= whole.size and self == Piece { ..whole, size: @size }
+}
