@@ -1,0 +1,140 @@
+// Chooses which reading to drop when space runs short. It comes from the series that takes the most
+// room, and it's the one whose loss leaves the shortest gap there. So a series loses resolution
+// all along its length, and no stretch of it disappears.
+
+import sorted { SortedSet }
+import ./items { Id, Time }
+
+// A team, and that team's number for a series.
+pub type SeriesKey = (Int, Int)
+
+// A reading that may be thinned.
+pub data Candidate { id: Id, series: SeriesKey, taken_at: Time, size: Int }
+
+// What the outbox has too little room for.
+pub type Shortage = bytes | items
+
+pub type Thinner {
+  // The totals of all the candidates.
+  pub readonly bytes: Int = 0,
+  pub readonly count: Int = 0,
+  series: Map<SeriesKey, Series> = Map(),
+  // Each series by the room that it takes, largest last.
+  by_bytes: SortedSet<(Int, SeriesKey)> = SortedSet.new(),
+  by_count: SortedSet<(Int, SeriesKey)> = SortedSet.new(),
+}
+
+pub fn Thinner.new() -> Thinner { Thinner {} }
+
+pub fn Thinner.add(edit self, candidate: Candidate) {
+  key = candidate.series
+  @unrank(key)
+  @series.get_or_insert_by(key, () => Series {}).add(candidate)
+  @rank(key)
+  @bytes += candidate.size
+  @count += 1
+}
+
+// Removes a candidate that was added.
+pub fn Thinner.remove(edit self, candidate: Candidate) {
+  key = candidate.series
+  @unrank(key)
+  @series[key].remove(candidate)
+  if @series[key].points.is_empty() { @series.swap_remove(key) } else { @rank(key) }
+  @bytes -= candidate.size
+  @count -= 1
+}
+
+// Returns the reading to drop next, or none if there are no candidates.
+pub fn Thinner.choose(self, shortage: Shortage) -> Id? {
+  (_, key) = match shortage {
+    :bytes => try @by_bytes.last()
+    :items => try @by_count.last()
+  }
+
+  @series[key].least_missed()
+}
+
+fn Thinner.rank(edit self, key: SeriesKey) {
+  series = @series[key]
+  _ = @by_bytes.add((series.bytes, key))
+  _ = @by_count.add((series.points.size(), key))
+}
+
+fn Thinner.unrank(edit self, key: SeriesKey) {
+  series = @series.get(key) else return
+  _ = @by_bytes.remove((series.bytes, key))
+  _ = @by_count.remove((series.points.size(), key))
+}
+
+type Point = (Time, Id)
+
+// The time between two readings, which can be too long for an Int.
+type Gap = i128
+
+type Series {
+  bytes: Int = 0,
+  points: SortedSet<Point> = SortedSet.new(),
+  // Each point but the first and the last, by the gap that its loss would leave.
+  losses: SortedSet<(Gap, Point)> = SortedSet.new(),
+}
+
+// Of equal losses the oldest goes. The two ends stay until nothing is between them, and the newest
+// reading stays longest.
+fn Series.least_missed(self) -> Id? {
+  if @losses.first() is some((_, point)) { point.1 } else { (try @points.first()).1 }
+}
+
+fn Series.add(edit self, candidate: Candidate) {
+  point = (candidate.taken_at, candidate.id)
+  around = @around(point)
+  for loss in around.losses_without() { _ = @losses.remove(loss) }
+  for loss in around.losses_with(point) { _ = @losses.add(loss) }
+  _ = @points.add(point)
+  @bytes += candidate.size
+}
+
+fn Series.remove(edit self, candidate: Candidate) {
+  point = (candidate.taken_at, candidate.id)
+  around = @around(point)
+  for loss in around.losses_with(point) { _ = @losses.remove(loss) }
+  for loss in around.losses_without() { _ = @losses.add(loss) }
+  _ = @points.remove(point)
+  @bytes -= candidate.size
+}
+
+// Up to two points on each side of a point, in order. Adding or removing it changes no loss but
+// those that can be worked out from these.
+type Neighbors { before: List<Point>, after: List<Point> }
+
+fn Series.around(self, point: Point) -> Neighbors {
+  Neighbors {
+    before: first_two(@points.iter().less_than(point).descending()).reversed(),
+    after: first_two(@points.iter().greater_than(point)),
+  }
+}
+
+fn first_two(points: sorted.Members<Point>) -> List<Point> {
+  var found = List<Point>()
+  for point in copy points {
+    found.push(point)
+    if found.size == 2 { break }
+  }
+
+  found
+}
+
+fn Neighbors.losses_with(self, point: Point) -> List<(Gap, Point)> {
+  inner_losses(@before + [point] + @after)
+}
+
+fn Neighbors.losses_without(self) -> List<(Gap, Point)> { inner_losses(@before + @after) }
+
+fn inner_losses(points: [Point]) -> List<(Gap, Point)> {
+  var losses = List<(Gap, Point)>()
+  for i in 1..points.size - 1 {
+    losses.push((i128(points[i + 1].0) - points[i - 1].0, points[i]))
+  }
+
+  losses
+}
