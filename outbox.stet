@@ -31,7 +31,7 @@ pub type Problem =
   | too_late
   // The item that it would replace belongs to another team.
   | replaces_other_team
-  // There's no room for the item.
+  // There's no room for the item, however many readings were thinned.
   | full
   // As many departures as the outbox has room for items haven't been collected.
   | collect_first
@@ -59,12 +59,17 @@ pub data Totals {
   delivered: Int,
   replaced: Int,
   expired: Int,
+  thinned: Int,
 }
 
 pub type Outbox { capacity: Capacity, accounts: List<Account>, ledger: Ledger }
   // **Bounded.**
   claim @ledger.waiting_bytes <= @capacity.bytes and @ledger.waiting.size <= @capacity.items
   claim @ledger.waiting.size + @ledger.departed.size <= 2 * @capacity.items
+  // **Never thinned.**
+  claim every _, departure in @ledger.departed {
+    not (departure.item.is_essential and departure.fate == :thinned)
+  }
   // **Accounted for**, and **never sent again.**
   claim every pub method except [collect] { @ledger.follows(old @ledger) }
 
@@ -82,13 +87,22 @@ fn is_valid_team(team: Team) -> Bool {
   1 <= team.allowance <= max_bytes and 0 <= team.carry_limit <= max_bytes
 }
 
-// Registers an item, and returns its id. Overdue items expire first, to make room, and they stay
-// expired even if it then turns out that there is too little.
+// Registers an item, and returns its id. If space is short, routine readings are thinned, and the
+// new item may be one of them. Overdue items expire first, even if the item is then refused as
+// `full`.
 export fn Outbox.add(edit self, item: Item, now: Time) -> Id fails Problem {
+  // **Accounted for.** The item gets a new id, and is recorded as it was given.
+  claim @ledger.accepted == old @ledger.accepted + if succeeds { 1 } else { 0 }
+  claim if succeeds {
+    result == @ledger.accepted
+      and (@ledger.item_of(result) == item
+        or @ledger.item_of(result) == Item { ..item, is_essential: true })
+  }
+
   if not 0 <= item.team < @accounts.size { fail :unknown_team }
   if not 1 <= item.size <= @capacity.bytes { fail :bad_size }
   if item.deadline < now { fail :too_late }
-  if item.replaces is some(id) and not @has_issued(id) { fail :unknown_item }
+  if item.replaces is some(earlier) and not @has_issued(earlier) { fail :unknown_item }
   if @ledger.replaced_by(item) is some(outdated) and outdated.item.team != item.team {
     fail :replaces_other_team
   }
@@ -96,21 +110,14 @@ export fn Outbox.add(edit self, item: Item, now: Time) -> Id fails Problem {
   if @ledger.departed.size >= @capacity.items { fail :collect_first }
 
   @ledger.expire(now)
-  if not @has_room_for(item) { fail :full }
-  @ledger.accept(item)
+  if not @ledger.can_fit(item, @capacity.bytes, @capacity.items) { fail :full }
+
+  id = @ledger.accept(item)
+  @ledger.thin_to(@capacity.bytes, @capacity.items)
+  id
 }
 
 fn Outbox.has_issued(self, id: Id) -> Bool { 1 <= id <= @ledger.accepted }
-
-fn Outbox.has_room_for(self, item: Item) -> Bool {
-  var bytes = @ledger.waiting_bytes + item.size, count = @ledger.waiting.size + 1
-  if @ledger.replaced_by(item) is some(outdated) {
-    bytes -= outdated.item.size
-    count -= 1
-  }
-
-  bytes <= @capacity.bytes and count <= @capacity.items
-}
 
 // Begins a satellite window. Overdue items expire, each team gets its share of `budget`, and the
 // result is the pieces to send, in order. Whatever isn't confirmed is offered again by a later
@@ -201,5 +208,6 @@ export fn Outbox.totals(self) -> Totals {
     delivered: @ledger.counts.delivered,
     replaced: @ledger.counts.replaced,
     expired: @ledger.counts.expired,
+    thinned: @ledger.counts.thinned,
   }
 }

@@ -1,4 +1,4 @@
-import ./core/items { Fate }
+import ./core/items { Fate, Reading }
 
 const one_team = [Team { allowance: 100, carry_limit: 0 }]
 const two_teams = [Team { allowance: 50, carry_limit: 120 }; 2]
@@ -8,6 +8,12 @@ fn outbox_of(bytes: Int, max_items: Int = 100) -> Outbox {
 }
 
 fn report(size: Int, team: Int = 0, deadline: Time = 1000) -> Item { Item { team, size, deadline } }
+
+fn reading(size: Int, taken_at: Time, team: Int = 0) -> Item {
+  Item { ..report(size, team), reading: Reading { series: 0, taken_at } }
+}
+
+fn Item.essential(self) -> Item { Item { ..self, is_essential: true } }
 
 fn Item.replacing(self, id: Id) -> Item { Item { ..self, replaces: id } }
 
@@ -247,4 +253,48 @@ test "a renewed report keeps its place in line until it has had a turn" {
   _ = box.confirm(second, 0, 5)
   _ = box.add(report(10, deadline: 40).replacing(second), 15)
   expect box.offer(5, now: 15) == [(other, 0, 5)]
+}
+
+test "readings are thinned evenly, and no further than it takes" {
+  var box = outbox_of(90)
+  for minute in 1..=9 { _ = box.add(reading(10, minute), 0) }
+  expect box.fates().is_empty()
+  _ = box.add(report(31), 0)
+  expect box.fates() == [(2, :thinned), (4, :thinned), (6, :thinned), (8, :thinned)]
+  expect box.totals().thinned == 4 and box.totals().waiting_bytes == 81
+}
+
+test "readings are thinned when there are too many items" {
+  var box = outbox_of(1000, max_items: 3)
+  for minute in 1..=4 { _ = box.add(reading(1, minute), 0) }
+  expect box.fates() == [(2, :thinned)]
+}
+
+test "only a routine reading that hasn't started is thinned" {
+  var box = outbox_of(100)
+  _ = box.add(reading(10, 1).essential(), 0)
+  _ = box.add(reading(10, 2).urgent(), 0)
+  _ = box.confirm(box.add(reading(10, 3), 0), 0, 1)
+  _ = box.add(report(10), 0)
+  routine = box.add(reading(10, 4), 0)
+
+  expect box.add(report(61).essential().urgent(), 0) fails :full
+  expect box.fates().is_empty()
+  _ = box.add(report(60), 0)
+  expect box.fates() == [(routine, :thinned)]
+}
+
+test "what replaces an essential item is essential too" {
+  var box = outbox_of(100)
+  first = box.add(reading(60, 1).essential(), 0)
+  _ = box.add(reading(60, 2).replacing(first), 0)
+  expect box.add(report(60), 0) fails :full
+}
+
+test "one team's flood of readings doesn't push out another's few" {
+  var box = outbox_of(200)
+  for minute in 0..5 { _ = box.add(reading(10, minute, team: 1), 0) }
+  for minute in 0..50 { _ = box.add(reading(10, minute, team: 0), 0) }
+  _ = box.add(reading(190, 50, team: 0), 0)
+  expect box.collect().all(departure => departure.item.team == 0)
 }

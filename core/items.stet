@@ -6,6 +6,13 @@ pub type Id = Int
 // A time on the daemon's clock, in any one unit, such as seconds since 1970.
 pub type Time = Int
 
+// Marks an item as one sample in a series, such as the sea's temperature each minute.
+pub data Reading {
+  // Any number. Each team has its own series.
+  series: Int,
+  taken_at: Time,
+}
+
 // A payload that the daemon wants to send.
 pub data Item {
   // The team's position in the list that the outbox was made with.
@@ -16,6 +23,10 @@ pub data Item {
   deadline: Time,
   // Urgent items are sent before routine ones, whatever their teams.
   is_urgent: Bool = false,
+  // An essential item is never thinned, and nor is one that replaces it while it's waiting.
+  is_essential: Bool = false,
+  // Only readings are thinned, and only if they're neither urgent nor essential.
+  reading: Reading? = none,
   // An earlier item of the same team that this one makes outdated.
   replaces: Id? = none,
 }
@@ -28,6 +39,8 @@ pub type Fate =
   | replaced
   // Its deadline passed.
   | expired
+  // It was a routine reading, and was dropped to make room.
+  | thinned
 
 // An item that has left the outbox, so that its file can be deleted.
 pub data Departure { id: Id, item: Item, fate: Fate }

@@ -4,6 +4,7 @@
 import sorted { SortedSet }
 import ./items { Departure, Fate, Id, Item, Time }
 import ./spans { Span, Spans }
+import ./thinning { Candidate, Shortage, Thinner }
 
 // Where an item stands in line: earliest deadline first, and then first come, first served.
 pub type Place = (Time, Id)
@@ -14,8 +15,21 @@ pub data Entry { item: Item, unconfirmed: Spans, place: Place }
 // Whether the shore has confirmed any of it.
 pub fn Entry.is_started(self) -> Bool { @unconfirmed.byte_count() < @item.size }
 
+// Returns what the thinner needs to know of an item, or none if it mustn't be thinned. One that's
+// started is spared, since the link has already been spent on it.
+pub fn Entry.candidate(self, id: Id) -> Candidate? {
+  reading = try @item.reading
+  if @item.is_essential or @item.is_urgent or @is_started() { return none }
+  Candidate {
+    id,
+    series: (@item.team, reading.series),
+    taken_at: reading.taken_at,
+    size: @item.size,
+  }
+}
+
 // How many items have met each fate.
-pub data Counts { delivered: Int = 0, replaced: Int = 0, expired: Int = 0 }
+pub data Counts { delivered: Int = 0, replaced: Int = 0, expired: Int = 0, thinned: Int = 0 }
 
 pub type Ledger {
   pub readonly waiting: Map<Id, Entry> = Map(),
@@ -27,15 +41,26 @@ pub type Ledger {
   pub readonly counts: Counts = Counts {},
   // An index of the waiting items, with the next to expire first.
   deadlines: SortedSet<(Time, Id)> = SortedSet.new(),
+  // An index of the waiting items that may be thinned.
+  thinner: Thinner = Thinner.new(),
 }
   // **Accounted for.**
-  claim @accepted == @waiting.size + @counts.delivered + @counts.replaced + @counts.expired
+  claim @accepted
+    == @waiting.size + @counts.delivered + @counts.replaced + @counts.expired + @counts.thinned
   claim @waiting_bytes == @waiting.values().sum(entry => entry.item.size)
   claim every id, entry in @waiting { 1 <= id <= @accepted and entry.item.size >= 1 }
   claim every id, departure in @departed {
     departure.id == id and 1 <= id <= @accepted and not @waiting.has(id)
   }
+  // **Never thinned.**
+  claim every _, departure in @departed {
+    if departure.fate == :thinned { is_routine_reading(departure.item) }
+  }
   claim every pub method except [collect] { @follows(old self) }
+
+pub spec fn is_routine_reading(item: Item) -> Bool {
+  item.reading is not none and not item.is_essential and not item.is_urgent
+}
 
 // Whether this byte of this item still has to be sent.
 pub spec fn Ledger.owes(self, id: Id, byte: Int) -> Bool {
@@ -76,17 +101,33 @@ pub fn Ledger.new() -> Ledger { Ledger {} }
 // The waiting item that this one would replace.
 pub fn Ledger.replaced_by(self, item: Item) -> read Entry? { @waiting.get(try item.replaces) }
 
+// Whether the item would fit if it took the place of any that it replaces, and every reading that
+// can be thinned was.
+pub fn Ledger.can_fit(self, item: Item, max_bytes: Int, max_items: Int) -> Bool {
+  var bytes = @waiting_bytes - @thinner.bytes + item.size
+  var count = @waiting.size - @thinner.count + 1
+  if item.replaces is some(id)
+      and @waiting.get(id) is some(outdated)
+      and outdated.candidate(id) is none {
+    bytes -= outdated.item.size
+    count -= 1
+  }
+
+  bytes <= max_bytes and count <= max_items
+}
+
 // Adds an item, and retires the one that it replaces, if that's still waiting.
 pub fn Ledger.accept(edit self, item: Item) -> Id {
   require 1 <= item.size <= 1 << 56
   claim result == @accepted == old @accepted + 1
-  claim @item_of(result) == item
+  claim @item_of(result) == item or @item_of(result) == Item { ..item, is_essential: true }
   claim every byte: Int { @owes(result, byte) == (0 <= byte < item.size) }
 
   entry = new_entry(@accepted + 1, item, @replaced_by(item))
   if item.replaces is some(outdated) and @waiting.has(outdated) { @retire(outdated, :replaced) }
 
   @accepted += 1
+  if entry.candidate(@accepted) is some(candidate) { @thinner.add(candidate) }
   @waiting[@accepted] = entry
   @waiting_bytes += item.size
   _ = @deadlines.add((item.deadline, @accepted))
@@ -95,6 +136,9 @@ pub fn Ledger.accept(edit self, item: Item) -> Id {
 
 fn new_entry(id: Id, item: Item, outdated: read Entry?) -> Entry {
   var entry = Entry { item, unconfirmed: Spans.whole(item.size), place: (item.deadline, id) }
+
+  // Otherwise essential data could be lost by replacing it and then thinning the replacement.
+  if outdated is some(earlier) and earlier.item.is_essential { entry.item.is_essential = true }
 
   // A report that's renewed often would never reach the front if each version began at the back.
   // Once it has had its turn it does go back, or one too large to finish would block its team.
@@ -117,7 +161,14 @@ pub fn Ledger.confirm(edit self, id: Id, span: Span) -> Int {
   before = @waiting[id].unconfirmed
   after = before.without(span)
   new_bytes = before.byte_count() - after.byte_count()
-  if after.is_empty() { @retire(id, :delivered) } else { @waiting[id].unconfirmed = after }
+  if after.is_empty() {
+    @retire(id, :delivered)
+  } else {
+    // From now on it's started, so it can't be thinned.
+    if @waiting[id].candidate(id) is some(candidate) { @thinner.remove(candidate) }
+    @waiting[id].unconfirmed = after
+  }
+
   new_bytes
 }
 
@@ -128,16 +179,39 @@ pub fn Ledger.expire(edit self, now: Time) {
   while @deadlines.first() is some((deadline, id)) and deadline < now { @retire(id, :expired) }
 }
 
+// Drops readings until what's waiting is within these limits, which `can_fit` has to have allowed.
+pub fn Ledger.thin_to(edit self, max_bytes: Int, max_items: Int) {
+  claim @waiting_bytes <= max_bytes and @waiting.size <= max_items
+  claim @has_shrunk_from(old self)
+  claim if old (@waiting_bytes <= max_bytes and @waiting.size <= max_items) {
+    identical(self, old self)
+  }
+
+  while @waiting_bytes > max_bytes or @waiting.size > max_items {
+    shortage: Shortage = if @waiting_bytes > max_bytes { :bytes } else { :items }
+    id = @thinner.choose(shortage) else panic("can_fit counted on enough readings")
+
+    // The index only proposes, so a fault in it can't cost an essential item.
+    if @waiting[id].candidate(id) is none { panic("the thinner holds only candidates") }
+    @retire(id, :thinned)
+  }
+}
+
 // The one way for an item to leave.
 fn Ledger.retire(edit self, id: Id, fate: Fate) {
+  proved require fate != :thinned
+    or (@waiting.get(id) is some(entry) and is_routine_reading(entry.item))
+
   entry = @waiting.swap_remove(id) else panic("only a waiting item can leave")
   @waiting_bytes -= entry.item.size
   _ = @deadlines.remove((entry.item.deadline, id))
+  if entry.candidate(id) is some(candidate) { @thinner.remove(candidate) }
   @departed[id] = Departure { id, item: entry.item, fate }
   match fate {
     :delivered => @counts.delivered += 1
     :replaced => @counts.replaced += 1
     :expired => @counts.expired += 1
+    :thinned => @counts.thinned += 1
   }
 }
 

@@ -82,10 +82,25 @@ static void test_batch(void) {
   outbox_drop_Outbox(&box);
 }
 
+static void test_thinning(void) {
+  outbox_Outbox box = new_outbox(40);
+  for (int minute = 1; minute <= 5; minute++) {
+    outbox_ReadingOrNone reading = {.is_some = true, .value = {.series = 7, .taken_at = minute}};
+    add(&box, (outbox_Item){.size = 10, .is_essential = minute == 2, .reading = reading});
+  }
+
+  outbox_DepartureList gone = outbox_Outbox_collect(&box);
+  CHECK(gone.size == 1 && gone.data[0].fate == outbox_Fate_thinned);
+  CHECK(gone.data[0].item.reading.value.taken_at == 4);
+  outbox_drop_DepartureList(&gone);
+  outbox_drop_Outbox(&box);
+}
+
 int main(void) {
   test_refusals();
   test_delivery();
   test_expiry();
   test_replacement();
   test_batch();
+  test_thinning();
 }
