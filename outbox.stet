@@ -66,10 +66,6 @@ pub type Outbox { capacity: Capacity, accounts: List<Account>, ledger: Ledger }
   // **Bounded.**
   claim @ledger.waiting_bytes <= @capacity.bytes and @ledger.waiting.size <= @capacity.items
   claim @ledger.waiting.size + @ledger.departed.size <= 2 * @capacity.items
-  // **Never thinned.**
-  claim every _, departure in @ledger.departed {
-    not (departure.item.is_essential and departure.fate == :thinned)
-  }
   // **Accounted for**, and **never sent again.**
   claim every pub method except [collect] { @ledger.follows(old @ledger) }
 

@@ -298,3 +298,11 @@ test "one team's flood of readings doesn't push out another's few" {
   _ = box.add(reading(190, 50, team: 0), 0)
   expect box.collect().all(departure => departure.item.team == 0)
 }
+
+test "a huge reading that's thinned at once doesn't take its series with it" {
+  var box = outbox_of(100)
+  for minute in 0..5 { _ = box.add(reading(10, minute), 0) }
+  _ = box.add(reading(10, 0, team: 1), 0)
+  huge = box.add(reading(95, 5), 0)
+  expect box.fates() == [(huge, :thinned)]
+}

@@ -4,7 +4,7 @@
 import sorted { SortedSet }
 import ./items { Departure, Fate, Id, Item, Time }
 import ./spans { Span, Spans }
-import ./thinning { Candidate, Shortage, Thinner }
+import ./thinning { Candidate, Thinner }
 
 // Where an item stands in line: earliest deadline first, and then first come, first served.
 pub type Place = (Time, Id)
@@ -187,12 +187,16 @@ pub fn Ledger.thin_to(edit self, max_bytes: Int, max_items: Int) {
     identical(self, old self)
   }
 
-  while @waiting_bytes > max_bytes or @waiting.size > max_items {
-    shortage: Shortage = if @waiting_bytes > max_bytes { :bytes } else { :items }
-    id = @thinner.choose(shortage) else panic("can_fit counted on enough readings")
+  if @waiting_bytes <= max_bytes and @waiting.size <= max_items { return }
+
+  dropped = @thinner.shed(@waiting_bytes - max_bytes, @waiting.size - max_items)
+  for at, candidate in dropped {
+    invariant @waiting_bytes == old @waiting_bytes - dropped[..at].sum(other => other.size)
+    invariant @waiting.size == old @waiting.size - at
 
     // The index only proposes, so a fault in it can't cost an essential item.
-    if @waiting[id].candidate(id) is none { panic("the thinner holds only candidates") }
+    id = candidate.id
+    if @waiting[id].candidate(id) != candidate { panic("the thinner holds only candidates") }
     @retire(id, :thinned)
   }
 }
@@ -205,7 +209,10 @@ fn Ledger.retire(edit self, id: Id, fate: Fate) {
   entry = @waiting.swap_remove(id) else panic("only a waiting item can leave")
   @waiting_bytes -= entry.item.size
   _ = @deadlines.remove((entry.item.deadline, id))
-  if entry.candidate(id) is some(candidate) { @thinner.remove(candidate) }
+
+  // The thinner has already let go of what it shed.
+  if fate != :thinned and entry.candidate(id) is some(candidate) { @thinner.remove(candidate) }
+
   @departed[id] = Departure { id, item: entry.item, fate }
   match fate {
     :delivered => @counts.delivered += 1

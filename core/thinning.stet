@@ -12,7 +12,7 @@ pub type SeriesKey = (Int, Int)
 pub data Candidate { id: Id, series: SeriesKey, taken_at: Time, size: Int }
 
 // What the outbox has too little room for.
-pub type Shortage = bytes | items
+type Shortage = bytes | items
 
 pub type Thinner {
   // The totals of all the candidates.
@@ -45,14 +45,48 @@ pub fn Thinner.remove(edit self, candidate: Candidate) {
   @count -= 1
 }
 
+// Removes and returns readings that add up to at least `bytes`, and number at least `count`. There
+// have to be that many. None is returned that the others make unnecessary.
+pub fn Thinner.shed(edit self, bytes: Int, count: Int) -> List<Candidate> {
+  claim result.sum(candidate => candidate.size) >= bytes and result.size >= count
+
+  var chosen = List<Candidate>(), freed = 0
+  while freed < bytes or chosen.size < count {
+    invariant freed == chosen.sum(candidate => candidate.size)
+
+    next = @choose(if freed < bytes { :bytes } else { :items }) else panic("too few readings")
+    @remove(next)
+    chosen.push(next)
+    freed += next.size
+  }
+
+  // A large reading can free enough to spare smaller ones that were chosen before it.
+  var dropped = List<Candidate>()
+  for at, candidate in reverse chosen {
+    invariant freed == chosen[..at].sum(other => other.size) + dropped.sum(other => other.size)
+    invariant freed >= bytes and at + dropped.size >= count
+
+    if freed - candidate.size >= bytes and at + dropped.size >= count {
+      @add(candidate)
+      freed -= candidate.size
+    } else {
+      dropped.push(candidate)
+    }
+  }
+
+  dropped.reverse()
+  dropped
+}
+
 // Returns the reading to drop next, or none if there are no candidates.
-pub fn Thinner.choose(self, shortage: Shortage) -> Id? {
+fn Thinner.choose(self, shortage: Shortage) -> Candidate? {
   (_, key) = match shortage {
     :bytes => try @by_bytes.last()
     :items => try @by_count.last()
   }
 
-  @series[key].least_missed()
+  (taken_at, id, size) = try @series[key].least_missed()
+  Candidate { id, series: key, taken_at, size }
 }
 
 fn Thinner.rank(edit self, key: SeriesKey) {
@@ -67,7 +101,11 @@ fn Thinner.unrank(edit self, key: SeriesKey) {
   _ = @by_count.remove((series.points.size(), key))
 }
 
-type Point = (Time, Id)
+// A reading within its series. Points are ordered by time and then id, and the size just comes
+// along.
+type Point = (Time, Id, Int)
+
+fn Candidate.point(self) -> Point { (@taken_at, @id, @size) }
 
 // The time between two readings, which can be too long for an Int.
 type Gap = i128
@@ -81,12 +119,12 @@ type Series {
 
 // Of equal losses the oldest goes. The two ends stay until nothing is between them, and the newest
 // reading stays longest.
-fn Series.least_missed(self) -> Id? {
-  if @losses.first() is some((_, point)) { point.1 } else { (try @points.first()).1 }
+fn Series.least_missed(self) -> Point? {
+  if @losses.first() is some((_, point)) { point } else { try @points.first() }
 }
 
 fn Series.add(edit self, candidate: Candidate) {
-  point = (candidate.taken_at, candidate.id)
+  point = candidate.point()
   around = @around(point)
   for loss in around.losses_without() { _ = @losses.remove(loss) }
   for loss in around.losses_with(point) { _ = @losses.add(loss) }
@@ -95,7 +133,7 @@ fn Series.add(edit self, candidate: Candidate) {
 }
 
 fn Series.remove(edit self, candidate: Candidate) {
-  point = (candidate.taken_at, candidate.id)
+  point = candidate.point()
   around = @around(point)
   for loss in around.losses_with(point) { _ = @losses.remove(loss) }
   for loss in around.losses_without() { _ = @losses.add(loss) }

@@ -2,13 +2,13 @@ fn at(taken_at: Time, id: Id, series: Int = 0, size: Int = 1) -> Candidate {
   Candidate { id, series: (0, series), taken_at, size }
 }
 
-// Returns the candidates' ids in the order that they're thinned. An id is a position in the list.
+// Returns the candidates' ids in the order that they're thinned.
 fn thinning_order(candidates: [Candidate], shortage: Shortage = :bytes) -> List<Id> {
   var thinner = Thinner.new(), order = List<Id>()
   for candidate in candidates { thinner.add(candidate) }
-  while thinner.choose(shortage) is some(id) {
-    order.push(id)
-    thinner.remove(candidates[id])
+  while thinner.choose(shortage) is some(next) {
+    order.push(next.id)
+    thinner.remove(next)
   }
 
   expect thinner.bytes == 0 and thinner.count == 0 and thinner.series.is_empty()
@@ -41,10 +41,7 @@ test "a long stream leaves no gap over twice the even spacing" {
   for time in 0..total {
     thinner.add(at(time, time))
     kept.push(time)
-    if kept.size > room and thinner.choose(:items) is some(id) {
-      thinner.remove(at(id, id))
-      kept.retain(other => other != id)
-    }
+    for dropped in thinner.shed(0, kept.size - room) { kept.retain(id => id != dropped.id) }
   }
 
   expect kept.size == room and kept.first() == 0 and kept.last() == total - 1
