@@ -1,0 +1,270 @@
+// Runs the outbox beside a slow model that keeps a flag for every byte and has no indexes.
+
+import random
+import ../core/batch { Piece }
+import ../core/items { Fate, Id, Item, Reading }
+import ../core/shares { Team }
+import ../outbox { Capacity, Outbox, Problem, Progress, Totals }
+
+const capacity = Capacity { bytes: 40, items: 8 }
+const teams = [Team { allowance: 3, carry_limit: 9 }, Team { allowance: 1, carry_limit: 4 }]
+
+data Record { id: Id, item: Item, place: (Int, Id), confirmed: List<Bool>, fate: Fate? = none }
+
+fn Record.is_thinnable(self) -> Bool {
+  @item.reading is not none and not (@item.is_urgent or @item.is_essential or @confirmed.has(true))
+}
+
+fn Record.series(self) -> (Int, Int) { (@item.team, @item.reading?.series else 0) }
+
+fn Record.taken_at(self) -> Int { @item.reading?.taken_at else 0 }
+
+fn fits(records: [Record]) -> Bool {
+  records.sum(record => record.item.size) <= capacity.bytes and records.size <= capacity.items
+}
+
+fn next_to_thin(waiting: [Record]) -> Record {
+  is_short_of_bytes = waiting.sum(record => record.item.size) > capacity.bytes
+  thinnable = waiting.filter(record => record.is_thinnable())
+  heaviest = thinnable.max_by(record => {
+    peers = thinnable.filter(peer => peer.series() == record.series())
+    (
+      if is_short_of_bytes { peers.sum(peer => peer.item.size) } else { peers.size },
+      record.series(),
+    )
+  }) else panic("something can be thinned")
+
+  line =
+    thinnable.filter(peer => peer.series() == heaviest.series()).sorted_by(peer => peer.taken_at())
+  if line.size <= 2 { return line[0] }
+  gaps = List.filled_by(line.size - 2, i => line[i + 2].taken_at() - line[i].taken_at())
+  line[1 + (gaps.find_min_by(gap => gap) else panic("there are gaps"))]
+}
+
+type Model { records: List<Record> = [], credits: [Int; 2] = [0, 0], now: Int = 0 }
+
+fn Model.waiting(self) -> List<Record> { @records.filter(record => record.fate is none) }
+
+fn Model.expire(edit self) {
+  for edit record in @records {
+    if record.fate is none and record.item.deadline < @now { record.fate = :expired }
+  }
+}
+
+fn Model.add(edit self, item: Item) -> Id fails Problem {
+  if item.replaces is some(id) {
+    earlier = @records.get(id - 1) else fail :unknown_item
+    if earlier.fate is none and earlier.item.team != item.team { fail :replaces_other_team }
+  }
+
+  @expire()
+  id = @records.size + 1
+  var new = Record {
+    id,
+    item,
+    place: (item.deadline, id),
+    confirmed: List.filled(item.size, false),
+  }
+
+  staying = @waiting().filter(record => item.replaces != record.id and not record.is_thinnable())
+  if not fits(staying + [new]) { fail :full }
+
+  for edit outdated in @records {
+    if item.replaces != outdated.id or outdated.fate is not none { continue }
+    outdated.fate = :replaced
+    if outdated.item.is_essential { new.item.is_essential = true }
+    if not outdated.confirmed.has(true) and outdated.place < new.place {
+      new.place = outdated.place
+    }
+  }
+
+  @records.push(new)
+  @thin()
+  id
+}
+
+fn Model.thin(edit self) {
+  var chosen = List<Id>()
+  while not fits(@waiting()) {
+    id = next_to_thin(@waiting()).id
+    @records[id - 1].fate = :thinned
+    chosen.push(id)
+  }
+
+  for id in chosen.reversed() {
+    if fits(@waiting() + [@records[id - 1]]) { @records[id - 1].fate = none }
+  }
+}
+
+fn Model.confirm(edit self, id: Id, offset: Int, size: Int) -> Progress fails Problem {
+  edit record = @records.get(id - 1) else fail :unknown_item
+  if record.fate is not none { return :already_gone }
+  if offset + size > record.item.size { fail :bad_range }
+
+  for byte in offset..offset + size {
+    if not record.confirmed[byte] and @credits[record.item.team] > 0 {
+      @credits[record.item.team] -= 1
+    }
+
+    record.confirmed[byte] = true
+  }
+
+  if record.confirmed.has(false) { return :partial }
+  record.fate = :delivered
+  :complete
+}
+
+// Every unconfirmed byte of one team's urgent or routine items, in the order that they should go.
+fn Model.line(self, team: Int, is_urgent: Bool) -> List<(Id, Int)> {
+  @waiting()
+    .filter(record => record.item.team == team and record.item.is_urgent == is_urgent)
+    .sorted_by(record => record.place)
+    .flat_map(record => {
+      List
+        .filled_by(record.item.size, byte => (record.id, byte))
+        .filter(((_, byte)) => not record.confirmed[byte])
+    })
+}
+
+fn bytes_of(pieces: [Piece]) -> List<(Id, Int)> {
+  pieces.flat_map(piece => List.filled_by(piece.size, i => (piece.id, piece.offset + i)))
+}
+
+fn Model.check_batch(edit self, batch: [Piece], budget: Int) {
+  @expire()
+  first_share = (budget * 3).ceil_div(4)
+  for team, share in [first_share, budget - first_share] {
+    @credits[team] = min(@credits[team], teams[team].carry_limit) + share
+  }
+
+  // The budget is filled, by urgent bytes as far as they go.
+  urgent = @line(0, true).size + @line(1, true).size
+  routine = @line(0, false).size + @line(1, false).size
+  expect batch.sum(piece => piece.size) == min(budget, urgent + routine)
+  expect bytes_of(batch.filter(piece => piece.is_urgent)).size == min(budget, urgent)
+  expect batch == batch.sorted_by(piece => (not piece.is_urgent, @records[piece.id - 1].place))
+
+  var has_routine_left = [false, false], sent = [0, 0], sent_routine = [0, 0]
+  for team in 0..2 {
+    mine = bytes_of(batch.filter(piece => piece.team == team))
+    line = @line(team, true) + @line(team, false)
+    expect mine == line.first_items(mine.size)
+    sent[team] = mine.size
+    sent_routine[team] = mine.size - @line(team, true).size
+    has_routine_left[team] = mine.size < line.size
+  }
+
+  // No routine byte goes on spare budget while another team has both credit and data left.
+  for team in 0..2 {
+    other = 1 - team
+    if sent_routine[team] > 0 and sent[team] > @credits[team] {
+      expect sent[other] >= @credits[other] or not has_routine_left[other]
+    }
+  }
+}
+
+fn Model.count(self, fate: Fate) -> Int { @records.count(record => record.fate == fate) }
+
+fn Model.check_state(self, box: Outbox) {
+  expect box.totals() == Totals {
+    accepted: @records.size,
+    waiting: @waiting().size,
+    waiting_bytes: @waiting().sum(record => record.item.size),
+    delivered: @count(:delivered),
+    replaced: @count(:replaced),
+    expired: @count(:expired),
+    thinned: @count(:thinned),
+  }
+
+  for record in @waiting() {
+    expect box.unconfirmed_bytes(record.id) == record.confirmed.count(is_set => not is_set)
+  }
+
+  for team in 0..2 {
+    expect box.carry(team) == min(@credits[team], teams[team].carry_limit)
+  }
+}
+
+// Ids are drawn from near the latest, so that most name a waiting item, and a few were never
+// issued.
+fn Model.recent_id(self, edit rng: random.Rng) -> Id { @records.size + 1 - rng.below(9) }
+
+fn Model.random_item(self, edit rng: random.Rng) -> Item {
+  Item {
+    team: rng.below(2),
+    size: 1 + rng.below(if rng.below(8) == 0 { 40 } else { 7 }),
+    deadline: @now + rng.below(20),
+    is_urgent: rng.below(8) == 0,
+    is_essential: rng.below(8) == 0,
+    reading: if rng.below(5) > 0 {
+      Reading { series: rng.below(2), taken_at: rng.below(30) }
+    } else {
+      none
+    },
+    replaces: if rng.below(5) == 0 { @recent_id(edit rng) } else { none },
+  }
+}
+
+type Outcome<T> = ok(T) | refused(Problem)
+
+fn outcome<T: Owned>(call: fn() -> T fails Problem) -> Outcome<T> {
+  :ok(call() catch problem { return :refused(problem) })
+}
+
+fn Model.confirm_in_both(edit self, edit box: Outbox, id: Id, offset: Int, size: Int) {
+  expect outcome(() => box.confirm(id, offset, size)) == outcome(() => @confirm(id, offset, size))
+}
+
+fn Model.take_step(edit self, edit box: Outbox, edit rng: random.Rng) {
+  match rng.below(12) {
+    0 => {
+      budget = rng.below(25)
+      batch = box.plan(budget, @now)
+      @check_batch(batch, budget)
+      for piece in batch {
+        if rng.below(3) > 0 {
+          @confirm_in_both(edit box, piece.id, piece.offset, piece.size)
+        }
+      }
+    }
+    1 => @confirm_in_both(edit box, @recent_id(edit rng), rng.below(5), 1 + rng.below(3))
+    2 => @now += rng.below(6) - 1  // A clock can be set back.
+    3 => {
+      box.expire(@now)
+      @expire()
+    }
+    else => {
+      item = @random_item(edit rng)
+      expect outcome(() => box.add(item, @now)) == outcome(() => @add(item))
+    }
+  }
+}
+
+// Returns the totals after a random run, in which the outbox has to agree with the model.
+fn run(seed: u64, steps: Int) -> Totals {
+  var rng = random.new(seed), model = Model {}, box = Outbox.new(capacity, teams)
+  var reported = Set<Id>()
+  for _ in 0..steps {
+    model.take_step(edit box, edit rng)
+    model.check_state(box)
+    for departure in box.collect() {
+      record = model.records[departure.id - 1]
+      expect record.fate == departure.fate and record.item == departure.item
+      expect not reported.has(departure.id)
+      reported.add(departure.id)
+    }
+
+    expect reported.size + model.waiting().size == model.records.size
+  }
+
+  box.totals()
+}
+
+test "the outbox agrees with the model" (seed: u64) { _ = run(seed, 80) }
+
+test "a long run agrees with the model, and meets every fate" {
+  totals = run(1, 3000)
+  for count in [totals.delivered, totals.replaced, totals.expired, totals.thinned] {
+    expect count > 50
+  }
+}
