@@ -1,6 +1,8 @@
 // A bounded outbox for a ship's satellite link. The daemon that calls it keeps the radio, the clock
 // and the payload files, and the outbox decides what to keep and what to send.
 
+import bytes { Bytes }
+import crc
 import ./core/batch { Piece }
 import ./core/items { Departure, Id, Item, Time }
 import ./core/ledger { Ledger }
@@ -41,6 +43,8 @@ pub type Problem =
   | bad_range
   // The budget isn't from 0 to max_bytes.
   | bad_budget
+  // The bytes aren't a whole snapshot, as `save` wrote it.
+  | bad_snapshot
 
 // What a confirmation meant for its item.
 pub type Progress =
@@ -206,4 +210,45 @@ export fn Outbox.totals(self) -> Totals {
     expired: @ledger.counts.expired,
     thinned: @ledger.counts.thinned,
   }
+}
+
+data Snapshot { capacity: Capacity, accounts: List<Account>, ledger: Ledger }
+
+Snapshot is Bytes { is_saved = true }
+
+const checksum_size = 4
+
+// Returns the whole state as bytes, for the daemon to store so that it survives a restart.
+export fn Outbox.save(self) -> List<u8> {
+  var saved = bytes.encode(Snapshot { capacity: @capacity, accounts: @accounts, ledger: @ledger })
+  saved.put_le32(crc.crc32c(0, saved))
+  saved
+}
+
+// Returns the outbox as it was when `save` was called, with its settings and uncollected
+// departures.
+export fn Outbox.restore(saved: [u8]) -> Outbox fails Problem {
+  end = saved.size - checksum_size
+  checksum = saved.le32(end) else fail :bad_snapshot
+  if checksum != crc.crc32c(0, saved[..end]) { fail :bad_snapshot }
+
+  var snapshot = bytes.try_decode<Snapshot>(saved[..end]) else fail :bad_snapshot
+  if not snapshot.is_valid() { fail :bad_snapshot }
+  snapshot.ledger.build_indexes()
+  Outbox { capacity: snapshot.capacity, accounts: snapshot.accounts, ledger: snapshot.ledger }
+}
+
+// Decoding has tested the ledger's own claims. This tests the rest of what the outbox relies on.
+fn Snapshot.is_valid(self) -> Bool {
+  @capacity.is_valid()
+    and @ledger.waiting_bytes <= @capacity.bytes
+    and @ledger.waiting.size <= @capacity.items
+    and @ledger.waiting.size + @ledger.departed.size <= 2 * @capacity.items
+    and not @accounts.is_empty()
+    and @accounts.all(
+      account => is_valid_team(account.team) and 0 <= account.credit <= 2 * max_bytes
+    )
+    and @ledger.waiting.all((_, entry) => {
+      0 <= entry.item.team < @accounts.size and entry.unconfirmed.is_remainder_of(entry.item.size)
+    })
 }

@@ -306,3 +306,47 @@ test "a huge reading that's thinned at once doesn't take its series with it" {
   huge = box.add(reading(95, 5), 0)
   expect box.fates() == [(huge, :thinned)]
 }
+
+// An outbox with a partly delivered item, readings, a carry and an uncollected departure.
+fn busy_outbox() -> Outbox {
+  var box = outbox_of(100)
+  _ = box.add(report(40, deadline: 9), 0)
+  for minute in 0..7 { _ = box.add(reading(10, minute, team: 1), 0) }
+  _ = box.plan(20, 0)
+  _ = box.confirm(1, 5, 5)
+  box
+}
+
+test "a restored outbox carries on where the saved one was" {
+  var box = Outbox.restore(busy_outbox().save())
+  expect box.totals() == busy_outbox().totals() and box.carry(0) == 5 and box.carry(1) == 10
+  expect box.offer(100).first_items(2) == [(1, 0, 5), (1, 10, 30)]
+  expect box.add(report(50), 10) == 9
+  expect box.fates() == [(3, :thinned), (1, :expired), (5, :thinned)]
+}
+
+test "a snapshot that's cut short or has a flipped bit is refused" {
+  saved = busy_outbox().save()
+  for at in 0..saved.size {
+    var flipped = copy saved
+    flipped[at] ^= 1 << (at % 8)
+    expect Outbox.restore(flipped) fails :bad_snapshot
+    expect Outbox.restore(saved[..at]) fails :bad_snapshot
+  }
+}
+
+test "a wrong snapshot with a right checksum is refused, or else is safe to use" {
+  saved = busy_outbox().save()
+  for at in 0..saved.size - checksum_size {
+    for value in [0, 1, 2, 23, 32, 96, 224] {
+      var wrong = copy saved[..saved.size - checksum_size]
+      wrong[at] = u8(value)
+      wrong.put_le32(crc.crc32c(0, wrong))
+
+      var box = Outbox.restore(wrong) catch :bad_snapshot { continue }
+      _ = box.add(report(1), 0) catch _ { 0 }
+      _ = box.send(1000)
+      expect box.totals().waiting == 0
+    }
+  }
+}

@@ -1,6 +1,7 @@
 // The record of every item that was accepted. Only this module can change it, so its claims hold
 // whatever the rest of the library does.
 
+import bytes { Bytes }
 import sorted { SortedSet }
 import ./items { Departure, Fate, Id, Item, Time }
 import ./spans { Span, Spans }
@@ -58,6 +59,12 @@ pub type Ledger {
   }
   claim every pub method except [collect] { @follows(old self) }
 
+// The indexes aren't saved, so call `build_indexes` on a Ledger that was read.
+pub Ledger is Bytes {
+  skip deadlines
+  skip thinner
+}
+
 pub spec fn is_routine_reading(item: Item) -> Bool {
   item.reading is not none and not item.is_essential and not item.is_urgent
 }
@@ -97,6 +104,19 @@ pub spec fn Ledger.has_shrunk_from(self, earlier: Ledger) -> Bool {
 }
 
 pub fn Ledger.new() -> Ledger { Ledger {} }
+
+pub fn Ledger.build_indexes(edit self) {
+  claim identical(self, Ledger { ..old self, deadlines: @deadlines, thinner: @thinner })
+
+  var deadlines = SortedSet<(Time, Id)>.new(), thinner = Thinner.new()
+  for id, entry in @waiting {
+    _ = deadlines.add((entry.item.deadline, id))
+    if entry.candidate(id) is some(candidate) { thinner.add(candidate) }
+  }
+
+  @deadlines = deadlines
+  @thinner = thinner
+}
 
 // The waiting item that this one would replace.
 pub fn Ledger.replaced_by(self, item: Item) -> read Entry? { @waiting.get(try item.replaces) }

@@ -216,7 +216,7 @@ fn Model.confirm_in_both(edit self, edit box: Outbox, id: Id, offset: Int, size:
 }
 
 fn Model.take_step(edit self, edit box: Outbox, edit rng: random.Rng) {
-  match rng.below(12) {
+  match rng.below(13) {
     0 => {
       budget = rng.below(25)
       batch = box.plan(budget, @now)
@@ -233,6 +233,7 @@ fn Model.take_step(edit self, edit box: Outbox, edit rng: random.Rng) {
       box.expire(@now)
       @expire()
     }
+    4 => box = Outbox.restore(box.save())
     else => {
       item = @random_item(edit rng)
       expect outcome(() => box.add(item, @now)) == outcome(() => @add(item))

@@ -96,6 +96,23 @@ static void test_thinning(void) {
   outbox_drop_Outbox(&box);
 }
 
+static void test_restart(void) {
+  outbox_Outbox box = new_outbox(100);
+  int64_t id = add(&box, (outbox_Item){.size = 60});
+  outbox_Outbox_confirm(&box, id, 0, 25);
+  outbox_U8List saved = outbox_Outbox_save(&box);
+  outbox_drop_Outbox(&box);
+
+  outbox_OutboxOrProblem torn = outbox_Outbox_restore((outbox_Bytes){saved.data, saved.size - 1});
+  CHECK(torn.kind == outbox_OutboxOrProblem_failed && torn.failed == outbox_Problem_bad_snapshot);
+
+  outbox_OutboxOrProblem whole = outbox_Outbox_restore((outbox_Bytes){saved.data, saved.size});
+  outbox_drop_U8List(&saved);
+  CHECK(whole.kind == outbox_OutboxOrProblem_ok);
+  CHECK(outbox_Outbox_unconfirmed_bytes(&whole.ok, id).value == 35);
+  outbox_drop_Outbox(&whole.ok);
+}
+
 int main(void) {
   test_refusals();
   test_delivery();
@@ -103,4 +120,5 @@ int main(void) {
   test_replacement();
   test_batch();
   test_thinning();
+  test_restart();
 }
