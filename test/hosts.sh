@@ -12,3 +12,4 @@ run() {
 }
 
 run api_test
+run cruise
