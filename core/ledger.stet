@@ -14,7 +14,7 @@ pub type Place = (Time, Id)
 pub data Entry { item: Item, unconfirmed: Spans, place: Place }
 
 // Whether the shore has confirmed any of it.
-pub fn Entry.is_started(self) -> Bool { @unconfirmed.byte_count() < @item.size }
+pub fn Entry.is_started(self) -> Bool { not @unconfirmed.is_whole(@item.size) }
 
 // Returns what the thinner needs to know of an item, or none if it mustn't be thinned. One that's
 // started is spared, since the link has already been spent on it.
@@ -178,17 +178,11 @@ pub fn Ledger.confirm(edit self, id: Id, span: Span) -> Int {
     }
   }
 
-  before = @waiting[id].unconfirmed
-  after = before.without(span)
-  new_bytes = before.byte_count() - after.byte_count()
-  if after.is_empty() {
-    @retire(id, :delivered)
-  } else {
-    // From now on it's started, so it can't be thinned.
-    if @waiting[id].candidate(id) is some(candidate) { @thinner.remove(candidate) }
-    @waiting[id].unconfirmed = after
-  }
+  // From now on it's started, so it can't be thinned.
+  if @waiting[id].candidate(id) is some(candidate) { @thinner.remove(candidate) }
 
+  new_bytes = @waiting[id].unconfirmed.remove(span)
+  if @waiting[id].unconfirmed.is_empty() { @retire(id, :delivered) }
   new_bytes
 }
 

@@ -4,12 +4,16 @@ set -eu
 
 stet build --lib c outbox.stet -o dist/c
 
-# The sanitizers catch a result that's freed twice, or never.
+# Takes a program's name, and then any flags to compile it with.
 run() {
-  cc -O2 -Wall -Wextra -Werror -fsanitize=address,undefined -fno-sanitize-recover=all \
-    -iquote dist/c "hosts/c/$1.c" dist/c/outbox_rt.c dist/c/liboutbox.a -pthread -o "dist/$1"
-  "dist/$1"
+  name=$1
+  shift
+  cc -O2 -Wall -Wextra -Werror "$@" -iquote dist/c "hosts/c/$name.c" dist/c/outbox_rt.c \
+    dist/c/liboutbox.a -pthread -o "dist/$name"
+  "dist/$name"
 }
 
-run api_test
-run cruise
+# The sanitizers catch a result that's freed twice, or never.
+run api_test -fsanitize=address,undefined -fno-sanitize-recover=all
+run cruise -fsanitize=address,undefined -fno-sanitize-recover=all
+run load_test

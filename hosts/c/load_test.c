@@ -1,0 +1,107 @@
+// Runs each call on a large outbox that's always full, and prints how long it takes. The number of
+// items that it holds is the first argument.
+#include <time.h>
+#include "check.h"
+#include "outbox.h"
+
+enum { TEAMS = 50, READING_BYTES = 100 };
+
+static outbox_Outbox box;
+
+static void lap(const char *what) {
+  static clock_t last;
+  if (what) printf("  %6.2f s  %s\n", (double)(clock() - last) / CLOCKS_PER_SEC, what);
+  last = clock();
+}
+
+static int64_t add(outbox_Item item) {
+  outbox_IntOrProblem added = outbox_Outbox_add(&box, &item, 0);
+  CHECK(added.kind == outbox_IntOrProblem_ok);
+
+  outbox_DepartureList gone = outbox_Outbox_collect(&box);
+  outbox_drop_DepartureList(&gone);
+  return added.ok;
+}
+
+static void add_readings(int64_t from, int64_t to, int64_t series_count) {
+  for (int64_t time = from; time < to; time++) {
+    int64_t series = time % series_count;
+    add((outbox_Item){.team = series % TEAMS, .size = READING_BYTES, .deadline = time,
+                      .reading = {.is_some = true, .value = {.series = series, .taken_at = time}}});
+  }
+}
+
+static void send_batch(int64_t budget) {
+  outbox_PieceList batch = outbox_Outbox_plan(&box, budget, 0).ok;
+  lap("plan a batch");
+
+  for (size_t i = 0; i < batch.size; i++) {
+    outbox_Piece piece = batch.data[i];
+    CHECK(outbox_Outbox_confirm(&box, piece.id, piece.offset, piece.size).kind == outbox_ProgressOrProblem_ok);
+    budget -= piece.size;
+  }
+
+  CHECK(budget == 0);
+  outbox_drop_PieceList(&batch);
+  lap("confirm a tenth of the outbox");
+}
+
+static void restart(void) {
+  outbox_U8List saved = outbox_Outbox_save(&box);
+  outbox_drop_Outbox(&box);
+  lap("save");
+
+  outbox_OutboxOrProblem restored = outbox_Outbox_restore((outbox_Bytes){saved.data, saved.size});
+  CHECK(restored.kind == outbox_OutboxOrProblem_ok);
+  box = restored.ok;
+  outbox_drop_U8List(&saved);
+  lap("restore");
+}
+
+// Confirms every other packet of a large file, and then the rest.
+static void fragment(int64_t id, int64_t packets) {
+  for (int first = 0; first < 2; first++) {
+    for (int64_t packet = first; packet < packets; packet += 2) {
+      outbox_Outbox_confirm(&box, id, packet * READING_BYTES, READING_BYTES);
+    }
+  }
+
+  CHECK(!outbox_Outbox_unconfirmed_bytes(&box, id).is_some);
+  lap("confirm that item in packets, with every other one lost at first");
+}
+
+static void run(int64_t items, int64_t series_count) {
+  printf("%lld items in %lld series\n", (long long)items, (long long)series_count);
+  outbox_Team teams[TEAMS];
+  for (int team = 0; team < TEAMS; team++) teams[team] = (outbox_Team){.allowance = 1 + team, .carry_limit = 1000};
+  outbox_Capacity capacity = {.bytes = items * READING_BYTES, .items = items};
+  box = outbox_Outbox_new(&capacity, (outbox_TeamSlice){teams, TEAMS}).ok;
+  lap(NULL);
+
+  add_readings(0, items, series_count);
+  lap("fill");
+  add_readings(items, 2 * items, series_count);
+  CHECK(outbox_Outbox_totals(&box).thinned == items);
+  lap("add as many again, thinning one for each");
+
+  restart();
+  send_batch(capacity.bytes / 10);
+
+  int64_t large = add((outbox_Item){.size = items / 2 * READING_BYTES});
+  lap("add an item of half the outbox");
+  fragment(large, items / 2);
+
+  outbox_Outbox_expire(&box, INT64_MAX);
+  lap("expire the rest");
+  outbox_Totals totals = outbox_Outbox_totals(&box);
+  CHECK(totals.waiting == 0 && totals.waiting_bytes == 0);
+  CHECK(totals.delivered + totals.expired + totals.thinned == 2 * items + 1);
+  outbox_drop_Outbox(&box);
+}
+
+int main(int argc, char **argv) {
+  int64_t items = argc > 1 ? atoll(argv[1]) : 100000;
+  run(items, 1);
+  run(items, 1000);
+  run(items, items);
+}
