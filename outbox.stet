@@ -70,8 +70,10 @@ pub type Outbox { capacity: Capacity, accounts: List<Account>, ledger: Ledger }
   // **Bounded.**
   claim @ledger.waiting_bytes <= @capacity.bytes and @ledger.waiting.size <= @capacity.items
   claim @ledger.waiting.size + @ledger.departed.size <= 2 * @capacity.items
+  claim every pub method { @capacity == old @capacity }
   // **Accounted for**, and **never sent again.**
   claim every pub method except [collect] { @ledger.follows(old @ledger) }
+  claim every pub method except [confirm] { @ledger.has_no_new_deliveries(old @ledger) }
 
 export fn Outbox.new(capacity: Capacity, teams: [Team]) -> Outbox fails Problem {
   claim if succeeds { result.capacity == capacity }

@@ -58,6 +58,7 @@ pub type Ledger {
     if departure.fate == :thinned { is_routine_reading(departure.item) }
   }
   claim every pub method except [collect] { @follows(old self) }
+  claim every pub method except [confirm] { @has_no_new_deliveries(old self) }
 
 // The indexes aren't saved, so call `build_indexes` on a Ledger that was read.
 pub Ledger is Bytes {
@@ -93,6 +94,13 @@ pub spec fn Ledger.follows(self, earlier: Ledger) -> Bool {
         if id <= earlier.accepted and @owes(id, byte) { earlier.owes(id, byte) }
       }
     }
+}
+
+// Whether every item that's marked as delivered was so before.
+pub spec fn Ledger.has_no_new_deliveries(self, earlier: Ledger) -> Bool {
+  @counts.delivered == earlier.counts.delivered and every id, departure in @departed {
+    departure.fate != :delivered or earlier.departed.has(id)
+  }
 }
 
 // Whether nothing was added, and the items that left are among the departures.
