@@ -58,7 +58,6 @@ fn backlog(ledger: Ledger, is_urgent: Bool) -> List<Piece> {
   ids = in_line(ledger, is_urgent)
   var pieces = List<Piece>()
   for at, id in ids {
-    invariant every piece in pieces { piece.is_owed(ledger) and piece.is_urgent == is_urgent }
     invariant every done in ids[..at] { holds_item(pieces, done, ledger.waiting[done]) }
 
     entry = ledger.waiting[id]

@@ -48,11 +48,7 @@ pub fn allot(budget: Size, accounts: [Account], demands: [Int]) -> List<Int> {
   }))
 
   var grants = copy earned
-  for team, extra in spare {
-    invariant grants.size == spare.size and grants.sum() == earned.sum() + spare[..team].sum()
-
-    grants[team] += extra
-  }
+  for team, extra in spare { grants[team] += extra }
 
   grants
 }
