@@ -73,7 +73,7 @@ pub type Outbox { capacity: Capacity, accounts: List<Account>, ledger: Ledger }
   claim every pub method { @capacity == old @capacity }
   // **Accounted for**, and **never sent again.**
   claim every pub method except [collect] { @ledger.follows(old @ledger) }
-  claim every pub method except [confirm] { @ledger.has_no_new_deliveries(old @ledger) }
+  claim every pub method except [confirm] { @ledger.confirms_nothing_since(old @ledger) }
 
 export fn Outbox.new(capacity: Capacity, teams: [Team]) -> Outbox fails Problem {
   claim if succeeds { result.capacity == capacity }

@@ -58,7 +58,7 @@ pub type Ledger {
     if departure.fate == :thinned { is_routine_reading(departure.item) }
   }
   claim every pub method except [collect] { @follows(old self) }
-  claim every pub method except [confirm] { @has_no_new_deliveries(old self) }
+  claim every pub method except [confirm] { @confirms_nothing_since(old self) }
 
 // The indexes aren't saved, so call `build_indexes` on a Ledger that was read.
 pub Ledger is Bytes {
@@ -96,11 +96,19 @@ pub spec fn Ledger.follows(self, earlier: Ledger) -> Bool {
     }
 }
 
-// Whether every item that's marked as delivered was so before.
-pub spec fn Ledger.has_no_new_deliveries(self, earlier: Ledger) -> Bool {
-  @counts.delivered == earlier.counts.delivered and every id, departure in @departed {
-    departure.fate != :delivered or earlier.departed.has(id)
-  }
+// Whether no item has been marked as delivered since then, and no byte as confirmed.
+pub spec fn Ledger.confirms_nothing_since(self, earlier: Ledger) -> Bool {
+  @counts.delivered == earlier.counts.delivered
+    and (every id, departure in @departed {
+      departure.fate != :delivered or earlier.departed.has(id)
+    })
+    and every id, entry in @waiting {
+      if id <= earlier.accepted {
+        earlier.waiting.get(id) == entry
+      } else {
+        every byte: Int { entry.unconfirmed.has(byte) == (0 <= byte < entry.item.size) }
+      }
+    }
 }
 
 // Whether nothing was added, and the items that left are among the departures.
