@@ -21,3 +21,27 @@
    thinned, and it's only delivered once every byte of it is confirmed.
 6. The outbox never holds more bytes or items than it was set up for.
 7. Busy teams share the link by their allowances, and none carries forward more than its limit.
+
+## Other rules
+- An item can be sent until its deadline, inclusive. It expires at the first `add`, `plan` or
+  `expire` with a later time, even if it's partly delivered. Setting the clock back doesn't undo that.
+- A confirmation for an item that has left changes nothing, and costs its team nothing.
+- An item takes its full size out of the capacity until it leaves. An empty item is refused.
+- A new item is refused as `full` only if it wouldn't fit with every thinnable reading gone. That
+  thins and replaces nothing.
+- An item can only replace one of its own team's, while that one waits. It does so even if the old
+  one is partly delivered. If the old one has left, the new one is simply added, so name the latest
+  version: replacement doesn't follow a chain.
+- What replaces a waiting essential item is essential too. It doesn't inherit urgency.
+- A replacement keeps the old item's place in line if that's earlier and none of it was confirmed.
+- A reading isn't thinned once any of it is confirmed. Planning it doesn't protect it.
+- Thinning takes from the series with the most thinnable bytes, or the most thinnable readings if
+  it's the count of items that's short. Of equal series, the highest team and number goes first.
+- Within a series it drops the reading that leaves the shortest gap, and the oldest on a tie. The
+  first and last go only when nothing is between them. Readings that can't be thinned aren't counted
+  as neighbors.
+- No reading is thinned that would fit in the room that's left afterward.
+- When the teams' credits (share plus carry) add up to more than the budget, it's divided in
+  proportion to credit. Spare bytes go by allowance. A team never owes for spare or urgent bytes.
+- Shares are rounded up in the order of the teams, so the last can be a few bytes short.
+- The capacity and the teams are fixed when the outbox is made, and a snapshot keeps them.

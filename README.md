@@ -1,3 +1,110 @@
 # Ship To Shore Outbox
-A bounded outbox for a research ship's satellite link, as a library for a daemon written in C.
-SPEC.md says what it's for, and NOTES.md lists the rules that it has to keep.
+A bounded outbox for a research ship's satellite link, as a library for a daemon written in C. The
+daemon keeps the radio, the clock and the payload files. The library keeps the queue: it replaces
+outdated reports, thins routine readings evenly when space runs short, remembers which bytes the
+shore has confirmed, and shares each byte budget among the science teams.
+
+## Using it
+Save this as first.c.
+```c
+#include <stdio.h>
+#include "outbox.h"
+
+int main(void) {
+  outbox_Team teams[] = {{.allowance = 300, .carry_limit = 600}, {.allowance = 100, .carry_limit = 200}};
+  outbox_Capacity capacity = {.bytes = 1000000, .items = 1000};
+  outbox_OutboxOrProblem made = outbox_Outbox_new(&capacity, (outbox_TeamSlice){teams, 2});
+  if (made.kind != outbox_OutboxOrProblem_ok) return 1;
+  outbox_Outbox *box = &made.ok;
+
+  int64_t now = 0;
+  outbox_Item items[] = {
+    {.team = 0, .size = 5000, .deadline = now + 3600},
+    {.team = 1, .size = 5000, .deadline = now + 3600},
+    {.team = 1, .size = 40, .deadline = now + 60, .is_urgent = true},
+  };
+  for (int i = 0; i < 3; i++) {
+    if (outbox_Outbox_add(box, &items[i], now).kind != outbox_IntOrProblem_ok) return 1;
+  }
+
+  outbox_PieceListOrProblem batch = outbox_Outbox_plan(box, 400, now);
+  if (batch.kind != outbox_PieceListOrProblem_ok) return 1;
+  for (size_t i = 0; i < batch.ok.size; i++) {
+    outbox_Piece piece = batch.ok.data[i];
+    printf("send %lld bytes of item %lld\n", (long long)piece.size, (long long)piece.id);
+    // Once the shore has acknowledged them:
+    outbox_Outbox_confirm(box, piece.id, piece.offset, piece.size);
+  }
+  outbox_drop_PieceList(&batch.ok);
+
+  outbox_DepartureList gone = outbox_Outbox_collect(box);
+  for (size_t i = 0; i < gone.size; i++) printf("delete item %lld\n", (long long)gone.data[i].id);
+  outbox_drop_DepartureList(&gone);
+  outbox_drop_Outbox(box);
+}
+```
+```sh
+stet release outbox.stet --lib c -o out
+cc -O2 -iquote out first.c out/outbox_rt.c out/liboutbox.a -pthread -o out/first && out/first
+```
+```text
+send 40 bytes of item 3
+send 300 bytes of item 1
+send 60 bytes of item 2
+delete item 3
+```
+hosts/c/cruise.c is a fuller daemon on a simulated cruise, and builds the same way. out/outbox.h
+describes every type and call.
+
+| `outbox_Outbox_…` | What it does |
+|-|-|
+| `new` | Makes an outbox with a capacity and a list of teams |
+| `add` | Registers an item and returns its id. Give it a `reading` to let it be thinned |
+| `plan` | Returns the pieces to send for a budget: urgent first, then earliest deadline first |
+| `confirm` | Records bytes that the shore has, in any order |
+| `collect` | Returns each item that has left, once, as delivered, replaced, expired or thinned |
+| `expire` | Expires overdue items. `add` and `plan` do this too |
+| `totals`, `unconfirmed_bytes`, `carry` | Report on the outbox, an item and a team |
+| `save`, `restore` | Turn the whole state into checksummed bytes, and back |
+
+- **Sharing.** Each budget is divided in proportion to the allowances. A team pays for the bytes that
+  are confirmed, and carries the rest of its share forward, up to its limit. What it can't use goes
+  to the others. A budget counts payload only, so subtract the radio's framing first.
+- **One batch at a time.** `plan` offers again whatever isn't confirmed, so pass on a batch's
+  acknowledgments before planning the next. On a lossy link, split a window into several batches, so
+  that gaps are filled before the item is replaced.
+- **Collect regularly.** `add` is refused while `capacity.items` departures are uncollected.
+- **Restarts.** A restored outbox knows nothing after its snapshot: it sends later-confirmed bytes
+  again, and reuses later ids. So store a snapshot before sending new items or deleting files.
+- **Errors.** A bad number gives an `outbox_Problem`. Running out of memory aborts the process,
+  unless the call is in `outbox_TRY`. Use an outbox from one thread at a time.
+
+NOTES.md has the finer rules, and the questions that the spec leaves open.
+
+## What's proved
+These hold for every call that returns. That they carry over a `save` and a `restore` is only tested.
+- A batch never holds more bytes than its budget.
+- A batch holds only bytes of waiting items that haven't been confirmed, and a confirmed byte stays
+  confirmed.
+- Urgent pieces come first, and a batch has a routine piece only if it has every unconfirmed urgent
+  byte.
+- Every accepted item is waiting, or is reported by `collect` once with one fate. The counts of
+  waiting, delivered, replaced, expired and thinned items add up to the number accepted. An item is
+  only delivered once all of its bytes are confirmed.
+- The waiting items never exceed the capacity, in bytes or in number.
+
+## What's checked at run time
+Essential and urgent items, and any that aren't readings, are never thinned. An index proposes what
+to thin, and each proposal is checked on every call, so a fault in the index would abort the call
+rather than drop such an item. It's proved that nothing is thinned without that check.
+
+## What's only tested
+- That a batch uses all the budget it can, has no byte twice, and goes by deadline.
+- The teams' shares and carries.
+- Which items are refused, replaced, expired or thinned, and that thinning is even.
+- That a restored outbox behaves like the saved one, and a damaged snapshot is refused.
+- That no call aborts, and the C interface itself.
+
+Most of those are compared with a byte-by-byte model over random runs, in tests/model.tests.
+hosts/c/load_test.c times each call. With a million items waiting, an `add` that thins takes under
+10 µs, `plan` about half a second, and the process peaks near 700 MB while saving and restoring.

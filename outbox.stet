@@ -121,9 +121,8 @@ export fn Outbox.add(edit self, item: Item, now: Time) -> Id fails Problem {
 
 fn Outbox.has_issued(self, id: Id) -> Bool { 1 <= id <= @ledger.accepted }
 
-// Begins a satellite window. Overdue items expire, each team gets its share of `budget`, and the
-// result is the pieces to send, in order. Whatever isn't confirmed is offered again by a later
-// call.
+// Returns the next batch: the pieces to send, in order. Overdue items expire first, and each team
+// gets its share of `budget`. Whatever isn't confirmed is offered again by a later call.
 export fn Outbox.plan(edit self, budget: Int, now: Time) -> List<Piece> fails Problem {
   claim succeeds == (0 <= budget <= max_bytes)
 
