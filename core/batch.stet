@@ -92,6 +92,9 @@ fn pieces_of(id: Id, entry: Entry) -> List<Piece> {
 }
 
 fn piece_of(id: Id, entry: Entry, run: Span) -> Piece {
+  // `holds_item` relies on this, to mean the whole run.
+  claim result.id == id and result.offset == run.start and result.offset + result.size == run.end
+
   Piece {
     id,
     team: entry.item.team,
