@@ -192,7 +192,8 @@ export fn Outbox.collect(edit self) -> List<Departure> {
 
 // Returns how many of an item's bytes the shore has yet to confirm, or none if it isn't waiting.
 export fn Outbox.unconfirmed_bytes(self, id: Id) -> Int? {
-  @ledger.waiting.get(id).map(entry => entry.unconfirmed.byte_count())
+  entry = try @ledger.waiting.get(id)
+  entry.unconfirmed.byte_count()
 }
 
 // Returns the unused bytes that a team would carry into the next batch, or none for an unknown
