@@ -325,6 +325,34 @@ test "a restored outbox carries on where the saved one was" {
   expect box.fates() == [(3, :thinned), (1, :expired), (5, :thinned)]
 }
 
+test "uncollected departures survive restarts, in order, and are reported once" {
+  var box = outbox_of(30, max_items: 4)
+  overdue = box.add(report(10, deadline: 5), 0)
+  outdated = box.add(report(10), 0)
+  thinned = box.add(reading(10, 0), 0)
+  delivered = box.add(report(25).replacing(outdated), 6)
+  _ = box.confirm(delivered, 0, 25)
+
+  for _ in 0..2 { box = Outbox.restore(box.save()) }
+  expect box.add(report(1), 6) fails :collect_first
+  expect box.fates()
+    == [(overdue, :expired), (outdated, :replaced), (thinned, :thinned), (delivered, :delivered)]
+
+  box = Outbox.restore(box.save())
+  expect box.fates().is_empty()
+}
+
+test "an outbox is restored with as many departures as it can ever hold" {
+  var box = outbox_of(100, max_items: 3)
+  for _ in 0..2 { _ = box.confirm(box.add(report(1), 0), 0, 1) }
+  for _ in 0..3 { _ = box.add(report(1, deadline: 5), 0) }
+  _ = box.add(report(1), 6)
+  box.expire(Int.max_value())
+
+  box = Outbox.restore(box.save())
+  expect box.collect().map(departure => departure.id) == [1, 2, 3, 4, 5, 6]
+}
+
 test "a snapshot that's cut short or has a flipped bit is refused" {
   saved = busy_outbox().save()
   for at in 0..saved.size {

@@ -41,13 +41,24 @@ fn next_to_thin(waiting: [Record]) -> Record {
   line[1 + (gaps.find_min_by(gap => gap) else panic("there are gaps"))]
 }
 
-type Model { records: List<Record> = [], credits: [Int; 2] = [0, 0], now: Int = 0 }
+type Model {
+  records: List<Record> = [],
+  // The items that have left and haven't been collected, oldest first.
+  departed: List<Id> = [],
+  credits: [Int; 2] = [0, 0],
+  now: Int = 0,
+}
 
 fn Model.waiting(self) -> List<Record> { @records.filter(record => record.fate is none) }
 
+fn Model.retire(edit self, id: Id, fate: Fate) {
+  @records[id - 1].fate = fate
+  @departed.push(id)
+}
+
 fn Model.expire(edit self) {
-  for edit record in @records {
-    if record.fate is none and record.item.deadline < @now { record.fate = :expired }
+  for record in @waiting().sorted_by(record => record.item.deadline) {
+    if record.item.deadline < @now { @retire(record.id, :expired) }
   }
 }
 
@@ -56,6 +67,8 @@ fn Model.add(edit self, item: Item) -> Id fails Problem {
     earlier = @records.get(id - 1) else fail :unknown_item
     if earlier.fate is none and earlier.item.team != item.team { fail :replaces_other_team }
   }
+
+  if @departed.size >= capacity.items { fail :collect_first }
 
   @expire()
   id = @records.size + 1
@@ -69,9 +82,8 @@ fn Model.add(edit self, item: Item) -> Id fails Problem {
   staying = @waiting().filter(record => item.replaces != record.id and not record.is_thinnable())
   if not fits(staying + [new]) { fail :full }
 
-  for edit outdated in @records {
-    if item.replaces != outdated.id or outdated.fate is not none { continue }
-    outdated.fate = :replaced
+  for outdated in @waiting().filter(record => item.replaces == record.id) {
+    @retire(outdated.id, :replaced)
     if outdated.item.is_essential { new.item.is_essential = true }
     if not outdated.confirmed.has(true) and outdated.place < new.place {
       new.place = outdated.place
@@ -94,6 +106,8 @@ fn Model.thin(edit self) {
   for id in chosen.reversed() {
     if fits(@waiting() + [@records[id - 1]]) { @records[id - 1].fate = none }
   }
+
+  @departed.append(chosen.filter(id => @records[id - 1].fate == :thinned))
 }
 
 fn Model.confirm(edit self, id: Id, offset: Int, size: Int) -> Progress fails Problem {
@@ -110,7 +124,7 @@ fn Model.confirm(edit self, id: Id, offset: Int, size: Int) -> Progress fails Pr
   }
 
   if record.confirmed.has(false) { return :partial }
-  record.fate = :delivered
+  @retire(id, :delivered)
   :complete
 }
 
@@ -215,8 +229,14 @@ fn Model.confirm_in_both(edit self, edit box: Outbox, id: Id, offset: Int, size:
   expect outcome(() => box.confirm(id, offset, size)) == outcome(() => @confirm(id, offset, size))
 }
 
+fn Model.collect_in_both(edit self, edit box: Outbox) {
+  expect box.collect().map(departure => (departure.id, departure.item, departure.fate))
+    == @departed.map(id => (id, @records[id - 1].item, @records[id - 1].fate else panic("it left")))
+  @departed.clear()
+}
+
 fn Model.take_step(edit self, edit box: Outbox, edit rng: random.Rng) {
-  match rng.below(13) {
+  match rng.below(15) {
     0 => {
       budget = rng.below(25)
       batch = box.plan(budget, @now)
@@ -234,6 +254,7 @@ fn Model.take_step(edit self, edit box: Outbox, edit rng: random.Rng) {
       @expire()
     }
     4 => box = Outbox.restore(box.save())
+    5 | 6 => @collect_in_both(edit box)
     else => {
       item = @random_item(edit rng)
       expect outcome(() => box.add(item, @now)) == outcome(() => @add(item))
@@ -244,20 +265,12 @@ fn Model.take_step(edit self, edit box: Outbox, edit rng: random.Rng) {
 // Returns the totals after a random run, in which the outbox has to agree with the model.
 fn run(seed: u64, steps: Int) -> Totals {
   var rng = random.new(seed), model = Model {}, box = Outbox.new(capacity, teams)
-  var reported = Set<Id>()
   for _ in 0..steps {
     model.take_step(edit box, edit rng)
     model.check_state(box)
-    for departure in box.collect() {
-      record = model.records[departure.id - 1]
-      expect record.fate == departure.fate and record.item == departure.item
-      expect not reported.has(departure.id)
-      reported.add(departure.id)
-    }
-
-    expect reported.size + model.waiting().size == model.records.size
   }
 
+  model.collect_in_both(edit box)
   box.totals()
 }
 
