@@ -43,5 +43,7 @@
 - No reading is thinned that would fit in the room that's left afterward.
 - When the teams' credits (share plus carry) add up to more than the budget, it's divided in
   proportion to credit. Spare bytes go by allowance. A team never owes for spare or urgent bytes.
-- Shares are rounded up in the order of the teams, so the last can be a few bytes short.
+- A share, and a team's part of a batch, is its exact proportion rounded up or down. The odd bytes
+  go to the teams that have lost the most to rounding so far, and to the first on a tie. So rounding
+  is made up in later batches, even for a team whose carry limit is 0, and across a restart.
 - The capacity and the teams are fixed when the outbox is made, and a snapshot keeps them.

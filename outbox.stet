@@ -143,7 +143,7 @@ export fn Outbox.plan(edit self, budget: Int, now: Time) -> List<Piece> fails Pr
   if not 0 <= budget <= max_bytes { fail :bad_budget }
   @ledger.expire(now)
   shares.renew(edit @accounts, budget)
-  batch.choose(@ledger, @accounts, budget)
+  batch.choose(@ledger, edit @accounts, budget)
 }
 
 // Records that the shore has `size` bytes of an item, from `offset` on. Confirmations may come in
@@ -247,9 +247,11 @@ fn Snapshot.is_valid(self) -> Bool {
     and @ledger.waiting.size <= @capacity.items
     and @ledger.waiting.size + @ledger.departed.size <= 2 * @capacity.items
     and not @accounts.is_empty()
-    and @accounts.all(
-      account => is_valid_team(account.team) and 0 <= account.credit <= 2 * max_bytes
-    )
+    and @accounts.all(account => {
+      is_valid_team(account.team)
+        and 0 <= account.credit <= 2 * max_bytes
+        and account.has_valid_remainders()
+    })
     and @ledger.waiting.all((_, entry) => {
       0 <= entry.item.team < @accounts.size and entry.unconfirmed.is_remainder_of(entry.item.size)
     })

@@ -226,21 +226,59 @@ test "a team pays once for what arrives, and not for what's lost" {
   expect box.carry(0) == 30
 }
 
-test "over many windows, busy teams get their allowances" (budgets: List<u16>, limits: [u16; 3]) {
-  allowances = [5, 3, 1]
-  teams = List.filled_by(3, team => Team { allowance: allowances[team], carry_limit: limits[team] })
-  var box = Outbox.new(Capacity { bytes: max_bytes, items: 3 }, teams), total = 0, got = [0; 3]
-  for team in 0..3 { _ = box.add(report(1 << 40, team), 0) }
+// A team, and whether it has more to send than the link will ever carry.
+data Sender { allowance: Allowance, carry_limit: u16, is_busy: Bool = true }
 
-  for budget in budgets {
+type Allowance = Int where 1 <= it <= max_bytes
+
+// Sends and confirms a batch for each budget, with a restart now and then. Returns the most whole
+// bytes by which a busy team was ever ahead of or behind its part of all that was sent.
+fn worst_drift(senders: [Sender], budgets: [Int], is_urgent: Bool) -> i128 {
+  teams = senders.map(each => Team { allowance: each.allowance, carry_limit: each.carry_limit })
+  var box = Outbox.new(Capacity { bytes: max_bytes, items: 100 }, teams), allowances: i128 = 0
+  for team, sender in senders {
+    if not sender.is_busy { continue }
+    _ = box.add(Item { ..report(1 << 40, team), is_urgent }, 0)
+    allowances += sender.allowance
+  }
+
+  var got = List.filled(senders.size, 0), total = 0, worst: i128 = 0
+  for window, budget in budgets {
+    if window % 10 == 9 { box = Outbox.restore(box.save()) }
     total += budget
-    for team, sent in box.send(budget) { got[team] += sent }
+    for team, sent in box.send(budget) {
+      got[team] += sent
+      if not senders[team].is_busy { continue }
+      drift = (i128(got[team]) * allowances - i128(total) * senders[team].allowance) / allowances
+      worst = max(worst, max(drift, -drift))
+    }
   }
 
-  // Rounding can move up to two bytes in each window.
-  for team in 0..3 {
-    expect (got[team] - total * allowances[team] / 9).abs() <= 2 * budgets.size
-  }
+  worst
+}
+
+test "twelve equal teams are never a whole byte from their shares, however small the batches" {
+  senders = [Sender { allowance: 100, carry_limit: each(0, 1000) }; 12]
+  expect worst_drift(senders, List.filled(1000, each(340, 50, 1)), is_urgent: false) == 0
+}
+
+test "an idle team's share is spread evenly over twelve busy ones" {
+  idle = Sender { allowance: 1 << 40, carry_limit: 0, is_busy: false }
+  senders = List.filled(12, Sender { allowance: 1, carry_limit: 0 }) + [idle]
+  expect worst_drift(senders, List.filled(1000, each(340, 50)), each(false, true)) == 0
+}
+
+type Senders = List<Sender> where 1 <= it.size <= 16
+type Budgets = List<u16> where it.size <= 8
+
+// The budgets are repeated, so that a bias in the rounding would add up.
+test "over many windows, busy teams get their allowances" (
+  senders: Senders,
+  budgets: Budgets,
+  is_urgent: Bool,
+) {
+  windows = List.filled(40, budgets).flat_map(round => round.map(budget => Int(budget)))
+  expect worst_drift(senders, windows, is_urgent) < senders.size
 }
 
 test "a renewed report keeps its place in line until it has had a turn" {
@@ -317,8 +355,11 @@ fn busy_outbox() -> Outbox {
   box
 }
 
+// What `busy_outbox().save()` returned before accounts had remainders.
+const older_snapshot: [u8] = embed "tests/snapshots/before-remainders.bin"
+
 test "a restored outbox carries on where the saved one was" {
-  var box = Outbox.restore(busy_outbox().save())
+  var box = Outbox.restore(each(busy_outbox().save(), copy older_snapshot))
   expect box.totals() == busy_outbox().totals() and box.carry(0) == 5 and box.carry(1) == 10
   expect box.offer(100).first_items(2) == [(1, 0, 5), (1, 10, 30)]
   expect box.add(report(50), 10) == 9

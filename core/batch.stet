@@ -35,19 +35,18 @@ pub spec fn puts_urgent_first(pieces: [Piece], ledger: Ledger) -> Bool {
   }) and (pieces.all(piece => piece.is_urgent) or holds_all(pieces, ledger, true))
 }
 
-pub fn choose(ledger: Ledger, accounts: [Account], budget: Size) -> List<Piece> {
+pub fn choose(ledger: Ledger, edit accounts: [Account], budget: Size) -> List<Piece> {
   claim result.sum(piece => piece.size) <= budget
   claim every piece in result { piece.is_owed(ledger) }
   claim puts_urgent_first(result, ledger)
 
   urgent = backlog(ledger, true)
   urgent_bytes = urgent.sum(piece => piece.size)
-  if urgent_bytes >= budget { return share_out(urgent, accounts, budget) }
+  if urgent_bytes >= budget { return share_out(urgent, edit accounts, budget, ahead: []) }
 
   // Urgent bytes come out of their team's share. The real charge is made when they're confirmed.
-  var after_urgent = copy accounts
-  for piece in urgent { after_urgent[piece.team].charge(piece.size) }
-  urgent + share_out(backlog(ledger, false), after_urgent, budget - urgent_bytes)
+  routine = share_out(backlog(ledger, false), edit accounts, budget - urgent_bytes, ahead: urgent)
+  urgent + routine
 }
 
 // Returns all that's unconfirmed of the urgent items, or else the routine ones, in sending order.
@@ -104,15 +103,20 @@ fn piece_of(id: Id, entry: Entry, run: Span) -> Piece {
   }
 }
 
-// Keeps as much of each team's first pieces as that team is allotted.
-fn share_out(pieces: [Piece], accounts: [Account], budget: Size) -> List<Piece> {
+// Keeps as much of each team's first pieces as that team is allotted. The pieces that are `ahead`
+// are already in the batch, and have used some of their teams' credit.
+fn share_out(
+  pieces: [Piece],
+  edit accounts: [Account],
+  budget: Size,
+  ahead: [Piece],
+) -> List<Piece> {
   claim result.sum(piece => piece.size) <= budget
   claim every kept in result { pieces.any(piece => kept.is_start_of(piece)) }
 
-  var demands = List.filled(accounts.size, 0)
-  for piece in pieces { demands[piece.team] += piece.size }
-
-  var grants = shares.allot(budget, accounts, demands), batch = List<Piece>()
+  demands = bytes_by_team(pieces, accounts.size)
+  spent = bytes_by_team(ahead, accounts.size)
+  var grants = shares.allot(budget, edit accounts, demands, spent), batch = List<Piece>()
   for piece in pieces {
     invariant batch.sum(kept => kept.size) + grants.sum() <= budget
     invariant every grant in grants { grant >= 0 }
@@ -124,6 +128,12 @@ fn share_out(pieces: [Piece], accounts: [Account], budget: Size) -> List<Piece> 
   }
 
   batch
+}
+
+fn bytes_by_team(pieces: [Piece], team_count: Size) -> List<Int> {
+  var bytes = List.filled(team_count, 0)
+  for piece in pieces { bytes[piece.team] += piece.size }
+  bytes
 }
 
 spec fn Piece.is_start_of(self, whole: Piece) -> Bool {

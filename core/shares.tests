@@ -2,6 +2,11 @@ fn account(allowance: Int, credit: Int = 0, carry_limit: Int = 0) -> Account {
   Account { team: Team { allowance, carry_limit }, credit }
 }
 
+fn grants_of(budget: Size, accounts: [Account], demands: [Int]) -> List<Int> {
+  var edited = copy accounts
+  allot(budget, edit edited, demands, spent: List.filled(accounts.size, 0))
+}
+
 test "a budget is shared by allowance, on top of what's carried" {
   var accounts = [
     account(30, credit: 500, carry_limit: 70),
@@ -12,21 +17,21 @@ test "a budget is shared by allowance, on top of what's carried" {
 }
 
 test "a budget that's short is shared by credit" {
-  expect allot(100, [account(1, credit: 150), account(1, credit: 50)], [999, 999]) == [75, 25]
+  expect grants_of(100, [account(1, credit: 150), account(1, credit: 50)], [999, 999]) == [75, 25]
 }
 
 test "what a team can't use goes to the others, by allowance" {
   accounts = [account(60, credit: 60), account(30, credit: 30), account(10, credit: 10)]
-  expect allot(100, accounts, [20, 999, 999]) == [20, 60, 20]
-  expect allot(100, accounts, [20, 35, 999]) == [20, 35, 45]
-  expect allot(100, accounts, [1, 2, 3]) == [1, 2, 3]
+  expect grants_of(100, accounts, [20, 999, 999]) == [20, 60, 20]
+  expect grants_of(100, accounts, [20, 35, 999]) == [20, 35, 45]
+  expect grants_of(100, accounts, [1, 2, 3]) == [1, 2, 3]
 }
 
 test "the largest numbers don't overflow" {
   most = 1 << 56
   var accounts = List.filled(256, account(most, credit: most, carry_limit: most))
   renew(edit accounts, most)
-  expect allot(most, accounts, List.filled(256, most)) == List.filled(256, most / 256)
+  expect grants_of(most, accounts, List.filled(256, most)) == List.filled(256, most / 256)
 }
 
 test "a budget is used up, unless every team has all it wants" (
@@ -35,19 +40,7 @@ test "a budget is used up, unless every team has all it wants" (
 ) {
   accounts = teams.map(((allowance, credit, _)) => account(Int(allowance) + 1, credit))
   demands = teams.map(((_, _, demand)) => Int(demand))
-  grants = allot(budget, accounts, demands)
+  grants = grants_of(budget, accounts, demands)
   expect grants.sum() == min(Int(budget), demands.sum())
   for team, grant in grants { expect grant <= demands[team] }
-}
-
-test "a part is its exact proportion, give or take a byte for each bid" (
-  total: u32,
-  weights: List<u16>,
-) {
-  sum = weights.sum(weight => Int(weight) + 1)
-  parts = divide(total, weights.map(weight => Bid { weight: Int(weight) + 1, cap: total }))
-  for i, part in parts {
-    exact = Int(total) * (Int(weights[i]) + 1) / sum
-    expect exact - weights.size <= part <= exact + 1
-  }
 }

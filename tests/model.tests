@@ -46,6 +46,8 @@ type Model {
   // The items that have left and haven't been collected, oldest first.
   departed: List<Id> = [],
   credits: [Int; 2] = [0, 0],
+  // How many quarters of a byte the first team has lost to rounding.
+  quarters_lost: Int = 0,
   now: Int = 0,
 }
 
@@ -146,7 +148,13 @@ fn bytes_of(pieces: [Piece]) -> List<(Id, Int)> {
 
 fn Model.check_batch(edit self, batch: [Piece], budget: Int) {
   @expire()
-  first_share = (budget * 3).ceil_div(4)
+  var first_share = budget * 3 / 4
+  @quarters_lost += budget * 3 % 4
+  if budget % 4 != 0 and @quarters_lost >= 2 {
+    first_share += 1
+    @quarters_lost -= 4
+  }
+
   for team, share in [first_share, budget - first_share] {
     @credits[team] = min(@credits[team], teams[team].carry_limit) + share
   }
