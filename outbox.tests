@@ -205,6 +205,27 @@ test "urgent items that don't all fit share the batch" {
   expect box.send(100) == [50, 50]
 }
 
+test "urgent items that don't all fit share the batch by allowance, and so do spare bytes" {
+  teams = [60, 20, 20][..].map(allowance => Team { allowance, carry_limit: 0 })
+  var box = Outbox.new(Capacity { bytes: 10_000, items: 10 }, teams)
+  for team in 0..2 { _ = box.add(report(1000, team).urgent(), 0) }
+  _ = box.add(report(1000, team: 2), 0)
+  expect box.send(100) == [75, 25, 0]
+
+  _ = box.add(report(1000, team: 2).urgent(), 0)
+  expect box.send(100) == [60, 20, 20]
+}
+
+test "urgent items that don't all fit share the batch by what their teams have carried too" {
+  var box = outbox_of(1000)
+  _ = box.add(report(200, team: 0), 0)
+  for _ in 0..2 { _ = box.send(100) }
+  expect box.carry(0) == 0 and box.carry(1) == 100
+
+  for team in 0..2 { _ = box.add(report(200, team).urgent(), 0) }
+  expect box.send(100) == [25, 75]
+}
+
 test "a quiet team carries its share forward, up to its limit" {
   var box = outbox_of(10_000)
   _ = box.add(report(5000, team: 0), 0)

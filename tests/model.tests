@@ -7,7 +7,7 @@ import ../core/shares { Team }
 import ../outbox { Capacity, Outbox, Problem, Progress, Totals }
 
 const capacity = Capacity { bytes: 40, items: 8 }
-const teams = [Team { allowance: 3, carry_limit: 9 }, Team { allowance: 1, carry_limit: 4 }]
+const two_teams = [Team { allowance: 3, carry_limit: 9 }, Team { allowance: 1, carry_limit: 4 }]
 
 data Record { id: Id, item: Item, place: (Int, Id), confirmed: List<Bool>, fate: Fate? = none }
 
@@ -41,14 +41,48 @@ fn next_to_thin(waiting: [Record]) -> Record {
   line[1 + (gaps.find_min_by(gap => gap) else panic("there are gaps"))]
 }
 
+// Divides `total` by weight, up to each cap. `lost` is what rounding has cost each, in 2^-32 bytes.
+fn divide(total: Int, weights: [Int], caps: [Int], edit lost: List<Int>) -> List<Int> {
+  var parts = List.filled(weights.size, 0), left = total
+  var open = List.filled_by(weights.size, i => i).filter(i => weights[i] > 0)
+  while open.find_where(i => left * weights[i] >= caps[i] * open.sum(j => weights[j])) is some(at) {
+    full = open.remove(at)
+    parts[full] = caps[full]
+    left -= caps[full]
+  }
+
+  all_weight = open.sum(i => weights[i])
+  for i in open {
+    parts[i] = left * weights[i] / all_weight
+    lost[i] += ((left * weights[i]) << 32) / all_weight - (parts[i] << 32)
+  }
+
+  open.retain(i => parts[i] * all_weight < left * weights[i])
+  while parts.sum() < total and open.find_min_by(i => -lost[i]) is some(at) {
+    next = open.remove(at)
+    parts[next] += 1
+    lost[next] -= 1 << 32
+  }
+
+  parts
+}
+
 type Model {
+  teams: List<Team>,
+  // One item in this many is urgent.
+  urgent_odds: Int,
+  credits: List<Int>,
+  lost_on_shares: List<Int>,
+  lost_on_batches: List<Int>,
   records: List<Record> = [],
   // The items that have left and haven't been collected, oldest first.
   departed: List<Id> = [],
-  credits: [Int; 2] = [0, 0],
-  // How many quarters of a byte the first team has lost to rounding.
-  quarters_lost: Int = 0,
   now: Int = 0,
+}
+
+fn Model.new(teams: [Team], urgent_odds: Int) -> Model {
+  zeros = List.filled(teams.size, 0)
+  Model { teams, urgent_odds, credits: zeros, lost_on_shares: zeros, lost_on_batches: zeros }
 }
 
 fn Model.waiting(self) -> List<Record> { @records.filter(record => record.fate is none) }
@@ -146,41 +180,58 @@ fn bytes_of(pieces: [Piece]) -> List<(Id, Int)> {
   pieces.flat_map(piece => List.filled_by(piece.size, i => (piece.id, piece.offset + i)))
 }
 
+fn Model.allowances(self) -> List<Int> { @teams.map(team => team.allowance) }
+
+fn Model.renew(edit self, budget: Int) {
+  shares = divide(budget, @allowances(), List.filled(@teams.size, budget), edit @lost_on_shares)
+  for team, share in shares {
+    @credits[team] = min(@credits[team], @teams[team].carry_limit) + share
+  }
+}
+
+// Returns how many bytes each team sends. The urgent bytes are divided first, and then the routine
+// ones: by credit as far as that goes, and after that by allowance.
+fn Model.allot(edit self, budget: Int) -> List<Int> {
+  count = @teams.size
+  var sent = List.filled(count, 0)
+  for is_urgent in [true, false] {
+    wanted = List.filled_by(count, team => @line(team, is_urgent).size)
+    credits = List.filled_by(count, team => max(@credits[team] - sent[team], 0))
+    affordable = List.filled_by(count, team => min(wanted[team], credits[team]))
+    earned = divide(budget - sent.sum(), credits, affordable, edit @lost_on_batches)
+    for team in 0..count { sent[team] += earned[team] }
+
+    unmet = List.filled_by(count, team => wanted[team] - earned[team])
+    spare = divide(budget - sent.sum(), @allowances(), unmet, edit @lost_on_batches)
+    for team in 0..count { sent[team] += spare[team] }
+  }
+
+  sent
+}
+
 fn Model.check_batch(edit self, batch: [Piece], budget: Int) {
   @expire()
-  var first_share = budget * 3 / 4
-  @quarters_lost += budget * 3 % 4
-  if budget % 4 != 0 and @quarters_lost >= 2 {
-    first_share += 1
-    @quarters_lost -= 4
-  }
-
-  for team, share in [first_share, budget - first_share] {
-    @credits[team] = min(@credits[team], teams[team].carry_limit) + share
-  }
+  @renew(budget)
 
   // The budget is filled, by urgent bytes as far as they go.
-  urgent = @line(0, true).size + @line(1, true).size
-  routine = @line(0, false).size + @line(1, false).size
+  count = @teams.size
+  urgent = List.filled_by(count, team => @line(team, true).size).sum()
+  routine = List.filled_by(count, team => @line(team, false).size).sum()
   expect batch.sum(piece => piece.size) == min(budget, urgent + routine)
   expect bytes_of(batch.filter(piece => piece.is_urgent)).size == min(budget, urgent)
   expect batch == batch.sorted_by(piece => (not piece.is_urgent, @records[piece.id - 1].place))
 
-  var has_routine_left = [false, false], sent = [0, 0], sent_routine = [0, 0]
-  for team in 0..2 {
-    mine = bytes_of(batch.filter(piece => piece.team == team))
-    line = @line(team, true) + @line(team, false)
-    expect mine == line.first_items(mine.size)
-    sent[team] = mine.size
-    sent_routine[team] = mine.size - @line(team, true).size
-    has_routine_left[team] = mine.size < line.size
+  sent = @allot(budget)
+  lines = List.filled_by(count, team => @line(team, true) + @line(team, false))
+  for team, line in lines {
+    expect bytes_of(batch.filter(piece => piece.team == team)) == line[..sent[team]]
   }
 
   // No routine byte goes on spare budget while another team has both credit and data left.
-  for team in 0..2 {
-    other = 1 - team
-    if sent_routine[team] > 0 and sent[team] > @credits[team] {
-      expect sent[other] >= @credits[other] or not has_routine_left[other]
+  for team in 0..count {
+    if sent[team] <= @line(team, true).size or sent[team] <= @credits[team] { continue }
+    for other in 0..count {
+      expect sent[other] >= min(@credits[other], lines[other].size)
     }
   }
 }
@@ -202,8 +253,8 @@ fn Model.check_state(self, box: Outbox) {
     expect box.unconfirmed_bytes(record.id) == record.confirmed.count(is_set => not is_set)
   }
 
-  for team in 0..2 {
-    expect box.carry(team) == min(@credits[team], teams[team].carry_limit)
+  for team in 0..@teams.size {
+    expect box.carry(team) == min(@credits[team], @teams[team].carry_limit)
   }
 }
 
@@ -213,10 +264,10 @@ fn Model.recent_id(self, edit rng: random.Rng) -> Id { @records.size + 1 - rng.b
 
 fn Model.random_item(self, edit rng: random.Rng) -> Item {
   Item {
-    team: rng.below(2),
+    team: rng.below(@teams.size),
     size: 1 + rng.below(if rng.below(8) == 0 { 40 } else { 7 }),
     deadline: @now + rng.below(20),
-    is_urgent: rng.below(8) == 0,
+    is_urgent: rng.below(@urgent_odds) == 0,
     is_essential: rng.below(8) == 0,
     reading: if rng.below(5) > 0 {
       Reading { series: rng.below(2), taken_at: rng.below(30) }
@@ -271,8 +322,8 @@ fn Model.take_step(edit self, edit box: Outbox, edit rng: random.Rng) {
 }
 
 // Returns the totals after a random run, in which the outbox has to agree with the model.
-fn run(seed: u64, steps: Int) -> Totals {
-  var rng = random.new(seed), model = Model {}, box = Outbox.new(capacity, teams)
+fn run(seed: u64, steps: Int, teams: [Team] = two_teams, urgent_odds: Int = 8) -> Totals {
+  var rng = random.new(seed), model = Model(teams, urgent_odds), box = Outbox.new(capacity, teams)
   for _ in 0..steps {
     model.take_step(edit box, edit rng)
     model.check_state(box)
@@ -289,4 +340,12 @@ test "a long run agrees with the model, and meets every fate" {
   for count in [totals.delivered, totals.replaced, totals.expired, totals.thinned] {
     expect count > 50
   }
+}
+
+type Small = Int where 0 <= it <= 20
+type Terms = List<(Small, Small)> where 1 <= it.size <= 6
+
+test "any teams agree with the model, when half the items are urgent" (seed: u64, terms: Terms) {
+  teams = terms.map(((allowance, carry_limit)) => Team { allowance: allowance + 1, carry_limit })
+  _ = run(seed, 120, teams, urgent_odds: 2)
 }
