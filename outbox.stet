@@ -4,7 +4,7 @@
 import bytes { Bytes }
 import crc
 import ./core/batch { Piece }
-import ./core/items { Departure, Id, Item, Time }
+import ./core/items { Departure, Fate, Id, Item, Time }
 import ./core/ledger { Ledger }
 import ./core/shares { Account, Team }
 import ./core/spans { Span }
@@ -70,10 +70,15 @@ pub type Outbox { capacity: Capacity, accounts: List<Account>, ledger: Ledger }
   // **Bounded.**
   claim @ledger.waiting_bytes <= @capacity.bytes and @ledger.waiting.size <= @capacity.items
   claim @ledger.waiting.size + @ledger.departed.size <= 2 * @capacity.items
+  claim @ledger.has_deadline_index()
   claim every pub method { @capacity == old @capacity }
   // **Accounted for**, and **never sent again.**
   claim every pub method except [collect] { @ledger.follows(old @ledger) }
   claim every pub method except [confirm] { @ledger.confirms_nothing_since(old @ledger) }
+  // **Leaves for a reason.** These four claim what their reasons are.
+  claim every pub method except [add, plan, confirm, expire] {
+    identical(@ledger.waiting, old @ledger.waiting)
+  }
 
 export fn Outbox.new(capacity: Capacity, teams: [Team]) -> Outbox fails Problem {
   claim if succeeds { result.capacity == capacity }
@@ -101,6 +106,32 @@ export fn Outbox.add(edit self, item: Item, now: Time) -> Id fails Problem {
         or @ledger.item_of(result) == Item { ..item, is_essential: true })
   }
 
+  // **Leaves for a reason.**
+  claim every id: Int {
+    if @ledger.fate_since(old @ledger, id) is some(fate) and @ledger.item_of(id) is some(gone) {
+      match fate {
+        :delivered => false
+        :expired => gone.deadline < now
+        :replaced => succeeds and item.replaces == id and gone.team == item.team
+        :thinned => succeeds and ledger.is_routine_reading(gone) and not (old self).has_room(item)
+      }
+    }
+  }
+
+  // No overdue or outdated item is left waiting.
+  claim if succeeds {
+    every id, entry in @ledger.waiting { entry.item.deadline >= now and item.replaces != id }
+  }
+
+  // **Essential items stay** until they're overdue, or until another essential one is in their
+  // place.
+  claim if succeeds and item.is_essential { @ledger.holds_essential(result) }
+  claim every id, entry in (old @ledger).waiting {
+    if entry.item.is_essential and entry.item.deadline >= now {
+      @ledger.holds_essential(if succeeds and item.replaces == id { @ledger.accepted } else { id })
+    }
+  }
+
   if not 0 <= item.team < @accounts.size { fail :unknown_team }
   if not 1 <= item.size <= @capacity.bytes { fail :bad_size }
   if item.deadline < now { fail :too_late }
@@ -117,6 +148,11 @@ export fn Outbox.add(edit self, item: Item, now: Time) -> Id fails Problem {
   id = @ledger.accept(item)
   @ledger.thin_to(@capacity.bytes, @capacity.items)
   id
+}
+
+// Whether the item would fit beside all that's waiting.
+spec fn Outbox.has_room(self, item: Item) -> Bool {
+  @ledger.waiting_bytes + item.size <= @capacity.bytes and @ledger.waiting.size < @capacity.items
 }
 
 fn Outbox.has_issued(self, id: Id) -> Bool { 1 <= id <= @ledger.accepted }
@@ -139,6 +175,13 @@ export fn Outbox.plan(edit self, budget: Int, now: Time) -> List<Piece> fails Pr
 
   // **Urgent first.**
   claim if succeeds { batch.puts_urgent_first(result, @ledger) }
+
+  // **Leaves for a reason.**
+  claim if succeeds {
+    @ledger.has_expired_since(old @ledger, now)
+  } else {
+    identical(self, old self)
+  }
 
   if not 0 <= budget <= max_bytes { fail :bad_budget }
   @ledger.expire(now)
@@ -166,6 +209,14 @@ export fn Outbox.confirm(edit self, id: Id, offset: Int, size: Int) -> Progress 
 
   claim if fails { identical(self, old self) }
 
+  // **Leaves for a reason.**
+  claim if succeeds {
+    every other: Int {
+      @ledger.fate_since(old @ledger, other)
+        == if other == id and result == :complete { Fate.delivered } else { none }
+    }
+  }
+
   if not @has_issued(id) { fail :unknown_item }
   if offset < 0 or size < 1 { fail :bad_range }
   entry = @ledger.waiting.get(id) else return :already_gone
@@ -179,7 +230,12 @@ export fn Outbox.confirm(edit self, id: Id, offset: Int, size: Int) -> Progress 
 }
 
 // Expires each item whose deadline is before `now`.
-export fn Outbox.expire(edit self, now: Time) { @ledger.expire(now) }
+export fn Outbox.expire(edit self, now: Time) {
+  // **Leaves for a reason.**
+  claim @ledger.has_expired_since(old @ledger, now)
+
+  @ledger.expire(now)
+}
 
 // Returns the items that have left since the last call, oldest first, so that their files can be
 // deleted. Each is returned once.

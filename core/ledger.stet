@@ -2,7 +2,7 @@
 // whatever the rest of the library does.
 
 import bytes { Bytes }
-import sorted { SortedSet }
+import sorted { SortedMap }
 import ./items { Departure, Fate, Id, Item, Time }
 import ./spans { Span, Spans }
 import ./thinning { Candidate, Thinner }
@@ -41,7 +41,7 @@ pub type Ledger {
   pub readonly accepted: Size = 0,
   pub readonly counts: Counts = Counts {},
   // An index of the waiting items, with the next to expire first.
-  deadlines: SortedSet<(Time, Id)> = SortedSet.new(),
+  deadlines: SortedMap<(Time, Id), ()> = SortedMap.new(),
   // An index of the waiting items that may be thinned.
   thinner: Thinner = Thinner.new(),
 }
@@ -59,11 +59,23 @@ pub type Ledger {
   }
   claim every pub method except [collect] { @follows(old self) }
   claim every pub method except [confirm] { @confirms_nothing_since(old self) }
+  claim every pub method {
+    if (old self).has_deadline_index() { @has_deadline_index() }
+  }
 
 // The indexes aren't saved, so call `build_indexes` on a Ledger that was read.
 pub Ledger is Bytes {
   skip deadlines
   skip thinner
+}
+
+// Whether `deadlines` lists exactly the waiting items. It doesn't in a Ledger that was just read.
+pub spec fn Ledger.has_deadline_index(self) -> Bool {
+  @deadlines.is_valid()
+    and (every id, entry in @waiting { @deadlines.has((entry.item.deadline, id)) })
+    and every listed in @deadlines.entries() {
+      @waiting.get(listed.key.1) is some(entry) and entry.item.deadline == listed.key.0
+    }
 }
 
 pub spec fn is_routine_reading(item: Item) -> Bool {
@@ -111,6 +123,28 @@ pub spec fn Ledger.confirms_nothing_since(self, earlier: Ledger) -> Bool {
     }
 }
 
+// The fate of this item, if it has left since then.
+pub spec fn Ledger.fate_since(self, earlier: Ledger, id: Id) -> Fate? {
+  if earlier.departed.has(id) { none } else { @departed.get(id)?.fate }
+}
+
+// Whether this item is waiting, and is essential.
+pub spec fn Ledger.holds_essential(self, id: Id) -> Bool {
+  @waiting.get(id) is some(entry) and entry.item.is_essential
+}
+
+// Whether this item is waiting, and its deadline is before `now`.
+pub spec fn Ledger.is_overdue(self, id: Id, now: Time) -> Bool {
+  @waiting.get(id) is some(entry) and entry.item.deadline < now
+}
+
+// Whether each item that was overdue then has expired, and no other item has left.
+pub spec fn Ledger.has_expired_since(self, earlier: Ledger, now: Time) -> Bool {
+  every id: Int {
+    @fate_since(earlier, id) == if earlier.is_overdue(id, now) { Fate.expired } else { none }
+  }
+}
+
 // Whether nothing was added, and the items that left are among the departures.
 pub spec fn Ledger.has_shrunk_from(self, earlier: Ledger) -> Bool {
   @accepted == earlier.accepted
@@ -119,14 +153,28 @@ pub spec fn Ledger.has_shrunk_from(self, earlier: Ledger) -> Bool {
     and @waiting.size + @departed.size == earlier.waiting.size + earlier.departed.size
 }
 
-pub fn Ledger.new() -> Ledger { Ledger {} }
+pub fn Ledger.new() -> Ledger {
+  claim result.has_deadline_index()
+
+  Ledger {}
+}
 
 pub fn Ledger.build_indexes(edit self) {
   claim identical(self, Ledger { ..old self, deadlines: @deadlines, thinner: @thinner })
+  claim @has_deadline_index()
 
-  var deadlines = SortedSet<(Time, Id)>.new(), thinner = Thinner.new()
+  var deadlines = SortedMap<(Time, Id), ()>.new(), thinner = Thinner.new()
   for id, entry in @waiting {
-    _ = deadlines.add((entry.item.deadline, id))
+    invariant deadlines.is_valid()
+    invariant every done, other in @waiting {
+      _rest.has(done) or deadlines.has((other.item.deadline, done))
+    }
+
+    invariant every listed in deadlines.entries() {
+      @waiting.get(listed.key.1) is some(other) and other.item.deadline == listed.key.0
+    }
+
+    _ = deadlines.put((entry.item.deadline, id), ())
     if entry.candidate(id) is some(candidate) { thinner.add(candidate) }
   }
 
@@ -156,8 +204,19 @@ pub fn Ledger.can_fit(self, item: Item, max_bytes: Int, max_items: Int) -> Bool 
 pub fn Ledger.accept(edit self, item: Item) -> Id {
   require 1 <= item.size <= 1 << 56
   claim result == @accepted == old @accepted + 1
-  claim @item_of(result) == item or @item_of(result) == Item { ..item, is_essential: true }
+  claim @waiting.has(result)
+  claim @item_of(result)
+    == if (old self).replaced_by(item) is some(outdated) and outdated.item.is_essential {
+      Item { ..item, is_essential: true }
+    } else {
+      item
+    }
+
   claim every byte: Int { @owes(result, byte) == (0 <= byte < item.size) }
+  claim every id: Int {
+    @fate_since(old self, id)
+      == if item.replaces == id and (old @waiting).has(id) { Fate.replaced } else { none }
+  }
 
   entry = new_entry(@accepted + 1, item, @replaced_by(item))
   if item.replaces is some(outdated) and @waiting.has(outdated) { @retire(outdated, :replaced) }
@@ -166,7 +225,7 @@ pub fn Ledger.accept(edit self, item: Item) -> Id {
   if entry.candidate(@accepted) is some(candidate) { @thinner.add(candidate) }
   @waiting[@accepted] = entry
   @waiting_bytes += item.size
-  _ = @deadlines.add((item.deadline, @accepted))
+  _ = @deadlines.put((item.deadline, @accepted), ())
   @accepted
 }
 
@@ -194,6 +253,11 @@ pub fn Ledger.confirm(edit self, id: Id, span: Span) -> Int {
     }
   }
 
+  claim every other: Int {
+    @fate_since(old self, other)
+      == if other == id and not @waiting.has(id) { Fate.delivered } else { none }
+  }
+
   // From now on it's started, so it can't be thinned.
   if @waiting[id].candidate(id) is some(candidate) { @thinner.remove(candidate) }
 
@@ -204,9 +268,23 @@ pub fn Ledger.confirm(edit self, id: Id, span: Span) -> Int {
 
 // Retires each item whose deadline is before `now`.
 pub fn Ledger.expire(edit self, now: Time) {
+  proved require @has_deadline_index()
   claim @has_shrunk_from(old self)
+  claim @has_expired_since(old self, now)
 
-  while @deadlines.first() is some((deadline, id)) and deadline < now { @retire(id, :expired) }
+  while @deadlines.first()?.key is some((deadline, id)) and deadline < now {
+    invariant @has_deadline_index()
+    invariant @follows(old self)
+    invariant @confirms_nothing_since(old self)
+    invariant every other: Int {
+      @fate_since(old self, other) is none
+        or (@fate_since(old self, other) == Fate.expired and (old self).is_overdue(other, now))
+    }
+
+    prove @is_overdue(id, now)
+    prove (old self).is_overdue(id, now)
+    @retire(id, :expired)
+  }
 }
 
 // Drops readings until what's waiting is within these limits, which `can_fit` has to have allowed.
@@ -215,6 +293,10 @@ pub fn Ledger.thin_to(edit self, max_bytes: Int, max_items: Int) {
   claim @has_shrunk_from(old self)
   claim if old (@waiting_bytes <= max_bytes and @waiting.size <= max_items) {
     identical(self, old self)
+  }
+
+  claim every id: Int {
+    @fate_since(old self, id) is none or @fate_since(old self, id) == Fate.thinned
   }
 
   if @waiting_bytes <= max_bytes and @waiting.size <= max_items { return }
@@ -235,6 +317,16 @@ pub fn Ledger.thin_to(edit self, max_bytes: Int, max_items: Int) {
 fn Ledger.retire(edit self, id: Id, fate: Fate) {
   proved require fate != :thinned
     or (@waiting.get(id) is some(entry) and is_routine_reading(entry.item))
+  claim (old @waiting).get(id) is some(entry)
+    and @departed.get(id) == Departure { id, item: entry.item, fate }
+    and not @waiting.has(id)
+  claim every other: Int {
+    other == id
+      or (@waiting.get(other) == (old @waiting).get(other)
+        and @departed.get(other) == (old @departed).get(other))
+  }
+
+  claim if (old self).has_deadline_index() { @has_deadline_index() }
 
   entry = @waiting.swap_remove(id) else panic("only a waiting item can leave")
   @waiting_bytes -= entry.item.size
