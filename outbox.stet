@@ -70,7 +70,7 @@ pub type Outbox { capacity: Capacity, accounts: List<Account>, ledger: Ledger }
   // **Bounded.**
   claim @ledger.waiting_bytes <= @capacity.bytes and @ledger.waiting.size <= @capacity.items
   claim @ledger.waiting.size + @ledger.departed.size <= 2 * @capacity.items
-  claim @ledger.has_deadline_index()
+  claim @ledger.has_deadline_index() and shares.have_allowances(@accounts)
   claim every pub method { @capacity == old @capacity }
   // **Accounted for**, and **never sent again.**
   claim every pub method except [collect] { @ledger.follows(old @ledger) }
@@ -175,6 +175,9 @@ export fn Outbox.plan(edit self, budget: Int, now: Time) -> List<Piece> fails Pr
 
   // **Urgent first.**
   claim if succeeds { batch.puts_urgent_first(result, @ledger) }
+
+  // **No budget is wasted.**
+  claim if succeeds { batch.wastes_nothing(result, @ledger, budget) }
 
   // **Leaves for a reason.**
   claim if succeeds {

@@ -35,10 +35,23 @@ pub spec fn puts_urgent_first(pieces: [Piece], ledger: Ledger) -> Bool {
   }) and (pieces.all(piece => piece.is_urgent) or holds_all(pieces, ledger, true))
 }
 
+// Whether the pieces use the whole budget, or else leave nothing behind.
+pub spec fn wastes_nothing(pieces: [Piece], ledger: Ledger, budget: Int) -> Bool {
+  pieces.sum(piece => piece.size) == budget
+    or (holds_all(pieces, ledger, true) and holds_all(pieces, ledger, false))
+}
+
+spec fn team_bytes(pieces: [Piece], team: Int) -> Int {
+  pieces.sum(piece => if piece.team == team { piece.size } else { 0 })
+}
+
 pub fn choose(ledger: Ledger, edit accounts: [Account], budget: Size) -> List<Piece> {
+  proved require shares.have_allowances(accounts)
   claim result.sum(piece => piece.size) <= budget
   claim every piece in result { piece.is_owed(ledger) }
   claim puts_urgent_first(result, ledger)
+  claim wastes_nothing(result, ledger, budget)
+  claim shares.have_same_credit(accounts, old accounts)
 
   urgent = backlog(ledger, true)
   urgent_bytes = urgent.sum(piece => piece.size)
@@ -111,15 +124,30 @@ fn share_out(
   budget: Size,
   ahead: [Piece],
 ) -> List<Piece> {
-  claim result.sum(piece => piece.size) <= budget
+  proved require shares.have_allowances(accounts), every piece in pieces { piece.size >= 1 }
+  claim result.sum(piece => piece.size) == min(budget, pieces.sum(piece => piece.size))
+  claim result.sum(piece => piece.size) == budget or every piece in pieces { result.has(piece) }
+  claim shares.have_same_credit(accounts, old accounts)
   claim every kept in result { pieces.any(piece => kept.is_start_of(piece)) }
 
   demands = bytes_by_team(pieces, accounts.size)
   spent = bytes_by_team(ahead, accounts.size)
   var grants = shares.allot(budget, edit accounts, demands, spent), batch = List<Piece>()
-  for piece in pieces {
-    invariant batch.sum(kept => kept.size) + grants.sum() <= budget
-    invariant every grant in grants { grant >= 0 }
+  spec granted = grants
+  for at, piece in pieces {
+    invariant grants.size == granted.size
+    invariant batch.sum(kept => kept.size) + grants.sum() == granted.sum()
+    invariant every team in 0..grants.size {
+      grants[team] == max(granted[team] - team_bytes(pieces[..at], team), 0)
+    }
+
+    invariant every done in pieces[..at] {
+      0 <= done.team < grants.size and (granted[done.team] < demands[done.team] or batch.has(done))
+    }
+
+    prove team_bytes(pieces[..at], piece.team) + piece.size <= team_bytes(pieces, piece.team) by {
+      prove team_bytes(pieces[at + 1..], piece.team) >= 0
+    }
 
     size = min(piece.size, grants[piece.team])
     if size <= 0 { continue }
@@ -127,12 +155,22 @@ fn share_out(
     grants[piece.team] -= size
   }
 
+  prove every grant in grants { grant == 0 }
   batch
 }
 
 fn bytes_by_team(pieces: [Piece], team_count: Size) -> List<Int> {
+  claim result.size == team_count and result.sum() == pieces.sum(piece => piece.size)
+  claim every team in 0..team_count { result[team] == team_bytes(pieces, team) }
+
   var bytes = List.filled(team_count, 0)
-  for piece in pieces { bytes[piece.team] += piece.size }
+  for at, piece in pieces {
+    invariant bytes.size == team_count and bytes.sum() == pieces[..at].sum(done => done.size)
+    invariant every team in 0..team_count { bytes[team] == team_bytes(pieces[..at], team) }
+
+    bytes[piece.team] += piece.size
+  }
+
   bytes
 }
 

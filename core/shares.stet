@@ -36,8 +36,22 @@ pub fn Account.has_valid_remainders(self) -> Bool {
   is_valid_remainder(@share_remainder) and is_valid_remainder(@grant_remainder)
 }
 
+pub spec fn have_allowances(accounts: [Account]) -> Bool {
+  every account in accounts { account.team.allowance >= 1 }
+}
+
+// Whether the accounts differ in nothing but their remainders.
+pub spec fn have_same_credit(accounts: [Account], others: [Account]) -> Bool {
+  accounts.size == others.size and every i in 0..accounts.size {
+    accounts[i].team == others[i].team and accounts[i].credit == others[i].credit
+  }
+}
+
 // Begins a batch: each team keeps what it can carry, and gets its share of the new budget.
 pub fn renew(edit accounts: [Account], budget: Size) {
+  claim accounts.size == old accounts.size
+  claim every i in 0..accounts.size { accounts[i].team == (old accounts)[i].team }
+
   var remainders = accounts.map(account => account.share_remainder)
   shares = split(budget, accounts.map(account => account.team.allowance), edit remainders)
   for team, edit account in accounts {
@@ -50,8 +64,11 @@ pub fn renew(edit accounts: [Account], budget: Size) {
 // its credit it has already spent on this batch.
 pub fn allot(budget: Size, edit accounts: [Account], demands: [Int], spent: [Int]) -> List<Int> {
   require demands.size == accounts.size and spent.size == accounts.size
-  claim result.size == accounts.size and result.sum() <= budget
-  claim every grant in result { grant >= 0 }
+  proved require have_allowances(accounts)
+  claim result.size == accounts.size and result.sum() == min(budget, demands.sum())
+  claim every team in 0..result.size { 0 <= result[team] <= demands[team] }
+  claim result.sum() == budget or result == demands
+  claim have_same_credit(accounts, old accounts)
 
   // Credit comes first. With carries there can be more of it than budget.
   var remainders = accounts.map(account => account.grant_remainder)
