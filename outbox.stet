@@ -70,8 +70,13 @@ pub type Outbox { capacity: Capacity, accounts: List<Account>, ledger: Ledger }
   // **Bounded.**
   claim @ledger.waiting_bytes <= @capacity.bytes and @ledger.waiting.size <= @capacity.items
   claim @ledger.waiting.size + @ledger.departed.size <= 2 * @capacity.items
-  claim @ledger.has_deadline_index() and shares.have_allowances(@accounts)
+  claim @ledger.has_deadline_index()
+  claim shares.have_allowances(@accounts) and @ledger.has_teams_below(@accounts.size)
   claim every pub method { @capacity == old @capacity }
+  claim every pub method {
+    @accounts.map(account => account.team) == (old @accounts).map(account => account.team)
+  }
+  claim every pub method except [plan, confirm] { @accounts == old @accounts }
   // **Accounted for**, and **never sent again.**
   claim every pub method except [collect] { @ledger.follows(old @ledger) }
   claim every pub method except [confirm] { @ledger.confirms_nothing_since(old @ledger) }
@@ -178,6 +183,10 @@ export fn Outbox.plan(edit self, budget: Int, now: Time) -> List<Piece> fails Pr
 
   // **No budget is wasted.**
   claim if succeeds { batch.wastes_nothing(result, @ledger, budget) }
+
+  // **Shared by allowance.**
+  claim if succeeds { shares.is_renewed(@accounts, old @accounts, budget) }
+  claim if succeeds { batch.shares_fairly(result, @ledger, @accounts) }
 
   // **Leaves for a reason.**
   claim if succeeds {

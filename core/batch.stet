@@ -41,16 +41,39 @@ pub spec fn wastes_nothing(pieces: [Piece], ledger: Ledger, budget: Int) -> Bool
     or (holds_all(pieces, ledger, true) and holds_all(pieces, ledger, false))
 }
 
+// Whether each team that has urgent bytes left behind has had its due of the urgent bytes, and the
+// same for routine ones, once the urgent ones have been taken out of their teams' credit.
+pub spec fn shares_fairly(pieces: [Piece], ledger: Ledger, accounts: [Account]) -> Bool {
+  urgent = pieces.filter(piece => piece.is_urgent)
+  routine = pieces.filter(piece => not piece.is_urgent)
+  every id, entry in ledger.waiting {
+    holds_item(pieces, id, entry)
+      or if entry.item.is_urgent {
+        is_fair_to(entry.item.team, urgent, accounts, [])
+      } else {
+        is_fair_to(entry.item.team, routine, accounts, urgent)
+      }
+  }
+}
+
+spec fn is_fair_to(team: Int, pieces: [Piece], accounts: [Account], ahead: [Piece]) -> Bool {
+  0 <= team < accounts.size and every other in 0..accounts.size {
+    accounts[team].portion(team_bytes(ahead, team), team_bytes(pieces, team))
+      .is_fair_beside(accounts[other].portion(team_bytes(ahead, other), team_bytes(pieces, other)))
+  }
+}
+
 spec fn team_bytes(pieces: [Piece], team: Int) -> Int {
   pieces.sum(piece => if piece.team == team { piece.size } else { 0 })
 }
 
 pub fn choose(ledger: Ledger, edit accounts: [Account], budget: Size) -> List<Piece> {
-  proved require shares.have_allowances(accounts)
+  proved require shares.have_allowances(accounts), ledger.has_teams_below(accounts.size)
   claim result.sum(piece => piece.size) <= budget
   claim every piece in result { piece.is_owed(ledger) }
   claim puts_urgent_first(result, ledger)
   claim wastes_nothing(result, ledger, budget)
+  claim shares_fairly(result, ledger, accounts)
   claim shares.have_same_credit(accounts, old accounts)
 
   urgent = backlog(ledger, true)
@@ -59,6 +82,20 @@ pub fn choose(ledger: Ledger, edit accounts: [Account], budget: Size) -> List<Pi
 
   // Urgent bytes come out of their team's share. The real charge is made when they're confirmed.
   routine = share_out(backlog(ledger, false), edit accounts, budget - urgent_bytes, ahead: urgent)
+  prove every piece in routine { not piece.is_urgent }
+  prove (urgent + routine).filter(piece => piece.is_urgent) == urgent
+  prove (urgent + routine).filter(piece => not piece.is_urgent) == routine
+  prove every id, entry in ledger.waiting {
+    entry.item.is_urgent
+      or holds_item(routine, id, entry)
+      or is_fair_to(entry.item.team, routine, accounts, urgent)
+  }
+
+  prove every id, entry in ledger.waiting {
+    holds_item(urgent + routine, id, entry)
+      or (not entry.item.is_urgent and is_fair_to(entry.item.team, routine, accounts, urgent))
+  }
+
   urgent + routine
 }
 
@@ -128,6 +165,10 @@ fn share_out(
   claim result.sum(piece => piece.size) == min(budget, pieces.sum(piece => piece.size))
   claim result.sum(piece => piece.size) == budget or every piece in pieces { result.has(piece) }
   claim shares.have_same_credit(accounts, old accounts)
+  claim every piece in pieces {
+    result.has(piece) or is_fair_to(piece.team, result, accounts, ahead)
+  }
+
   claim every kept in result { pieces.any(piece => kept.is_start_of(piece)) }
 
   demands = bytes_by_team(pieces, accounts.size)
@@ -139,6 +180,10 @@ fn share_out(
     invariant batch.sum(kept => kept.size) + grants.sum() == granted.sum()
     invariant every team in 0..grants.size {
       grants[team] == max(granted[team] - team_bytes(pieces[..at], team), 0)
+    }
+
+    invariant every team in 0..grants.size {
+      team_bytes(batch, team) + grants[team] == granted[team]
     }
 
     invariant every done in pieces[..at] {

@@ -87,12 +87,83 @@ pub fn divide(total: Size, bids: [Bid], edit remainders: [Remainder]) -> List<In
   claim every i in 0..bids.size { 0 <= result[i] <= bids[i].cap }
   claim result.sum() == total
     or every i in 0..bids.size { result[i] == bids[i].cap or bids[i].weight == 0 }
+  claim every i in 0..bids.size {
+    if result[i] < bids[i].cap and bids[i].weight > 0 {
+      every j in 0..bids.size {
+        keeps_up(result[i], bids[i].weight, result[j], bids[j].weight)
+      }
+    }
+  }
 
   (filled, weights) = fill(total, bids)
   left = total - filled.sum()
   parts = split(left, weights, edit remainders)
   prove every i in 0..bids.size { weights[i] == 0 or parts[i] <= bids[i].cap }
+  prove every i in 0..bids.size {
+    is_at_most_part(filled[i] + parts[i] - 1, left, bids[i].weight, weights.sum())
+      or weights.sum() == 0
+  }
+
+  prove every i in 0..bids.size {
+    if weights[i] > 0 {
+      every j in 0..bids.size {
+        keeps_up(parts[i], weights[i], filled[j] + parts[j], bids[j].weight)
+      }
+    }
+  } by {
+    prove weights.sum() > 0
+    prove every j in 0..bids.size {
+      keeps_up(parts[i], weights[i], filled[j] + parts[j], bids[j].weight)
+    } by {
+      parts_keep_up(parts[i], weights[i], filled[j] + parts[j], bids[j].weight, left, weights.sum())
+    }
+  }
+
   add_up(filled, parts)
+}
+
+// Whether `part` is at least as large for its weight as the other is, give or take under a byte
+// each.
+pub spec fn keeps_up(part: Int, weight: Int, other_part: Int, other_weight: Int) -> Bool {
+  (part + 1) * other_weight > (other_part - 1) * weight
+}
+
+spec fn is_at_most_part(part: Int, total: Int, weight: Int, all_weight: Int) -> Bool {
+  part * all_weight < total * weight
+}
+
+proof fn parts_keep_up(
+  part: Int,
+  weight: Int,
+  other: Int,
+  other_weight: Int,
+  total: Int,
+  all: Int,
+) {
+  require weight > 0, other_weight >= 0, all > 0
+  require is_rounded_part(part, total, weight, all),
+    is_at_most_part(other - 1, total, other_weight, all)
+  claim keeps_up(part, weight, other, other_weight)
+
+  prove (other - 1) * all * weight < total * other_weight * weight
+  prove total * weight * other_weight <= (part + 1) * all * other_weight
+}
+
+proof fn filling_leaves_more(
+  cap: Int,
+  weight: Int,
+  other_cap: Int,
+  other_weight: Int,
+  left: Int,
+  all: Int,
+) {
+  require 0 < weight <= all, other_weight >= 0
+  require cap * all <= left * weight, other_cap * all <= left * other_weight
+  claim other_cap * (all - weight) <= (left - cap) * other_weight
+
+  prove other_cap * all * (all - weight) <= left * other_weight * (all - weight)
+  prove cap * all * other_weight <= left * weight * other_weight
+  prove all * (other_cap * (all - weight)) <= all * ((left - cap) * other_weight)
 }
 
 // Gives each bid its cap if its part would reach that. Returns what each was given, and the weights
@@ -126,6 +197,14 @@ fn fill(total: Size, bids: [Bid]) -> (List<Int>, List<Int>) {
       prove weights[i] <= open_weight
       prove bid.cap * open_weight <= left * weights[i]
       prove bid.cap <= left
+      prove every j in 0..bids.size {
+        if j == i or weights[j] != bids[j].weight {
+          bids[j].cap * (open_weight - weights[i]) <= (left - bid.cap) * bids[j].weight
+        }
+      } by {
+        filling_leaves_more(bid.cap, weights[i], bids[j].cap, bids[j].weight, left, open_weight)
+      }
+
       given[i] = bid.cap
       left -= bid.cap
       open_weight -= weights[i]
@@ -142,7 +221,10 @@ spec fn is_partly_filled(total: Int, bids: [Bid], given: [Int], weights: [Int]) 
     and given.sum() <= total
     and every i in 0..bids.size {
       (weights[i] == bids[i].weight and given[i] == 0)
-        or (weights[i] == 0 and bids[i].weight > 0 and given[i] == bids[i].cap)
+        or (weights[i] == 0
+          and bids[i].weight > 0
+          and given[i] == bids[i].cap
+          and bids[i].cap * weights.sum() <= (total - given.sum()) * bids[i].weight)
     }
 }
 

@@ -78,6 +78,10 @@ pub spec fn Ledger.has_deadline_index(self) -> Bool {
     }
 }
 
+pub spec fn Ledger.has_teams_below(self, team_count: Int) -> Bool {
+  every _, entry in @waiting { 0 <= entry.item.team < team_count }
+}
+
 pub spec fn is_routine_reading(item: Item) -> Bool {
   item.reading is not none and not item.is_essential and not item.is_urgent
 }

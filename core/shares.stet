@@ -1,6 +1,8 @@
 // Shares a budget among the teams, and keeps what each has left of its share.
 
-import ./division { Bid, Remainder, add_up, divide, is_valid_remainder, split }
+import ./division {
+  Bid, Remainder, add_up, divide, is_rounded_part, is_valid_remainder, keeps_up, split,
+}
 
 // A science team's terms.
 pub data Team {
@@ -47,10 +49,37 @@ pub spec fn have_same_credit(accounts: [Account], others: [Account]) -> Bool {
   }
 }
 
+// Whether each team's credit is what it could carry from `earlier`, plus its share of the budget.
+pub spec fn is_renewed(accounts: [Account], earlier: [Account], budget: Int) -> Bool {
+  accounts.size == earlier.size and every i in 0..accounts.size {
+    team = earlier[i].team
+    share = accounts[i].credit - min(earlier[i].credit, team.carry_limit)
+    accounts[i].team == team
+      and is_rounded_part(share, budget, team.allowance, earlier.sum(each => each.team.allowance))
+  }
+}
+
+// What a team is owed, and what it's given, when some bytes are divided.
+pub spec data Portion { allowance: Int, credit: Int, bytes: Int }
+
+pub spec fn Account.portion(self, spent: Int, bytes: Int) -> Portion {
+  Portion { allowance: @team.allowance, credit: max(@credit - spent, 0), bytes }
+}
+
+// Whether a team that wanted more has had its due beside another. Until its credit is used, the
+// other gets no spare bytes, and they go by credit. After that, spare bytes go by allowance.
+pub spec fn Portion.is_fair_beside(self, other: Portion) -> Bool {
+  if @bytes < @credit {
+    other.bytes <= other.credit and keeps_up(@bytes, @credit, other.bytes, other.credit)
+  } else {
+    keeps_up(@bytes - @credit, @allowance, other.bytes - other.credit, other.allowance)
+  }
+}
+
 // Begins a batch: each team keeps what it can carry, and gets its share of the new budget.
 pub fn renew(edit accounts: [Account], budget: Size) {
-  claim accounts.size == old accounts.size
-  claim every i in 0..accounts.size { accounts[i].team == (old accounts)[i].team }
+  proved require have_allowances(accounts)
+  claim is_renewed(accounts, old accounts, budget)
 
   var remainders = accounts.map(account => account.share_remainder)
   shares = split(budget, accounts.map(account => account.team.allowance), edit remainders)
@@ -69,6 +98,14 @@ pub fn allot(budget: Size, edit accounts: [Account], demands: [Int], spent: [Int
   claim every team in 0..result.size { 0 <= result[team] <= demands[team] }
   claim result.sum() == budget or result == demands
   claim have_same_credit(accounts, old accounts)
+  claim every i in 0..result.size {
+    if result[i] < demands[i] {
+      every j in 0..result.size {
+        accounts[i].portion(spent[i], result[i])
+          .is_fair_beside(accounts[j].portion(spent[j], result[j]))
+      }
+    }
+  }
 
   // Credit comes first. With carries there can be more of it than budget.
   var remainders = accounts.map(account => account.grant_remainder)
