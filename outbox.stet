@@ -86,7 +86,9 @@ pub type Outbox { capacity: Capacity, accounts: List<Account>, ledger: Ledger }
   }
 
 export fn Outbox.new(capacity: Capacity, teams: [Team]) -> Outbox fails Problem {
-  claim if succeeds { result.capacity == capacity }
+  claim succeeds == (capacity.is_valid() and not teams.is_empty() and teams.all(is_valid_team))
+  claim if succeeds { result.capacity == capacity and result.ledger.accepted == 0 }
+  claim if succeeds { result.accounts == teams.map(team => Account { team }) }
 
   if not capacity.is_valid() { fail :bad_capacity }
   if teams.is_empty() or not teams.all(is_valid_team) { fail :bad_teams }
@@ -288,8 +290,19 @@ Snapshot is Bytes { is_saved = true }
 
 const checksum_size = 4
 
+// Whether the outbox has all that's in the snapshot, and nothing else but its indexes.
+spec fn Outbox.matches(self, snapshot: Snapshot) -> Bool {
+  @capacity == snapshot.capacity
+    and @accounts == snapshot.accounts
+    and @ledger.has_same_record(snapshot.ledger)
+}
+
 // Returns the whole state as bytes, for the daemon to store so that it survives a restart.
 export fn Outbox.save(self) -> List<u8> {
+  // **Kept across a restart.** All of the state goes to the encoder.
+  claim result[..result.size - checksum_size]
+    == bytes.encode(Snapshot { capacity: @capacity, accounts: @accounts, ledger: @ledger })
+
   var saved = bytes.encode(Snapshot { capacity: @capacity, accounts: @accounts, ledger: @ledger })
   saved.put_le32(crc.crc32c(0, saved))
   saved
@@ -298,6 +311,12 @@ export fn Outbox.save(self) -> List<u8> {
 // Returns the outbox as it was when `save` was called, with its settings and uncollected
 // departures.
 export fn Outbox.restore(saved: [u8]) -> Outbox fails Problem {
+  // **Kept across a restart.** Nothing that the decoder gives is dropped or altered.
+  claim if succeeds {
+    bytes.try_decode<Snapshot>(saved[..saved.size - checksum_size]) is some(decoded)
+      and result.matches(decoded)
+  }
+
   end = saved.size - checksum_size
   checksum = saved.le32(end) else fail :bad_snapshot
   if checksum != crc.crc32c(0, saved[..end]) { fail :bad_snapshot }

@@ -78,6 +78,11 @@ pub spec fn Ledger.has_deadline_index(self) -> Bool {
     }
 }
 
+// Whether the two differ in nothing but their indexes. Their departures are in the same order.
+pub spec fn Ledger.has_same_record(self, other: Ledger) -> Bool {
+  identical(self, Ledger { ..other, deadlines: @deadlines, thinner: @thinner })
+}
+
 pub spec fn Ledger.has_teams_below(self, team_count: Int) -> Bool {
   every _, entry in @waiting { 0 <= entry.item.team < team_count }
 }
@@ -164,7 +169,7 @@ pub fn Ledger.new() -> Ledger {
 }
 
 pub fn Ledger.build_indexes(edit self) {
-  claim identical(self, Ledger { ..old self, deadlines: @deadlines, thinner: @thinner })
+  claim @has_same_record(old self)
   claim @has_deadline_index()
 
   var deadlines = SortedMap<(Time, Id), ()>.new(), thinner = Thinner.new()
