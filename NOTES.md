@@ -25,6 +25,7 @@
 ## Other rules
 - An item can be sent until its deadline, inclusive. It expires at the first `add`, `plan` or
   `expire` with a later time, even if it's partly delivered. Setting the clock back doesn't undo that.
+  A call that's refused expires nothing, unless it's an `add` that's refused as `full`.
 - A confirmation for an item that has left changes nothing, and costs its team nothing.
 - An item takes its full size out of the capacity until it leaves. An empty item is refused.
 - A new item is refused as `full` only if it wouldn't fit with every thinnable reading gone. That

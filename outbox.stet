@@ -113,6 +113,13 @@ export fn Outbox.add(edit self, item: Item, now: Time) -> Id fails Problem {
         or @ledger.item_of(result) == Item { ..item, is_essential: true })
   }
 
+  // A refusal changes nothing, except that overdue items expire before the outbox is found full.
+  claim if fails :full {
+    @ledger.has_expired_since(old @ledger, now)
+  } else if fails {
+    identical(self, old self)
+  }
+
   // **Leaves for a reason.**
   claim every id: Int {
     if @ledger.fate_since(old @ledger, id) is some(fate) and @ledger.item_of(id) is some(gone) {

@@ -46,7 +46,9 @@ test "settings that are out of range are refused" {
   expect Outbox.new(Capacity { ..capacity, items: bad }, one_team) fails :bad_capacity
   expect Outbox.new(capacity, []) fails :bad_teams
   expect Outbox.new(capacity, [Team { allowance: bad, carry_limit: 0 }]) fails :bad_teams
-  expect Outbox.new(capacity, [Team { allowance: 1, carry_limit: -1 }]) fails :bad_teams
+  for carry_limit in [-1, max_bytes + 1] {
+    expect Outbox.new(capacity, [Team { allowance: 1, carry_limit }]) fails :bad_teams
+  }
 }
 
 test "items are numbered from 1, and a refused one takes no number" {
@@ -439,4 +441,40 @@ test "a wrong snapshot with a right checksum is refused, or else is safe to use"
       expect box.totals().waiting == 0
     }
   }
+}
+
+// Returns what `save` would, for an empty outbox with these settings.
+fn snapshot_of(
+  accounts: [Account],
+  capacity: Capacity = Capacity { bytes: 9, items: 9 },
+) -> List<u8> {
+  var saved = bytes.encode(Snapshot { capacity, accounts, ledger: Ledger.new() })
+  saved.put_le32(crc.crc32c(0, saved))
+  saved
+}
+
+test "a snapshot with numbers that no outbox could have is refused" {
+  account = Account { team: one_team[0] }
+  far = each(Int.min_value(), Int.max_value())
+  for wrong in [
+    Account { ..account, credit: far },
+    Account { ..account, share_remainder: far },
+    Account { ..account, grant_remainder: far },
+    Account { team: Team { allowance: far, carry_limit: 0 } },
+  ] {
+    expect Outbox.restore(snapshot_of([wrong])) fails :bad_snapshot
+  }
+
+  expect Outbox.restore(snapshot_of([account], Capacity {
+    bytes: far,
+    items: 9,
+  })) fails :bad_snapshot
+
+  expect Outbox.restore(snapshot_of([])) fails :bad_snapshot
+}
+
+test "a snapshot is accepted with remainders of as many bytes as there could be teams" {
+  most = each(-1, 1) * (1 << 24) * (1 << 32)
+  account = Account { team: one_team[0], share_remainder: most, grant_remainder: most }
+  expect Outbox.restore(snapshot_of([account])).accounts == [account]
 }

@@ -29,9 +29,10 @@ test "what a team can't use goes to the others, by allowance" {
 
 test "the largest numbers don't overflow" {
   most = 1 << 56
-  var accounts = List.filled(256, account(most, credit: most, carry_limit: most))
+  count = each(256, 1 << 16)
+  var accounts = List.filled(count, account(most, credit: most, carry_limit: most))
   renew(edit accounts, most)
-  expect grants_of(most, accounts, List.filled(256, most)) == List.filled(256, most / 256)
+  expect grants_of(most, accounts, List.filled(count, most)) == List.filled(count, most / count)
 }
 
 test "a budget is used up, unless every team has all it wants" (
