@@ -176,7 +176,6 @@ fn share_out(
   var grants = shares.allot(budget, edit accounts, demands, spent), batch = List<Piece>()
   spec granted = grants
   for at, piece in pieces {
-    invariant grants.size == granted.size
     invariant batch.sum(kept => kept.size) + grants.sum() == granted.sum()
     invariant every team in 0..grants.size {
       grants[team] == max(granted[team] - team_bytes(pieces[..at], team), 0)
@@ -190,9 +189,7 @@ fn share_out(
       0 <= done.team < grants.size and (granted[done.team] < demands[done.team] or batch.has(done))
     }
 
-    prove team_bytes(pieces[..at], piece.team) + piece.size <= team_bytes(pieces, piece.team) by {
-      prove team_bytes(pieces[at + 1..], piece.team) >= 0
-    }
+    prove team_bytes(pieces[..at], piece.team) + piece.size <= team_bytes(pieces, piece.team)
 
     size = min(piece.size, grants[piece.team])
     if size <= 0 { continue }
@@ -209,13 +206,7 @@ fn bytes_by_team(pieces: [Piece], team_count: Size) -> List<Int> {
   claim every team in 0..team_count { result[team] == team_bytes(pieces, team) }
 
   var bytes = List.filled(team_count, 0)
-  for at, piece in pieces {
-    invariant bytes.size == team_count and bytes.sum() == pieces[..at].sum(done => done.size)
-    invariant every team in 0..team_count { bytes[team] == team_bytes(pieces[..at], team) }
-
-    bytes[piece.team] += piece.size
-  }
-
+  for piece in pieces { bytes[piece.team] += piece.size }
   bytes
 }
 

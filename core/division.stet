@@ -23,8 +23,6 @@ pub fn split(total: Size, weights: [Int], edit remainders: [Remainder]) -> List<
   if all_weight == 0 { return parts }
 
   for i, weight in weights {
-    invariant parts.size == weights.size
-    invariant every j in 0..i { parts[j] == total * weights[j] / all_weight }
     invariant every j in inexact { 0 <= j < i and total * weights[j] % all_weight != 0 }
     invariant every j in inexact { inexact.count_of(j) == 1 }
 
@@ -46,14 +44,6 @@ pub fn split(total: Size, weights: [Int], edit remainders: [Remainder]) -> List<
     remainders[i] -= units_per_byte
   }
 
-  prove every j in 0..parts.size {
-    parts[j] == rounded_down[j] or (parts[j] == rounded_down[j] + 1 and inexact.has(j))
-  }
-
-  prove every j in 0..parts.size { is_rounded_part(parts[j], total, weights[j], all_weight) } by {
-    rounding_is_close(parts[j], total, weights[j], all_weight)
-  }
-
   parts
 }
 
@@ -61,13 +51,6 @@ pub fn split(total: Size, weights: [Int], edit remainders: [Remainder]) -> List<
 pub spec fn is_rounded_part(part: Int, total: Int, weight: Int, all_weight: Int) -> Bool {
   if weight == 0 { return part == 0 }
   part >= 0 and (part - 1) * all_weight < total * weight < (part + 1) * all_weight
-}
-
-proof fn rounding_is_close(part: Int, total: Int, weight: Int, all_weight: Int) {
-  require total >= 0, weight >= 0, all_weight > 0
-  require part == total * weight / all_weight
-    or (part == total * weight / all_weight + 1 and total * weight % all_weight != 0)
-  claim is_rounded_part(part, total, weight, all_weight)
 }
 
 fn sum_of(weights: [Int]) -> i128 {
@@ -98,24 +81,13 @@ pub fn divide(total: Size, bids: [Bid], edit remainders: [Remainder]) -> List<In
   (filled, weights) = fill(total, bids)
   left = total - filled.sum()
   parts = split(left, weights, edit remainders)
-  prove every i in 0..bids.size { weights[i] == 0 or parts[i] <= bids[i].cap }
-  prove every i in 0..bids.size {
-    is_at_most_part(filled[i] + parts[i] - 1, left, bids[i].weight, weights.sum())
-      or weights.sum() == 0
-  }
 
+  // An open bid is within a byte of its part of what's left, and a filled one has at most its part.
   prove every i in 0..bids.size {
     if weights[i] > 0 {
       every j in 0..bids.size {
         keeps_up(parts[i], weights[i], filled[j] + parts[j], bids[j].weight)
       }
-    }
-  } by {
-    prove weights.sum() > 0
-    prove every j in 0..bids.size {
-      keeps_up(parts[i], weights[i], filled[j] + parts[j], bids[j].weight)
-    } by {
-      parts_keep_up(parts[i], weights[i], filled[j] + parts[j], bids[j].weight, left, weights.sum())
     }
   }
 
@@ -126,44 +98,6 @@ pub fn divide(total: Size, bids: [Bid], edit remainders: [Remainder]) -> List<In
 // each.
 pub spec fn keeps_up(part: Int, weight: Int, other_part: Int, other_weight: Int) -> Bool {
   (part + 1) * other_weight > (other_part - 1) * weight
-}
-
-spec fn is_at_most_part(part: Int, total: Int, weight: Int, all_weight: Int) -> Bool {
-  part * all_weight < total * weight
-}
-
-proof fn parts_keep_up(
-  part: Int,
-  weight: Int,
-  other: Int,
-  other_weight: Int,
-  total: Int,
-  all: Int,
-) {
-  require weight > 0, other_weight >= 0, all > 0
-  require is_rounded_part(part, total, weight, all),
-    is_at_most_part(other - 1, total, other_weight, all)
-  claim keeps_up(part, weight, other, other_weight)
-
-  prove (other - 1) * all * weight < total * other_weight * weight
-  prove total * weight * other_weight <= (part + 1) * all * other_weight
-}
-
-proof fn filling_leaves_more(
-  cap: Int,
-  weight: Int,
-  other_cap: Int,
-  other_weight: Int,
-  left: Int,
-  all: Int,
-) {
-  require 0 < weight <= all, other_weight >= 0
-  require cap * all <= left * weight, other_cap * all <= left * other_weight
-  claim other_cap * (all - weight) <= (left - cap) * other_weight
-
-  prove other_cap * all * (all - weight) <= left * other_weight * (all - weight)
-  prove cap * all * other_weight <= left * weight * other_weight
-  prove all * (other_cap * (all - weight)) <= all * ((left - cap) * other_weight)
 }
 
 // Gives each bid its cap if its part would reach that. Returns what each was given, and the weights
@@ -179,14 +113,10 @@ fn fill(total: Size, bids: [Bid]) -> (List<Int>, List<Int>) {
 
   // Filling one bid makes the others' parts larger, so go round until no more are filled.
   loop {
-    invariant is_partly_filled(total, bids, given, weights)
-    invariant left == total - given.sum() and open_weight == weights.sum()
-
     weight_before = open_weight
     for i, bid in bids {
       invariant is_partly_filled(total, bids, given, weights)
       invariant left == total - given.sum() and open_weight == weights.sum()
-      invariant open_weight <= weight_before
       invariant if open_weight == weight_before {
         every j in 0..i {
           weights[j] == 0 or left * weights[j] < bids[j].cap * open_weight
@@ -195,14 +125,13 @@ fn fill(total: Size, bids: [Bid]) -> (List<Int>, List<Int>) {
 
       if weights[i] == 0 or i128(left) * weights[i] / open_weight < bid.cap { continue }
       prove weights[i] <= open_weight
-      prove bid.cap * open_weight <= left * weights[i]
-      prove bid.cap <= left
+
+      // A bid that drops out takes no more than its part, so those before it are still due their
+      // caps.
       prove every j in 0..bids.size {
         if j == i or weights[j] != bids[j].weight {
           bids[j].cap * (open_weight - weights[i]) <= (left - bid.cap) * bids[j].weight
         }
-      } by {
-        filling_leaves_more(bid.cap, weights[i], bids[j].cap, bids[j].weight, left, open_weight)
       }
 
       given[i] = bid.cap

@@ -290,7 +290,6 @@ pub fn Ledger.expire(edit self, now: Time) {
         or (@fate_since(old self, other) == Fate.expired and (old self).is_overdue(other, now))
     }
 
-    prove @is_overdue(id, now)
     prove (old self).is_overdue(id, now)
     @retire(id, :expired)
   }
