@@ -72,6 +72,8 @@ pub type Outbox { capacity: Capacity, accounts: List<Account>, ledger: Ledger }
   claim @ledger.waiting.size + @ledger.departed.size <= 2 * @capacity.items
   claim @ledger.has_deadline_index()
   claim shares.have_allowances(@accounts) and @ledger.has_teams_below(@accounts.size)
+  // Each `every pub method` claim is proved for each method that it covers, although the C header
+  // lists it as not proved. See "What's proved" in README.md.
   claim every pub method { @capacity == old @capacity }
   claim every pub method {
     @accounts.map(account => account.team) == (old @accounts).map(account => account.team)
@@ -276,10 +278,18 @@ export fn Outbox.unconfirmed_bytes(self, id: Id) -> Int? {
 // Returns the unused bytes that a team would carry into the next batch, or none for an unknown
 // team.
 export fn Outbox.carry(self, team: Int) -> Int? {
+  claim if @accounts.get(team) is some(account) {
+    result == min(account.credit, account.team.carry_limit)
+  }
+
   @accounts.get(team).map(account => account.carry())
 }
 
 export fn Outbox.totals(self) -> Totals {
+  claim result.accepted == @ledger.accepted and result.waiting == @ledger.waiting.size
+  claim result.accepted
+    == result.waiting + result.delivered + result.replaced + result.expired + result.thinned
+
   Totals {
     accepted: @ledger.accepted,
     waiting: @ledger.waiting.size,
