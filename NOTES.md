@@ -18,7 +18,8 @@
 3. An essential item is never thinned.
 4. No routine byte is sent while an urgent byte is left behind, and urgent pieces come first.
 5. No item goes missing: each one that was accepted is waiting, delivered, replaced, expired or
-   thinned, and it's only delivered once every byte of it is confirmed.
+   thinned. It's only delivered once every byte of it is confirmed, expired after its deadline,
+   replaced by an item that names it, or thinned when space is short.
 6. The outbox never holds more bytes or items than it was set up for.
 7. Busy teams share the link by their allowances, and none carries forward more than its limit.
 
@@ -44,7 +45,10 @@
 - No reading is thinned that would fit in the room that's left afterward.
 - When the teams' credits (share plus carry) add up to more than the budget, it's divided in
   proportion to credit. Spare bytes go by allowance. A team never owes for spare or urgent bytes.
+  Urgent items that don't all fit are divided in the same way.
 - A share, and a team's part of a batch, is its exact proportion rounded up or down. The odd bytes
   go to the teams that have lost the most to rounding so far, and to the first on a tie. So rounding
   is made up in later batches, even for a team whose carry limit is 0, and across a restart.
 - The capacity and the teams are fixed when the outbox is made, and a snapshot keeps them.
+- A snapshot from before rounding was made up is still restored. A library from before then refuses
+  today's snapshots.

@@ -82,16 +82,38 @@ describes every type and call.
 NOTES.md has the finer rules, and the questions that the spec leaves open.
 
 ## What's proved
-These hold for every call that returns. That they carry over a `save` and a `restore` is only tested.
-- A batch never holds more bytes than its budget.
-- A batch holds only bytes of waiting items that haven't been confirmed, and a confirmed byte stays
-  confirmed.
-- Urgent pieces come first, and a batch has a routine piece only if it has every unconfirmed urgent
-  byte.
-- Every accepted item is waiting, or is reported by `collect` once with one fate. The counts of
-  waiting, delivered, replaced, expired and thinned items add up to the number accepted. An item is
-  only delivered once all of its bytes are confirmed.
-- The waiting items never exceed the capacity, in bytes or in number.
+These hold for every call that returns, on an outbox that came from `new` or `restore`.
+- **Budget.** A batch never holds more bytes than its budget. It uses all of it, or else holds every
+  unconfirmed byte. That no byte is in it twice is only tested.
+- **Never sent again.** A batch holds only bytes of waiting items that haven't been confirmed, and a
+  confirmed byte stays confirmed.
+- **Urgent first.** Urgent pieces come first, and a batch has a routine piece only if it has every
+  unconfirmed urgent byte.
+- **Accounted for.** Every accepted item is waiting, or is reported by `collect` once with one fate.
+  The counts of waiting, delivered, replaced, expired and thinned items add up to the number
+  accepted. That each departure is counted under the right fate is only tested.
+- **Leaves for a reason.** An item is only delivered once all of its bytes are confirmed. It only
+  expires when a call gives a time after its deadline, and an `add`, `plan` or `expire` that succeeds
+  leaves no overdue item waiting. It's only replaced by an accepted item of its team that names it.
+  It's only thinned by an `add` whose item didn't fit beside what was waiting before the call.
+- **Essential items stay.** One waits until it's delivered or overdue, or until an item that's also
+  essential replaces it. That it isn't thinned rests on the run-time check below.
+- **Bounded.** The waiting items never exceed the capacity, in bytes or in number.
+- **Shares, in one batch.** A team's credit is what it had left, up to its carry limit, plus its
+  exact share of the budget rounded up or down. A team with urgent bytes left behind has had its due
+  of the urgent bytes beside each other team, to within a byte each: by credit until its own is used,
+  and by allowance after that. The same goes for routine bytes. What a confirmation takes off a
+  team's credit is only tested, and so is fairness over many batches.
+- **Restarts.** `save` encodes the whole state, and `restore` keeps all that it decodes, including
+  the uncollected departures in their order. That decoding gives back what was encoded is only
+  tested, and so is that `restore` accepts what `save` wrote.
+
+**The C header says that some claims are "not proved", and they are proved.** It says so of each of
+`Outbox`'s `every pub method` claims, on which several of the rules above rest. But
+`stet prove outbox.stet --list-claims` shows each as proved in every method that it covers, and
+`stet release` refuses a method that breaks one. Such a claim is about the calls that change an
+outbox, so it doesn't cover a daemon that swaps its outbox for another, as it does when it restores
+an older snapshot.
 
 ## What's checked at run time
 Essential and urgent items, and any that aren't readings, are never thinned. An index proposes what
@@ -99,12 +121,16 @@ to thin, and each proposal is checked on every call, so a fault in the index wou
 rather than drop such an item. It's proved that nothing is thinned without that check.
 
 ## What's only tested
-- That a batch uses all the budget it can, has no byte twice, and goes by deadline.
-- The teams' shares and carries.
-- Which items are refused, replaced, expired or thinned, and that thinning is even.
+- That rounding doesn't add up. Over hundreds of confirmed batches, up to 16 busy teams each stay
+  within as many bytes of their shares as there are teams, and 12 equal ones within one byte.
+- That a batch goes by deadline.
+- Which items are refused. The proofs would allow an `add` that refused them all.
+- Which readings are thinned, that thinning is even, and that it goes no further than it has to.
 - That a restored outbox behaves like the saved one, and a damaged snapshot is refused.
-- That no call aborts, and the C interface itself.
+- That no call aborts, even with the largest numbers, and the C interface itself.
 
-Most of those are compared with a byte-by-byte model over random runs, in tests/model.tests.
+Most of what's only tested is compared with a byte-by-byte model over random runs, with restarts, in
+tests/model.tests.
+
 hosts/c/load_test.c times each call. With a million items waiting, an `add` that thins takes under
 10 µs, `plan` about half a second, and the process peaks near 700 MB while saving and restoring.
