@@ -24,12 +24,13 @@ fn Outbox.offer(edit self, budget: Int, now: Time = 0) -> List<(Id, Int, Int)> {
   @plan(budget, now).map(piece => (piece.id, piece.offset, piece.size))
 }
 
-// Plans a batch and confirms all of it. Returns how many bytes each team sent.
-fn Outbox.send(edit self, budget: Int) -> List<Int> {
+// Plans a batch and confirms this much of each piece. Returns how many bytes each team got through.
+fn Outbox.send(edit self, budget: Int, percent: Int = 100) -> List<Int> {
   var sent = List.filled(@accounts.size, 0)
   for piece in @plan(budget, 0) {
-    _ = @confirm(piece.id, piece.offset, piece.size)
-    sent[piece.team] += piece.size
+    size = piece.size * percent / 100
+    if size > 0 { _ = @confirm(piece.id, piece.offset, size) }
+    sent[piece.team] += size
   }
 
   sent
@@ -247,6 +248,44 @@ test "a team pays once for what arrives, and not for what's lost" {
   _ = box.offer(100)
   for _ in 0..2 { _ = box.confirm(id, 0, 20) }
   expect box.carry(0) == 30
+}
+
+// An outbox in which each team has more to send than the link will ever carry. The first team's
+// deadline is the earliest.
+fn overloaded(teams: [Team]) -> Outbox {
+  var box = Outbox.new(Capacity { bytes: max_bytes, items: 100 }, teams)
+  for team in 0..teams.size { _ = box.add(report(1 << 40, team, deadline: team), 0) }
+  box
+}
+
+test "a link that loses a tenth of each batch doesn't starve the team that can carry least" {
+  var teams = List.filled(10, Team { allowance: 1000, carry_limit: 100_000 })
+  teams[0].carry_limit = 0
+  var box = overloaded(teams)
+  for _ in 0..1000 { _ = box.send(10_000, percent: 90) }
+  expect box.send(10_000, percent: 90) == List.filled(10, 900)
+}
+
+test "batches that are lost altogether don't change the teams' parts of the next" {
+  var box = overloaded([300, 100][..].map(allowance => Team { allowance, carry_limit: 4000 }))
+  for _ in 0..100 { _ = box.send(400, percent: 0) }
+  expect box.send(400) == [300, 100]
+}
+
+test "windows that always close halfway don't starve the team whose pieces come last" {
+  var box = overloaded([300, 100][..].map(allowance => Team { allowance, carry_limit: 4000 }))
+  var got = [0, 0]
+  for window in 0..200 {
+    var left = 200
+    for piece in box.plan(400, 0) {
+      size = min(piece.size, left)
+      if size > 0 { _ = box.confirm(piece.id, piece.offset, size) }
+      if window >= 100 { got[piece.team] += size }
+      left -= size
+    }
+  }
+
+  expect got == [100 * 150, 100 * 50]
 }
 
 // A team, and whether it has more to send than the link will ever carry.
