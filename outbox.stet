@@ -199,6 +199,11 @@ export fn Outbox.plan(edit self, budget: Int, now: Time) -> List<Piece> fails Pr
   claim if succeeds { shares.is_renewed(@accounts, old @accounts, budget) }
   claim if succeeds { batch.shares_fairly(result, @ledger, @accounts) }
 
+  // **Nobody gains by a loss.** If a full batch is never confirmed, each carry stays as it was.
+  claim if succeeds and result.sum(piece => piece.size) == budget {
+    every team in 0..@accounts.size { @carry(team) == (old self).carry(team) }
+  }
+
   // **Leaves for a reason.**
   claim if succeeds {
     @ledger.has_expired_since(old @ledger, now)

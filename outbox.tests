@@ -293,9 +293,15 @@ data Sender { allowance: Allowance, carry_limit: u16, is_busy: Bool = true }
 
 type Allowance = Int where 1 <= it <= max_bytes
 
-// Sends and confirms a batch for each budget, with a restart now and then. Returns the most whole
-// bytes by which a busy team was ever ahead of or behind its part of all that was sent.
-fn worst_drift(senders: [Sender], budgets: [Int], is_urgent: Bool) -> i128 {
+// Sends a batch for each budget, with a restart now and then. The percents of them that arrive go
+// round `arrivals`. Returns the most whole bytes by which a busy team was ever ahead of or behind
+// its part of all that arrived.
+fn worst_drift(
+  senders: [Sender],
+  budgets: [Int],
+  is_urgent: Bool,
+  arrivals: [Int] = [100],
+) -> i128 {
   teams = senders.map(each => Team { allowance: each.allowance, carry_limit: each.carry_limit })
   var box = Outbox.new(Capacity { bytes: max_bytes, items: 100 }, teams), allowances: i128 = 0
   for team, sender in senders {
@@ -307,8 +313,9 @@ fn worst_drift(senders: [Sender], budgets: [Int], is_urgent: Bool) -> i128 {
   var got = List.filled(senders.size, 0), total = 0, worst: i128 = 0
   for window, budget in budgets {
     if window % 10 == 9 { box = Outbox.restore(box.save()) }
-    total += budget
-    for team, sent in box.send(budget) {
+    percent = arrivals[window % arrivals.size]
+    total += budget * percent / 100
+    for team, sent in box.send(budget, percent) {
       got[team] += sent
       if not senders[team].is_busy { continue }
       drift = (i128(got[team]) * allowances - i128(total) * senders[team].allowance) / allowances
@@ -341,6 +348,21 @@ test "over many windows, busy teams get their allowances" (
 ) {
   windows = List.filled(40, budgets).flat_map(round => round.map(budget => Int(budget)))
   expect worst_drift(senders, windows, is_urgent) < senders.size
+}
+
+type Percent = Int where 0 <= it <= 100
+type Arrivals = List<Percent> where 1 <= it.size <= 8
+
+// In each batch a team's part is rounded, and so is the percent of it that arrives. A byte may also
+// be carried on from that. So the tolerance is 3 bytes a batch, of 50,000.
+test "however much the link loses, busy teams get their allowances of what arrives" (
+  senders: Senders,
+  arrivals: Arrivals,
+  is_urgent: Bool,
+) {
+  windows = List.filled(60, 50_000)
+  percents = arrivals.map(percent => Int(percent))
+  expect worst_drift(senders, windows, is_urgent, percents) <= 3 * windows.size
 }
 
 test "a renewed report keeps its place in line until it has had a turn" {
