@@ -22,12 +22,15 @@
    replaced by an item that names it, or thinned when space is short.
 6. The outbox never holds more bytes or items than it was set up for.
 7. Busy teams share the link by their allowances, and none carries forward more than its limit.
+   Bytes that the link loses earn nobody any credit.
 
 ## Other rules
 - An item can be sent until its deadline, inclusive. It expires at the first `add`, `plan` or
   `expire` with a later time, even if it's partly delivered. Setting the clock back doesn't undo that.
   A call that's refused expires nothing, unless it's an `add` that's refused as `full`.
-- A confirmation for an item that has left changes nothing, and costs its team nothing.
+- A confirmation for an item that has left changes nothing, so those bytes count as lost.
+- If a tenth of a budget is lost, each team's share of it shrinks by a tenth, rounded up, before it's
+  carried. That goes for an idle team too. What a team had carried before isn't touched.
 - An item takes its full size out of the capacity until it leaves. An empty item is refused.
 - A new item is refused as `full` only if it wouldn't fit with every thinnable reading gone. That
   thins and replaces nothing.
@@ -50,5 +53,5 @@
   go to the teams that have lost the most to rounding so far, and to the first on a tie. So rounding
   is made up in later batches, even for a team whose carry limit is 0, and across a restart.
 - The capacity and the teams are fixed when the outbox is made, and a snapshot keeps them.
-- A snapshot from before rounding was made up is still restored. A library from before then refuses
-  today's snapshots.
+- A snapshot from any earlier version of the library is still restored, with none of its last batch
+  counted as lost. An earlier library refuses today's snapshots.

@@ -69,7 +69,8 @@ describes every type and call.
 
 - **Sharing.** Each budget is divided in proportion to the allowances. A team pays for the bytes that
   are confirmed, and carries the rest of its share forward, up to its limit. What it can't use goes
-  to the others. A budget counts payload only, so subtract the radio's framing first.
+  to the others. Bytes that are planned and never confirmed come off every team's share in
+  proportion. A budget counts payload only, so subtract the radio's framing first.
 - **One batch at a time.** `plan` offers again whatever isn't confirmed, so pass on a batch's
   acknowledgments before planning the next. On a lossy link, split a window into several batches, so
   that gaps are filled before the item is replaced.
@@ -104,6 +105,8 @@ These hold for every call that returns, on an outbox that came from `new` or `re
   of the urgent bytes beside each other team, to within a byte each: by credit until its own is used,
   and by allowance after that. The same goes for routine bytes. What a confirmation takes off a
   team's credit is only tested, and so is fairness over many batches.
+- **Nobody gains by a loss.** If a batch fills its budget and none of it is confirmed, each team's
+  carry stays as it was. How a partial loss is shared is only tested.
 - **Restarts.** `save` encodes the whole state, and `restore` keeps all that it decodes, including
   the uncollected departures in their order. That decoding gives back what was encoded is only
   tested, and so is that `restore` accepts what `save` wrote.
@@ -123,6 +126,8 @@ rather than drop such an item. It's proved that nothing is thinned without that 
 ## What's only tested
 - That rounding doesn't add up. Over hundreds of confirmed batches, up to 16 busy teams each stay
   within as many bytes of their shares as there are teams, and 12 equal ones within one byte.
+- That busy teams get their allowances of what arrives, when a link loses the same part of each
+  team's bytes. Over 60 batches of 50,000 bytes, each stays within 180 bytes of its share.
 - That a batch goes by deadline.
 - Which items are refused. The proofs would allow an `add` that refused them all.
 - Which readings are thinned, that thinning is even, and that it goes no further than it has to.

@@ -6,7 +6,7 @@ import crc
 import ./core/batch { Piece }
 import ./core/items { Departure, Fate, Id, Item, Time }
 import ./core/ledger { Ledger }
-import ./core/shares { Account, Team }
+import ./core/shares { Account, Team, Usage }
 import ./core/spans { Span }
 
 // The most that a size, a budget or a limit can be.
@@ -66,7 +66,7 @@ pub data Totals {
   thinned: Int,
 }
 
-pub type Outbox { capacity: Capacity, accounts: List<Account>, ledger: Ledger }
+pub type Outbox { capacity: Capacity, accounts: List<Account>, usage: Usage, ledger: Ledger }
   // **Bounded.**
   claim @ledger.waiting_bytes <= @capacity.bytes and @ledger.waiting.size <= @capacity.items
   claim @ledger.waiting.size + @ledger.departed.size <= 2 * @capacity.items
@@ -78,7 +78,9 @@ pub type Outbox { capacity: Capacity, accounts: List<Account>, ledger: Ledger }
   claim every pub method {
     @accounts.map(account => account.team) == (old @accounts).map(account => account.team)
   }
-  claim every pub method except [plan, confirm] { @accounts == old @accounts }
+  claim every pub method except [plan, confirm] {
+    @accounts == old @accounts and @usage == old @usage
+  }
   // **Accounted for**, and **never sent again.**
   claim every pub method except [collect] { @ledger.follows(old @ledger) }
   claim every pub method except [confirm] { @ledger.confirms_nothing_since(old @ledger) }
@@ -94,7 +96,12 @@ export fn Outbox.new(capacity: Capacity, teams: [Team]) -> Outbox fails Problem 
 
   if not capacity.is_valid() { fail :bad_capacity }
   if teams.is_empty() or not teams.all(is_valid_team) { fail :bad_teams }
-  Outbox { capacity, accounts: teams.map(team => Account { team }), ledger: Ledger.new() }
+  Outbox {
+    capacity,
+    accounts: teams.map(team => Account { team }),
+    usage: Usage {},
+    ledger: Ledger.new(),
+  }
 }
 
 fn Capacity.is_valid(self) -> Bool { 1 <= @bytes <= max_bytes and 1 <= @items <= max_bytes }
@@ -196,7 +203,10 @@ export fn Outbox.plan(edit self, budget: Int, now: Time) -> List<Piece> fails Pr
   claim if succeeds { batch.wastes_nothing(result, @ledger, budget) }
 
   // **Shared by allowance.**
-  claim if succeeds { shares.is_renewed(@accounts, old @accounts, budget) }
+  claim if succeeds {
+    shares.is_renewed(@accounts, old @accounts, old @usage, budget)
+  }
+
   claim if succeeds { batch.shares_fairly(result, @ledger, @accounts) }
 
   // **Nobody gains by a loss.** If a full batch is never confirmed, each carry stays as it was.
@@ -213,8 +223,10 @@ export fn Outbox.plan(edit self, budget: Int, now: Time) -> List<Piece> fails Pr
 
   if not 0 <= budget <= max_bytes { fail :bad_budget }
   @ledger.expire(now)
-  shares.renew(edit @accounts, budget)
-  batch.choose(@ledger, edit @accounts, budget)
+  shares.renew(edit @accounts, @usage, budget)
+  pieces = batch.choose(@ledger, edit @accounts, budget)
+  @usage = Usage { budget, unconfirmed: pieces.sum(piece => piece.size) }
+  pieces
 }
 
 // Records that the shore has `size` bytes of an item, from `offset` on. Confirmations may come in
@@ -250,10 +262,11 @@ export fn Outbox.confirm(edit self, id: Id, offset: Int, size: Int) -> Progress 
   entry = @ledger.waiting.get(id) else return :already_gone
   if offset > entry.item.size - size { fail :bad_range }
 
-  // A team pays for what arrives, so a window that's cut short doesn't cost it its share.
+  // A team pays for what arrives, so it can make up for a window that's cut short before its turn.
   team = entry.item.team
   new_bytes = @ledger.confirm(id, Span { start: offset, end: offset + size })
   @accounts[team].charge(new_bytes)
+  @usage.unconfirmed = max(@usage.unconfirmed - new_bytes, 0)
   if @ledger.waiting.has(id) { :partial } else { :complete }
 }
 
@@ -280,14 +293,12 @@ export fn Outbox.unconfirmed_bytes(self, id: Id) -> Int? {
   entry.unconfirmed.byte_count()
 }
 
-// Returns the unused bytes that a team would carry into the next batch, or none for an unknown
-// team.
+// Returns the unused bytes that a team would carry into the next batch if nothing more were
+// confirmed, or none for an unknown team.
 export fn Outbox.carry(self, team: Int) -> Int? {
-  claim if @accounts.get(team) is some(account) {
-    result == min(account.credit, account.team.carry_limit)
-  }
+  claim if @accounts.get(team) is some(account) { result == account.carry(@usage) }
 
-  @accounts.get(team).map(account => account.carry())
+  @accounts.get(team).map(account => account.carry(@usage))
 }
 
 export fn Outbox.totals(self) -> Totals {
@@ -306,7 +317,12 @@ export fn Outbox.totals(self) -> Totals {
   }
 }
 
-data Snapshot { capacity: Capacity, accounts: List<Account>, ledger: Ledger }
+data Snapshot {
+  capacity: Capacity,
+  accounts: List<Account>,
+  usage: Usage = Usage {},
+  ledger: Ledger,
+}
 
 Snapshot is Bytes { is_saved = true }
 
@@ -316,16 +332,27 @@ const checksum_size = 4
 spec fn Outbox.matches(self, snapshot: Snapshot) -> Bool {
   @capacity == snapshot.capacity
     and @accounts == snapshot.accounts
+    and @usage == snapshot.usage
     and @ledger.has_same_record(snapshot.ledger)
 }
 
 // Returns the whole state as bytes, for the daemon to store so that it survives a restart.
 export fn Outbox.save(self) -> List<u8> {
   // **Kept across a restart.** All of the state goes to the encoder.
-  claim result[..result.size - checksum_size]
-    == bytes.encode(Snapshot { capacity: @capacity, accounts: @accounts, ledger: @ledger })
+  claim result[..result.size - checksum_size] == bytes.encode(Snapshot {
+    capacity: @capacity,
+    accounts: @accounts,
+    usage: @usage,
+    ledger: @ledger,
+  })
 
-  var saved = bytes.encode(Snapshot { capacity: @capacity, accounts: @accounts, ledger: @ledger })
+  var saved = bytes.encode(Snapshot {
+    capacity: @capacity,
+    accounts: @accounts,
+    usage: @usage,
+    ledger: @ledger,
+  })
+
   saved.put_le32(crc.crc32c(0, saved))
   saved
 }
@@ -346,7 +373,12 @@ export fn Outbox.restore(saved: [u8]) -> Outbox fails Problem {
   var snapshot = bytes.try_decode<Snapshot>(saved[..end]) else fail :bad_snapshot
   if not snapshot.is_valid() { fail :bad_snapshot }
   snapshot.ledger.build_indexes()
-  Outbox { capacity: snapshot.capacity, accounts: snapshot.accounts, ledger: snapshot.ledger }
+  Outbox {
+    capacity: snapshot.capacity,
+    accounts: snapshot.accounts,
+    usage: snapshot.usage,
+    ledger: snapshot.ledger,
+  }
 }
 
 // Decoding has tested the ledger's own claims. This tests the rest of what the outbox relies on.
@@ -359,6 +391,7 @@ fn Snapshot.is_valid(self) -> Bool {
     and @accounts.all(account => {
       is_valid_team(account.team)
         and 0 <= account.credit <= 2 * max_bytes
+        and account.share <= @usage.budget
         and account.has_valid_remainders()
     })
     and @ledger.waiting.all((_, entry) => {

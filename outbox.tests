@@ -242,12 +242,23 @@ test "a quiet team carries its share forward, up to its limit" {
   expect box.carry(2) is none
 }
 
-test "a team pays once for what arrives, and not for what's lost" {
+test "a team pays once for what arrives, and every team pays for what's lost" {
   var box = outbox_of(1000)
   id = box.add(report(500), 0)
+  other = box.add(report(500, team: 1), 0)
   _ = box.offer(100)
+  _ = box.confirm(other, 0, 50)
   for _ in 0..2 { _ = box.confirm(id, 0, 20) }
-  expect box.carry(0) == 30
+  expect box.carry(0) == 70 / 2 - 20 and box.carry(1) == 0
+}
+
+test "a batch that's lost doesn't use up what a team had carried" {
+  var box = outbox_of(1000)
+  _ = box.add(report(500, team: 0), 0)
+  for _ in 0..2 { _ = box.send(100) }
+  _ = box.add(report(500, team: 1), 0)
+  for _ in 0..10 { _ = box.send(99, percent: 0) }
+  expect box.send(100) == [25, 75]
 }
 
 // An outbox in which each team has more to send than the link will ever carry. The first team's
@@ -443,8 +454,11 @@ fn busy_outbox() -> Outbox {
 const older_snapshot: [u8] = embed "tests/snapshots/before-remainders.bin"
 
 test "a restored outbox carries on where the saved one was" {
-  var box = Outbox.restore(each(busy_outbox().save(), copy older_snapshot))
-  expect box.totals() == busy_outbox().totals() and box.carry(0) == 5 and box.carry(1) == 10
+  // The older snapshot doesn't say that 15 of its last batch's 20 bytes were lost.
+  (saved, carries) = each((busy_outbox().save(), (0, 2)), (copy older_snapshot, (5, 10)))
+  var box = Outbox.restore(saved)
+  expect box.totals() == busy_outbox().totals()
+  expect box.carry(0) == carries.0 and box.carry(1) == carries.1
   expect box.offer(100).first_items(2) == [(1, 0, 5), (1, 10, 30)]
   expect box.add(report(50), 10) == 9
   expect box.fates() == [(3, :thinned), (1, :expired), (5, :thinned)]
@@ -519,6 +533,7 @@ test "a snapshot with numbers that no outbox could have is refused" {
   far = each(Int.min_value(), Int.max_value())
   for wrong in [
     Account { ..account, credit: far },
+    Account { ..account, share: 1 },
     Account { ..account, share_remainder: far },
     Account { ..account, grant_remainder: far },
     Account { team: Team { allowance: far, carry_limit: 0 } },

@@ -12,23 +12,41 @@ pub data Team {
   carry_limit: Int,
 }
 
+// The latest batch's budget, and how many of its bytes are lost unless they're still confirmed.
+pub data Usage { budget: Size = 0, unconfirmed: Size = 0 } where unconfirmed <= budget
+
 // A team's credit is its share of the latest budget, plus what it carried into that batch, less
 // what the shore has confirmed since.
 pub data Account {
   team: Team,
   credit: Int = 0,
+  // Its share of the latest budget.
+  share: Size = 0,
   // These are apart from the credit, so that rounding is made up even if nothing can be carried.
   // And they're apart from each other, since a team can be given a share that it doesn't use.
   share_remainder: Remainder = 0,
   grant_remainder: Remainder = 0,
 }
 
-// What the team would carry into a batch that began now.
-pub fn Account.carry(self) -> Int {
-  claim result <= @team.carry_limit and result <= @credit
-  claim result == @team.carry_limit or result == @credit
+// What the team would carry into a batch that began now. Lost bytes aren't carried: no later batch
+// has room to make them up, so they would pile up until carry limits counted and allowances didn't.
+pub fn Account.carry(self, usage: Usage) -> Int {
+  spec left = max(@credit - @lost_share(usage), 0)
 
-  min(@credit, @team.carry_limit)
+  claim result <= @team.carry_limit and result <= left
+  claim result == @team.carry_limit or result == left
+
+  min(max(@credit - @lost_share(usage), 0), @team.carry_limit)
+}
+
+// Every team loses the same fraction of its share as the link lost of the budget, whoever's bytes
+// those were. It's rounded up, so that rounding makes no credit either.
+fn Account.lost_share(self, usage: Usage) -> Size {
+  claim 0 <= result * usage.budget - @share * usage.unconfirmed < max(usage.budget, 1)
+  claim if usage.unconfirmed == usage.budget > 0 { result == @share }
+
+  if usage.unconfirmed == 0 { return 0 }
+  Int((i128(@share) * usage.unconfirmed + usage.budget - 1) / usage.budget)
 }
 
 // A team that was given more than its credit, from spare or urgent bytes, runs up no debt.
@@ -45,16 +63,18 @@ pub spec fn have_allowances(accounts: [Account]) -> Bool {
 // Whether the accounts differ in nothing but their remainders.
 pub spec fn have_same_credit(accounts: [Account], others: [Account]) -> Bool {
   accounts.size == others.size and every i in 0..accounts.size {
-    accounts[i].team == others[i].team and accounts[i].credit == others[i].credit
+    accounts[i].team == others[i].team
+      and accounts[i].credit == others[i].credit
+      and accounts[i].share == others[i].share
   }
 }
 
 // Whether each team's credit is what it could carry from `earlier`, plus its share of the budget.
-pub spec fn is_renewed(accounts: [Account], earlier: [Account], budget: Int) -> Bool {
+pub spec fn is_renewed(accounts: [Account], earlier: [Account], usage: Usage, budget: Int) -> Bool {
   accounts.size == earlier.size and every i in 0..accounts.size {
-    team = earlier[i].team
-    share = accounts[i].credit - min(earlier[i].credit, team.carry_limit)
+    (team, share) = (earlier[i].team, accounts[i].share)
     accounts[i].team == team
+      and accounts[i].credit == earlier[i].carry(usage) + share
       and is_rounded_part(share, budget, team.allowance, earlier.sum(each => each.team.allowance))
   }
 }
@@ -77,14 +97,15 @@ pub spec fn Portion.is_fair_beside(self, other: Portion) -> Bool {
 }
 
 // Begins a batch: each team keeps what it can carry, and gets its share of the new budget.
-pub fn renew(edit accounts: [Account], budget: Size) {
+pub fn renew(edit accounts: [Account], usage: Usage, budget: Size) {
   proved require have_allowances(accounts)
-  claim is_renewed(accounts, old accounts, budget)
+  claim is_renewed(accounts, old accounts, usage, budget)
 
   var remainders = accounts.map(account => account.share_remainder)
   shares = split(budget, accounts.map(account => account.team.allowance), edit remainders)
   for team, edit account in accounts {
-    account.credit = account.carry() + shares[team]
+    account.credit = account.carry(usage) + shares[team]
+    account.share = shares[team]
     account.share_remainder = remainders[team]
   }
 }

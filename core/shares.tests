@@ -12,7 +12,7 @@ test "a budget is shared by allowance, on top of what's carried" {
     account(30, credit: 500, carry_limit: 70),
     account(10, credit: 5, carry_limit: 70),
   ]
-  renew(edit accounts, 400)
+  renew(edit accounts, Usage {}, 400)
   expect accounts.map(each_team => each_team.credit) == [70 + 300, 5 + 100]
 }
 
@@ -31,7 +31,7 @@ test "the largest numbers don't overflow" {
   most = 1 << 56
   count = each(256, 1 << 16)
   var accounts = List.filled(count, account(most, credit: most, carry_limit: most))
-  renew(edit accounts, most)
+  renew(edit accounts, Usage {}, most)
   expect grants_of(most, accounts, List.filled(count, most)) == List.filled(count, most / count)
 }
 

@@ -72,6 +72,9 @@ type Model {
   // One item in this many is urgent.
   urgent_odds: Int,
   credits: List<Int>,
+  // Each team's share of the latest budget, and how many bytes of that batch haven't arrived.
+  shares: List<Int>,
+  missing: Int = 0,
   lost_on_shares: List<Int>,
   lost_on_batches: List<Int>,
   records: List<Record> = [],
@@ -82,7 +85,14 @@ type Model {
 
 fn Model.new(teams: [Team], urgent_odds: Int) -> Model {
   zeros = List.filled(teams.size, 0)
-  Model { teams, urgent_odds, credits: zeros, lost_on_shares: zeros, lost_on_batches: zeros }
+  Model {
+    teams,
+    urgent_odds,
+    credits: zeros,
+    shares: zeros,
+    lost_on_shares: zeros,
+    lost_on_batches: zeros,
+  }
 }
 
 fn Model.waiting(self) -> List<Record> { @records.filter(record => record.fate is none) }
@@ -156,6 +166,7 @@ fn Model.confirm(edit self, id: Id, offset: Int, size: Int) -> Progress fails Pr
       @credits[record.item.team] -= 1
     }
 
+    if not record.confirmed[byte] and @missing > 0 { @missing -= 1 }
     record.confirmed[byte] = true
   }
 
@@ -182,11 +193,17 @@ fn bytes_of(pieces: [Piece]) -> List<(Id, Int)> {
 
 fn Model.allowances(self) -> List<Int> { @teams.map(team => team.allowance) }
 
+// A share only counts for the part of its budget that wasn't lost.
+fn Model.carry(self, team: Int) -> Int {
+  (share, budget) = (@shares[team], @shares.sum())
+  earned = if budget == 0 { 0 } else { share * (budget - @missing) / budget }
+  (@credits[team] - share + earned).clamp(0, @teams[team].carry_limit)
+}
+
 fn Model.renew(edit self, budget: Int) {
-  shares = divide(budget, @allowances(), List.filled(@teams.size, budget), edit @lost_on_shares)
-  for team, share in shares {
-    @credits[team] = min(@credits[team], @teams[team].carry_limit) + share
-  }
+  carries = List.filled_by(@teams.size, team => @carry(team))
+  @shares = divide(budget, @allowances(), List.filled(@teams.size, budget), edit @lost_on_shares)
+  for team, share in @shares { @credits[team] = carries[team] + share }
 }
 
 // Returns how many bytes each team sends. The urgent bytes are divided first, and then the routine
@@ -222,6 +239,7 @@ fn Model.check_batch(edit self, batch: [Piece], budget: Int) {
   expect batch == batch.sorted_by(piece => (not piece.is_urgent, @records[piece.id - 1].place))
 
   sent = @allot(budget)
+  @missing = sent.sum()
   lines = List.filled_by(count, team => @line(team, true) + @line(team, false))
   for team, line in lines {
     expect bytes_of(batch.filter(piece => piece.team == team)) == line[..sent[team]]
@@ -253,9 +271,7 @@ fn Model.check_state(self, box: Outbox) {
     expect box.unconfirmed_bytes(record.id) == record.confirmed.count(is_set => not is_set)
   }
 
-  for team in 0..@teams.size {
-    expect box.carry(team) == min(@credits[team], @teams[team].carry_limit)
-  }
+  for team in 0..@teams.size { expect box.carry(team) == @carry(team) }
 }
 
 // Ids are drawn from near the latest, so that most name a waiting item, and a few were never

@@ -77,8 +77,12 @@ static void test_batch(void) {
   CHECK(batch.size == 3 && batch.data[0].id == alarm && batch.data[0].size == 5);
   CHECK(batch.data[1].team == 0 && batch.data[1].size == 75);
   CHECK(batch.data[2].team == 1 && batch.data[2].size == 20);
-  CHECK(outbox_Outbox_carry(&box, 0).value == 50 && outbox_Outbox_carry(&box, 1).value == 25);
   outbox_drop_PieceList(&batch);
+
+  // Only 80 bytes arrive, and 20 of those were the second team's share.
+  outbox_Outbox_confirm(&box, 1, 0, 75);
+  outbox_Outbox_confirm(&box, alarm, 0, 5);
+  CHECK(outbox_Outbox_carry(&box, 0).value == 0 && outbox_Outbox_carry(&box, 1).value == 15);
   outbox_drop_Outbox(&box);
 }
 
