@@ -1,4 +1,5 @@
 import ./core/items { Fate, Reading }
+import ./core/ledger { Counts }
 
 const one_team = [Team { allowance: 100, carry_limit: 0 }]
 const two_teams = [Team { allowance: 50, carry_limit: 120 }; 2]
@@ -518,12 +519,24 @@ test "a wrong snapshot with a right checksum is refused, or else is safe to use"
   }
 }
 
-// Returns what `save` would, for an empty outbox with these settings.
+// These are encoded as a Snapshot and a Ledger are, but can hold any numbers.
+data RawSnapshot { capacity: Capacity, accounts: List<Account>, ledger: RawLedger }
+
+RawSnapshot is Bytes
+
+data RawLedger {
+  departed: Map<Id, Departure> = Map(),
+  accepted: Int = 0,
+  counts: Counts = Counts {},
+}
+
+// Returns a snapshot with a right checksum, in which nothing is waiting.
 fn snapshot_of(
-  accounts: [Account],
+  accounts: [Account] = [Account { team: one_team[0] }],
   capacity: Capacity = Capacity { bytes: 9, items: 9 },
+  record: RawLedger = RawLedger {},
 ) -> List<u8> {
-  var saved = bytes.encode(Snapshot { capacity, accounts, ledger: Ledger.new() })
+  var saved = bytes.encode(RawSnapshot { capacity, accounts, ledger: record })
   saved.put_le32(crc.crc32c(0, saved))
   saved
 }
@@ -547,6 +560,27 @@ test "a snapshot with numbers that no outbox could have is refused" {
   })) fails :bad_snapshot
 
   expect Outbox.restore(snapshot_of([])) fails :bad_snapshot
+}
+
+test "a snapshot with a negative count is refused" {
+  counts = Counts { delivered: Int.max_value(), expired: -Int.max_value() }
+  expect Outbox.restore(snapshot_of(record: RawLedger { counts })) fails :bad_snapshot
+}
+
+test "a snapshot that has run out of ids is refused" {
+  record = RawLedger { accepted: 1 << 56, counts: Counts { delivered: 1 << 56 } }
+  expect Outbox.restore(snapshot_of(record: record)) fails :bad_snapshot
+}
+
+test "a snapshot with a departure from an unknown team is refused" {
+  gone = Departure { id: 1, item: report(1, team: each(-1, 1)), fate: :expired }
+  record = RawLedger {
+    departed: Map.of_pairs([(1, gone)]),
+    accepted: 1,
+    counts: Counts { expired: 1 },
+  }
+
+  expect Outbox.restore(snapshot_of(record: record)) fails :bad_snapshot
 }
 
 test "a snapshot is accepted with remainders of as many bytes as there could be teams" {
