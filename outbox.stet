@@ -284,6 +284,9 @@ export fn Outbox.collect(edit self) -> List<Departure> {
   claim result == (old @ledger).departed.values() and @ledger.departed.is_empty()
   claim identical(@ledger.waiting, old @ledger.waiting) and @ledger.accepted == old @ledger.accepted
 
+  // The daemon can look each one's team up in its own list.
+  claim every departure in result { 0 <= departure.item.team < @accounts.size }
+
   @ledger.collect()
 }
 
@@ -305,6 +308,10 @@ export fn Outbox.totals(self) -> Totals {
   claim result.accepted == @ledger.accepted and result.waiting == @ledger.waiting.size
   claim result.accepted
     == result.waiting + result.delivered + result.replaced + result.expired + result.thinned
+  claim result.delivered >= 0
+    and result.replaced >= 0
+    and result.expired >= 0
+    and result.thinned >= 0
 
   Totals {
     accepted: @ledger.accepted,

@@ -583,6 +583,31 @@ test "a snapshot with a departure from an unknown team is refused" {
   expect Outbox.restore(snapshot_of(record: record)) fails :bad_snapshot
 }
 
+const odd_counts = [-(1 << 62), -1, 0, 1, 1 << 40, (1 << 56) - 1, 1 << 56, Int.max_value()]
+
+test "a snapshot is refused, or else has room to count more items of each fate" {
+  counts = Counts {
+    delivered: each(odd_counts),
+    replaced: each(odd_counts),
+    expired: each(odd_counts),
+    thinned: each(odd_counts),
+  }
+
+  all_counts = [counts.delivered, counts.replaced, counts.expired, counts.thinned]
+  accepted = Int.of(all_counts[..].sum(count => i128(count))) else return
+  saved = snapshot_of(record: RawLedger { accepted, counts })
+  var box = Outbox.restore(saved) catch :bad_snapshot {
+    expect not all_counts[..].all(count => 0 <= count <= 1 << 40)
+    return
+  }
+
+  _ = box.confirm(box.add(report(1), 0), 0, 1)
+  _ = box.add(report(9, deadline: 0).replacing(box.add(reading(9, 0), 0)), 0)
+  for minute in 1..=2 { _ = box.add(reading(9, minute), 1) }
+  expect box.collect().map(departure => departure.fate)
+    == [:delivered, :replaced, :expired, :thinned]
+}
+
 test "a snapshot is accepted with remainders of as many bytes as there could be teams" {
   most = each(-1, 1) * (1 << 24) * (1 << 32)
   account = Account { team: one_team[0], share_remainder: most, grant_remainder: most }
