@@ -335,6 +335,9 @@ Snapshot is Bytes { is_saved = true }
 
 const checksum_size = 4
 
+// Ids run out at 2^56. No real outbox gets halfway, and one that's restored has the rest to use.
+const max_restored_id = 1 << 55
+
 // Whether the outbox has all that's in the snapshot, and nothing else but its indexes.
 spec fn Outbox.matches(self, snapshot: Snapshot) -> Bool {
   @capacity == snapshot.capacity
@@ -391,6 +394,7 @@ export fn Outbox.restore(saved: [u8]) -> Outbox fails Problem {
 // Decoding has tested the ledger's own claims. This tests the rest of what the outbox relies on.
 fn Snapshot.is_valid(self) -> Bool {
   @capacity.is_valid()
+    and @ledger.accepted <= max_restored_id
     and @ledger.waiting_bytes <= @capacity.bytes
     and @ledger.waiting.size <= @capacity.items
     and @ledger.waiting.size + @ledger.departed.size <= 2 * @capacity.items
@@ -404,4 +408,5 @@ fn Snapshot.is_valid(self) -> Bool {
     and @ledger.waiting.all((_, entry) => {
       0 <= entry.item.team < @accounts.size and entry.unconfirmed.is_remainder_of(entry.item.size)
     })
+    and @ledger.departed.all((_, departure) => 0 <= departure.item.team < @accounts.size)
 }

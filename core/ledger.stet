@@ -48,6 +48,10 @@ pub type Ledger {
   // **Accounted for.**
   claim @accepted
     == @waiting.size + @counts.delivered + @counts.replaced + @counts.expired + @counts.thinned
+  claim @counts.delivered >= 0
+    and @counts.replaced >= 0
+    and @counts.expired >= 0
+    and @counts.thinned >= 0
   claim @waiting_bytes == @waiting.values().sum(entry => entry.item.size)
   claim every id, entry in @waiting { 1 <= id <= @accepted and entry.item.size >= 1 }
   claim every id, departure in @departed {
@@ -84,7 +88,8 @@ pub spec fn Ledger.has_same_record(self, other: Ledger) -> Bool {
 }
 
 pub spec fn Ledger.has_teams_below(self, team_count: Int) -> Bool {
-  every _, entry in @waiting { 0 <= entry.item.team < team_count }
+  (every _, entry in @waiting { 0 <= entry.item.team < team_count })
+    and every _, departure in @departed { 0 <= departure.item.team < team_count }
 }
 
 pub spec fn is_routine_reading(item: Item) -> Bool {
