@@ -93,6 +93,9 @@ These hold for every call that returns, on an outbox that came from `new` or `re
 - **Accounted for.** Every accepted item is waiting, or is reported by `collect` once with one fate.
   The counts of waiting, delivered, replaced, expired and thinned items add up to the number
   accepted. That each departure is counted under the right fate is only tested.
+- **Refused for a reason.** A valid item that fits beside what's waiting is accepted, unless too many
+  departures are uncollected, and an invalid one is refused. That expiry, replacement and thinning
+  make room for one that doesn't fit is only tested.
 - **Leaves for a reason.** An item is only delivered once all of its bytes are confirmed. It only
   expires when a call gives a time after its deadline, and an `add`, `plan` or `expire` that succeeds
   leaves no overdue item waiting. It's only replaced by an accepted item of its team that names it.
@@ -129,7 +132,7 @@ rather than drop such an item. It's proved that nothing is thinned without that 
 - That busy teams get their allowances of what arrives, when a link loses the same part of each
   team's bytes. Over 60 batches of 50,000 bytes, each stays within 180 bytes of its share.
 - That a batch goes by deadline.
-- Which items are refused. The proofs would allow an `add` that refused them all.
+- Which `Problem` an invalid item gets.
 - Which readings are thinned, that thinning is even, and that it goes no further than it has to.
 - That a restored outbox behaves like the saved one, and a damaged snapshot is refused.
 - That no call aborts, even with the largest numbers, and the C interface itself.

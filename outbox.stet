@@ -122,6 +122,13 @@ export fn Outbox.add(edit self, item: Item, now: Time) -> Id fails Problem {
         or @ledger.item_of(result) == Item { ..item, is_essential: true })
   }
 
+  // **Refused for a reason.** A valid item that has room is always accepted.
+  claim if (old self).may_add(item, now) {
+    succeeds or (fails :full and not (old self).has_room(item))
+  } else {
+    fails
+  }
+
   // A refusal changes nothing, except that overdue items expire before the outbox is found full.
   claim if fails :full {
     @ledger.has_expired_since(old @ledger, now)
@@ -171,6 +178,20 @@ export fn Outbox.add(edit self, item: Item, now: Time) -> Id fails Problem {
   id = @ledger.accept(item)
   @ledger.thin_to(@capacity.bytes, @capacity.items)
   id
+}
+
+// Whether nothing but a lack of room could keep the item out.
+spec fn Outbox.may_add(self, item: Item, now: Time) -> Bool {
+  0 <= item.team < @accounts.size
+    and 1 <= item.size <= @capacity.bytes
+    and item.deadline >= now
+    and @ledger.departed.size < @capacity.items
+    and if item.replaces is some(id) {
+      1 <= id <= @ledger.accepted
+        and (not @ledger.waiting.has(id) or @ledger.waiting[id].item.team == item.team)
+    } else {
+      true
+    }
 }
 
 // Whether the item would fit beside all that's waiting.

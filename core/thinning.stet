@@ -14,10 +14,13 @@ pub data Candidate { id: Id, series: SeriesKey, taken_at: Time, size: Int }
 // What the outbox has too little room for.
 type Shortage = bytes | items
 
+// This can be more than a Size, since a new reading is added before any is dropped.
+pub type Total = Int where it >= 0
+
 pub type Thinner {
   // The totals of all the candidates.
-  pub readonly bytes: Int = 0,
-  pub readonly count: Int = 0,
+  pub readonly bytes: Total = 0,
+  pub readonly count: Size = 0,
   series: Map<SeriesKey, Series> = Map(),
   // Each series by the room that it takes, largest last.
   by_bytes: SortedSet<(Int, SeriesKey)> = SortedSet.new(),
