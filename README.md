@@ -99,7 +99,8 @@ These hold for every call that returns, on an outbox that came from `new` or `re
 - **Leaves for a reason.** An item is only delivered once all of its bytes are confirmed. It only
   expires when a call gives a time after its deadline, and an `add`, `plan` or `expire` that succeeds
   leaves no overdue item waiting. It's only replaced by an accepted item of its team that names it.
-  It's only thinned by an `add` whose item didn't fit beside what was waiting before the call.
+  It's only thinned by an `add` whose item didn't fit beside what was waiting before the call,
+  and never if it would fit in the room that's left afterward.
 - **Essential items stay.** One waits until it's delivered or overdue, or until an item that's also
   essential replaces it. That it isn't thinned rests on the run-time check below.
 - **Bounded.** The waiting items never exceed the capacity, in bytes or in number.
@@ -133,7 +134,7 @@ rather than drop such an item. It's proved that nothing is thinned without that 
   team's bytes. Over 60 batches of 50,000 bytes, each stays within 180 bytes of its share.
 - That a batch goes by deadline.
 - Which `Problem` an invalid item gets.
-- Which readings are thinned, that thinning is even, and that it goes no further than it has to.
+- Which readings are thinned, and that thinning is even.
 - That a restored outbox behaves like the saved one, and a damaged snapshot is refused.
 - That no call aborts, even with the largest numbers, and the C interface itself.
 

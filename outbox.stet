@@ -143,7 +143,10 @@ export fn Outbox.add(edit self, item: Item, now: Time) -> Id fails Problem {
         :delivered => false
         :expired => gone.deadline < now
         :replaced => succeeds and item.replaces == id and gone.team == item.team
-        :thinned => succeeds and ledger.is_routine_reading(gone) and not (old self).has_room(item)
+        :thinned => succeeds
+          and ledger.is_routine_reading(gone)
+          and not (old self).has_room(item)
+          and not @has_room(gone)
       }
     }
   }

@@ -312,12 +312,20 @@ pub fn Ledger.thin_to(edit self, max_bytes: Int, max_items: Int) {
     @fate_since(old self, id) is none or @fate_since(old self, id) == Fate.thinned
   }
 
+  claim every id, entry in old @waiting {
+    @waiting.has(id) or @waiting_bytes + entry.item.size > max_bytes or @waiting.size == max_items
+  }
+
   if @waiting_bytes <= max_bytes and @waiting.size <= max_items { return }
 
   dropped = @thinner.shed(@waiting_bytes - max_bytes, @waiting.size - max_items)
   for at, candidate in dropped {
     invariant @waiting_bytes == old @waiting_bytes - dropped[..at].sum(other => other.size)
     invariant @waiting.size == old @waiting.size - at
+    invariant every other, entry in old @waiting {
+      @waiting.get(other) == entry
+        or (not @waiting.has(other) and dropped[..at].any(done => done.size == entry.item.size))
+    }
 
     // The index only proposes, so a fault in it can't cost an essential item.
     id = candidate.id

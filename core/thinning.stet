@@ -9,7 +9,7 @@ import ./items { Id, Time }
 pub type SeriesKey = (Int, Int)
 
 // A reading that may be thinned.
-pub data Candidate { id: Id, series: SeriesKey, taken_at: Time, size: Int }
+pub data Candidate { id: Id, series: SeriesKey, taken_at: Time, size: Size }
 
 // What the outbox has too little room for.
 type Shortage = bytes | items
@@ -52,6 +52,8 @@ pub fn Thinner.remove(edit self, candidate: Candidate) {
 // have to be that many. None is returned that the others make unnecessary.
 pub fn Thinner.shed(edit self, bytes: Int, count: Int) -> List<Candidate> {
   claim result.sum(candidate => candidate.size) >= bytes and result.size >= count
+  claim result.size == count
+    or every candidate in result { result.sum(other => other.size) - candidate.size < bytes }
 
   var chosen = List<Candidate>(), freed = 0
   while freed < bytes or chosen.size < count {
@@ -68,6 +70,7 @@ pub fn Thinner.shed(edit self, bytes: Int, count: Int) -> List<Candidate> {
   for at, candidate in reverse chosen {
     invariant freed == chosen[..at].sum(other => other.size) + dropped.sum(other => other.size)
     invariant freed >= bytes and at + dropped.size >= count
+    invariant at + dropped.size == count or every other in dropped { freed - other.size < bytes }
 
     if freed - candidate.size >= bytes and at + dropped.size >= count {
       @add(candidate)
