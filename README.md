@@ -96,7 +96,7 @@ These hold for every call that returns, on an outbox that came from `new` or `re
 - **Refused for a reason.** A valid item that fits beside what's waiting is accepted, unless too many
   departures are uncollected, and an invalid one is refused. That expiry, replacement and thinning
   make room for one that doesn't fit is only tested.
-- **Leaves for a reason.** An item is only delivered once all of its bytes are confirmed. It only
+- **Leaves for a reason.** An item is delivered when, and only when, all of it is confirmed. It only
   expires when a call gives a time after its deadline, and an `add`, `plan` or `expire` that succeeds
   leaves no overdue item waiting. It's only replaced by an accepted item of its team that names it.
   It's only thinned by an `add` whose item didn't fit beside what was waiting before the call,
@@ -107,8 +107,10 @@ These hold for every call that returns, on an outbox that came from `new` or `re
 - **Shares, in one batch.** A team's credit is what it had left, up to its carry limit, plus its
   exact share of the budget rounded up or down. A team with urgent bytes left behind has had its due
   of the urgent bytes beside each other team, to within a byte each: by credit until its own is used,
-  and by allowance after that. The same goes for routine bytes. What a confirmation takes off a
-  team's credit is only tested, and so is fairness over many batches.
+  and by allowance after that. The same goes for routine bytes. Fairness over many batches is only
+  tested.
+- **Paid for once.** A confirmation takes the bytes that are new off the credit of the item's team,
+  down to 0, and off no other team's.
 - **Nobody gains by a loss.** If a batch fills its budget and none of it is confirmed, each team's
   carry stays as it was. How a partial loss is shared is only tested.
 - **Restarts.** `save` encodes the whole state, and `restore` keeps all that it decodes, including

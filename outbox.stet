@@ -273,6 +273,30 @@ export fn Outbox.confirm(edit self, id: Id, offset: Int, size: Int) -> Progress 
 
   claim if fails { identical(self, old self) }
 
+  // An item leaves as soon as none of it is owed.
+  claim if succeeds {
+    match result {
+      :partial => @ledger.bytes_owed(id) > 0
+      :complete => (old @ledger).waiting.has(id)
+      :already_gone => not (old @ledger).waiting.has(id) and identical(self, old self)
+    }
+  }
+
+  // **Paid for once.** Only the item's team pays, and only for the bytes that are new.
+  claim if succeeds and (old @ledger).waiting.get(id) is some(entry) {
+    new_bytes = (old @ledger).bytes_owed(id) - @ledger.bytes_owed(id)
+    @usage.budget == old @usage.budget
+      and @usage.unconfirmed == max(old @usage.unconfirmed - new_bytes, 0)
+      and every team, account in old @accounts {
+        @accounts[team]
+          == if team == entry.item.team {
+            Account { ..account, credit: max(account.credit - new_bytes, 0) }
+          } else {
+            account
+          }
+      }
+  }
+
   // **Leaves for a reason.**
   claim if succeeds {
     every other: Int {
@@ -316,6 +340,8 @@ export fn Outbox.collect(edit self) -> List<Departure> {
 
 // Returns how many of an item's bytes the shore has yet to confirm, or none if it isn't waiting.
 export fn Outbox.unconfirmed_bytes(self, id: Id) -> Int? {
+  claim result == if @ledger.waiting.has(id) { @ledger.bytes_owed(id) } else { none }
+
   entry = try @ledger.waiting.get(id)
   entry.unconfirmed.byte_count()
 }

@@ -101,6 +101,11 @@ pub spec fn Ledger.owes(self, id: Id, byte: Int) -> Bool {
   @waiting.get(id) is some(entry) and entry.unconfirmed.has(byte)
 }
 
+// How many of this item's bytes still have to be sent.
+pub spec fn Ledger.bytes_owed(self, id: Id) -> Int {
+  if @waiting.get(id) is some(entry) { spans.bytes_in(entry.unconfirmed.runs) } else { 0 }
+}
+
 // The item with this id, if it's waiting or its departure is yet to be collected.
 pub spec fn Ledger.item_of(self, id: Id) -> Item? {
   if @waiting.get(id) is some(entry) { entry.item } else { @departed.get(id)?.item }
@@ -271,6 +276,9 @@ pub fn Ledger.confirm(edit self, id: Id, span: Span) -> Int {
     @fate_since(old self, other)
       == if other == id and not @waiting.has(id) { Fate.delivered } else { none }
   }
+
+  claim result == (old self).bytes_owed(id) - @bytes_owed(id)
+  claim @waiting.has(id) == (@bytes_owed(id) > 0)
 
   // From now on it's started, so it can't be thinned.
   if @waiting[id].candidate(id) is some(candidate) { @thinner.remove(candidate) }

@@ -29,6 +29,8 @@ spec fn covers(runs: [Span], byte: Int) -> Bool { runs.any(run => run.has(byte))
 
 pub fn Spans.is_empty(self) -> Bool { @runs.is_empty() }
 
+pub spec fn bytes_in(runs: [Span]) -> Int { runs.sum(run => run.end - run.start) }
+
 pub fn Spans.byte_count(self) -> Int { @runs.sum(run => run.size()) }
 
 // Whether these are all the bytes of an item of this size.
@@ -44,6 +46,7 @@ pub fn Spans.is_remainder_of(self, size: Int) -> Bool {
 // Removes the bytes that are in `cut`, and returns how many there were.
 pub fn Spans.remove(edit self, cut: Span) -> Int {
   claim every byte: Int { @has(byte) == ((old self).has(byte) and not cut.has(byte)) }
+  claim result == bytes_in(old @runs) - bytes_in(@runs)
 
   proof runs_ascend(@runs)
 
@@ -67,7 +70,12 @@ pub fn Spans.remove(edit self, cut: Span) -> Int {
     if not cut.has(byte) { covers(touched, byte) == (start <= byte < end) }
   }
 
+  proof only_ends_stick_out(touched, cut)
+  prove removed == bytes_in(touched) - max(cut.start - start, 0) - max(end - cut.end, 0)
+  prove bytes_in(@runs) == bytes_in(left) + bytes_in(touched) + bytes_in(right)
+
   @runs.remove_range(from, to)
+  prove bytes_in(@runs) == bytes_in(left) + bytes_in(right)
   prove every byte: Int {
     covers(@runs, byte) == (covers(left, byte) or covers(right, byte))
   }
@@ -75,6 +83,17 @@ pub fn Spans.remove(edit self, cut: Span) -> Int {
   if end > cut.end { @runs.insert(from, Span { start: cut.end, end }) }
   if start < cut.start { @runs.insert(from, Span { start, end: cut.start }) }
   removed
+}
+
+proof fn only_ends_stick_out(runs: [Span], cut: Span) {
+  require runs.size >= 1, every i in 1..runs.size { runs[i - 1].end < runs[i].start }
+  require every run in runs { run.end > cut.start and run.start < cut.end }
+  claim runs.sum(run => min(run.end, cut.end) - max(run.start, cut.start))
+    == bytes_in(runs)
+      - max(cut.start - runs[0].start, 0)
+      - max(runs[runs.size - 1].end - cut.end, 0)
+
+  if runs.size > 1 { only_ends_stick_out(runs[..runs.size - 1], cut) }
 }
 
 proof fn runs_ascend(runs: [Span]) {
