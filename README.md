@@ -92,7 +92,7 @@ These hold for every call that returns, on an outbox that came from `new` or `re
   unconfirmed urgent byte.
 - **Accounted for.** Every accepted item is waiting, or is reported by `collect` once with one fate.
   The counts of waiting, delivered, replaced, expired and thinned items add up to the number
-  accepted. That each departure is counted under the right fate is only tested.
+  accepted, and each departure is counted once, under its own fate.
 - **Refused for a reason.** A valid item that fits beside what's waiting is accepted, unless too many
   departures are uncollected, and an invalid one is refused. That expiry, replacement and thinning
   make room for one that doesn't fit is only tested.

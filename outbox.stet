@@ -83,6 +83,7 @@ pub type Outbox { capacity: Capacity, accounts: List<Account>, usage: Usage, led
   }
   // **Accounted for**, and **never sent again.**
   claim every pub method except [collect] { @ledger.follows(old @ledger) }
+  claim every pub method except [collect] { @ledger.collected() == (old @ledger).collected() }
   claim every pub method except [confirm] { @ledger.confirms_nothing_since(old @ledger) }
   // **Leaves for a reason.** These four claim what their reasons are.
   claim every pub method except [add, plan, confirm, expire] {
@@ -331,6 +332,7 @@ export fn Outbox.expire(edit self, now: Time) {
 export fn Outbox.collect(edit self) -> List<Departure> {
   claim result == (old @ledger).departed.values() and @ledger.departed.is_empty()
   claim identical(@ledger.waiting, old @ledger.waiting) and @ledger.accepted == old @ledger.accepted
+  claim @ledger.counts == old @ledger.counts
 
   // The daemon can look each one's team up in its own list.
   claim every departure in result { 0 <= departure.item.team < @accounts.size }
@@ -356,6 +358,9 @@ export fn Outbox.carry(self, team: Int) -> Int? {
 
 export fn Outbox.totals(self) -> Totals {
   claim result.accepted == @ledger.accepted and result.waiting == @ledger.waiting.size
+  claim result.waiting_bytes == @ledger.waiting_bytes
+  claim result.delivered == @ledger.counts.delivered and result.replaced == @ledger.counts.replaced
+  claim result.expired == @ledger.counts.expired and result.thinned == @ledger.counts.thinned
   claim result.accepted
     == result.waiting + result.delivered + result.replaced + result.expired + result.thinned
   claim result.delivered >= 0

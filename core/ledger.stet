@@ -62,6 +62,7 @@ pub type Ledger {
     if departure.fate == :thinned { is_routine_reading(departure.item) }
   }
   claim every pub method except [collect] { @follows(old self) }
+  claim every pub method except [collect] { @collected() == (old self).collected() }
   claim every pub method except [confirm] { @confirms_nothing_since(old self) }
   claim every pub method {
     if (old self).has_deadline_index() { @has_deadline_index() }
@@ -109,6 +110,21 @@ pub spec fn Ledger.bytes_owed(self, id: Id) -> Int {
 // The item with this id, if it's waiting or its departure is yet to be collected.
 pub spec fn Ledger.item_of(self, id: Id) -> Item? {
   if @waiting.get(id) is some(entry) { entry.item } else { @departed.get(id)?.item }
+}
+
+// The counts, less the departures that are yet to be collected. While this stays the same, each new
+// departure is counted under its own fate.
+pub spec fn Ledger.collected(self) -> (Int, Int, Int, Int) {
+  (
+    @counts.delivered - @uncollected(:delivered),
+    @counts.replaced - @uncollected(:replaced),
+    @counts.expired - @uncollected(:expired),
+    @counts.thinned - @uncollected(:thinned),
+  )
+}
+
+spec fn Ledger.uncollected(self, fate: Fate) -> Int {
+  @departed.values().count(departure => departure.fate == fate)
 }
 
 // What's true of any later state of a ledger, until its departures are collected.
@@ -356,6 +372,7 @@ fn Ledger.retire(edit self, id: Id, fate: Fate) {
   }
 
   claim if (old self).has_deadline_index() { @has_deadline_index() }
+  claim @collected() == (old self).collected()
 
   entry = @waiting.swap_remove(id) else panic("only a waiting item can leave")
   @waiting_bytes -= entry.item.size
