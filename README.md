@@ -84,8 +84,8 @@ NOTES.md has the finer rules, and the questions that the spec leaves open.
 
 ## What's proved
 These hold for every call that returns, on an outbox that came from `new` or `restore`.
-- **Budget.** A batch never holds more bytes than its budget. It uses all of it, or else holds every
-  unconfirmed byte. That no byte is in it twice is only tested.
+- **Budget.** A batch never holds more bytes than its budget, and no byte is in it twice. It uses all
+  of the budget, or else holds every unconfirmed byte.
 - **Never sent again.** A batch holds only bytes of waiting items that haven't been confirmed, and a
   confirmed byte stays confirmed.
 - **Urgent first.** Urgent pieces come first, and a batch has a routine piece only if it has every

@@ -221,6 +221,9 @@ export fn Outbox.plan(edit self, budget: Int, now: Time) -> List<Piece> fails Pr
     }
   }
 
+  // **No byte twice.**
+  claim if succeeds { batch.repeats_nothing(result) }
+
   // **Urgent first.**
   claim if succeeds { batch.puts_urgent_first(result, @ledger) }
 

@@ -17,6 +17,17 @@ pub spec fn Piece.is_owed(self, ledger: Ledger) -> Bool {
     and entry.unconfirmed.runs.any(run => run.start <= @offset and @offset + @size <= run.end)
 }
 
+// Whether no byte is in two of the pieces. Those of one item are in order.
+pub spec fn repeats_nothing(pieces: [Piece]) -> Bool {
+  every j in 0..pieces.size {
+    every i in 0..j { pieces[i].can_precede(pieces[j]) }
+  }
+}
+
+spec fn Piece.can_precede(self, later: Piece) -> Bool {
+  @id != later.id or @offset + @size <= later.offset
+}
+
 // Whether the pieces hold every unconfirmed byte of the urgent items, or else of the routine ones.
 pub spec fn holds_all(pieces: [Piece], ledger: Ledger, is_urgent: Bool) -> Bool {
   every id, entry in ledger.waiting {
@@ -71,6 +82,7 @@ pub fn choose(ledger: Ledger, edit accounts: [Account], budget: Size) -> List<Pi
   proved require shares.have_allowances(accounts), ledger.has_teams_below(accounts.size)
   claim result.sum(piece => piece.size) <= budget
   claim every piece in result { piece.is_owed(ledger) }
+  claim repeats_nothing(result)
   claim puts_urgent_first(result, ledger)
   claim wastes_nothing(result, ledger, budget)
   claim shares_fairly(result, ledger, accounts)
@@ -103,11 +115,14 @@ pub fn choose(ledger: Ledger, edit accounts: [Account], budget: Size) -> List<Pi
 fn backlog(ledger: Ledger, is_urgent: Bool) -> List<Piece> {
   claim every piece in result { piece.is_owed(ledger) and piece.is_urgent == is_urgent }
   claim holds_all(result, ledger, is_urgent)
+  claim repeats_nothing(result)
 
   ids = in_line(ledger, is_urgent)
   var pieces = List<Piece>()
   for at, id in ids {
     invariant every done in ids[..at] { holds_item(pieces, done, ledger.waiting[done]) }
+    invariant repeats_nothing(pieces)
+    invariant every piece in pieces { ids[..at].has(piece.id) }
 
     entry = ledger.waiting[id]
     pieces.append(pieces_of(id, entry))
@@ -126,6 +141,10 @@ fn in_line(ledger: Ledger, is_urgent: Bool) -> List<Id> {
     if entry.item.is_urgent == is_urgent { result.has(id) }
   }
 
+  claim every j in 0..result.size {
+    every i in 0..j { result[i] != result[j] }
+  }
+
   var ids = ledger.waiting.keys().filter(id => ledger.waiting[id].item.is_urgent == is_urgent)
   ids.sort_by(id => ledger.waiting[id].place)
   ids
@@ -133,10 +152,12 @@ fn in_line(ledger: Ledger, is_urgent: Bool) -> List<Id> {
 
 fn pieces_of(id: Id, entry: Entry) -> List<Piece> {
   claim holds_item(result, id, entry)
+  claim repeats_nothing(result)
   claim every piece in result {
     entry.unconfirmed.runs.any(run => piece == piece_of(id, entry, run))
   }
 
+  proof spans.runs_ascend(entry.unconfirmed.runs)
   entry.unconfirmed.runs.map(run => piece_of(id, entry, run))
 }
 
@@ -170,6 +191,7 @@ fn share_out(
   }
 
   claim every kept in result { pieces.any(piece => kept.is_start_of(piece)) }
+  claim if repeats_nothing(pieces) { repeats_nothing(result) }
 
   demands = bytes_by_team(pieces, accounts.size)
   spent = bytes_by_team(ahead, accounts.size)
@@ -187,6 +209,12 @@ fn share_out(
 
     invariant every done in pieces[..at] {
       0 <= done.team < grants.size and (granted[done.team] < demands[done.team] or batch.has(done))
+    }
+
+    invariant if repeats_nothing(pieces) {
+      repeats_nothing(batch) and every kept in batch {
+        every later in at..pieces.size { kept.can_precede(pieces[later]) }
+      }
     }
 
     prove team_bytes(pieces[..at], piece.team) + piece.size <= team_bytes(pieces, piece.team)
