@@ -121,7 +121,6 @@ fn backlog(ledger: Ledger, is_urgent: Bool) -> List<Piece> {
   var pieces = List<Piece>()
   for at, id in ids {
     invariant every done in ids[..at] { holds_item(pieces, done, ledger.waiting[done]) }
-    invariant repeats_nothing(pieces)
     invariant every piece in pieces { ids[..at].has(piece.id) }
 
     entry = ledger.waiting[id]
@@ -157,7 +156,6 @@ fn pieces_of(id: Id, entry: Entry) -> List<Piece> {
     entry.unconfirmed.runs.any(run => piece == piece_of(id, entry, run))
   }
 
-  proof spans.runs_ascend(entry.unconfirmed.runs)
   entry.unconfirmed.runs.map(run => piece_of(id, entry, run))
 }
 

@@ -96,7 +96,7 @@ proof fn only_ends_stick_out(runs: [Span], cut: Span) {
   if runs.size > 1 { only_ends_stick_out(runs[..runs.size - 1], cut) }
 }
 
-pub proof fn runs_ascend(runs: [Span]) {
+proof fn runs_ascend(runs: [Span]) {
   require every i in 1..runs.size { runs[i - 1].end < runs[i].start }
   claim every j in 0..runs.size {
     every i in 0..j { runs[i].end < runs[j].start }
