@@ -180,6 +180,12 @@ export fn Outbox.add(edit self, item: Item, now: Time) -> Id fails Problem {
   if not @ledger.can_fit(item, @capacity.bytes, @capacity.items) { fail :full }
 
   id = @ledger.accept(item)
+
+  // An item that had room leaves nothing to thin.
+  prove if (old self).has_room(item) {
+    @ledger.waiting_bytes <= @capacity.bytes and @ledger.waiting.size <= @capacity.items
+  }
+
   @ledger.thin_to(@capacity.bytes, @capacity.items)
   id
 }
