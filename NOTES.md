@@ -1,16 +1,33 @@
 # Notes
 
 ## Open questions about the spec
-1. **Is an allowance a cap or a weight?** Here it's a weight. Each budget is divided in proportion
-   to the allowances, so a team gets exactly its allowance when the budget is their sum. Bytes that
-   one team can't use go to the others, since an idle link helps nobody.
-2. **May one team's urgent items use up another team's share?** Here they may, because the spec puts
-   urgent before routine with no exception. The other team carries its share forward, up to its
-   limit. So a team that marks everything urgent can keep routine data off the link.
-3. **Can an essential item expire or be replaced?** Here it can, since the spec only protects it
-   from thinning. Give it the deadline `INT64_MAX` if it must never expire.
+1. **Should the link be spent on an item that can't finish in time?** Here a team's earliest deadline
+   goes first, regardless. If its items need more than one window and come faster than they go, each
+   gets its turn just before it expires. In one run 5 of 556 were delivered, where the link could
+   have carried half. In cruise.c, over half of biology's bytes go to items that aren't delivered.
+   The alternative is to finish a started item and then take the newest, and let older ones expire
+   unsent.
+2. **Should an essential item go ahead of its team's other routine ones?** Here it doesn't, and it can
+   expire or be replaced, since the spec only protects it from thinning. With the deadline
+   `INT64_MAX` it never expires, but it's last in line, so it isn't sent while its team has a backlog.
+   And its replacement may have any deadline. The alternative is to send essential items first.
+3. **Is thinning even among series, or among teams?** Here it's among series, so a team with many
+   small series can push out every reading of a team that has one larger one. The alternative is to
+   thin the team that takes the most room, perhaps for its allowance.
 4. **What if the outbox is full of items that can't be thinned?** Here the new item is refused, even
    if it's urgent and essential. Nothing else is dropped, and no space is reserved for a team.
+5. **May one team's urgent items use up another team's share?** Here they may, because the spec puts
+   urgent before routine with no exception. So a team that marks everything urgent can keep routine
+   data off the link. The others carry their shares forward, and if it goes on, their carry limits
+   count for more than their allowances: with half the link taken, teams of 3:1 with the same large
+   limit got equal parts. Limits in proportion to the allowances avoid that.
+6. **Who pays for bytes that the link loses?** Here every team does, by allowance. A team that loses
+   more than the others makes it up from its carry, so one with a small limit can't. If windows keep
+   closing halfway through a batch, such a team can get nothing if its deadlines are the latest.
+   The alternative is to interleave the teams' pieces, and have each pay for what it's offered.
+7. **Is an allowance a cap or a weight?** Here it's a weight. Each budget is divided in proportion
+   to the allowances, so a team gets exactly its allowance when the budget is their sum. Bytes that
+   one team can't use go to the others, since an idle link helps nobody.
 
 ## Rules that must always hold
 1. A batch never holds more bytes than its budget.
@@ -43,9 +60,10 @@
 - Thinning takes from the series with the most thinnable bytes, or the most thinnable readings if
   it's the count of items that's short. Of equal series, the highest team and number goes first.
 - Within a series it drops the reading that leaves the shortest gap, and the oldest on a tie. The
-  first and last go only when nothing is between them. Readings that can't be thinned aren't counted
-  as neighbors.
-- No reading is thinned that would fit in the room that's left afterward.
+  first and last are chosen last. Readings that can't be thinned aren't counted as neighbors.
+- No reading is thinned that would fit in the room that's left afterward. So a large first or last
+  reading can go while smaller ones between them stay.
+- A replacement that's a routine reading can be thinned at once, and the old item is still replaced.
 - When the teams' credits (share plus carry) add up to more than the budget, it's divided in
   proportion to credit. Spare bytes go by allowance. A team never owes for spare or urgent bytes.
   Urgent items that don't all fit are divided in the same way.

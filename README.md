@@ -73,7 +73,8 @@ describes every type and call.
   proportion. A budget counts payload only, so subtract the radio's framing first.
 - **One batch at a time.** `plan` offers again whatever isn't confirmed, so pass on a batch's
   acknowledgments before planning the next. On a lossy link, split a window into several batches, so
-  that gaps are filled before the item is replaced.
+  that gaps are filled before the item is replaced. Do the same if a window may close early, since
+  it's the teams with the latest deadlines whose pieces are cut off.
 - **Collect regularly.** `add` is refused while `capacity.items` departures are uncollected.
 - **Restarts.** A restored outbox knows nothing after its snapshot: it sends later-confirmed bytes
   again, and reuses later ids. So store a snapshot before sending new items or deleting files.
@@ -99,16 +100,15 @@ These hold for every call that returns, on an outbox that came from `new` or `re
 - **Leaves for a reason.** An item is delivered when, and only when, all of it is confirmed. It only
   expires when a call gives a time after its deadline, and an `add`, `plan` or `expire` that succeeds
   leaves no overdue item waiting. It's only replaced by an accepted item of its team that names it.
-  It's only thinned by an `add` whose item didn't fit beside what was waiting before the call,
-  and never if it would fit in the room that's left afterward.
+  It's only thinned by an `add` whose item didn't fit beside what was waiting before the call, and
+  never if it would fit in the room that's left afterward.
 - **Essential items stay.** One waits until it's delivered or overdue, or until an item that's also
   essential replaces it. That it isn't thinned rests on the run-time check below.
 - **Bounded.** The waiting items never exceed the capacity, in bytes or in number.
-- **Shares, in one batch.** A team's credit is what it had left, up to its carry limit, plus its
-  exact share of the budget rounded up or down. A team with urgent bytes left behind has had its due
-  of the urgent bytes beside each other team, to within a byte each: by credit until its own is used,
-  and by allowance after that. The same goes for routine bytes. Fairness over many batches is only
-  tested.
+- **Shares, in one batch.** A team's credit is what it carries, up to its limit, plus its exact
+  share of the budget rounded up or down. A team with urgent bytes left behind has had its due of the
+  urgent bytes beside each other team, to within a byte each: by credit until its own is used, and by
+  allowance after that. The same goes for routine bytes. Fairness over many batches is only tested.
 - **Paid for once.** A confirmation takes the bytes that are new off the credit of the item's team,
   down to 0, and off no other team's.
 - **Nobody gains by a loss.** If a batch fills its budget and none of it is confirmed, each team's
@@ -143,5 +143,7 @@ rather than drop such an item. It's proved that nothing is thinned without that 
 Most of what's only tested is compared with a byte-by-byte model over random runs, with restarts, in
 tests/model.tests.
 
-hosts/c/load_test.c times each call. With a million items waiting, an `add` that thins takes under
-10 µs, `plan` about half a second, and the process peaks near 700 MB while saving and restoring.
+hosts/c/load_test.c times each call. With a million items waiting, an `add` that thins one reading
+takes under 10 µs, `plan` about half a second, and the process peaks near 700 MB while saving and
+restoring. Adding an item of half the capacity takes most of a second, even if it's then the only
+one that's thinned. A `confirm` takes longer the more gaps its item has: about 10 µs with 250,000.
