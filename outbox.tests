@@ -8,6 +8,12 @@ fn outbox_of(bytes: Int, max_items: Int = 100) -> Outbox {
   Outbox.new(Capacity { bytes, items: max_items }, two_teams)
 }
 
+// An outbox whose teams carry nothing.
+fn shared_by(allowances: [Int], bytes: Int = 1000, max_items: Int = 100) -> Outbox {
+  teams = allowances.map(allowance => Team { allowance, carry_limit: 0 })
+  Outbox.new(Capacity { bytes, items: max_items }, teams)
+}
+
 fn report(size: Int, team: Int = 0, deadline: Time = 1000) -> Item { Item { team, size, deadline } }
 
 fn reading(size: Int, taken_at: Time, team: Int = 0) -> Item {
@@ -189,6 +195,66 @@ test "items go by urgency, then deadline, then arrival, and an overdue one never
   for deadline in [9, 7, 7, 4] { _ = box.add(report(10, deadline: deadline), 0) }
   urgent = box.add(report(10, deadline: 99).urgent(), 0)
   expect box.offer(100, now: 5) == [(urgent, 0, 10), (2, 0, 10), (3, 0, 10), (1, 0, 10)]
+}
+
+test "essential items go before the other routine ones, by deadline, but after the urgent ones" {
+  var box = shared_by([1])
+  _ = box.add(report(100, deadline: 50), 0)
+  _ = box.add(report(60, deadline: Int.max_value()).essential(), 0)
+  _ = box.add(report(30, deadline: 90).essential(), 0)
+  _ = box.add(report(10, deadline: 70).urgent(), 0)
+  expect box.offer(120) == [(4, 0, 10), (3, 0, 30), (2, 0, 60), (1, 0, 20)]
+}
+
+test "an essential item leads the batch, but gets its team no more bytes" {
+  var box = shared_by([1, 1])
+  _ = box.add(report(100, deadline: 10), 0)
+  _ = box.add(report(500, team: 1, deadline: 99).essential(), 0)
+  _ = box.add(report(100, team: 1, deadline: 5), 0)
+  expect box.offer(100) == [(2, 0, 50), (1, 0, 50)]
+}
+
+test "essential items go first among the urgent ones too" {
+  var box = shared_by([1])
+  _ = box.add(report(40, deadline: 10).urgent(), 0)
+  _ = box.add(report(40, deadline: 20).urgent().essential(), 0)
+  _ = box.add(report(40, deadline: 5).essential(), 0)
+  expect box.offer(60) == [(2, 0, 40), (1, 0, 20)]
+}
+
+test "what replaces an essential item keeps its place among the essential ones, after a restart" {
+  var box = shared_by([1])
+  _ = box.add(report(50, deadline: 10), 0)
+  _ = box.add(report(50, deadline: 20).essential(), 0)
+  _ = box.add(report(50, deadline: 30).essential(), 0)
+  _ = box.add(report(50, deadline: 40).replacing(2), 0)
+  box = Outbox.restore(box.save())
+  expect box.offer(150) == [(4, 0, 50), (3, 0, 50), (1, 0, 50)]
+}
+
+// Plans a batch, and confirms all of it.
+fn Outbox.use_window(edit self, budget: Int, now: Time) {
+  for piece in @plan(budget, now) { _ = @confirm(piece.id, piece.offset, piece.size) }
+}
+
+// Times are in minutes.
+const hour = 60
+const day = 24 * hour
+
+test "hourly essential readings with no deadline each arrive in the next window, in a backlog" {
+  var box = shared_by([1], bytes: 1_000_000, max_items: 1000), arrived = 0
+  for now in 1..=14 * day {
+    routine = Item { ..reading(4000, now), deadline: now + 2 * day }
+    hourly = Item { ..routine.essential(), deadline: Int.max_value() }
+    _ = box.add(if now % hour == 0 { hourly } else { routine }, now)
+    if now % 90 != 0 { continue }
+
+    box.use_window(60_000, now)
+    arrived += box.collect().count(gone => gone.item.is_essential and gone.fate == :delivered)
+    expect arrived == now / hour
+  }
+
+  expect arrived == 336
 }
 
 test "urgent items come out of their team's share, and can go past it" {
@@ -463,6 +529,17 @@ test "a restored outbox carries on where the saved one was" {
   expect box.offer(100).first_items(2) == [(1, 0, 5), (1, 10, 30)]
   expect box.add(report(50), 10) == 9
   expect box.fates() == [(3, :thinned), (1, :expired), (5, :thinned)]
+}
+
+// A full outbox of 100 bytes, with allowances of 3 and 1, from the library that went by deadline
+// alone and thinned by series alone. Each item has 10 bytes. Item 1 is due at 10, and item 3
+// replaced an essential one that was due at 20. Items 4 to 8 are a series of the first team's, and
+// items 9 to 11 are one of the second's.
+const unequal_teams_snapshot: [u8] = embed "tests/snapshots/before-essential-first.bin"
+
+test "an outbox from an older snapshot sends essential items first" {
+  var box = Outbox.restore(unequal_teams_snapshot)
+  expect box.offer(20) == [(3, 0, 10), (1, 0, 5), (9, 0, 5)]
 }
 
 test "uncollected departures survive restarts, in order, and are reported once" {
