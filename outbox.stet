@@ -233,6 +233,10 @@ export fn Outbox.plan(edit self, budget: Int, now: Time) -> List<Piece> fails Pr
   // **Urgent first.**
   claim if succeeds { batch.puts_urgent_first(result, @ledger) }
 
+  // **Essential first.**
+  claim if succeeds { batch.puts_essential_first(result, @ledger) }
+  claim if succeeds { batch.skips_nothing_essential(result, @ledger) }
+
   // **No budget is wasted.**
   claim if succeeds { batch.wastes_nothing(result, @ledger, budget) }
 

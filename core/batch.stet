@@ -46,6 +46,34 @@ pub spec fn puts_urgent_first(pieces: [Piece], ledger: Ledger) -> Bool {
   }) and (pieces.all(piece => piece.is_urgent) or holds_all(pieces, ledger, true))
 }
 
+// Whether essential pieces come first among the urgent ones, and again among the routine ones.
+pub spec fn puts_essential_first(pieces: [Piece], ledger: Ledger) -> Bool {
+  every j in 0..pieces.size {
+    every i in 0..j { not pieces[j].outranks(pieces[i], ledger) }
+  }
+}
+
+// Whether a team's other items only have a piece if the pieces hold all of its essential items of
+// the same urgency.
+pub spec fn skips_nothing_essential(pieces: [Piece], ledger: Ledger) -> Bool {
+  every piece in pieces {
+    every id, entry in ledger.waiting {
+      if entry.item.is_essential
+          and not ledger.holds_essential(piece.id)
+          and entry.item.team == piece.team
+          and entry.item.is_urgent == piece.is_urgent {
+        holds_item(pieces, id, entry)
+      }
+    }
+  }
+}
+
+spec fn Piece.outranks(self, other: Piece, ledger: Ledger) -> Bool {
+  @is_urgent == other.is_urgent
+    and ledger.holds_essential(@id)
+    and not ledger.holds_essential(other.id)
+}
+
 // Whether the pieces use the whole budget, or else leave nothing behind.
 pub spec fn wastes_nothing(pieces: [Piece], ledger: Ledger, budget: Int) -> Bool {
   pieces.sum(piece => piece.size) == budget
@@ -84,6 +112,7 @@ pub fn choose(ledger: Ledger, edit accounts: [Account], budget: Size) -> List<Pi
   claim every piece in result { piece.is_owed(ledger) }
   claim repeats_nothing(result)
   claim puts_urgent_first(result, ledger)
+  claim puts_essential_first(result, ledger) and skips_nothing_essential(result, ledger)
   claim wastes_nothing(result, ledger, budget)
   claim shares_fairly(result, ledger, accounts)
   claim shares.have_same_credit(accounts, old accounts)

@@ -15,6 +15,10 @@ fn Record.is_thinnable(self) -> Bool {
   @item.reading is not none and not (@item.is_urgent or @item.is_essential or @confirmed.has(true))
 }
 
+fn Record.turn(self) -> (Bool, Bool, (Int, Id)) {
+  (not @item.is_urgent, not @item.is_essential, @place)
+}
+
 fn Record.series(self) -> (Int, Int) { (@item.team, @item.reading?.series else 0) }
 
 fn Record.taken_at(self) -> Int { @item.reading?.taken_at else 0 }
@@ -179,7 +183,7 @@ fn Model.confirm(edit self, id: Id, offset: Int, size: Int) -> Progress fails Pr
 fn Model.line(self, team: Int, is_urgent: Bool) -> List<(Id, Int)> {
   @waiting()
     .filter(record => record.item.team == team and record.item.is_urgent == is_urgent)
-    .sorted_by(record => record.place)
+    .sorted_by(record => record.turn())
     .flat_map(record => {
       List
         .filled_by(record.item.size, byte => (record.id, byte))
@@ -236,7 +240,7 @@ fn Model.check_batch(edit self, batch: [Piece], budget: Int) {
   routine = List.filled_by(count, team => @line(team, false).size).sum()
   expect batch.sum(piece => piece.size) == min(budget, urgent + routine)
   expect bytes_of(batch.filter(piece => piece.is_urgent)).size == min(budget, urgent)
-  expect batch == batch.sorted_by(piece => (not piece.is_urgent, @records[piece.id - 1].place))
+  expect batch == batch.sorted_by(piece => @records[piece.id - 1].turn())
 
   sent = @allot(budget)
   @missing = sent.sum()
