@@ -7,10 +7,8 @@
    have carried half. In cruise.c, over half of biology's bytes go to items that aren't delivered.
    The alternative is to finish a started item and then take the newest, and let older ones expire
    unsent.
-2. **Should an essential item go ahead of its team's other routine ones?** Here it doesn't, and it can
-   expire or be replaced, since the spec only protects it from thinning. With the deadline
-   `INT64_MAX` it never expires, but it's last in line, so it isn't sent while its team has a backlog.
-   And its replacement may have any deadline. The alternative is to send essential items first.
+2. **May an essential item expire, or be replaced by one with any deadline?** Here it may, since the
+   spec only protects it from thinning.
 3. **Is thinning even among series, or among teams?** Here it's among series, so a team with many
    small series can push out every reading of a team that has one larger one. The alternative is to
    thin the team that takes the most room, perhaps for its allowance.
@@ -40,6 +38,8 @@
 6. The outbox never holds more bytes or items than it was set up for.
 7. Busy teams share the link by their allowances, and none carries forward more than its limit.
    Bytes that the link loses earn nobody any credit.
+8. A batch has a byte of a team's non-essential item only if it has every unconfirmed byte of that
+   team's essential items of the same urgency.
 
 ## Other rules
 - An item can be sent until its deadline, inclusive. It expires at the first `add`, `plan` or
@@ -56,6 +56,7 @@
   version: replacement doesn't follow a chain.
 - What replaces a waiting essential item is essential too. It doesn't inherit urgency.
 - A replacement keeps the old item's place in line if that's earlier and none of it was confirmed.
+  A place only counts among items that are equally urgent and essential.
 - A reading isn't thinned once any of it is confirmed. Planning it doesn't protect it.
 - Thinning takes from the series with the most thinnable bytes, or the most thinnable readings if
   it's the count of items that's short. Of equal series, the highest team and number goes first.

@@ -60,7 +60,7 @@ describes every type and call.
 |-|-|
 | `new` | Makes an outbox with a capacity and a list of teams |
 | `add` | Registers an item and returns its id. Give it a `reading` to let it be thinned |
-| `plan` | Returns the pieces to send for a budget: urgent first, then earliest deadline first |
+| `plan` | Returns the pieces to send for a budget: urgent first, then essential first, then earliest deadline first |
 | `confirm` | Records bytes that the shore has, in any order |
 | `collect` | Returns each item that has left, once, as delivered, replaced, expired or thinned |
 | `expire` | Expires overdue items. `add` and `plan` do this too |
@@ -71,10 +71,13 @@ describes every type and call.
   are confirmed, and carries the rest of its share forward, up to its limit. What it can't use goes
   to the others. Bytes that are planned and never confirmed come off every team's share in
   proportion. A budget counts payload only, so subtract the radio's framing first.
+- **Order.** Among the urgent items, and again among the routine ones, essential items go first. That
+  settles what a team's bytes are spent on, and the order of the pieces. It gets a team no more bytes
+  in a batch, and a routine essential item still waits behind every urgent one.
 - **One batch at a time.** `plan` offers again whatever isn't confirmed, so pass on a batch's
   acknowledgments before planning the next. On a lossy link, split a window into several batches, so
   that gaps are filled before the item is replaced. Do the same if a window may close early, since
-  it's the teams with the latest deadlines whose pieces are cut off.
+  the last pieces are then cut off: those that aren't essential, and have the latest deadlines.
 - **Collect regularly.** `add` is refused while `capacity.items` departures are uncollected.
 - **Restarts.** A restored outbox knows nothing after its snapshot: it sends later-confirmed bytes
   again, and reuses later ids. So store a snapshot before sending new items or deleting files.
@@ -91,6 +94,9 @@ These hold for every call that returns, on an outbox that came from `new` or `re
   confirmed byte stays confirmed.
 - **Urgent first.** Urgent pieces come first, and a batch has a routine piece only if it has every
   unconfirmed urgent byte.
+- **Essential first.** Essential pieces come first among the urgent ones, and again among the routine
+  ones. A batch has a byte of a team's non-essential item only if it has every unconfirmed byte of
+  that team's essential items of the same urgency.
 - **Accounted for.** Every accepted item is waiting, or is reported by `collect` once with one fate.
   The counts of waiting, delivered, replaced, expired and thinned items add up to the number
   accepted, and each departure is counted once, under its own fate.
@@ -134,7 +140,7 @@ rather than drop such an item. It's proved that nothing is thinned without that 
   within as many bytes of their shares as there are teams, and 12 equal ones within one byte.
 - That busy teams get their allowances of what arrives, when a link loses the same part of each
   team's bytes. Over 60 batches of 50,000 bytes, each stays within 180 bytes of its share.
-- That a batch goes by deadline.
+- That items which are equally urgent and essential go by deadline.
 - Which `Problem` an invalid item gets.
 - Which readings are thinned, and that thinning is even.
 - That a restored outbox behaves like the saved one, and a damaged snapshot is refused.

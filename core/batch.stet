@@ -119,11 +119,18 @@ pub fn choose(ledger: Ledger, edit accounts: [Account], budget: Size) -> List<Pi
 
   urgent = backlog(ledger, true)
   urgent_bytes = urgent.sum(piece => piece.size)
-  if urgent_bytes >= budget { return share_out(urgent, edit accounts, budget, ahead: []) }
+  if urgent_bytes >= budget {
+    batch = share_out(urgent, edit accounts, budget, ahead: [])
+    proof cut_skips_nothing(batch, urgent, ledger, true)
+    return batch
+  }
 
   // Urgent bytes come out of their team's share. The real charge is made when they're confirmed.
-  routine = share_out(backlog(ledger, false), edit accounts, budget - urgent_bytes, ahead: urgent)
+  all_routine = backlog(ledger, false)
+  routine = share_out(all_routine, edit accounts, budget - urgent_bytes, ahead: urgent)
   prove every piece in routine { not piece.is_urgent }
+  proof cut_skips_nothing(routine, all_routine, ledger, false)
+  proof join_skips_nothing(urgent, routine, ledger)
   prove (urgent + routine).filter(piece => piece.is_urgent) == urgent
   prove (urgent + routine).filter(piece => not piece.is_urgent) == routine
   prove every id, entry in ledger.waiting {
@@ -145,6 +152,7 @@ fn backlog(ledger: Ledger, is_urgent: Bool) -> List<Piece> {
   claim every piece in result { piece.is_owed(ledger) and piece.is_urgent == is_urgent }
   claim holds_all(result, ledger, is_urgent)
   claim repeats_nothing(result)
+  claim puts_essential_first(result, ledger)
 
   ids = in_line(ledger, is_urgent)
   var pieces = List<Piece>()
@@ -159,7 +167,8 @@ fn backlog(ledger: Ledger, is_urgent: Bool) -> List<Piece> {
   pieces
 }
 
-// Returns the ids of the urgent items, or else the routine ones, in sending order.
+// Returns the ids of the urgent items, or else the routine ones, in sending order: the essential
+// ones first, and otherwise by place.
 fn in_line(ledger: Ledger, is_urgent: Bool) -> List<Id> {
   claim every id in result {
     ledger.waiting.has(id) and ledger.waiting[id].item.is_urgent == is_urgent
@@ -173,8 +182,18 @@ fn in_line(ledger: Ledger, is_urgent: Bool) -> List<Id> {
     every i in 0..j { result[i] != result[j] }
   }
 
+  claim every j in 0..result.size {
+    every i in 0..j {
+      ledger.holds_essential(result[i]) or not ledger.holds_essential(result[j])
+    }
+  }
+
   var ids = ledger.waiting.keys().filter(id => ledger.waiting[id].item.is_urgent == is_urgent)
-  ids.sort_by(id => ledger.waiting[id].place)
+  ids.sort_by(id => {
+    entry = ledger.waiting[id]
+    (not entry.item.is_essential, entry.place)
+  })
+
   ids
 }
 
@@ -219,6 +238,11 @@ fn share_out(
 
   claim every kept in result { pieces.any(piece => kept.is_start_of(piece)) }
   claim if repeats_nothing(pieces) { repeats_nothing(result) }
+  claim every ledger: Ledger {
+    if puts_essential_first(pieces, ledger) {
+      puts_essential_first(result, ledger) and keeps_essential(result, pieces, ledger)
+    }
+  }
 
   demands = bytes_by_team(pieces, accounts.size)
   spent = bytes_by_team(ahead, accounts.size)
@@ -244,6 +268,18 @@ fn share_out(
       }
     }
 
+    invariant every ledger: Ledger {
+      if puts_essential_first(pieces, ledger) {
+        puts_essential_first(batch, ledger)
+          and keeps_essential(batch, pieces, ledger)
+          and every kept in batch {
+            every later in at..pieces.size { not pieces[later].outranks(kept, ledger) }
+          }
+      }
+    }
+
+    invariant every done in pieces[..at] { grants[done.team] == 0 or batch.has(done) }
+
     prove team_bytes(pieces[..at], piece.team) + piece.size <= team_bytes(pieces, piece.team)
 
     size = min(piece.size, grants[piece.team])
@@ -254,6 +290,15 @@ fn share_out(
 
   prove every grant in grants { grant == 0 }
   batch
+}
+
+// Whether the batch has each of the pieces that outranks one of the same team's in it.
+spec fn keeps_essential(batch: [Piece], pieces: [Piece], ledger: Ledger) -> Bool {
+  every kept in batch {
+    every piece in pieces {
+      if piece.team == kept.team and piece.outranks(kept, ledger) { batch.has(piece) }
+    }
+  }
 }
 
 fn bytes_by_team(pieces: [Piece], team_count: Size) -> List<Int> {
@@ -267,4 +312,16 @@ fn bytes_by_team(pieces: [Piece], team_count: Size) -> List<Int> {
 
 spec fn Piece.is_start_of(self, whole: Piece) -> Bool {
   1 <= @size <= whole.size and self == Piece { ..whole, size: @size }
+}
+
+proof fn cut_skips_nothing(batch: [Piece], pieces: [Piece], ledger: Ledger, is_urgent: Bool) {
+  require holds_all(pieces, ledger, is_urgent), keeps_essential(batch, pieces, ledger)
+  require every kept in batch { kept.is_urgent == is_urgent }
+  claim skips_nothing_essential(batch, ledger)
+}
+
+proof fn join_skips_nothing(urgent: [Piece], routine: [Piece], ledger: Ledger) {
+  require holds_all(urgent, ledger, true), skips_nothing_essential(routine, ledger)
+  require every piece in urgent { piece.is_urgent }
+  claim skips_nothing_essential(urgent + routine, ledger)
 }

@@ -23,7 +23,8 @@ pub data Item {
   deadline: Time,
   // Urgent items are sent before routine ones, whatever their teams.
   is_urgent: Bool = false,
-  // An essential item is never thinned, and nor is one that replaces it while it's waiting.
+  // An essential item is never thinned, and is sent before the others of its urgency. One that
+  // replaces it while it's waiting is essential too.
   is_essential: Bool = false,
   // Only readings are thinned, and only if they're neither urgent nor essential.
   reading: Reading? = none,

@@ -7,7 +7,8 @@ import ./items { Departure, Fate, Id, Item, Time }
 import ./spans { Span, Spans }
 import ./thinning { Candidate, Thinner }
 
-// Where an item stands in line: earliest deadline first, and then first come, first served.
+// Where an item stands among those that are as urgent and as essential as it is: earliest deadline
+// first, and then first come, first served.
 pub type Place = (Time, Id)
 
 // A waiting item.
