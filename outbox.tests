@@ -16,8 +16,8 @@ fn shared_by(allowances: [Int], bytes: Int = 1000, max_items: Int = 100) -> Outb
 
 fn report(size: Int, team: Int = 0, deadline: Time = 1000) -> Item { Item { team, size, deadline } }
 
-fn reading(size: Int, taken_at: Time, team: Int = 0) -> Item {
-  Item { ..report(size, team), reading: Reading { series: 0, taken_at } }
+fn reading(size: Int, taken_at: Time, team: Int = 0, series: Int = 0) -> Item {
+  Item { ..report(size, team), reading: Reading { series, taken_at } }
 }
 
 fn Item.essential(self) -> Item { Item { ..self, is_essential: true } }
@@ -499,6 +499,68 @@ test "one team's flood of readings doesn't push out another's few" {
   expect box.collect().all(departure => departure.item.team == 0)
 }
 
+// Adds readings of one series, taken at 0, 10, 20 and so on.
+fn Outbox.add_series(edit self, team: Int, count: Int, size: Int = 10) {
+  for i in 0..count { _ = @add(reading(size, 10 * i, team), 0) }
+}
+
+test "the team with the most thinnable bytes is thinned, however small its series are" {
+  var box = shared_by([1, 1], bytes: 100)
+  box.add_series(team: 0, count: 4)
+  for series in reverse 0..7 { _ = box.add(reading(10, 0, team: 1, series: series), 0) }
+  expect box.fates() == [(5, :thinned)]
+}
+
+test "a team's thinnable bytes are weighed against its allowance" {
+  var box = shared_by([3, 1], bytes: 100)
+  box.add_series(team: 0, count: 7)
+  box.add_series(team: 1, count: 4)
+  expect box.fates() == [(9, :thinned)]
+}
+
+test "when only items are short, thinnable readings are counted, and a tie goes to the last team" {
+  var box = shared_by([2, 1], max_items: 6)
+  _ = box.add(report(500), 0)
+  box.add_series(team: 0, count: 4, size: 50)
+  box.add_series(team: 1, count: 2, size: 1)
+  expect box.fates() == [(6, :thinned)]
+}
+
+test "the team is chosen again for each reading" {
+  var box = shared_by([1, 1], bytes: 100)
+  box.add_series(team: 0, count: 6)
+  box.add_series(team: 1, count: 4)
+  _ = box.add(report(40, team: 1), 0)
+  expect box.fates() == [(2, :thinned), (4, :thinned), (8, :thinned), (5, :thinned)]
+}
+
+test "teams are compared exactly, however little they differ by" {
+  // (n + 1) / n is more than (n + 2) / (n + 1), by as little as one part in 2^110.
+  n = each(1, 1 << 27, max_bytes / 2 - 1)
+  var box = shared_by([n, n + 1], bytes: 2 * n + 2)
+  _ = box.add(reading(n + 1, 0, team: 0), 0)
+  _ = box.add(reading(n + 2, 0, team: 1), 0)
+  expect box.fates() == [(1, :thinned)]
+}
+
+test "one team's fifty series don't push out the readings of a team that's within its share" {
+  var box = shared_by([1, 1], bytes: 1_000_000, max_items: 10_000), thinned = [0, 0]
+  for now in 10..=5 * day by 10 {
+    deadline = now + 2 * day
+    _ = box.add(Item { ..reading(4000, now), deadline }, now)
+    for series in 0..50 {
+      _ = box.add(Item { ..reading(1000, now, 1, series), deadline }, now)
+    }
+
+    if now % 90 == 0 { box.use_window(120_000, now) }
+    for gone in box.collect() {
+      if gone.fate == :thinned { thinned[gone.item.team] += 1 }
+    }
+  }
+
+  expect thinned[0] == 0 and thinned[1] > 0
+}
+
 test "a huge reading that's thinned at once doesn't take its series with it" {
   var box = outbox_of(100)
   for minute in 0..5 { _ = box.add(reading(10, minute), 0) }
@@ -540,6 +602,12 @@ const unequal_teams_snapshot: [u8] = embed "tests/snapshots/before-essential-fir
 test "an outbox from an older snapshot sends essential items first" {
   var box = Outbox.restore(unequal_teams_snapshot)
   expect box.offer(20) == [(3, 0, 10), (1, 0, 5), (9, 0, 5)]
+}
+
+test "an outbox from an older snapshot thins teams by their allowances" {
+  var box = Outbox.restore(unequal_teams_snapshot)
+  _ = box.add(report(10), 0)
+  expect box.fates() == [(10, :thinned)]
 }
 
 test "uncollected departures survive restarts, in order, and are reported once" {
