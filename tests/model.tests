@@ -27,15 +27,26 @@ fn fits(records: [Record]) -> Bool {
   records.sum(record => record.item.size) <= capacity.bytes and records.size <= capacity.items
 }
 
-fn next_to_thin(waiting: [Record]) -> Record {
+fn room_taken(records: [Record], is_short_of_bytes: Bool) -> Int {
+  if is_short_of_bytes { records.sum(record => record.item.size) } else { records.size }
+}
+
+fn next_to_thin(waiting: [Record], allowances: [Int]) -> Record {
   is_short_of_bytes = waiting.sum(record => record.item.size) > capacity.bytes
-  thinnable = waiting.filter(record => record.is_thinnable())
+  by_team = List.filled_by(allowances.size, team => {
+    waiting.filter(record => record.is_thinnable() and record.item.team == team)
+  })
+
+  taken = by_team.map(records => room_taken(records, is_short_of_bytes))
+  var chosen = 0
+  for team, allowance in allowances {
+    if taken[team] * allowances[chosen] >= taken[chosen] * allowance { chosen = team }
+  }
+
+  thinnable = by_team[chosen]
   heaviest = thinnable.max_by(record => {
     peers = thinnable.filter(peer => peer.series() == record.series())
-    (
-      if is_short_of_bytes { peers.sum(peer => peer.item.size) } else { peers.size },
-      record.series(),
-    )
+    (room_taken(peers, is_short_of_bytes), record.series())
   }) else panic("something can be thinned")
 
   line =
@@ -148,7 +159,7 @@ fn Model.add(edit self, item: Item) -> Id fails Problem {
 fn Model.thin(edit self) {
   var chosen = List<Id>()
   while not fits(@waiting()) {
-    id = next_to_thin(@waiting()).id
+    id = next_to_thin(@waiting(), @allowances()).id
     @records[id - 1].fate = :thinned
     chosen.push(id)
   }
