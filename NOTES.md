@@ -9,21 +9,18 @@
    unsent.
 2. **May an essential item expire, or be replaced by one with any deadline?** Here it may, since the
    spec only protects it from thinning.
-3. **Is thinning even among series, or among teams?** Here it's among series, so a team with many
-   small series can push out every reading of a team that has one larger one. The alternative is to
-   thin the team that takes the most room, perhaps for its allowance.
-4. **What if the outbox is full of items that can't be thinned?** Here the new item is refused, even
+3. **What if the outbox is full of items that can't be thinned?** Here the new item is refused, even
    if it's urgent and essential. Nothing else is dropped, and no space is reserved for a team.
-5. **May one team's urgent items use up another team's share?** Here they may, because the spec puts
+4. **May one team's urgent items use up another team's share?** Here they may, because the spec puts
    urgent before routine with no exception. So a team that marks everything urgent can keep routine
    data off the link. The others carry their shares forward, and if it goes on, their carry limits
    count for more than their allowances: with half the link taken, teams of 3:1 with the same large
    limit got equal parts. Limits in proportion to the allowances avoid that.
-6. **Who pays for bytes that the link loses?** Here every team does, by allowance. A team that loses
+5. **Who pays for bytes that the link loses?** Here every team does, by allowance. A team that loses
    more than the others makes it up from its carry, so one with a small limit can't. If windows keep
    closing halfway through a batch, such a team can get nothing if its deadlines are the latest.
    The alternative is to interleave the teams' pieces, and have each pay for what it's offered.
-7. **Is an allowance a cap or a weight?** Here it's a weight. Each budget is divided in proportion
+6. **Is an allowance a cap or a weight?** Here it's a weight. Each budget is divided in proportion
    to the allowances, so a team gets exactly its allowance when the budget is their sum. Bytes that
    one team can't use go to the others, since an idle link helps nobody.
 
@@ -40,6 +37,8 @@
    Bytes that the link loses earn nobody any credit.
 8. A batch has a byte of a team's non-essential item only if it has every unconfirmed byte of that
    team's essential items of the same urgency.
+9. A team loses no reading while its thinnable readings, counting any new one, are within its
+   allowance's part of the room that unthinnable items leave, both in bytes and in number.
 
 ## Other rules
 - An item can be sent until its deadline, inclusive. It expires at the first `add`, `plan` or
@@ -58,8 +57,10 @@
 - A replacement keeps the old item's place in line if that's earlier and none of it was confirmed.
   A place only counts among items that are equally urgent and essential.
 - A reading isn't thinned once any of it is confirmed. Planning it doesn't protect it.
-- Thinning takes from the series with the most thinnable bytes, or the most thinnable readings if
-  it's the count of items that's short. Of equal series, the highest team and number goes first.
+- For each reading to be thinned, the team is chosen anew: the one with the most thinnable bytes for
+  its allowance, compared exactly, and the highest team on a tie. Then comes that team's series with
+  the most thinnable bytes, and the highest number on a tie. If only the count of items is short,
+  both choices go by the number of thinnable readings instead.
 - Within a series it drops the reading that leaves the shortest gap, and the oldest on a tie. The
   first and last are chosen last. Readings that can't be thinned aren't counted as neighbors.
 - No reading is thinned that would fit in the room that's left afterward. So a large first or last
@@ -73,4 +74,5 @@
   is made up in later batches, even for a team whose carry limit is 0, and across a restart.
 - The capacity and the teams are fixed when the outbox is made, and a snapshot keeps them.
 - A snapshot from any earlier version of the library is still restored, with none of its last batch
-  counted as lost. An earlier library refuses today's snapshots.
+  counted as lost, and is then sent and thinned by today's rules. A library from before lost bytes
+  were shared refuses today's snapshots.

@@ -74,6 +74,10 @@ describes every type and call.
 - **Order.** Among the urgent items, and again among the routine ones, essential items go first. That
   settles what a team's bytes are spent on, and the order of the pieces. It gets a team no more bytes
   in a batch, and a routine essential item still waits behind every urgent one.
+- **Thinning.** When space is short, readings go from the team that has the most thinnable bytes for
+  its allowance, or the most thinnable readings if only the count of items is short. So a team loses
+  none while it's within its allowance's part of the room that unthinnable items leave, both in bytes
+  and in number. The team's largest series is thinned first, evenly along its length.
 - **One batch at a time.** `plan` offers again whatever isn't confirmed, so pass on a batch's
   acknowledgments before planning the next. On a lossy link, split a window into several batches, so
   that gaps are filled before the item is replaced. Do the same if a window may close early, since
@@ -143,6 +147,7 @@ rather than drop such an item. It's proved that nothing is thinned without that 
 - That items which are equally urgent and essential go by deadline.
 - Which `Problem` an invalid item gets.
 - Which readings are thinned, and that thinning is even.
+- That a team within its part of the room loses no reading.
 - That a restored outbox behaves like the saved one, and a damaged snapshot is refused.
 - That no call aborts, even with the largest numbers, and the C interface itself.
 

@@ -101,7 +101,7 @@ export fn Outbox.new(capacity: Capacity, teams: [Team]) -> Outbox fails Problem 
     capacity,
     accounts: teams.map(team => Account { team }),
     usage: Usage {},
-    ledger: Ledger.new(),
+    ledger: Ledger.new(teams.map(team => team.allowance)),
   }
 }
 
@@ -450,7 +450,7 @@ export fn Outbox.restore(saved: [u8]) -> Outbox fails Problem {
 
   var snapshot = bytes.try_decode<Snapshot>(saved[..end]) else fail :bad_snapshot
   if not snapshot.is_valid() { fail :bad_snapshot }
-  snapshot.ledger.build_indexes()
+  snapshot.ledger.build_indexes(snapshot.accounts.map(account => account.team.allowance))
   Outbox {
     capacity: snapshot.capacity,
     accounts: snapshot.accounts,

@@ -44,7 +44,7 @@ pub type Ledger {
   // An index of the waiting items, with the next to expire first.
   deadlines: SortedMap<(Time, Id), ()> = SortedMap.new(),
   // An index of the waiting items that may be thinned.
-  thinner: Thinner = Thinner.new(),
+  thinner: Thinner = Thinner.new([]),
 }
   // **Accounted for.**
   claim @accepted
@@ -189,17 +189,18 @@ pub spec fn Ledger.has_shrunk_from(self, earlier: Ledger) -> Bool {
     and @waiting.size + @departed.size == earlier.waiting.size + earlier.departed.size
 }
 
-pub fn Ledger.new() -> Ledger {
+// Takes each team's allowance, in order, as `build_indexes` does.
+pub fn Ledger.new(allowances: [Int]) -> Ledger {
   claim result.has_deadline_index()
 
-  Ledger {}
+  Ledger { thinner: Thinner.new(allowances) }
 }
 
-pub fn Ledger.build_indexes(edit self) {
+pub fn Ledger.build_indexes(edit self, allowances: [Int]) {
   claim @has_same_record(old self)
   claim @has_deadline_index()
 
-  var deadlines = SortedMap<(Time, Id), ()>.new(), thinner = Thinner.new()
+  var deadlines = SortedMap<(Time, Id), ()>.new(), thinner = Thinner.new(allowances)
   for id, entry in @waiting {
     invariant deadlines.is_valid()
     invariant every done, other in @waiting {

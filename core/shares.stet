@@ -6,7 +6,8 @@ import ./division {
 
 // A science team's terms.
 pub data Team {
-  // Each budget is divided among the teams in proportion to their allowances.
+  // Each budget is divided among the teams in proportion to their allowances, and so is the room
+  // for readings when it runs short.
   allowance: Int,
   // The most unused bytes that the team can carry from one batch to the next.
   carry_limit: Int,

@@ -1,9 +1,11 @@
-// Chooses which reading to drop when space runs short. It comes from the series that takes the most
-// room, and it's the one whose loss leaves the shortest gap there. So a series loses resolution
-// all along its length, and no stretch of it disappears.
+// Chooses which reading to drop when space runs short. It comes from the team that takes the most
+// room for its allowance, and from that team's largest series, and it's the one whose loss leaves
+// the shortest gap there. So a series loses resolution all along its length, and no stretch of it
+// disappears.
 
 import sorted { SortedSet }
 import ./items { Id, Time }
+import ./ranking { Ranking }
 
 // A team, and that team's number for a series.
 pub type SeriesKey = (Int, Int)
@@ -22,18 +24,30 @@ pub type Thinner {
   pub readonly bytes: Total = 0,
   pub readonly count: Size = 0,
   series: Map<SeriesKey, Series> = Map(),
-  // Each series by the room that it takes, largest last.
-  by_bytes: SortedSet<(Int, SeriesKey)> = SortedSet.new(),
-  by_count: SortedSet<(Int, SeriesKey)> = SortedSet.new(),
+  teams_by_bytes: Ranking,
+  teams_by_count: Ranking,
+  // For each team, its series by the room that they take, largest last.
+  series_by_bytes: List<SortedSet<(Int, SeriesKey)>>,
+  series_by_count: List<SortedSet<(Int, SeriesKey)>>,
 }
 
-pub fn Thinner.new() -> Thinner { Thinner {} }
+// Takes each team's allowance, in order.
+pub fn Thinner.new(allowances: [Int]) -> Thinner {
+  Thinner {
+    teams_by_bytes: Ranking.new(allowances),
+    teams_by_count: Ranking.new(allowances),
+    series_by_bytes: allowances.map(_ => SortedSet.new()),
+    series_by_count: allowances.map(_ => SortedSet.new()),
+  }
+}
 
 pub fn Thinner.add(edit self, candidate: Candidate) {
   key = candidate.series
   @unrank(key)
   @series.get_or_insert_by(key, () => Series {}).add(candidate)
   @rank(key)
+  @teams_by_bytes.add(key.0, candidate.size)
+  @teams_by_count.add(key.0, 1)
   @bytes += candidate.size
   @count += 1
 }
@@ -44,6 +58,8 @@ pub fn Thinner.remove(edit self, candidate: Candidate) {
   @unrank(key)
   @series[key].remove(candidate)
   if @series[key].points.is_empty() { @series.swap_remove(key) } else { @rank(key) }
+  @teams_by_bytes.add(key.0, -candidate.size)
+  @teams_by_count.add(key.0, -1)
   @bytes -= candidate.size
   @count -= 1
 }
@@ -87,8 +103,8 @@ pub fn Thinner.shed(edit self, bytes: Int, count: Int) -> List<Candidate> {
 // Returns the reading to drop next, or none if there are no candidates.
 fn Thinner.choose(self, shortage: Shortage) -> Candidate? {
   (_, key) = match shortage {
-    :bytes => try @by_bytes.last()
-    :items => try @by_count.last()
+    :bytes => try @series_by_bytes[@teams_by_bytes.heaviest()].last()
+    :items => try @series_by_count[@teams_by_count.heaviest()].last()
   }
 
   (taken_at, id, size) = try @series[key].least_missed()
@@ -97,14 +113,14 @@ fn Thinner.choose(self, shortage: Shortage) -> Candidate? {
 
 fn Thinner.rank(edit self, key: SeriesKey) {
   series = @series[key]
-  _ = @by_bytes.add((series.bytes, key))
-  _ = @by_count.add((series.points.size(), key))
+  _ = @series_by_bytes[key.0].add((series.bytes, key))
+  _ = @series_by_count[key.0].add((series.points.size(), key))
 }
 
 fn Thinner.unrank(edit self, key: SeriesKey) {
   series = @series.get(key) else return
-  _ = @by_bytes.remove((series.bytes, key))
-  _ = @by_count.remove((series.points.size(), key))
+  _ = @series_by_bytes[key.0].remove((series.bytes, key))
+  _ = @series_by_count[key.0].remove((series.points.size(), key))
 }
 
 // A reading within its series. Points are ordered by time and then id, and the size just comes

@@ -4,7 +4,7 @@ fn at(taken_at: Time, id: Id, series: Int = 0, size: Int = 1) -> Candidate {
 
 // Returns the candidates' ids in the order that they're thinned.
 fn thinning_order(candidates: [Candidate], shortage: Shortage = :bytes) -> List<Id> {
-  var thinner = Thinner.new(), order = List<Id>()
+  var thinner = Thinner.new([1]), order = List<Id>()
   for candidate in candidates { thinner.add(candidate) }
   while thinner.choose(shortage) is some(next) {
     order.push(next.id)
@@ -37,7 +37,7 @@ test "the series that takes the most of what's short is thinned first" {
 
 test "a long stream leaves no gap over twice the even spacing" {
   (total, room) = (5000, each(3, 10, 64, 257))
-  var thinner = Thinner.new(), kept = List<Time>()
+  var thinner = Thinner.new([1]), kept = List<Time>()
   for time in 0..total {
     thinner.add(at(time, time))
     kept.push(time)
