@@ -178,23 +178,37 @@ fn in_line(ledger: Ledger, is_urgent: Bool) -> List<Id> {
     if entry.item.is_urgent == is_urgent { result.has(id) }
   }
 
-  claim every j in 0..result.size {
-    every i in 0..j { result[i] != result[j] }
-  }
-
+  claim are_distinct(result)
   claim every j in 0..result.size {
     every i in 0..j {
       ledger.holds_essential(result[i]) or not ledger.holds_essential(result[j])
     }
   }
 
-  var ids = ledger.waiting.keys().filter(id => ledger.waiting[id].item.is_urgent == is_urgent)
-  ids.sort_by(id => {
-    entry = ledger.waiting[id]
-    (not entry.item.is_essential, entry.place)
-  })
+  // Two sorts by place are quicker than one by a longer key.
+  var essential = List<Id>(), others = List<Id>()
+  for id, entry in ledger.waiting {
+    invariant every done in essential { ledger.holds_essential(done) }
+    invariant every done in others { not ledger.holds_essential(done) }
+    invariant every done in essential + others {
+      not _rest.has(done) and ledger.waiting.get(done)?.item.is_urgent == is_urgent
+    }
 
-  ids
+    invariant are_distinct(essential) and are_distinct(others)
+
+    if entry.item.is_urgent != is_urgent { continue }
+    if entry.item.is_essential { essential.push(id) } else { others.push(id) }
+  }
+
+  essential.sort_by(id => ledger.waiting[id].place)
+  others.sort_by(id => ledger.waiting[id].place)
+  essential + others
+}
+
+spec fn are_distinct(ids: [Id]) -> Bool {
+  every j in 0..ids.size {
+    every i in 0..j { ids[i] != ids[j] }
+  }
 }
 
 fn pieces_of(id: Id, entry: Entry) -> List<Piece> {
