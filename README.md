@@ -114,6 +114,8 @@ These hold for every call that returns, on an outbox that came from `new` or `re
   never if it would fit in the room that's left afterward.
 - **Essential items stay.** One waits until it's delivered or overdue, or until an item that's also
   essential replaces it. That it isn't thinned rests on the run-time check below.
+- **The team to thin.** Given how much room each team takes, the one that's chosen has the most for
+  its allowance, compared exactly, and is the highest on a tie. Counting that room is only tested.
 - **Bounded.** The waiting items never exceed the capacity, in bytes or in number.
 - **Shares, in one batch.** A team's credit is what it carries, up to its limit, plus its exact
   share of the budget rounded up or down. A team with urgent bytes left behind has had its due of the
