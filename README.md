@@ -114,8 +114,9 @@ These hold for every call that returns, on an outbox that came from `new` or `re
   never if it would fit in the room that's left afterward.
 - **Essential items stay.** One waits until it's delivered or overdue, or until an item that's also
   essential replaces it. That it isn't thinned rests on the run-time check below.
-- **The team to thin.** Given how much room each team takes, the one that's chosen has the most for
-  its allowance, compared exactly, and is the highest on a tie. Counting that room is only tested.
+- **Thinned fairly.** A team loses no reading while its thinnable readings, counting any new one, are
+  within its allowance's part of the room that unthinnable items leave, both in bytes and in number.
+  Which of the other teams loses each reading is only tested.
 - **Bounded.** The waiting items never exceed the capacity, in bytes or in number.
 - **Shares, in one batch.** A team's credit is what it carries, up to its limit, plus its exact
   share of the budget rounded up or down. A team with urgent bytes left behind has had its due of the
@@ -149,7 +150,6 @@ rather than drop such an item. It's proved that nothing is thinned without that 
 - That items which are equally urgent and essential go by deadline.
 - Which `Problem` an invalid item gets.
 - Which readings are thinned, and that thinning is even.
-- That a team within its part of the room loses no reading.
 - That a restored outbox behaves like the saved one, and a damaged snapshot is refused.
 - That no call aborts, even with the largest numbers, and the C interface itself.
 

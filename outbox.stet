@@ -70,7 +70,8 @@ pub type Outbox { capacity: Capacity, accounts: List<Account>, usage: Usage, led
   // **Bounded.**
   claim @ledger.waiting_bytes <= @capacity.bytes and @ledger.waiting.size <= @capacity.items
   claim @ledger.waiting.size + @ledger.departed.size <= 2 * @capacity.items
-  claim @ledger.has_deadline_index()
+  claim @ledger.has_deadline_index() and @ledger.has_thinner_index()
+  claim @ledger.allowances() == @accounts.map(account => account.team.allowance)
   claim shares.have_allowances(@accounts) and @ledger.has_teams_below(@accounts.size)
   // Each `every pub method` claim is proved for each method that it covers, although the C header
   // lists it as not proved. See "What's proved" in README.md.
@@ -152,6 +153,11 @@ export fn Outbox.add(edit self, item: Item, now: Time) -> Id fails Problem {
     }
   }
 
+  // **Thinned fairly.** A team that's within its allowance's part of the room loses no reading.
+  claim if succeeds {
+    @ledger.has_thinned_fairly(old @ledger, @capacity.bytes, @capacity.items)
+  }
+
   // No overdue or outdated item is left waiting.
   claim if succeeds {
     every id, entry in @ledger.waiting { entry.item.deadline >= now and item.replaces != id }
@@ -186,6 +192,7 @@ export fn Outbox.add(edit self, item: Item, now: Time) -> Id fails Problem {
     @ledger.waiting_bytes <= @capacity.bytes and @ledger.waiting.size <= @capacity.items
   }
 
+  prove @ledger.thins_nothing_since(old @ledger)
   @ledger.thin_to(@capacity.bytes, @capacity.items)
   id
 }

@@ -1,11 +1,13 @@
 // The record of every item that was accepted. Only this module can change it, so its claims hold
 // whatever the rest of the library does.
 
+part ledger_room
+
 import bytes { Bytes }
 import sorted { SortedMap }
 import ./items { Departure, Fate, Id, Item, Time }
 import ./spans { Span, Spans }
-import ./thinning { Candidate, Thinner }
+import ./thinning { Candidate, Shortage, Thinner }
 
 // Where an item stands among those that are as urgent and as essential as it is: earliest deadline
 // first, and then first come, first served.
@@ -67,6 +69,11 @@ pub type Ledger {
   claim every pub method except [confirm] { @confirms_nothing_since(old self) }
   claim every pub method {
     if (old self).has_deadline_index() { @has_deadline_index() }
+  }
+  claim every pub method except [collect, thin_to] { @thins_nothing_since(old self) }
+  claim every pub method except [build_indexes] { @allowances() == (old self).allowances() }
+  claim every pub method except [build_indexes] {
+    if (old self).has_thinner_index() { @has_thinner_index() }
   }
 
 // The indexes aren't saved, so call `build_indexes` on a Ledger that was read.
@@ -191,14 +198,16 @@ pub spec fn Ledger.has_shrunk_from(self, earlier: Ledger) -> Bool {
 
 // Takes each team's allowance, in order, as `build_indexes` does.
 pub fn Ledger.new(allowances: [Int]) -> Ledger {
-  claim result.has_deadline_index()
+  claim result.has_deadline_index() and result.has_thinner_index()
+  claim result.allowances() == allowances
 
   Ledger { thinner: Thinner.new(allowances) }
 }
 
 pub fn Ledger.build_indexes(edit self, allowances: [Int]) {
   claim @has_same_record(old self)
-  claim @has_deadline_index()
+  claim @has_deadline_index() and @allowances() == allowances
+  claim @has_thinner_index()
 
   var deadlines = SortedMap<(Time, Id), ()>.new(), thinner = Thinner.new(allowances)
   for id, entry in @waiting {
@@ -209,6 +218,18 @@ pub fn Ledger.build_indexes(edit self, allowances: [Int]) {
 
     invariant every listed in deadlines.entries() {
       @waiting.get(listed.key.1) is some(other) and other.item.deadline == listed.key.0
+    }
+
+    invariant thinner.allowances() == allowances
+    invariant every shortage: Shortage {
+      @thinnable_in_all(shortage)
+          == thinner.total(shortage)
+            + _rest.entry_list().sum(other => other.value.thinnable(shortage))
+        and every team: Int {
+          @thinnable(team, shortage)
+            == thinner.taken(team, shortage)
+              + _rest.entry_list().sum(other => other.value.thinnable_for(team, shortage))
+        }
     }
 
     _ = deadlines.put((entry.item.deadline, id), ())
@@ -242,6 +263,7 @@ pub fn Ledger.accept(edit self, item: Item) -> Id {
   require 1 <= item.size <= 1 << 56
   claim result == @accepted == old @accepted + 1
   claim @waiting.has(result)
+  claim @waiting_bytes <= old @waiting_bytes + item.size and @waiting.size <= old @waiting.size + 1
   claim @item_of(result)
     == if (old self).replaced_by(item) is some(outdated) and outdated.item.is_essential {
       Item { ..item, is_essential: true }
@@ -258,11 +280,13 @@ pub fn Ledger.accept(edit self, item: Item) -> Id {
   entry = new_entry(@accepted + 1, item, @replaced_by(item))
   if item.replaces is some(outdated) and @waiting.has(outdated) { @retire(outdated, :replaced) }
 
+  spec before = self
   @accepted += 1
   if entry.candidate(@accepted) is some(candidate) { @thinner.add(candidate) }
   @waiting[@accepted] = entry
   @waiting_bytes += item.size
   _ = @deadlines.put((item.deadline, @accepted), ())
+  proof index_keeps_step(self, before, @accepted, @waiting[@accepted])
   @accepted
 }
 
@@ -283,7 +307,7 @@ fn new_entry(id: Id, item: Item, outdated: read Entry?) -> Entry {
 
 // Records that the shore has these bytes of a waiting item, and returns how many of them are new.
 pub fn Ledger.confirm(edit self, id: Id, span: Span) -> Int {
-  require @waiting.has(id)
+  require @waiting.has(id), span.end <= @waiting[id].item.size
   claim every other: Int {
     every byte: Int {
       @owes(other, byte) == ((old self).owes(other, byte) and not (other == id and span.has(byte)))
@@ -302,6 +326,9 @@ pub fn Ledger.confirm(edit self, id: Id, span: Span) -> Int {
   if @waiting[id].candidate(id) is some(candidate) { @thinner.remove(candidate) }
 
   new_bytes = @waiting[id].unconfirmed.remove(span)
+  prove not @waiting[id].unconfirmed.has(span.start)
+  prove @waiting[id].is_started()
+  proof index_keeps_step(old self, self, id, (old @waiting)[id])
   if @waiting[id].unconfirmed.is_empty() { @retire(id, :delivered) }
   new_bytes
 }
@@ -314,8 +341,10 @@ pub fn Ledger.expire(edit self, now: Time) {
 
   while @deadlines.first()?.key is some((deadline, id)) and deadline < now {
     invariant @has_deadline_index()
-    invariant @follows(old self)
-    invariant @confirms_nothing_since(old self)
+    invariant @allowances() == (old self).allowances()
+    invariant if (old self).has_thinner_index() { @has_thinner_index() }
+    invariant @follows(old self) and @has_shrunk_from(old self)
+    invariant @confirms_nothing_since(old self) and @thins_nothing_since(old self)
     invariant every other: Int {
       @fate_since(old self, other) is none
         or (@fate_since(old self, other) == Fate.expired and (old self).is_overdue(other, now))
@@ -328,6 +357,7 @@ pub fn Ledger.expire(edit self, now: Time) {
 
 // Drops readings until what's waiting is within these limits, which `can_fit` has to have allowed.
 pub fn Ledger.thin_to(edit self, max_bytes: Int, max_items: Int) {
+  proved require @has_thinner_index()
   claim @waiting_bytes <= max_bytes and @waiting.size <= max_items
   claim @has_shrunk_from(old self)
   claim if old (@waiting_bytes <= max_bytes and @waiting.size <= max_items) {
@@ -342,9 +372,12 @@ pub fn Ledger.thin_to(edit self, max_bytes: Int, max_items: Int) {
     @waiting.has(id) or @waiting_bytes + entry.item.size > max_bytes or @waiting.size == max_items
   }
 
+  claim @has_thinned_fairly(old self, max_bytes, max_items)
+
   if @waiting_bytes <= max_bytes and @waiting.size <= max_items { return }
 
   dropped = @thinner.shed(@waiting_bytes - max_bytes, @waiting.size - max_items)
+  spec thinner = @thinner
   for at, candidate in dropped {
     invariant @waiting_bytes == old @waiting_bytes - dropped[..at].sum(other => other.size)
     invariant @waiting.size == old @waiting.size - at
@@ -353,9 +386,20 @@ pub fn Ledger.thin_to(edit self, max_bytes: Int, max_items: Int) {
         or (not @waiting.has(other) and dropped[..at].any(done => done.size == entry.item.size))
     }
 
+    invariant @allowances() == (old self).allowances()
+    invariant @has_thinner_index_without(dropped[at..]) and identical(@thinner, thinner)
+    invariant every team: Int {
+      every shortage: Shortage {
+        @thinned(team, shortage)
+          == (old self).thinned(team, shortage)
+            + dropped[..at].sum(each => each.room(team, shortage))
+      }
+    }
+
     // The index only proposes, so a fault in it can't cost an essential item.
     id = candidate.id
     if @waiting[id].candidate(id) != candidate { panic("the thinner holds only candidates") }
+    prove @waiting[id].item.size == candidate.size and @waiting[id].item.team == candidate.series.0
     @retire(id, :thinned)
   }
 }
@@ -375,6 +419,17 @@ fn Ledger.retire(edit self, id: Id, fate: Fate) {
 
   claim if (old self).has_deadline_index() { @has_deadline_index() }
   claim @collected() == (old self).collected()
+  claim @allowances() == (old self).allowances()
+  claim @has_shrunk_from(old self)
+    and @waiting_bytes == old @waiting_bytes - (old @waiting)[id].item.size
+  claim if fate != :thinned and (old self).has_thinner_index() { @has_thinner_index() }
+  claim if fate == :thinned {
+    identical(@thinner, old @thinner)
+  } else {
+    @thins_nothing_since(old self)
+  }
+
+  claim (old self).exceeds(self, (old @waiting)[id])
 
   entry = @waiting.swap_remove(id) else panic("only a waiting item can leave")
   @waiting_bytes -= entry.item.size
@@ -389,6 +444,10 @@ fn Ledger.retire(edit self, id: Id, fate: Fate) {
     :replaced => @counts.replaced += 1
     :expired => @counts.expired += 1
     :thinned => @counts.thinned += 1
+  }
+
+  prove if fate != :thinned and (old self).has_thinner_index() { @has_thinner_index() } by {
+    index_keeps_step(old self, self, id, entry)
   }
 }
 

@@ -61,6 +61,7 @@ pub fn Ranking.new(allowances: [Int]) -> Ranking {
 pub fn Ranking.add(edit self, team: Int, change: Int) {
   require 0 <= team < @loads.size / 2
   claim @teams().size == (old self).teams().size
+  claim @teams().sum(load => load.amount) == (old self).teams().sum(load => load.amount) + change
   claim every other, load in (old self).teams() {
     @teams()[other]
       == if other == team { Load { ..load, amount: load.amount + change } } else { load }
@@ -83,12 +84,15 @@ pub fn Ranking.heaviest(self) -> Int {
   require not @loads.is_empty()
   claim 0 <= result < @teams().size
   claim every load in @teams() { @teams()[result].outweighs(load) }
+  claim @teams()[result].amount * @teams().sum(load => load.allowance)
+    >= @teams().sum(load => load.amount) * @teams()[result].allowance
 
   proof winner_is_a_team(self, 1)
   prove every at in 1..@loads.size { @loads[1].outweighs(@loads[at]) } by {
     winner_outweighs(self, at)
   }
 
+  proof is_above_average(@loads[1], @teams())
   @loads[1].team
 }
 
@@ -112,6 +116,14 @@ proof fn winner_outweighs(ranking: Ranking, at: Int) {
     prove is_decided(ranking.loads, at / 2)
     weights_chain(ranking.loads[1], ranking.loads[at / 2], ranking.loads[at])
   }
+}
+
+proof fn is_above_average(top: Load, loads: [Load]) {
+  require every load in loads { top.outweighs(load) }
+  claim top.amount * loads.sum(load => load.allowance)
+    >= loads.sum(load => load.amount) * top.allowance
+
+  if loads.size > 0 { is_above_average(top, loads[..loads.size - 1]) }
 }
 
 proof fn weights_chain(a: Load, b: Load, c: Load) {

@@ -3,6 +3,8 @@
 // the shortest gap there. So a series loses resolution all along its length, and no stretch of it
 // disappears.
 
+part thinning_room
+
 import sorted { SortedSet }
 import ./items { Id, Time }
 import ./ranking { Ranking }
@@ -14,7 +16,7 @@ pub type SeriesKey = (Int, Int)
 pub data Candidate { id: Id, series: SeriesKey, taken_at: Time, size: Size }
 
 // What the outbox has too little room for.
-type Shortage = bytes | items
+pub type Shortage = bytes | items
 
 // This can be more than a Size, since a new reading is added before any is dropped.
 pub type Total = Int where it >= 0
@@ -26,13 +28,21 @@ pub type Thinner {
   series: Map<SeriesKey, Series> = Map(),
   teams_by_bytes: Ranking,
   teams_by_count: Ranking,
-  // For each team, its series by the room that they take, largest last.
-  series_by_bytes: List<SortedSet<(Int, SeriesKey)>>,
-  series_by_count: List<SortedSet<(Int, SeriesKey)>>,
+  // For each team, the room that each of its series takes and that series' number, largest last.
+  series_by_bytes: List<SortedSet<(Int, Int)>>,
+  series_by_count: List<SortedSet<(Int, Int)>>,
 }
+  claim @bytes == @teams_by_bytes.teams().sum(load => load.amount)
+  claim @count == @teams_by_count.teams().sum(load => load.amount)
+  claim @teams_by_count.teams().map(load => load.allowance) == @allowances()
 
 // Takes each team's allowance, in order.
 pub fn Thinner.new(allowances: [Int]) -> Thinner {
+  claim result.allowances() == allowances and result.bytes == 0 and result.count == 0
+  claim every team: Int {
+    every shortage: Shortage { result.taken(team, shortage) == 0 }
+  }
+
   Thinner {
     teams_by_bytes: Ranking.new(allowances),
     teams_by_count: Ranking.new(allowances),
@@ -42,6 +52,8 @@ pub fn Thinner.new(allowances: [Int]) -> Thinner {
 }
 
 pub fn Thinner.add(edit self, candidate: Candidate) {
+  claim @exceeds(old self, [candidate])
+
   key = candidate.series
   @unrank(key)
   @series.get_or_insert_by(key, () => Series {}).add(candidate)
@@ -54,6 +66,8 @@ pub fn Thinner.add(edit self, candidate: Candidate) {
 
 // Removes a candidate that was added.
 pub fn Thinner.remove(edit self, candidate: Candidate) {
+  claim (old self).exceeds(self, [candidate])
+
   key = candidate.series
   @unrank(key)
   @series[key].remove(candidate)
@@ -70,12 +84,19 @@ pub fn Thinner.shed(edit self, bytes: Int, count: Int) -> List<Candidate> {
   claim result.sum(candidate => candidate.size) >= bytes and result.size >= count
   claim result.size == count
     or every candidate in result { result.sum(other => other.size) - candidate.size < bytes }
+  claim (old self).exceeds(self, result)
+  claim every candidate in result { (old self).may_lose(candidate.series.0, bytes, count) }
 
   var chosen = List<Candidate>(), freed = 0
   while freed < bytes or chosen.size < count {
     invariant freed == chosen.sum(candidate => candidate.size)
+    invariant (old self).exceeds(self, chosen)
+    invariant every candidate in chosen { (old self).may_lose(candidate.series.0, bytes, count) }
 
-    next = @choose(if freed < bytes { :bytes } else { :items }) else panic("too few readings")
+    shortage: Shortage = if freed < bytes { :bytes } else { :items }
+    next = @choose(shortage) else panic("too few readings")
+    spec needed = if freed < bytes { bytes } else { count }
+    proof heavy_is_over_part(old self, self, chosen, next.series.0, shortage, needed)
     @remove(next)
     chosen.push(next)
     freed += next.size
@@ -87,6 +108,17 @@ pub fn Thinner.shed(edit self, bytes: Int, count: Int) -> List<Candidate> {
     invariant freed == chosen[..at].sum(other => other.size) + dropped.sum(other => other.size)
     invariant freed >= bytes and at + dropped.size >= count
     invariant at + dropped.size == count or every other in dropped { freed - other.size < bytes }
+    invariant (old self).exceeds(self, dropped + chosen[..at])
+    invariant every other in dropped { (old self).may_lose(other.series.0, bytes, count) }
+
+    prove every team: Int {
+      every shortage: Shortage {
+        (dropped + chosen[..at + 1]).sum(other => other.room(team, shortage))
+          == dropped.sum(other => other.room(team, shortage))
+            + chosen[..at].sum(other => other.room(team, shortage))
+            + candidate.room(team, shortage)
+      }
+    }
 
     if freed - candidate.size >= bytes and at + dropped.size >= count {
       @add(candidate)
@@ -102,25 +134,29 @@ pub fn Thinner.shed(edit self, bytes: Int, count: Int) -> List<Candidate> {
 
 // Returns the reading to drop next, or none if there are no candidates.
 fn Thinner.choose(self, shortage: Shortage) -> Candidate? {
-  (_, key) = match shortage {
-    :bytes => try @series_by_bytes[@teams_by_bytes.heaviest()].last()
-    :items => try @series_by_count[@teams_by_count.heaviest()].last()
+  claim if result is some(next) { @is_heavy(next.series.0, shortage) }
+
+  team = if shortage == :bytes { @teams_by_bytes.heaviest() } else { @teams_by_count.heaviest() }
+  (_, number) = match shortage {
+    :bytes => try @series_by_bytes[team].last()
+    :items => try @series_by_count[team].last()
   }
 
+  key = (team, number)
   (taken_at, id, size) = try @series[key].least_missed()
   Candidate { id, series: key, taken_at, size }
 }
 
 fn Thinner.rank(edit self, key: SeriesKey) {
   series = @series[key]
-  _ = @series_by_bytes[key.0].add((series.bytes, key))
-  _ = @series_by_count[key.0].add((series.points.size(), key))
+  _ = @series_by_bytes[key.0].add((series.bytes, key.1))
+  _ = @series_by_count[key.0].add((series.points.size(), key.1))
 }
 
 fn Thinner.unrank(edit self, key: SeriesKey) {
   series = @series.get(key) else return
-  _ = @series_by_bytes[key.0].remove((series.bytes, key))
-  _ = @series_by_count[key.0].remove((series.points.size(), key))
+  _ = @series_by_bytes[key.0].remove((series.bytes, key.1))
+  _ = @series_by_count[key.0].remove((series.points.size(), key.1))
 }
 
 // A reading within its series. Points are ordered by time and then id, and the size just comes
