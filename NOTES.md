@@ -1,28 +1,7 @@
 # Notes
 
 ## Open questions about the spec
-1. **Should the link be spent on an item that can't finish in time?** Here a team's earliest deadline
-   goes first, regardless. If its items need more than one window and come faster than they go, each
-   gets its turn just before it expires. In one run 5 of 556 were delivered, where the link could
-   have carried half. In cruise.c, over half of biology's bytes go to items that aren't delivered.
-   The alternative is to finish a started item and then take the newest, and let older ones expire
-   unsent.
-2. **May an essential item expire, or be replaced by one with any deadline?** Here it may, since the
-   spec only protects it from thinning.
-3. **What if the outbox is full of items that can't be thinned?** Here the new item is refused, even
-   if it's urgent and essential. Nothing else is dropped, and no space is reserved for a team.
-4. **May one team's urgent items use up another team's share?** Here they may, because the spec puts
-   urgent before routine with no exception. So a team that marks everything urgent can keep routine
-   data off the link. The others carry their shares forward, and if it goes on, their carry limits
-   count for more than their allowances: with half the link taken, teams of 3:1 with the same large
-   limit got equal parts. Limits in proportion to the allowances avoid that.
-5. **Who pays for bytes that the link loses?** Here every team does, by allowance. A team that loses
-   more than the others makes it up from its carry, so one with a small limit can't. If windows keep
-   closing halfway through a batch, such a team can get nothing if its deadlines are the latest.
-   The alternative is to interleave the teams' pieces, and have each pay for what it's offered.
-6. **Is an allowance a cap or a weight?** Here it's a weight. Each budget is divided in proportion
-   to the allowances, so a team gets exactly its allowance when the budget is their sum. Bytes that
-   one team can't use go to the others, since an idle link helps nobody.
+None.
 
 ## Rules that must always hold
 1. A batch never holds more bytes than its budget.
@@ -33,8 +12,9 @@
    thinned. It's only delivered once every byte of it is confirmed, expired after its deadline,
    replaced by an item that names it, or thinned when space is short.
 6. The outbox never holds more bytes or items than it was set up for.
-7. Busy teams share the link by their allowances, and none carries forward more than its limit.
-   Bytes that the link loses earn nobody any credit.
+7. Busy teams share the link by their allowances, with two exceptions: lasting urgent traffic, and
+   windows that keep closing early. README.md says how to choose carry limits for each. No team
+   carries forward more than its limit, and bytes that the link loses earn nobody any credit.
 8. A batch has a byte of a team's non-essential item only if it has every unconfirmed byte of that
    team's essential items of the same urgency.
 9. A team loses no reading while its thinnable readings, counting any new one, are within its

@@ -88,7 +88,37 @@ describes every type and call.
 - **Errors.** A bad number gives an `outbox_Problem`. Running out of memory aborts the process,
   unless the call is in `outbox_TRY`. Use an outbox from one thread at a time.
 
-NOTES.md has the finer rules, and the questions that the spec leaves open.
+NOTES.md has the finer rules.
+
+## Limits
+- **Deadline order can waste an overloaded link.** If a team's items need more than one window and
+  come faster than they go, each gets its turn just before its deadline, and expires half sent. Taking
+  the newest instead would lose items on a link that has room for them all.
+- **An essential item can still expire, or be replaced** by one with any deadline. Give it the deadline
+  `INT64_MAX` to have it never expire.
+- **Essential items can hold up the rest of their team's.** If they come faster than the team's share
+  carries them, as when a large one keeps being replaced, its others of that urgency aren't sent.
+- **A full outbox refuses even an urgent, essential item,** if it's full of what can't be thinned.
+  Nothing else is dropped to make room, and no space is reserved for a team.
+- **Urgent items may use up other teams' shares.** A team that marks everything urgent can keep all
+  routine data off the link.
+- **An allowance is a weight, not a cap.** A team may send more than its share if others have too
+  little to send.
+- **Every team pays for lost bytes,** by allowance, whoever's bytes they were. A team that loses more
+  than the others makes it up from its carry, so one with a small limit can't.
+
+### Choosing carry limits
+Busy teams share the link by their allowances, with two exceptions in which carry limits count too.
+- **Lasting urgent traffic.** The other teams' carries fill up, and then decide how they divide what's
+  left. So make the limits proportional to the allowances. With one large limit for all, the teams
+  with the larger allowances lose more than their part.
+- **Windows that keep closing early.** The team whose pieces come last is cut off until it has
+  carried enough to take more of a batch, and with a small limit it may get nothing. Any team's can
+  come last, since another's essential items go first. So give each a limit of at least
+  `budget × bytes cut off ÷ bytes that arrive`. That's one budget if windows close halfway, and three
+  if a quarter arrives. The shares may take hundreds of batches to settle.
+
+If both go on at once, limits may not be enough. Smaller batches then leave less to be cut off.
 
 ## What's proved
 These hold for every call that returns, on an outbox that came from `new` or `restore`.
@@ -147,6 +177,7 @@ rather than drop such an item. It's proved that nothing is thinned without that 
   within as many bytes of their shares as there are teams, and 12 equal ones within one byte.
 - That busy teams get their allowances of what arrives, when a link loses the same part of each
   team's bytes. Over 60 batches of 50,000 bytes, each stays within 180 bytes of its share.
+- The advice on carry limits, for two teams of 3:1.
 - That items which are equally urgent and essential go by deadline.
 - Which `Problem` an invalid item gets.
 - Which readings are thinned, and that thinning is even.

@@ -350,20 +350,50 @@ test "batches that are lost altogether don't change the teams' parts of the next
   expect box.send(400) == [300, 100]
 }
 
-test "windows that always close halfway don't starve the team whose pieces come last" {
-  var box = overloaded([300, 100][..].map(allowance => Team { allowance, carry_limit: 4000 }))
-  var got = [0, 0]
+// Plans 200 batches of 400 bytes, of which only the first bytes arrive. Returns how many each team
+// got through in the last 100.
+fn Outbox.send_cut_short(edit self, arriving: Int) -> List<Int> {
+  var got = List.filled(@accounts.size, 0)
   for window in 0..200 {
-    var left = 200
-    for piece in box.plan(400, 0) {
+    var left = arriving
+    for piece in @plan(400, 0) {
       size = min(piece.size, left)
-      if size > 0 { _ = box.confirm(piece.id, piece.offset, size) }
+      if size > 0 { _ = @confirm(piece.id, piece.offset, size) }
       if window >= 100 { got[piece.team] += size }
       left -= size
     }
   }
 
-  expect got == [100 * 150, 100 * 50]
+  got
+}
+
+test "windows that always close halfway don't starve the team whose pieces come last" {
+  var box = overloaded([300, 100][..].map(allowance => Team { allowance, carry_limit: 4000 }))
+  expect box.send_cut_short(200) == [100 * 150, 100 * 50]
+}
+
+test "the carry limit that README.md gives makes up for windows that close early" {
+  arriving = each(100, 200, 320)
+  carry_limit = 400 * (400 - arriving) / arriving
+  var box = overloaded([3, 1][..].map(allowance => Team { allowance, carry_limit }))
+
+  // An essential item puts its team's pieces first, whatever the deadlines are.
+  _ = box.add(report(1 << 40, team: each(0, 1)).essential(), 0)
+
+  // The carries take hundreds of batches to settle.
+  for _ in 0..4 { _ = box.send_cut_short(arriving) }
+  expect box.send_cut_short(arriving) == [75 * arriving, 25 * arriving]
+}
+
+test "carry limits in proportion to the allowances make up for lasting urgent traffic" {
+  scale = each(0, 100, 4000)
+  var box =
+    overloaded([3, 1, 1][..].map(allowance => Team { allowance, carry_limit: scale * allowance }))
+  for _ in 0..500 {
+    _ = box.add(report(200, team: 2).urgent(), 0)
+    expect box.send(400) == [150, 50, 200]
+    _ = box.collect()
+  }
 }
 
 // A team, and whether it has more to send than the link will ever carry.
