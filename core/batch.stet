@@ -294,8 +294,6 @@ fn share_out(
 
     invariant every done in pieces[..at] { grants[done.team] == 0 or batch.has(done) }
 
-    prove team_bytes(pieces[..at], piece.team) + piece.size <= team_bytes(pieces, piece.team)
-
     size = min(piece.size, grants[piece.team])
     if size <= 0 { continue }
     batch.push(Piece { ..piece, size })

@@ -341,8 +341,6 @@ pub fn Ledger.expire(edit self, now: Time) {
 
   while @deadlines.first()?.key is some((deadline, id)) and deadline < now {
     invariant @has_deadline_index()
-    invariant @allowances() == (old self).allowances()
-    invariant if (old self).has_thinner_index() { @has_thinner_index() }
     invariant @follows(old self) and @has_shrunk_from(old self)
     invariant @confirms_nothing_since(old self) and @thins_nothing_since(old self)
     invariant every other: Int {

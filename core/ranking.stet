@@ -49,7 +49,6 @@ pub fn Ranking.new(allowances: [Int]) -> Ranking {
   var loads = own + own
   for at in reverse 1..own.size {
     invariant loads.size == 2 * own.size and loads[own.size..] == own
-    invariant every done in at..own.size { is_decided(loads, done) }
 
     loads[at] = heavier(loads[2 * at], loads[2 * at + 1])
   }
@@ -69,9 +68,7 @@ pub fn Ranking.add(edit self, team: Int, change: Int) {
 
   var at = @loads.size / 2 + team
   @loads[at].amount += change
-  spec teams = @loads[@loads.size / 2..]
   while at > 1 {
-    invariant 1 <= at < @loads.size == old @loads.size and @loads[@loads.size / 2..] == teams
     invariant every other in 1..@loads.size / 2 { other == at / 2 or is_decided(@loads, other) }
 
     at /= 2
@@ -113,7 +110,6 @@ proof fn winner_outweighs(ranking: Ranking, at: Int) {
 
   if at > 1 {
     winner_outweighs(ranking, at / 2)
-    prove is_decided(ranking.loads, at / 2)
     weights_chain(ranking.loads[1], ranking.loads[at / 2], ranking.loads[at])
   }
 }

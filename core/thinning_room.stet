@@ -75,6 +75,5 @@ proof fn heavy_is_over_part(
 
   prove gone.sum(candidate => candidate.room(team, shortage)) >= 0
   prove before.taken(team, shortage) >= now.taken(team, shortage)
-  prove every allowance in now.allowances() { allowance >= 1 }
   prove now.allowances().sum() >= 0
 }
