@@ -418,8 +418,8 @@ fn Ledger.retire(edit self, id: Id, fate: Fate) {
   claim if (old self).has_deadline_index() { @has_deadline_index() }
   claim @collected() == (old self).collected()
   claim @allowances() == (old self).allowances()
-  claim @has_shrunk_from(old self)
-    and @waiting_bytes == old @waiting_bytes - (old @waiting)[id].item.size
+  claim @has_shrunk_from(old self) and @waiting.size == old @waiting.size - 1
+  claim @waiting_bytes == old @waiting_bytes - (old @waiting)[id].item.size
   claim if fate != :thinned and (old self).has_thinner_index() { @has_thinner_index() }
   claim if fate == :thinned {
     identical(@thinner, old @thinner)
