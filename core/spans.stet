@@ -35,6 +35,14 @@ pub fn Spans.byte_count(self) -> Int { @runs.sum(run => run.size()) }
 
 // Whether these are all the bytes of an item of this size.
 pub fn Spans.is_whole(self, size: Int) -> Bool {
+  // The claims about thinning rely on this, to mean that nothing is confirmed.
+  claim if size >= 1 {
+    result == ((every byte in 0..size { @has(byte) }) and not @has(size))
+  }
+
+  proof runs_ascend(@runs)
+  prove if @runs.first() is some(run) { not @has(run.end) and (run.start == 0 or not @has(0)) }
+  prove if @runs.is_empty() { not @has(0) }
   @runs.first() is some(run) and run.start == 0 and run.end == size
 }
 
