@@ -108,10 +108,7 @@ proof fn winner_outweighs(ranking: Ranking, at: Int) {
   require 1 <= at < ranking.loads.size
   claim ranking.loads[1].outweighs(ranking.loads[at])
 
-  if at > 1 {
-    winner_outweighs(ranking, at / 2)
-    weights_chain(ranking.loads[1], ranking.loads[at / 2], ranking.loads[at])
-  }
+  if at > 1 { winner_outweighs(ranking, at / 2) }
 }
 
 proof fn is_above_average(top: Load, loads: [Load]) {
@@ -120,9 +117,4 @@ proof fn is_above_average(top: Load, loads: [Load]) {
     >= loads.sum(load => load.amount) * top.allowance
 
   if loads.size > 0 { is_above_average(top, loads[..loads.size - 1]) }
-}
-
-proof fn weights_chain(a: Load, b: Load, c: Load) {
-  require a.outweighs(b), b.outweighs(c)
-  claim a.outweighs(c)
 }

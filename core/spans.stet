@@ -40,9 +40,6 @@ pub fn Spans.is_whole(self, size: Int) -> Bool {
     result == ((every byte in 0..size { @has(byte) }) and not @has(size))
   }
 
-  proof runs_ascend(@runs)
-  prove if @runs.first() is some(run) { not @has(run.end) and (run.start == 0 or not @has(0)) }
-  prove if @runs.is_empty() { not @has(0) }
   @runs.first() is some(run) and run.start == 0 and run.end == size
 }
 
