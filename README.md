@@ -97,7 +97,8 @@ NOTES.md has the finer rules.
 - **An essential item can still expire, or be replaced** by one with any deadline. Give it the deadline
   `INT64_MAX` to have it never expire.
 - **Essential items can hold up the rest of their team's.** If they come faster than the team's share
-  carries them, as when a large one keeps being replaced, its others of that urgency aren't sent.
+  carries them, as when a large one keeps being replaced, the team's other items of that urgency
+  aren't sent.
 - **A full outbox refuses even an urgent, essential item,** if it's full of what can't be thinned.
   Nothing else is dropped to make room, and no space is reserved for a team.
 - **Urgent items may use up other teams' shares.** A team that marks everything urgent can keep all
@@ -189,5 +190,5 @@ tests/model.tests.
 
 hosts/c/load_test.c times each call. With a million items waiting, an `add` that thins one reading
 takes under 10 µs, `plan` about half a second, and the process peaks near 700 MB while saving and
-restoring. Adding an item of half the capacity takes most of a second, even if it's then the only
+restoring. Adding an item of half the capacity can take a few seconds, even if it's then the only
 one that's thinned. A `confirm` takes longer the more gaps its item has: about 10 µs with 250,000.
