@@ -4,6 +4,7 @@
 None.
 
 ## Rules that must always hold
+They hold for both ways of planning, `plan` and `plan_ahead`.
 1. A batch never holds more bytes than its budget.
 2. A byte that the shore has confirmed is never sent again.
 3. An essential item is never thinned.
@@ -19,11 +20,16 @@ None.
    team's essential items of the same urgency.
 9. A team loses no reading while its thinnable readings, counting any new one, are within its
    allowance's part of the room that unthinnable items leave, both in bytes and in number.
+10. A batch has a byte of an item that's set back only if it has every unconfirmed byte of its
+    team's equally essential routine items that aren't.
+11. An accepted list of windows never changes how many bytes a team gets in that batch, or which
+    items leave during the call.
 
 ## Other rules
-- An item can be sent until its deadline, inclusive. It expires at the first `add`, `plan` or
-  `expire` with a later time, even if it's partly delivered. Setting the clock back doesn't undo that.
-  A call that's refused expires nothing, unless it's an `add` that's refused as `full`.
+- An item can be sent until its deadline, inclusive. It expires at the first `add`, `plan`,
+  `plan_ahead` or `expire` with a later time, even if it's partly delivered. Setting the clock back
+  doesn't undo that. A call that's refused expires nothing, unless it's an `add` that's refused as
+  `full`.
 - A confirmation for an item that has left changes nothing, so those bytes count as lost.
 - If a tenth of a budget is lost, each team's share of it shrinks by a tenth, rounded up, before it's
   carried. That goes for an idle team too. What a team had carried before isn't touched.
@@ -52,6 +58,21 @@ None.
 - A share, and a team's part of a batch, is its exact proportion rounded up or down. The odd bytes
   go to the teams that have lost the most to rounding so far, and to the first on a tie. So rounding
   is made up in later batches, even for a team whose carry limit is 0, and across a restart.
+- A team's reach at a deadline is its routine bytes in this batch, plus the same fraction of the
+  windows at or before that deadline as it has of this batch's routine bytes. The windows are added
+  up first, and the fraction is rounded down once.
+- `plan_ahead` takes each team's routine items in `plan`'s order. An item's need is its unconfirmed
+  bytes, plus those of the earlier ones that weren't set back. It's set back if that's more than the
+  reach at its own deadline, even if it has an earlier item's place, and is short by the difference.
+  An essential item that's set back still counts toward the need of its team's non-essential items.
+- An item is never set back if it's urgent, if it's due after the last listed window or the list is
+  empty, or if its team has no routine bytes in this batch.
+- Items that are set back go last among the essential routine items, and again among the other
+  routine ones, and otherwise keep their order. They're listed by id, and keep waiting like any
+  other. Each call judges anew, and the windows aren't remembered.
+- `plan_ahead` checks the budget first. It then refuses the list if a window is before the present
+  time or the one ahead of it, if its bytes are negative, or if all the bytes add up to more than the
+  largest budget. Equal times and empty windows are fine.
 - The capacity and the teams are fixed when the outbox is made, and a snapshot keeps them.
 - A snapshot from any earlier version of the library is still restored, with none of its last batch
   counted as lost, and is then sent and thinned by today's rules. A library from before lost bytes
