@@ -120,14 +120,15 @@ pub fn choose(ledger: Ledger, edit accounts: [Account], budget: Size) -> List<Pi
   urgent = backlog(ledger, true)
   urgent_bytes = urgent.sum(piece => piece.size)
   if urgent_bytes >= budget {
-    batch = share_out(urgent, edit accounts, budget, ahead: [])
+    batch = cut(urgent, share_out(urgent, edit accounts, budget, ahead: []))
     proof cut_skips_nothing(batch, urgent, ledger, true)
     return batch
   }
 
   // Urgent bytes come out of their team's share. The real charge is made when they're confirmed.
   all_routine = backlog(ledger, false)
-  routine = share_out(all_routine, edit accounts, budget - urgent_bytes, ahead: urgent)
+  granted = share_out(all_routine, edit accounts, budget - urgent_bytes, ahead: urgent)
+  routine = cut(all_routine, granted)
   prove every piece in routine { not piece.is_urgent }
   proof cut_skips_nothing(routine, all_routine, ledger, false)
   proof join_skips_nothing(urgent, routine, ledger)
@@ -234,20 +235,40 @@ fn piece_of(id: Id, entry: Entry, run: Span) -> Piece {
   }
 }
 
-// Keeps as much of each team's first pieces as that team is allotted. The pieces that are `ahead`
-// are already in the batch, and have used some of their teams' credit.
-fn share_out(
-  pieces: [Piece],
-  edit accounts: [Account],
-  budget: Size,
-  ahead: [Piece],
-) -> List<Piece> {
-  proved require shares.have_allowances(accounts), every piece in pieces { piece.size >= 1 }
-  claim result.sum(piece => piece.size) == min(budget, pieces.sum(piece => piece.size))
-  claim result.sum(piece => piece.size) == budget or every piece in pieces { result.has(piece) }
+// Returns how many bytes of the pieces each team may send. The pieces that are `ahead` are already
+// in the batch, and have used some of their teams' credit.
+fn share_out(pieces: [Piece], edit accounts: [Account], budget: Size, ahead: [Piece]) -> List<Int> {
+  proved require shares.have_allowances(accounts)
+  claim result.size == accounts.size and can_fill(pieces, result)
+  claim result.sum() == min(budget, pieces.sum(piece => piece.size))
+  claim result.sum() == budget
+    or every team in 0..result.size { result[team] == team_bytes(pieces, team) }
   claim shares.have_same_credit(accounts, old accounts)
+  claim every team in 0..result.size {
+    result[team] == team_bytes(pieces, team) or every other in 0..result.size {
+      accounts[team].portion(team_bytes(ahead, team), result[team])
+        .is_fair_beside(accounts[other].portion(team_bytes(ahead, other), result[other]))
+    }
+  }
+
+  demands = bytes_by_team(pieces, accounts.size)
+  spent = bytes_by_team(ahead, accounts.size)
+  shares.allot(budget, edit accounts, demands, spent)
+}
+
+// Whether each team has enough bytes among the pieces to use all that it's granted.
+spec fn can_fill(pieces: [Piece], granted: [Int]) -> Bool {
+  every team in 0..granted.size { 0 <= granted[team] <= team_bytes(pieces, team) }
+}
+
+// Keeps as much of each team's first pieces as that team is granted.
+fn cut(pieces: [Piece], granted: [Int]) -> List<Piece> {
+  proved require can_fill(pieces, granted), every piece in pieces { piece.size >= 1 }
+  claim result.sum(piece => piece.size) == granted.sum()
+  claim every team in 0..granted.size { team_bytes(result, team) == granted[team] }
   claim every piece in pieces {
-    result.has(piece) or is_fair_to(piece.team, result, accounts, ahead)
+    0 <= piece.team < granted.size
+      and (granted[piece.team] < team_bytes(pieces, piece.team) or result.has(piece))
   }
 
   claim every kept in result { pieces.any(piece => kept.is_start_of(piece)) }
@@ -258,10 +279,7 @@ fn share_out(
     }
   }
 
-  demands = bytes_by_team(pieces, accounts.size)
-  spent = bytes_by_team(ahead, accounts.size)
-  var grants = shares.allot(budget, edit accounts, demands, spent), batch = List<Piece>()
-  spec granted = grants
+  var grants = copy granted, batch = List<Piece>()
   for at, piece in pieces {
     invariant batch.sum(kept => kept.size) + grants.sum() == granted.sum()
     invariant every team in 0..grants.size {
@@ -273,7 +291,8 @@ fn share_out(
     }
 
     invariant every done in pieces[..at] {
-      0 <= done.team < grants.size and (granted[done.team] < demands[done.team] or batch.has(done))
+      0 <= done.team < grants.size
+        and (granted[done.team] < team_bytes(pieces, done.team) or batch.has(done))
     }
 
     invariant if repeats_nothing(pieces) {
