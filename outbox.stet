@@ -3,7 +3,8 @@
 
 import bytes { Bytes }
 import crc
-import ./core/batch { Piece }
+import ./core/batch { Batch, Piece }
+import ./core/forecast { Window }
 import ./core/items { Departure, Fate, Id, Item, Time }
 import ./core/ledger { Ledger }
 import ./core/shares { Account, Team, Usage }
@@ -45,6 +46,9 @@ pub type Problem =
   | bad_budget
   // The bytes aren't a whole snapshot, as `save` wrote it.
   | bad_snapshot
+  // A window is before the present time or the one ahead of it, or its bytes are negative, or all
+  // the bytes add up to more than max_bytes.
+  | bad_windows
 
 // What a confirmation meant for its item.
 pub type Progress =
@@ -79,15 +83,15 @@ pub type Outbox { capacity: Capacity, accounts: List<Account>, usage: Usage, led
   claim every pub method {
     @accounts.map(account => account.team) == (old @accounts).map(account => account.team)
   }
-  claim every pub method except [plan, confirm] {
+  claim every pub method except [plan, plan_ahead, confirm] {
     @accounts == old @accounts and @usage == old @usage
   }
   // **Accounted for**, and **never sent again.**
   claim every pub method except [collect] { @ledger.follows(old @ledger) }
   claim every pub method except [collect] { @ledger.collected() == (old @ledger).collected() }
   claim every pub method except [confirm] { @ledger.confirms_nothing_since(old @ledger) }
-  // **Leaves for a reason.** These four claim what their reasons are.
-  claim every pub method except [add, plan, confirm, expire] {
+  // **Leaves for a reason.** These five claim what their reasons are.
+  claim every pub method except [add, plan, plan_ahead, confirm, expire] {
     identical(@ledger.waiting, old @ledger.waiting)
   }
 
@@ -266,12 +270,32 @@ export fn Outbox.plan(edit self, budget: Int, now: Time) -> List<Piece> fails Pr
     identical(self, old self)
   }
 
+  @plan_ahead(budget, now, []).pieces
+}
+
+// Plans the next batch as `plan` does, given the windows that will come after it, in order of time.
+// Routine items that can't finish by their deadlines are set back behind those that can, and are
+// listed in order of id. Each team gets the same number of bytes as `plan` would give it.
+export fn Outbox.plan_ahead(edit self, budget: Int, now: Time, windows: [Window]) -> Batch
+    fails Problem {
   if not 0 <= budget <= max_bytes { fail :bad_budget }
+  if not are_valid_windows(windows, now) { fail :bad_windows }
   @ledger.expire(now)
   shares.renew(edit @accounts, @usage, budget)
-  pieces = batch.choose(@ledger, edit @accounts, budget)
-  @usage = Usage { budget, unconfirmed: pieces.sum(piece => piece.size) }
-  pieces
+  chosen = batch.choose(@ledger, edit @accounts, budget, windows)
+  @usage = Usage { budget, unconfirmed: chosen.pieces.sum(piece => piece.size) }
+  chosen
+}
+
+fn are_valid_windows(windows: [Window], now: Time) -> Bool {
+  var earliest = now, total = 0
+  for window in windows {
+    if window.time < earliest or not 0 <= window.bytes <= max_bytes - total { return false }
+    earliest = window.time
+    total += window.bytes
+  }
+
+  true
 }
 
 // Records that the shore has `size` bytes of an item, from `offset` on. Confirmations may come in

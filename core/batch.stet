@@ -1,5 +1,8 @@
 // Chooses the pieces to send in one satellite window.
 
+part batch_setbacks
+
+import ./forecast { Forecast, Window }
 import ./items { Id }
 import ./ledger { Entry, Ledger }
 import ./shares { Account }
@@ -7,6 +10,9 @@ import ./spans { Span }
 
 // A run of an item's bytes to send.
 pub data Piece { id: Id, team: Int, is_urgent: Bool, offset: Int, size: Int }
+
+// What to send, and what's unlikely to arrive in time.
+pub data Batch { pieces: List<Piece>, set_back: List<Setback> }
 
 // Whether the piece is a true description of bytes that the shore hasn't confirmed.
 pub spec fn Piece.is_owed(self, ledger: Ledger) -> Bool {
@@ -106,15 +112,16 @@ spec fn team_bytes(pieces: [Piece], team: Int) -> Int {
   pieces.sum(piece => if piece.team == team { piece.size } else { 0 })
 }
 
-pub fn choose(ledger: Ledger, edit accounts: [Account], budget: Size) -> List<Piece> {
+pub fn choose(ledger: Ledger, edit accounts: [Account], budget: Size, windows: [Window]) -> Batch {
   proved require shares.have_allowances(accounts), ledger.has_teams_below(accounts.size)
-  claim result.sum(piece => piece.size) <= budget
-  claim every piece in result { piece.is_owed(ledger) }
-  claim repeats_nothing(result)
-  claim puts_urgent_first(result, ledger)
-  claim puts_essential_first(result, ledger) and skips_nothing_essential(result, ledger)
-  claim wastes_nothing(result, ledger, budget)
-  claim shares_fairly(result, ledger, accounts)
+  claim result.pieces.sum(piece => piece.size) <= budget
+  claim every piece in result.pieces { piece.is_owed(ledger) }
+  claim repeats_nothing(result.pieces)
+  claim puts_urgent_first(result.pieces, ledger)
+  claim puts_essential_first(result.pieces, ledger)
+  claim skips_nothing_essential(result.pieces, ledger)
+  claim wastes_nothing(result.pieces, ledger, budget)
+  claim shares_fairly(result.pieces, ledger, accounts)
   claim shares.have_same_credit(accounts, old accounts)
 
   urgent = backlog(ledger, true)
@@ -122,15 +129,18 @@ pub fn choose(ledger: Ledger, edit accounts: [Account], budget: Size) -> List<Pi
   if urgent_bytes >= budget {
     batch = cut(urgent, share_out(urgent, edit accounts, budget, ahead: []))
     proof cut_skips_nothing(batch, urgent, ledger, true)
-    return batch
+    return Batch { pieces: batch, set_back: [] }
   }
 
   // Urgent bytes come out of their team's share. The real charge is made when they're confirmed.
   all_routine = backlog(ledger, false)
   granted = share_out(all_routine, edit accounts, budget - urgent_bytes, ahead: urgent)
-  routine = cut(all_routine, granted)
+
+  // The windows only decide what each team's bytes are spent on.
+  line = set_back_late_items(all_routine, ledger, Forecast(windows, granted))
+  routine = cut(line.pieces, granted)
   prove every piece in routine { not piece.is_urgent }
-  proof cut_skips_nothing(routine, all_routine, ledger, false)
+  proof cut_skips_nothing(routine, line.pieces, ledger, false)
   proof join_skips_nothing(urgent, routine, ledger)
   prove (urgent + routine).filter(piece => piece.is_urgent) == urgent
   prove (urgent + routine).filter(piece => not piece.is_urgent) == routine
@@ -145,7 +155,7 @@ pub fn choose(ledger: Ledger, edit accounts: [Account], budget: Size) -> List<Pi
       or (not entry.item.is_urgent and is_fair_to(entry.item.team, routine, accounts, urgent))
   }
 
-  urgent + routine
+  Batch { pieces: urgent + routine, set_back: line.set_back }
 }
 
 // Returns all that's unconfirmed of the urgent items, or else the routine ones, in sending order.

@@ -10,11 +10,11 @@ pub data Window {
 }
 
 pub type Forecast {
-  windows: [Window],
+  pub readonly windows: [Window],
   // The bytes of the first `i` windows, so that an item costs a search and not a pass over them.
   totals: List<Int>,
   // Each team's routine bytes in this batch, and their sum.
-  granted: [Int],
+  pub readonly granted: [Int],
   all_granted: Int,
 }
 

@@ -1,0 +1,141 @@
+// Tests planning with the coming windows.
+
+import ../core/forecast { Window }
+import ../core/items { Id, Item, Time }
+import ../core/shares { Team }
+import ../outbox { Capacity, Outbox, max_bytes }
+
+// An outbox that has room for these items, and whose teams carry nothing.
+fn outbox_of(items: [Item], allowances: [Int] = [1]) -> Outbox {
+  teams = allowances.map(allowance => Team { allowance, carry_limit: 0 })
+  var box = Outbox.new(Capacity { bytes: max_bytes, items: 1000 }, teams)
+  for item in items { _ = box.add(item, 0) }
+  box
+}
+
+fn file(size: Int, due: Time, team: Int = 0) -> Item { Item { team, size, deadline: due } }
+
+fn essential(item: Item) -> Item { Item { ..item, is_essential: true } }
+
+fn windows_of(pairs: [(Time, Int)]) -> List<Window> {
+  pairs.map(((time, bytes)) => Window { time, bytes })
+}
+
+// Each piece's id, offset and size, and each setback's id, team and shortfall.
+data Offer { pieces: List<(Id, Int, Int)>, set_back: List<(Id, Int, Int)> = [] }
+
+fn offer(edit box: Outbox, budget: Int, windows: [(Time, Int)], now: Time = 0) -> Offer {
+  batch = box.plan_ahead(budget, now, windows_of(windows))
+  Offer {
+    pieces: batch.pieces.map(piece => (piece.id, piece.offset, piece.size)),
+    set_back: batch.set_back.map(setback => (setback.id, setback.team, setback.short_by)),
+  }
+}
+
+test "an item that can't finish gives way to one that can, and each call judges anew" {
+  var box = outbox_of([file(80, due: 20), file(60, due: 30)])
+  windows = [(10, 20), (20, 20), (30, 20)]
+  expect offer(edit box, 20, windows) == Offer { pieces: [(2, 0, 20)], set_back: [(1, 0, 20)] }
+  expect offer(edit box, 20, []) == Offer { pieces: [(1, 0, 20)] }
+
+  _ = box.confirm(1, 0, 20)
+  expect offer(edit box, 20, windows) == Offer { pieces: [(1, 20, 20)], set_back: [(2, 0, 40)] }
+}
+
+test "items that are set back get what's left, keep waiting, and are listed by id" {
+  var box = outbox_of([file(200, due: 7), file(30, due: 6), file(500, due: 5), file(40, due: 11)])
+  expect offer(edit box, 100, [(10, 0)])
+    == Offer { pieces: [(2, 0, 30), (4, 0, 40), (3, 0, 30)], set_back: [(1, 0, 130), (3, 0, 400)] }
+
+  expect box.totals().waiting == 4
+}
+
+test "a team expects the fraction of later windows that it has of this batch" {
+  var box = outbox_of([file(44, due: 20), file(43, due: 20)], allowances: [1, 2])
+  windows = [(10, 50), (20, 50)]
+  expect offer(edit box, 30, windows) == Offer { pieces: [(1, 0, 30)] }
+
+  _ = box.add(file(1000, due: 21, team: 1), 0)
+  expect offer(edit box, 30, windows)
+    == Offer { pieces: [(2, 0, 10), (3, 0, 20)], set_back: [(1, 0, 1)] }
+}
+
+test "urgent bytes aren't set back, and don't count toward a team's reach" {
+  alarm = Item { ..file(40, due: 1, team: 1), is_urgent: true }
+  items = [alarm, file(101, due: 10), file(100, due: 10), file(21, due: 9, team: 1)]
+  var box = outbox_of(items, allowances: [1, 1])
+  expect offer(edit box, 100, [(10, 60)])
+    == Offer { pieces: [(1, 0, 40), (3, 0, 50), (4, 0, 10)], set_back: [(2, 0, 1), (4, 1, 11)] }
+
+  expect offer(edit box, 30, [(10, 60)]) == Offer { pieces: [(1, 0, 30)] }
+}
+
+test "an essential item that's set back still goes before the others, and adds to their need" {
+  var box =
+    outbox_of([essential(file(100, due: 5)), essential(file(20, due: 10)), file(10, due: 10)])
+  expect offer(edit box, 50, [(10, 50)])
+    == Offer { pieces: [(2, 0, 20), (1, 0, 30)], set_back: [(1, 0, 50), (3, 0, 30)] }
+}
+
+test "a replacement is judged in the old item's place, by its own deadline, after a restart" {
+  renewed = Item { ..file(70, due: 20), replaces: 1 }
+  var box = Outbox.restore(outbox_of([file(50, due: 5), file(50, due: 10), renewed]).save())
+  expect offer(edit box, 30, [(0, 10), (10, 20), (20, 30)])
+    == Offer { pieces: [(3, 0, 30)], set_back: [(2, 0, 60)] }
+}
+
+test "an item with gaps is judged as a whole, and is listed once" {
+  var box = outbox_of([file(50, due: 5), file(30, due: 6)])
+  for id in 1..=2 { _ = box.confirm(id, 10, 10) }
+  expect offer(edit box, 35, [(6, 0)])
+    == Offer { pieces: [(2, 0, 10), (2, 20, 10), (1, 0, 10), (1, 20, 5)], set_back: [(1, 0, 5)] }
+}
+
+test "a bad list of windows is refused, after the budget, and changes nothing" {
+  var box = outbox_of([file(10, due: 3)])
+  before = box.save()
+  for windows in [
+    windows_of([(4, 10)]),
+    windows_of([(7, 10), (6, 10)]),
+    windows_of([(6, -1)]),
+    windows_of([(6, max_bytes), (7, 1)]),
+    windows_of([(6, 1), (6, Int.max_value())]),
+  ] {
+    expect box.plan_ahead(10, 5, windows) fails :bad_windows
+    expect box.plan_ahead(-1, 5, windows) fails :bad_budget
+    expect box.unconfirmed_bytes(1) == 10 and box.save() == before
+  }
+
+  expect offer(edit box, 10, [(5, 0), (5, max_bytes)], now: 5) == Offer { pieces: [] }
+  expect box.collect().map(gone => (gone.id, gone.fate)) == [(1, :expired)]
+}
+
+// Runs 30 days in which a file is added every 4 hours, and a quarter of one can go every 90
+// minutes. Returns how many were delivered, and how many bytes were sent of those that expired.
+fn run_overloaded_month(is_timetable_known: Bool) -> (Int, Int) {
+  var box = outbox_of([]), sent = Map<Id, Int>()
+  for now in 1..=43_200 {
+    if now % 240 == 0 { _ = box.add(file(80_000, due: now + 720), now) }
+    if now % 90 != 0 { continue }
+
+    windows = List.filled_by(8, i => Window { time: now + 90 * (i + 1), bytes: 20_000 })
+    pieces = if is_timetable_known {
+      box.plan_ahead(20_000, now, windows).pieces
+    } else {
+      box.plan(20_000, now)
+    }
+
+    for piece in pieces {
+      _ = box.confirm(piece.id, piece.offset, piece.size)
+      sent.get_or_insert(piece.id, 0) += piece.size
+    }
+  }
+
+  expired = box.collect().filter(gone => gone.fate == :expired)
+  (box.totals().delivered, expired.sum(gone => sent.get(gone.id) else 0))
+}
+
+test "on an overloaded link, the timetable gets 119 files through in place of 4" {
+  expect run_overloaded_month(is_timetable_known: true) == (119, 0)
+  expect run_overloaded_month(is_timetable_known: false).0 == 4
+}
