@@ -1,6 +1,7 @@
 // Calls the outbox with numbers from the ends of their ranges, which the model is too slow for.
 
 import random
+import ../core/forecast { Window }
 import ../core/items { Item, Reading }
 import ../core/shares { Team }
 import ../outbox { Capacity, Outbox, max_bytes }
@@ -31,16 +32,24 @@ fn any_item(edit rng: random.Rng, latest: Int) -> Item {
   }
 }
 
+fn any_windows(edit rng: random.Rng) -> List<Window> {
+  List.filled_by(rng.below(4), _ => Window {
+    time: any_number(edit rng),
+    bytes: any_number(edit rng),
+  })
+}
+
 // Makes one call, and returns its answer as text.
 fn call(edit box: Outbox, seed: u64) -> Text {
   var rng = random.new(seed)
   latest = box.totals().accepted
   id = if rng.below(8) > 0 { latest - rng.below(4) } else { any_number(edit rng) }
   offset = if rng.below(2) > 0 { 0 } else { any_number(edit rng) }
-  match rng.below(8) {
+  match rng.below(10) {
     0 | 1 => "{box.plan(any_number(edit rng), any_time(edit rng))}"
     2 | 3 => "{box.confirm(id, offset, any_number(edit rng))} {box.unconfirmed_bytes(id) else 0}"
     4 => "{box.collect().map(departure => (departure.id, departure.fate))}"
+    5 | 6 => "{box.plan_ahead(any_number(edit rng), any_time(edit rng), any_windows(edit rng))}"
     else => "{box.add(any_item(edit rng, latest), any_time(edit rng))}"
   } catch problem {
     "{problem}"

@@ -1,7 +1,8 @@
 // Runs the outbox beside a slow model that keeps a flag for every byte and has no indexes.
 
 import random
-import ../core/batch { Piece }
+import ../core/batch { Batch, Piece, Setback }
+import ../core/forecast { Window }
 import ../core/items { Fate, Id, Item, Reading }
 import ../core/shares { Team }
 import ../outbox { Capacity, Outbox, Problem, Progress, Totals }
@@ -15,9 +16,11 @@ fn Record.is_thinnable(self) -> Bool {
   @item.reading is not none and not (@item.is_urgent or @item.is_essential or @confirmed.has(true))
 }
 
-fn Record.turn(self) -> (Bool, Bool, (Int, Id)) {
-  (not @item.is_urgent, not @item.is_essential, @place)
+fn Record.turn(self, set_back: [Setback]) -> (Bool, Bool, Bool, (Int, Id)) {
+  (not @item.is_urgent, not @item.is_essential, set_back.any(each => each.id == @id), @place)
 }
+
+fn Record.unconfirmed(self) -> Int { @confirmed.count(is_set => not is_set) }
 
 fn Record.series(self) -> (Int, Int) { (@item.team, @item.reading?.series else 0) }
 
@@ -191,10 +194,10 @@ fn Model.confirm(edit self, id: Id, offset: Int, size: Int) -> Progress fails Pr
 }
 
 // Every unconfirmed byte of one team's urgent or routine items, in the order that they should go.
-fn Model.line(self, team: Int, is_urgent: Bool) -> List<(Id, Int)> {
+fn Model.line(self, team: Int, is_urgent: Bool, set_back: [Setback] = []) -> List<(Id, Int)> {
   @waiting()
     .filter(record => record.item.team == team and record.item.is_urgent == is_urgent)
-    .sorted_by(record => record.turn())
+    .sorted_by(record => record.turn(set_back))
     .flat_map(record => {
       List
         .filled_by(record.item.size, byte => (record.id, byte))
@@ -241,7 +244,34 @@ fn Model.allot(edit self, budget: Int) -> List<Int> {
   sent
 }
 
-fn Model.check_batch(edit self, batch: [Piece], budget: Int) {
+// Returns the items to set back, in order of id, given all the bytes that each team sends.
+fn Model.setbacks(self, sent: [Int], windows: [Window]) -> List<Setback> {
+  routine = List.filled_by(sent.size, team => max(sent[team] - @line(team, true).size, 0))
+  line = @waiting().filter(record => not record.item.is_urgent).sorted_by(record => record.turn([]))
+  var set_back = List<Setback>()
+  for at, record in line {
+    (team, deadline) = (record.item.team, record.item.deadline)
+    if routine[team] == 0 or windows.all(window => window.time < deadline) { continue }
+
+    to_come = windows.filter(window => window.time <= deadline).sum(window => window.bytes)
+    reach = routine[team] + to_come * routine[team] / routine.sum()
+    counted = line[..at].filter(earlier => {
+      earlier.item.team == team
+        and (not set_back.any(each => each.id == earlier.id)
+          or (earlier.item.is_essential and not record.item.is_essential))
+    })
+
+    need = record.unconfirmed() + counted.sum(earlier => earlier.unconfirmed())
+    if need > reach {
+      set_back.push(Setback { id: record.id, team, short_by: need - reach })
+    }
+  }
+
+  set_back.sorted_by(each => each.id)
+}
+
+fn Model.check_batch(edit self, planned: Batch, budget: Int, windows: [Window]) {
+  (batch, set_back) = (planned.pieces, planned.set_back)
   @expire()
   @renew(budget)
 
@@ -251,11 +281,13 @@ fn Model.check_batch(edit self, batch: [Piece], budget: Int) {
   routine = List.filled_by(count, team => @line(team, false).size).sum()
   expect batch.sum(piece => piece.size) == min(budget, urgent + routine)
   expect bytes_of(batch.filter(piece => piece.is_urgent)).size == min(budget, urgent)
-  expect batch == batch.sorted_by(piece => @records[piece.id - 1].turn())
+  expect batch == batch.sorted_by(piece => @records[piece.id - 1].turn(set_back))
 
   sent = @allot(budget)
   @missing = sent.sum()
-  lines = List.filled_by(count, team => @line(team, true) + @line(team, false))
+  expect set_back == @setbacks(sent, windows)
+
+  lines = List.filled_by(count, team => @line(team, true) + @line(team, false, set_back))
   for team, line in lines {
     expect bytes_of(batch.filter(piece => piece.team == team)) == line[..sent[team]]
   }
@@ -283,7 +315,7 @@ fn Model.check_state(self, box: Outbox) {
   }
 
   for record in @waiting() {
-    expect box.unconfirmed_bytes(record.id) == record.confirmed.count(is_set => not is_set)
+    expect box.unconfirmed_bytes(record.id) == record.unconfirmed()
   }
 
   for team in 0..@teams.size { expect box.carry(team) == @carry(team) }
@@ -309,6 +341,12 @@ fn Model.random_item(self, edit rng: random.Rng) -> Item {
   }
 }
 
+fn Model.random_windows(self, edit rng: random.Rng) -> List<Window> {
+  List
+    .filled_by(rng.below(6), _ => Window { time: @now + rng.below(22), bytes: rng.below(8) })
+    .sorted_by(window => window.time)
+}
+
 type Outcome<T> = ok(T) | refused(Problem)
 
 fn outcome<T: Owned>(call: fn() -> T fails Problem) -> Outcome<T> {
@@ -325,17 +363,21 @@ fn Model.collect_in_both(edit self, edit box: Outbox) {
   @departed.clear()
 }
 
-fn Model.take_step(edit self, edit box: Outbox, edit rng: random.Rng) {
-  match rng.below(15) {
+fn Model.confirm_most(edit self, edit box: Outbox, pieces: [Piece], edit rng: random.Rng) {
+  for piece in pieces {
+    if rng.below(3) > 0 {
+      @confirm_in_both(edit box, piece.id, piece.offset, piece.size)
+    }
+  }
+}
+
+fn Model.take_step(edit self, edit box: Outbox, edit rng: random.Rng, lists_windows: Bool) {
+  match rng.below(if lists_windows { 17 } else { 15 }) {
     0 => {
       budget = rng.below(25)
-      batch = box.plan(budget, @now)
-      @check_batch(batch, budget)
-      for piece in batch {
-        if rng.below(3) > 0 {
-          @confirm_in_both(edit box, piece.id, piece.offset, piece.size)
-        }
-      }
+      pieces = box.plan(budget, @now)
+      @check_batch(Batch { pieces, set_back: [] }, budget, windows: [])
+      @confirm_most(edit box, pieces, edit rng)
     }
     1 => @confirm_in_both(edit box, @recent_id(edit rng), rng.below(5), 1 + rng.below(3))
     2 => @now += rng.below(6) - 1  // A clock can be set back.
@@ -345,6 +387,12 @@ fn Model.take_step(edit self, edit box: Outbox, edit rng: random.Rng) {
     }
     4 => box = Outbox.restore(box.save())
     5 | 6 => @collect_in_both(edit box)
+    15 | 16 => {
+      (budget, windows) = (rng.below(16), @random_windows(edit rng))
+      batch = box.plan_ahead(budget, @now, windows)
+      @check_batch(batch, budget, windows)
+      @confirm_most(edit box, batch.pieces, edit rng)
+    }
     else => {
       item = @random_item(edit rng)
       expect outcome(() => box.add(item, @now)) == outcome(() => @add(item))
@@ -353,10 +401,16 @@ fn Model.take_step(edit self, edit box: Outbox, edit rng: random.Rng) {
 }
 
 // Returns the totals after a random run, in which the outbox has to agree with the model.
-fn run(seed: u64, steps: Int, teams: [Team] = two_teams, urgent_odds: Int = 8) -> Totals {
+fn run(
+  seed: u64,
+  steps: Int,
+  teams: [Team] = two_teams,
+  urgent_odds: Int = 8,
+  lists_windows: Bool = false,
+) -> Totals {
   var rng = random.new(seed), model = Model(teams, urgent_odds), box = Outbox.new(capacity, teams)
   for _ in 0..steps {
-    model.take_step(edit box, edit rng)
+    model.take_step(edit box, edit rng, lists_windows)
     model.check_state(box)
   }
 
@@ -380,3 +434,10 @@ test "any teams agree with the model, when half the items are urgent" (seed: u64
   teams = terms.map(((allowance, carry_limit)) => Team { allowance: allowance + 1, carry_limit })
   _ = run(seed, 120, teams, urgent_odds: 2)
 }
+
+test "any teams agree with the model, when most batches list windows" (seed: u64, terms: Terms) {
+  teams = terms.map(((allowance, carry_limit)) => Team { allowance: allowance + 1, carry_limit })
+  _ = run(seed, 120, teams, lists_windows: true)
+}
+
+test "a long run that lists windows agrees with the model" { _ = run(1, 3000, lists_windows: true) }

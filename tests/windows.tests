@@ -139,3 +139,55 @@ test "on an overloaded link, the timetable gets 119 files through in place of 4"
   expect run_overloaded_month(is_timetable_known: true) == (119, 0)
   expect run_overloaded_month(is_timetable_known: false).0 == 4
 }
+
+type Bytes = Int where 0 <= it <= 30
+type Due = Int where 0 <= it <= 9
+
+data Draw { size: Bytes, due: Due, is_essential: Bool, is_second_teams: Bool }
+
+type Draws = List<Draw> where it.size <= 12
+type Timetable = List<Bytes> where it.size <= 10
+
+fn item_of(draw: Draw, team: Int) -> Item {
+  Item { ..file(draw.size + 1, draw.due, team), is_essential: draw.is_essential }
+}
+
+test "a lone team's item arrives in time unless it's warned of, if the timetable is true" (
+  draws: Draws,
+  timetable: Timetable,
+) {
+  var box = outbox_of(draws.map(draw => item_of(draw, 0))), warned = List<Id>()
+
+  // The first batch has a byte, so that there's a judgment. The list ends after every deadline.
+  listed = List.filled_by(timetable.size, time => (time, Int(timetable[time])))
+  windows = [(0, 1)] + listed + [(10, 0)]
+  for at, (now, budget) in windows {
+    batch = offer(edit box, budget, windows[at + 1..], now)
+    if at == 0 { warned = batch.set_back.map(((id, _, _)) => id) }
+    for (id, offset, size) in batch.pieces { _ = box.confirm(id, offset, size) }
+  }
+
+  expect box.totals().waiting == 0
+  for gone in box.collect() { expect gone.fate == :delivered or warned.has(gone.id) }
+}
+
+test "windows cost no team a byte, and no item that `plan` would send whole is left out" (
+  draws: Draws,
+  timetable: Timetable,
+  budget: u8,
+  now: Due,
+) {
+  items = draws.map(draw => item_of(draw, if draw.is_second_teams { 1 } else { 0 }))
+  var box = outbox_of(items, allowances: [2, 1]), plain = copy box
+  windows = List.filled_by(timetable.size, i => Window { time: now + i, bytes: timetable[i] })
+  (pieces, usual) = (box.plan_ahead(budget, now, windows).pieces, plain.plan(budget, now))
+  expect box.save() == plain.save()
+  for team in 0..2 {
+    expect pieces.filter(piece => piece.team == team).sum(piece => piece.size)
+      == usual.filter(piece => piece.team == team).sum(piece => piece.size)
+  }
+
+  for piece in usual {
+    if piece.size == items[piece.id - 1].size { expect pieces.has(piece) }
+  }
+}
