@@ -86,6 +86,27 @@ static void test_batch(void) {
   outbox_drop_Outbox(&box);
 }
 
+static void test_windows(void) {
+  outbox_Outbox box = new_outbox(1000);
+  int64_t large = add(&box, (outbox_Item){.team = 1, .size = 80, .deadline = 20});
+  int64_t small = add(&box, (outbox_Item){.team = 1, .size = 60, .deadline = 30});
+  outbox_Window windows[] = {{.time = 10, .bytes = 20}, {.time = 20, .bytes = 20}, {.time = 30, .bytes = 20}};
+
+  outbox_BatchOrProblem refused = outbox_Outbox_plan_ahead(&box, 20, 11, (outbox_WindowSlice){windows, 3});
+  CHECK(refused.kind == outbox_BatchOrProblem_failed && refused.failed == outbox_Problem_bad_windows);
+
+  outbox_Batch batch = outbox_Outbox_plan_ahead(&box, 20, 0, (outbox_WindowSlice){windows, 3}).ok;
+  CHECK(batch.pieces.size == 1 && batch.pieces.data[0].id == small && batch.pieces.data[0].size == 20);
+  CHECK(batch.set_back.size == 1 && batch.set_back.data[0].id == large);
+  CHECK(batch.set_back.data[0].team == 1 && batch.set_back.data[0].short_by == 20);
+  outbox_drop_Batch(&batch);
+
+  batch = outbox_Outbox_plan_ahead(&box, 20, 0, (outbox_WindowSlice){NULL, 0}).ok;
+  CHECK(batch.pieces.size == 1 && batch.pieces.data[0].id == large && batch.set_back.size == 0);
+  outbox_drop_Batch(&batch);
+  outbox_drop_Outbox(&box);
+}
+
 static void test_thinning(void) {
   outbox_Outbox box = new_outbox(40);
   for (int minute = 1; minute <= 5; minute++) {
@@ -123,6 +144,7 @@ int main(void) {
   test_expiry();
   test_replacement();
   test_batch();
+  test_windows();
   test_thinning();
   test_restart();
 }

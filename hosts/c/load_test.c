@@ -4,7 +4,7 @@
 #include "check.h"
 #include "outbox.h"
 
-enum { TEAMS = 50, READING_BYTES = 100 };
+enum { TEAMS = 50, READING_BYTES = 100, WINDOWS = 1000 };
 
 static outbox_Outbox box;
 
@@ -46,6 +46,21 @@ static void send_batch(int64_t budget) {
   lap("confirm a tenth of the outbox");
 }
 
+// The windows go on past every deadline, and carry too little for most of the items.
+static void plan_ahead(int64_t items) {
+  outbox_Window windows[WINDOWS];
+  for (int i = 0; i < WINDOWS; i++) {
+    windows[i] = (outbox_Window){.time = 2 * items * (i + 1) / WINDOWS, .bytes = items * READING_BYTES / 10 / WINDOWS};
+  }
+
+  int64_t budget = items * READING_BYTES / 10;
+  outbox_BatchOrProblem batch = outbox_Outbox_plan_ahead(&box, budget, 0, (outbox_WindowSlice){windows, WINDOWS});
+  lap("plan a batch with a thousand windows");
+
+  CHECK(batch.kind == outbox_BatchOrProblem_ok && (int64_t)batch.ok.set_back.size > items / 2);
+  outbox_drop_Batch(&batch.ok);
+}
+
 static void restart(void) {
   outbox_U8List saved = outbox_Outbox_save(&box);
   outbox_drop_Outbox(&box);
@@ -85,6 +100,7 @@ static void run(int64_t items, int64_t series_count) {
   lap("add as many again, thinning one for each");
 
   restart();
+  plan_ahead(items);
   send_batch(capacity.bytes / 10);
 
   int64_t large = add((outbox_Item){.size = items / 2 * READING_BYTES});
