@@ -30,12 +30,20 @@ fn set_back_late_items(take line: List<Piece>, ledger: Ledger, forecast: Forecas
 fn triage(line: [Piece], ledger: Ledger, forecast: Forecast, ahead: [Piece]) -> Batch {
   var queued = bytes_by_team(ahead, forecast.granted.size)
   var in_time = List<Piece>(), late = List<Piece>(), set_back = List<Setback>()
+  in_time.reserve(line.size)
+
+  // These lookups miss the cache, and in a loop of their own they can overlap.
+  items = line.map(piece => {
+    entry = ledger.waiting[piece.id]
+    (entry.unconfirmed.byte_count(), entry.item.deadline)
+  })
+
   for at, piece in line {
     // An item is judged at its first piece, and the rest of its pieces follow that one.
     if at == 0 or line[at - 1].id != piece.id {
-      entry = ledger.waiting[piece.id]
-      need = queued[piece.team] + entry.unconfirmed.byte_count()
-      if forecast.reach(piece.team, entry.item.deadline) is some(reach) and need > reach {
+      (bytes, deadline) = items[at]
+      need = queued[piece.team] + bytes
+      if forecast.reach(piece.team, deadline) is some(reach) and need > reach {
         set_back.push(Setback { id: piece.id, team: piece.team, short_by: need - reach })
       } else {
         queued[piece.team] = need
