@@ -7,10 +7,11 @@
 enum { MINUTE = 60, HOUR = 60 * MINUTE, DAY = 24 * HOUR, KB = 1000 };
 enum { OCEAN, WEATHER, BIOLOGY, TEAMS };
 enum { DAYS = 3, WINDOW_BYTES = 120 * KB, BATCHES_PER_WINDOW = 6, PACKET_BYTES = 340, FATES = 4 };
+enum { WINDOW_INTERVAL = 90 * MINUTE, WINDOWS_AHEAD = 8, BATCH_BYTES = WINDOW_BYTES / BATCHES_PER_WINDOW };
 
 static outbox_Outbox box;
 static int64_t latest_forecast;
-static int64_t bytes_received[TEAMS], fates[TEAMS][FATES];
+static int64_t bytes_received[TEAMS], fates[TEAMS][FATES], warnings[TEAMS];
 
 // Returns the item's id. A real daemon would name the payload's file after it.
 static int64_t add(outbox_Item item, int64_t now) {
@@ -50,12 +51,30 @@ static bool transmit(void) {
   return (noise >> 16) % 10 != 0;
 }
 
-static void send_batch(int64_t budget, int64_t now) {
-  outbox_PieceListOrProblem batch = outbox_Outbox_plan(&box, budget, now);
-  CHECK(batch.kind == outbox_PieceListOrProblem_ok);
+// A timetable should only list the bytes that are likely to arrive.
+static int64_t less_losses(int64_t bytes) { return bytes * 9 / 10; }
 
-  for (size_t i = 0; i < batch.ok.size; i++) {
-    outbox_Piece piece = batch.ok.data[i];
+// Plans a batch with the rest of this window, and the windows of the next twelve hours.
+static outbox_Batch plan_batch(int batches_left, int64_t now) {
+  outbox_Window windows[1 + WINDOWS_AHEAD] = {{.time = now, .bytes = less_losses(batches_left * BATCH_BYTES)}};
+  for (int i = 1; i <= WINDOWS_AHEAD; i++) {
+    windows[i] = (outbox_Window){.time = now + i * WINDOW_INTERVAL, .bytes = less_losses(WINDOW_BYTES)};
+  }
+
+  outbox_WindowSlice timetable = {windows, 1 + WINDOWS_AHEAD};
+  outbox_BatchOrProblem batch = outbox_Outbox_plan_ahead(&box, BATCH_BYTES, now, timetable);
+  CHECK(batch.kind == outbox_BatchOrProblem_ok);
+  return batch.ok;
+}
+
+static void send_batch(int batches_left, int64_t now) {
+  outbox_Batch batch = plan_batch(batches_left, now);
+
+  // A real daemon would tell the team, so that it could send something smaller.
+  for (size_t i = 0; i < batch.set_back.size; i++) warnings[batch.set_back.data[i].team]++;
+
+  for (size_t i = 0; i < batch.pieces.size; i++) {
+    outbox_Piece piece = batch.pieces.data[i];
     for (int64_t done = 0; done < piece.size; done += PACKET_BYTES) {
       int64_t size = piece.size - done < PACKET_BYTES ? piece.size - done : PACKET_BYTES;
       if (!transmit()) continue;
@@ -66,13 +85,13 @@ static void send_batch(int64_t budget, int64_t now) {
     }
   }
 
-  outbox_drop_PieceList(&batch.ok);
+  outbox_drop_Batch(&batch);
 }
 
 // A window is sent as several batches, so that one can resend what the last one lost. Otherwise a
 // forecast would be replaced before its gaps were filled.
 static void use_window(int64_t now) {
-  for (int i = 0; i < BATCHES_PER_WINDOW; i++) send_batch(WINDOW_BYTES / BATCHES_PER_WINDOW, now);
+  for (int left = BATCHES_PER_WINDOW - 1; left >= 0; left--) send_batch(left, now);
 }
 
 // A real daemon would store a snapshot first, and then delete each departure's file.
@@ -94,12 +113,12 @@ static void restart(void) {
 
 static void print_report(void) {
   const char *names[TEAMS] = {"ocean", "weather", "biology"};
-  puts("team     KB received  delivered  replaced  expired  thinned");
+  puts("team     KB received  delivered  replaced  expired  thinned  warnings");
   for (int team = 0; team < TEAMS; team++) {
     const int64_t *count = fates[team];
-    printf("%-8s %11" PRId64 " %10" PRId64 " %9" PRId64 " %8" PRId64 " %8" PRId64 "\n", names[team],
-           bytes_received[team] / KB, count[outbox_Fate_delivered], count[outbox_Fate_replaced],
-           count[outbox_Fate_expired], count[outbox_Fate_thinned]);
+    printf("%-8s %11" PRId64 " %10" PRId64 " %9" PRId64 " %8" PRId64 " %8" PRId64 " %9" PRId64 "\n",
+           names[team], bytes_received[team] / KB, count[outbox_Fate_delivered], count[outbox_Fate_replaced],
+           count[outbox_Fate_expired], count[outbox_Fate_thinned], warnings[team]);
   }
 
   outbox_Totals totals = outbox_Outbox_totals(&box);
@@ -119,7 +138,7 @@ int main(void) {
 
   for (int64_t now = MINUTE; now <= DAYS * DAY; now += MINUTE) {
     run_instruments(now);
-    if (now % (90 * MINUTE) == 0) use_window(now);
+    if (now % WINDOW_INTERVAL == 0) use_window(now);
     tidy_up();
     if (now % DAY == 0) restart();
   }
