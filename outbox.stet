@@ -278,6 +278,57 @@ export fn Outbox.plan(edit self, budget: Int, now: Time) -> List<Piece> fails Pr
 // listed in order of id. Each team gets the same number of bytes as `plan` would give it.
 export fn Outbox.plan_ahead(edit self, budget: Int, now: Time, windows: [Window]) -> Batch
     fails Problem {
+  claim if not 0 <= budget <= max_bytes {
+    fails :bad_budget
+  } else if is_timetable(windows, now) {
+    succeeds
+  } else {
+    fails :bad_windows
+  }
+
+  // **Within budget.**
+  claim if succeeds { result.pieces.sum(piece => piece.size) <= budget }
+
+  // **Never sent again.**
+  claim if succeeds {
+    every piece in result.pieces {
+      piece.is_owed(@ledger)
+        and every byte in piece.offset..piece.offset + piece.size { @ledger.owes(piece.id, byte) }
+    }
+  }
+
+  // **No byte twice.**
+  claim if succeeds { batch.repeats_nothing(result.pieces) }
+
+  // **Urgent first.**
+  claim if succeeds { batch.puts_urgent_first(result.pieces, @ledger) }
+
+  // **Essential first.**
+  claim if succeeds { batch.puts_essential_first(result.pieces, @ledger) }
+  claim if succeeds { batch.skips_nothing_essential(result.pieces, @ledger) }
+
+  // **No budget is wasted.**
+  claim if succeeds { batch.wastes_nothing(result.pieces, @ledger, budget) }
+
+  // **Shared by allowance.**
+  claim if succeeds {
+    shares.is_renewed(@accounts, old @accounts, old @usage, budget)
+  }
+
+  claim if succeeds { batch.shares_fairly(result.pieces, @ledger, @accounts) }
+
+  // **Nobody gains by a loss.** If a full batch is never confirmed, each carry stays as it was.
+  claim if succeeds and result.pieces.sum(piece => piece.size) == budget {
+    every team in 0..@accounts.size { @carry(team) == (old self).carry(team) }
+  }
+
+  // **Leaves for a reason.**
+  claim if succeeds {
+    @ledger.has_expired_since(old @ledger, now)
+  } else {
+    identical(self, old self)
+  }
+
   if not 0 <= budget <= max_bytes { fail :bad_budget }
   if not are_valid_windows(windows, now) { fail :bad_windows }
   @ledger.expire(now)
@@ -287,7 +338,15 @@ export fn Outbox.plan_ahead(edit self, budget: Int, now: Time, windows: [Window]
   chosen
 }
 
+spec fn is_timetable(windows: [Window], now: Time) -> Bool {
+  (every window in windows { window.time >= now and window.bytes >= 0 })
+    and (every i in 1..windows.size { windows[i - 1].time <= windows[i].time })
+    and windows.sum(window => window.bytes) <= max_bytes
+}
+
 fn are_valid_windows(windows: [Window], now: Time) -> Bool {
+  claim result == is_timetable(windows, now)
+
   var earliest = now, total = 0
   for window in windows {
     if window.time < earliest or not 0 <= window.bytes <= max_bytes - total { return false }

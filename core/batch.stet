@@ -164,6 +164,7 @@ fn backlog(ledger: Ledger, is_urgent: Bool) -> List<Piece> {
   claim holds_all(result, ledger, is_urgent)
   claim repeats_nothing(result)
   claim puts_essential_first(result, ledger)
+  claim keeps_items_together(result)
 
   ids = in_line(ledger, is_urgent)
   var pieces = List<Piece>()
