@@ -286,6 +286,23 @@ export fn Outbox.plan_ahead(edit self, budget: Int, now: Time, windows: [Window]
     fails :bad_windows
   }
 
+  // **Set back goes last.**
+  claim if succeeds {
+    batch.puts_setbacks_last(result.pieces, result.set_back, @ledger)
+  }
+
+  claim if succeeds {
+    batch.skips_nothing_in_time(result.pieces, result.set_back, @ledger)
+  }
+
+  // **Warned once,** and never of an item that's exempt.
+  claim if succeeds { batch.are_in_id_order(result.set_back) }
+  claim if succeeds {
+    every setback in result.set_back {
+      setback.is_allowed(@ledger, windows) and batch.sends_routine(result.pieces, setback.team)
+    }
+  }
+
   // **Within budget.**
   claim if succeeds { result.pieces.sum(piece => piece.size) <= budget }
 

@@ -123,6 +123,12 @@ pub fn choose(ledger: Ledger, edit accounts: [Account], budget: Size, windows: [
   claim wastes_nothing(result.pieces, ledger, budget)
   claim shares_fairly(result.pieces, ledger, accounts)
   claim shares.have_same_credit(accounts, old accounts)
+  claim puts_setbacks_last(result.pieces, result.set_back, ledger)
+  claim skips_nothing_in_time(result.pieces, result.set_back, ledger)
+  claim are_in_id_order(result.set_back)
+  claim every setback in result.set_back {
+    setback.is_allowed(ledger, windows) and sends_routine(result.pieces, setback.team)
+  }
 
   urgent = backlog(ledger, true)
   urgent_bytes = urgent.sum(piece => piece.size)
@@ -142,6 +148,14 @@ pub fn choose(ledger: Ledger, edit accounts: [Account], budget: Size, windows: [
   prove every piece in routine { not piece.is_urgent }
   proof cut_skips_nothing(routine, line.pieces, ledger, false)
   proof join_skips_nothing(urgent, routine, ledger)
+  proof cut_sets_back(urgent, routine, line, ledger)
+  prove every setback in line.set_back {
+    setback.is_allowed(ledger, windows) and sends_routine(urgent + routine, setback.team)
+  } by {
+    prove team_bytes(routine, setback.team) != 0
+    bytes_need_a_piece(routine, setback.team)
+  }
+
   prove (urgent + routine).filter(piece => piece.is_urgent) == urgent
   prove (urgent + routine).filter(piece => not piece.is_urgent) == routine
   prove every id, entry in ledger.waiting {
@@ -290,6 +304,15 @@ fn cut(pieces: [Piece], granted: [Int]) -> List<Piece> {
     }
   }
 
+  claim every ledger: Ledger {
+    every set_back: List<Setback> {
+      if puts_setbacks_last(pieces, set_back, ledger) {
+        puts_setbacks_last(result, set_back, ledger)
+          and keeps_in_time(result, pieces, set_back, ledger)
+      }
+    }
+  }
+
   var grants = copy granted, batch = List<Piece>()
   for at, piece in pieces {
     invariant batch.sum(kept => kept.size) + grants.sum() == granted.sum()
@@ -319,6 +342,18 @@ fn cut(pieces: [Piece], granted: [Int]) -> List<Piece> {
           and every kept in batch {
             every later in at..pieces.size { not pieces[later].outranks(kept, ledger) }
           }
+      }
+    }
+
+    invariant every ledger: Ledger {
+      every set_back: List<Setback> {
+        if puts_setbacks_last(pieces, set_back, ledger) {
+          puts_setbacks_last(batch, set_back, ledger)
+            and keeps_in_time(batch, pieces, set_back, ledger)
+            and every kept in batch {
+              every later in at..pieces.size { not pieces[later].overtakes(kept, set_back, ledger) }
+            }
+        }
       }
     }
 

@@ -12,6 +12,71 @@ pub data Setback {
 
 spec fn is_set_back(id: Id, set_back: [Setback]) -> Bool { set_back.any(each => each.id == id) }
 
+// Whether this is a true description of a routine item that's due by the last window.
+pub spec fn Setback.is_allowed(self, ledger: Ledger, windows: [Window]) -> Bool {
+  ledger.waiting.get(@id) is some(entry)
+    and @team == entry.item.team
+    and @short_by >= 1
+    and not entry.item.is_urgent
+    and windows.last() is some(last)
+    and entry.item.deadline <= last.time
+}
+
+pub spec fn sends_routine(pieces: [Piece], team: Int) -> Bool {
+  pieces.any(piece => piece.team == team and not piece.is_urgent)
+}
+
+pub spec fn are_in_id_order(set_back: [Setback]) -> Bool {
+  every j in 0..set_back.size {
+    every i in 0..j { set_back[i].id < set_back[j].id }
+  }
+}
+
+// Whether the items that are set back come last among the essential routine ones, and again among
+// the other routine ones.
+pub spec fn puts_setbacks_last(pieces: [Piece], set_back: [Setback], ledger: Ledger) -> Bool {
+  every j in 0..pieces.size {
+    every i in 0..j { not pieces[j].overtakes(pieces[i], set_back, ledger) }
+  }
+}
+
+spec fn Piece.overtakes(self, other: Piece, set_back: [Setback], ledger: Ledger) -> Bool {
+  @is_urgent == other.is_urgent
+    and ledger.holds_essential(@id) == ledger.holds_essential(other.id)
+    and not is_set_back(@id, set_back)
+    and is_set_back(other.id, set_back)
+}
+
+// Whether an item that's set back only has a piece if the pieces hold all of its team's equally
+// essential routine items that aren't.
+pub spec fn skips_nothing_in_time(pieces: [Piece], set_back: [Setback], ledger: Ledger) -> Bool {
+  every piece in pieces {
+    every id, entry in ledger.waiting {
+      if is_set_back(piece.id, set_back)
+          and not is_set_back(id, set_back)
+          and entry.item.team == piece.team
+          and entry.item.is_essential == ledger.holds_essential(piece.id)
+          and not entry.item.is_urgent {
+        holds_item(pieces, id, entry)
+      }
+    }
+  }
+}
+
+// Whether the batch has each of the pieces that overtakes one of the same team's in it.
+spec fn keeps_in_time(
+  batch: [Piece],
+  pieces: [Piece],
+  set_back: [Setback],
+  ledger: Ledger,
+) -> Bool {
+  every kept in batch {
+    every piece in pieces {
+      if piece.team == kept.team and piece.overtakes(kept, set_back, ledger) { batch.has(piece) }
+    }
+  }
+}
+
 // Whether no other item's piece comes between two of one item's.
 spec fn keeps_items_together(pieces: [Piece]) -> Bool {
   every j in 1..pieces.size {
@@ -37,6 +102,11 @@ fn set_back_late_items(take line: List<Piece>, ledger: Ledger, forecast: Forecas
     puts_essential_first(line, ledger)
   claim is_reordering(result.pieces, line)
   claim repeats_nothing(result.pieces) and puts_essential_first(result.pieces, ledger)
+  claim puts_setbacks_last(result.pieces, result.set_back, ledger)
+  claim are_in_id_order(result.set_back)
+  claim every setback in result.set_back {
+    setback.is_allowed(ledger, forecast.windows) and forecast.has_bytes(setback.team)
+  }
 
   if forecast.windows.is_empty() { return Batch { pieces: line, set_back: [] } }
 
@@ -47,8 +117,18 @@ fn set_back_late_items(take line: List<Piece>, ledger: Ledger, forecast: Forecas
   essential = triage(line[..boundary], ledger, forecast, ahead: [])
   others = triage(line[boundary..], ledger, forecast, ahead: line[..boundary])
 
+  spec (first, second) = (essential, others)
   var set_back = essential.set_back + others.set_back
+  prove are_distinct(set_back.map(setback => setback.id))
   set_back.sort_by_int(setback => setback.id)
+  prove every piece in first.pieces {
+    is_set_back(piece.id, set_back) == is_set_back(piece.id, first.set_back)
+  }
+
+  prove every piece in second.pieces {
+    is_set_back(piece.id, set_back) == is_set_back(piece.id, second.set_back)
+  }
+
   Batch { pieces: essential.pieces + others.pieces, set_back }
 }
 
@@ -56,7 +136,15 @@ fn set_back_late_items(take line: List<Piece>, ledger: Ledger, forecast: Forecas
 // that are `ahead` will be sent before any of them.
 fn triage(line: [Piece], ledger: Ledger, forecast: Forecast, ahead: [Piece]) -> Batch {
   proved require repeats_nothing(line), keeps_items_together(line)
+  proved require every piece in line { piece.is_owed(ledger) and not piece.is_urgent }
   claim is_reordering(result.pieces, line) and repeats_nothing(result.pieces)
+  claim puts_setbacks_last(result.pieces, result.set_back, ledger)
+  claim are_distinct(result.set_back.map(setback => setback.id))
+  claim every setback in result.set_back {
+    setback.is_allowed(ledger, forecast.windows)
+      and forecast.has_bytes(setback.team)
+      and line.any(piece => piece.id == setback.id)
+  }
 
   var queued = bytes_by_team(ahead, forecast.granted.size)
   var in_time = List<Piece>(), late = List<Piece>(), set_back = List<Setback>()
@@ -74,6 +162,11 @@ fn triage(line: [Piece], ledger: Ledger, forecast: Forecast, ahead: [Piece]) -> 
     invariant every done in late { is_set_back(done.id, set_back) }
     invariant every done in in_time { not is_set_back(done.id, set_back) }
     invariant every setback in set_back { line[..at].any(done => done.id == setback.id) }
+    invariant are_distinct(set_back.map(setback => setback.id))
+    invariant every setback in set_back {
+      setback.is_allowed(ledger, forecast.windows) and forecast.has_bytes(setback.team)
+    }
+
     invariant if at > 0 and is_set_back(line[at - 1].id, set_back) {
       set_back.last()?.id == line[at - 1].id
     }
@@ -93,4 +186,18 @@ fn triage(line: [Piece], ledger: Ledger, forecast: Forecast, ahead: [Piece]) -> 
   }
 
   Batch { pieces: in_time + late, set_back }
+}
+
+proof fn cut_sets_back(urgent: [Piece], routine: [Piece], line: Batch, ledger: Ledger) {
+  require holds_all(line.pieces, ledger, false)
+  require keeps_in_time(routine, line.pieces, line.set_back, ledger)
+  require puts_setbacks_last(routine, line.set_back, ledger)
+  require every piece in routine { not piece.is_urgent }
+  require every piece in urgent { piece.is_urgent and not is_set_back(piece.id, line.set_back) }
+  claim puts_setbacks_last(urgent + routine, line.set_back, ledger)
+  claim skips_nothing_in_time(urgent + routine, line.set_back, ledger)
+}
+
+proof fn bytes_need_a_piece(pieces: [Piece], team: Int) {
+  claim team_bytes(pieces, team) == 0 or pieces.any(piece => piece.team == team)
 }

@@ -20,6 +20,8 @@ pub type Forecast {
 
 // The windows have to be in order of time.
 pub fn Forecast.new(windows: [Window], granted: [Int]) -> Forecast {
+  claim result.windows == windows and result.granted == granted
+
   var totals: List<Int> = [0]
   for i, window in windows { totals.push(totals[i] + window.bytes) }
   Forecast { windows, totals, granted, all_granted: granted.sum() }
@@ -29,10 +31,18 @@ pub fn Forecast.new(windows: [Window], granted: [Int]) -> Forecast {
 // deadline. Returns none if there's nothing to judge by, because the windows end before the
 // deadline, or the team has no routine bytes in this batch.
 pub fn Forecast.reach(self, team: Int, deadline: Time) -> Int? {
+  claim (result is not none)
+    == (@windows.last() is some(final) and deadline <= final.time and @granted[team] != 0)
+
   last = try @windows.last()
   granted = @granted[team]
   if deadline > last.time or granted == 0 { return none }
 
   to_come = @totals[@windows.partition_point(window => window.time <= deadline)]
   granted + Int(i128(to_come) * granted / @all_granted)
+}
+
+// Whether the team has routine bytes in this batch.
+pub spec fn Forecast.has_bytes(self, team: Int) -> Bool {
+  0 <= team < @granted.size and @granted[team] != 0
 }
