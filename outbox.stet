@@ -350,7 +350,7 @@ export fn Outbox.plan_ahead(edit self, budget: Int, now: Time, windows: [Window]
   if not are_valid_windows(windows, now) { fail :bad_windows }
   @ledger.expire(now)
   shares.renew(edit @accounts, @usage, budget)
-  chosen = batch.choose(@ledger, edit @accounts, budget, windows)
+  (chosen, _) = batch.choose(@ledger, edit @accounts, budget, windows)
   @usage = Usage { budget, unconfirmed: chosen.pieces.sum(piece => piece.size) }
   chosen
 }

@@ -112,30 +112,56 @@ spec fn team_bytes(pieces: [Piece], team: Int) -> Int {
   pieces.sum(piece => if piece.team == team { piece.size } else { 0 })
 }
 
-pub fn choose(ledger: Ledger, edit accounts: [Account], budget: Size, windows: [Window]) -> Batch {
+// What's settled about a batch before the coming windows are looked at: its urgent pieces, and how
+// many routine bytes each team has.
+pub spec data Grants { urgent: List<Piece>, routine: List<Int> }
+
+pub spec fn Grants.are_spent_on(self, pieces: [Piece]) -> Bool {
+  pieces.filter(piece => piece.is_urgent) == @urgent
+    and pieces.sum(piece => piece.size) == @urgent.sum(piece => piece.size) + @routine.sum()
+    and every team: Int { routine_bytes(pieces, team) == (@routine.get(team) else 0) }
+}
+
+pub spec fn routine_bytes(pieces: [Piece], team: Int) -> Int {
+  opaque
+  team_bytes(pieces.filter(piece => not piece.is_urgent), team)
+}
+
+// The grants are for the proof that windows cost nobody a byte, in proved.stet.
+pub fn choose(
+  ledger: Ledger,
+  edit accounts: [Account],
+  budget: Size,
+  windows: [Window],
+) -> (Batch, ProofOnly<Grants>) {
+  spec chosen = result.0
+
   proved require shares.have_allowances(accounts), ledger.has_teams_below(accounts.size)
-  claim result.pieces.sum(piece => piece.size) <= budget
-  claim every piece in result.pieces { piece.is_owed(ledger) }
-  claim repeats_nothing(result.pieces)
-  claim puts_urgent_first(result.pieces, ledger)
-  claim puts_essential_first(result.pieces, ledger)
-  claim skips_nothing_essential(result.pieces, ledger)
-  claim wastes_nothing(result.pieces, ledger, budget)
-  claim shares_fairly(result.pieces, ledger, accounts)
+  claim chosen.pieces.sum(piece => piece.size) <= budget
+  claim every piece in chosen.pieces { piece.is_owed(ledger) }
+  claim repeats_nothing(chosen.pieces)
+  claim puts_urgent_first(chosen.pieces, ledger)
+  claim puts_essential_first(chosen.pieces, ledger)
+  claim skips_nothing_essential(chosen.pieces, ledger)
+  claim wastes_nothing(chosen.pieces, ledger, budget)
+  claim shares_fairly(chosen.pieces, ledger, accounts)
   claim shares.have_same_credit(accounts, old accounts)
-  claim puts_setbacks_last(result.pieces, result.set_back, ledger)
-  claim skips_nothing_in_time(result.pieces, result.set_back, ledger)
-  claim are_in_id_order(result.set_back)
-  claim every setback in result.set_back {
-    setback.is_allowed(ledger, windows) and sends_routine(result.pieces, setback.team)
+  claim puts_setbacks_last(chosen.pieces, chosen.set_back, ledger)
+  claim skips_nothing_in_time(chosen.pieces, chosen.set_back, ledger)
+  claim are_in_id_order(chosen.set_back)
+  claim every setback in chosen.set_back {
+    setback.is_allowed(ledger, windows) and sends_routine(chosen.pieces, setback.team)
   }
+
+  claim result.1.are_spent_on(chosen.pieces)
 
   urgent = backlog(ledger, true)
   urgent_bytes = urgent.sum(piece => piece.size)
   if urgent_bytes >= budget {
     batch = cut(urgent, share_out(urgent, edit accounts, budget, ahead: []))
     proof cut_skips_nothing(batch, urgent, ledger, true)
-    return Batch { pieces: batch, set_back: [] }
+    spec grants = Grants { urgent: batch, routine: [] }
+    return (Batch { pieces: batch, set_back: [] }, proof_only(grants))
   }
 
   // Urgent bytes come out of their team's share. The real charge is made when they're confirmed.
@@ -169,7 +195,8 @@ pub fn choose(ledger: Ledger, edit accounts: [Account], budget: Size, windows: [
       or (not entry.item.is_urgent and is_fair_to(entry.item.team, routine, accounts, urgent))
   }
 
-  Batch { pieces: urgent + routine, set_back: line.set_back }
+  spec grants = Grants { urgent, routine: granted }
+  (Batch { pieces: urgent + routine, set_back: line.set_back }, proof_only(grants))
 }
 
 // Returns all that's unconfirmed of the urgent items, or else the routine ones, in sending order.
@@ -290,7 +317,7 @@ spec fn can_fill(pieces: [Piece], granted: [Int]) -> Bool {
 fn cut(pieces: [Piece], granted: [Int]) -> List<Piece> {
   proved require can_fill(pieces, granted), every piece in pieces { piece.size >= 1 }
   claim result.sum(piece => piece.size) == granted.sum()
-  claim every team in 0..granted.size { team_bytes(result, team) == granted[team] }
+  claim every team: Int { team_bytes(result, team) == (granted.get(team) else 0) }
   claim every piece in pieces {
     0 <= piece.team < granted.size
       and (granted[piece.team] < team_bytes(pieces, piece.team) or result.has(piece))

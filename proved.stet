@@ -1,0 +1,30 @@
+// Claims that compare two calls. Nothing calls this code, and the C library doesn't have it.
+
+import ./core/batch { routine_bytes }
+import ./core/forecast { Window }
+import ./core/items { Time }
+import ./outbox { Outbox }
+
+// **Windows cost nobody a byte.** Both ways of planning give the same urgent pieces, give any team
+// as many routine bytes, and leave the outbox in the same state, with the same departures.
+pub fn plan_both_ways(
+  box: Outbox,
+  budget: Int,
+  now: Time,
+  windows: [Window],
+  team: Int,
+) -> ProofOnly<Bool> {
+  claim if succeeds { result }
+
+  var plain = copy box, informed = copy box
+  usual = plain.plan(budget, now)
+  pieces = informed.plan_ahead(budget, now, windows).pieces
+
+  spec has_same_urgent =
+    pieces.filter(piece => piece.is_urgent) == usual.filter(piece => piece.is_urgent)
+  spec has_same_routine = routine_bytes(pieces, team) == routine_bytes(usual, team)
+  prove identical(informed, plain)
+  prove has_same_urgent
+  prove has_same_routine
+  proof_only(identical(informed, plain) and has_same_urgent and has_same_routine)
+}
