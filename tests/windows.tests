@@ -191,3 +191,31 @@ test "windows cost no team a byte, and no item that `plan` would send whole is l
     if piece.size == items[piece.id - 1].size { expect pieces.has(piece) }
   }
 }
+
+test "the carry limit that README.md gives makes up for early closing, whoever is set back" {
+  arriving = each(100, 200, 320)
+  carry_limit = 400 * (400 - arriving) / arriving
+  teams = [3, 1][..].map(allowance => Team { allowance, carry_limit })
+  var box = Outbox.new(Capacity { bytes: max_bytes, items: 2 }, teams), got = [0, 0]
+
+  // One team's item is due by the last window, so it's set back, and its pieces are the ones cut.
+  late_team = each(0, 1)
+  for team in 0..2 {
+    _ = box.add(file(1 << 40, if team == late_team { 1 } else { 2 }, team), 0)
+  }
+
+  for round in 0..1000 {
+    batch = box.plan_ahead(400, 0, windows_of([(1, arriving)]))
+    expect batch.pieces.last()?.team == late_team
+
+    var left = arriving
+    for piece in batch.pieces {
+      size = min(piece.size, left)
+      if size > 0 { _ = box.confirm(piece.id, piece.offset, size) }
+      if round >= 900 { got[piece.team] += size }
+      left -= size
+    }
+  }
+
+  expect got == [75 * arriving, 25 * arriving]
+}
