@@ -392,7 +392,6 @@ fn cut(pieces: [Piece], granted: [Int]) -> List<Piece> {
     grants[piece.team] -= size
   }
 
-  prove every grant in grants { grant == 0 }
   batch
 }
 

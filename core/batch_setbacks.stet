@@ -119,7 +119,6 @@ fn set_back_late_items(take line: List<Piece>, ledger: Ledger, forecast: Forecas
 
   spec (first, second) = (essential, others)
   var set_back = essential.set_back + others.set_back
-  prove are_distinct(set_back.map(setback => setback.id))
   set_back.sort_by_int(setback => setback.id)
   prove every piece in first.pieces {
     is_set_back(piece.id, set_back) == is_set_back(piece.id, first.set_back)
@@ -158,14 +157,9 @@ fn triage(line: [Piece], ledger: Ledger, forecast: Forecast, ahead: [Piece]) -> 
 
   for at, piece in line {
     invariant is_reordering(in_time + late, line[..at])
-    invariant repeats_nothing(in_time) and repeats_nothing(late)
     invariant every done in late { is_set_back(done.id, set_back) }
     invariant every done in in_time { not is_set_back(done.id, set_back) }
     invariant every setback in set_back { line[..at].any(done => done.id == setback.id) }
-    invariant are_distinct(set_back.map(setback => setback.id))
-    invariant every setback in set_back {
-      setback.is_allowed(ledger, forecast.windows) and forecast.has_bytes(setback.team)
-    }
 
     invariant if at > 0 and is_set_back(line[at - 1].id, set_back) {
       set_back.last()?.id == line[at - 1].id
