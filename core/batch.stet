@@ -3,7 +3,7 @@
 part batch_setbacks
 
 import ./forecast { Forecast, Window }
-import ./items { Id }
+import ./items { Id, Time }
 import ./ledger { Entry, Ledger }
 import ./shares { Account }
 import ./spans { Span }

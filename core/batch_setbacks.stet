@@ -149,9 +149,11 @@ fn triage(line: [Piece], ledger: Ledger, forecast: Forecast, ahead: [Piece]) -> 
   var in_time = List<Piece>(), late = List<Piece>(), set_back = List<Setback>()
   in_time.reserve(line.size)
 
-  // These lookups miss the cache, and in a loop of their own they can overlap.
-  items = line.map(piece => {
-    entry = ledger.waiting[piece.id]
+  // An item is judged at its first piece, and the rest of its pieces follow that one. These lookups
+  // miss the cache, and in a loop of their own they can overlap.
+  items: List<(Int, Time)?> = List.filled_by(line.size, at => {
+    if at > 0 and line[at - 1].id == line[at].id { return none }
+    entry = ledger.waiting[line[at].id]
     (entry.unconfirmed.byte_count(), entry.item.deadline)
   })
 
@@ -160,14 +162,11 @@ fn triage(line: [Piece], ledger: Ledger, forecast: Forecast, ahead: [Piece]) -> 
     invariant every done in late { is_set_back(done.id, set_back) }
     invariant every done in in_time { not is_set_back(done.id, set_back) }
     invariant every setback in set_back { line[..at].any(done => done.id == setback.id) }
-
     invariant if at > 0 and is_set_back(line[at - 1].id, set_back) {
       set_back.last()?.id == line[at - 1].id
     }
 
-    // An item is judged at its first piece, and the rest of its pieces follow that one.
-    if at == 0 or line[at - 1].id != piece.id {
-      (bytes, deadline) = items[at]
+    if items[at] is some((bytes, deadline)) {
       need = queued[piece.team] + bytes
       if forecast.reach(piece.team, deadline) is some(reach) and need > reach {
         set_back.push(Setback { id: piece.id, team: piece.team, short_by: need - reach })

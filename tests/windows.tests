@@ -91,6 +91,14 @@ test "an item with gaps is judged as a whole, and is listed once" {
     == Offer { pieces: [(2, 0, 10), (2, 20, 10), (1, 0, 10), (1, 20, 5)], set_back: [(1, 0, 5)] }
 }
 
+// This would run out of time if an item's gaps were added up again for each of them.
+test "an item with a great many gaps is judged quickly" {
+  gaps = 500_000
+  var box = outbox_of([file(2 * gaps, due: 5)])
+  for gap in 0..gaps { _ = box.confirm(1, 2 * gap + 1, 1) }
+  expect offer(edit box, 1, [(5, 0)]) == Offer { pieces: [(1, 0, 1)], set_back: [(1, 0, gaps - 1)] }
+}
+
 test "a bad list of windows is refused, after the budget, and changes nothing" {
   var box = outbox_of([file(10, due: 3)])
   before = box.save()
