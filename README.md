@@ -53,17 +53,18 @@ send 300 bytes of item 1
 send 60 bytes of item 2
 delete item 3
 ```
-hosts/c/cruise.c is a fuller daemon on a simulated cruise, and builds the same way. out/outbox.h
-describes every type and call.
+hosts/c/cruise.c is a fuller daemon on a simulated cruise, which also lists its coming windows. It
+builds the same way. out/outbox.h describes every type and call.
 
 | `outbox_Outbox_…` | What it does |
 |-|-|
 | `new` | Makes an outbox with a capacity and a list of teams |
 | `add` | Registers an item and returns its id. Give it a `reading` to let it be thinned |
 | `plan` | Returns the pieces to send for a budget: urgent first, then essential first, then earliest deadline first |
+| `plan_ahead` | Does the same given the coming windows, and sets back the items that can't finish in time |
 | `confirm` | Records bytes that the shore has, in any order |
 | `collect` | Returns each item that has left, once, as delivered, replaced, expired or thinned |
-| `expire` | Expires overdue items. `add` and `plan` do this too |
+| `expire` | Expires overdue items. `add`, `plan` and `plan_ahead` do this too |
 | `totals`, `unconfirmed_bytes`, `carry` | Report on the outbox, an item and a team |
 | `save`, `restore` | Turn the whole state into checksummed bytes, and back |
 
@@ -74,14 +75,23 @@ describes every type and call.
 - **Order.** Among the urgent items, and again among the routine ones, essential items go first. That
   settles what a team's bytes are spent on, and the order of the pieces. It gets a team no more bytes
   in a batch, and a routine essential item still waits behind every urgent one.
+- **Planning ahead.** Give `plan_ahead` the windows that come after the batch, in order, each with a
+  time and the routine bytes that it should carry. The rest of the present window can be listed at the
+  present time. A team is expected to get the same fraction of them as it has of this batch's routine
+  bytes, and that's its *reach*. A routine item that's out of reach at its deadline is *set back*: it
+  goes last among the essential routine items, or among the others, and keeps waiting. No team's bytes
+  change. The result has the `pieces`, and lists in `set_back` each such item's `id`, `team` and the
+  bytes that it's `short_by`, so that the team can send something smaller. Free it with
+  `outbox_drop_Batch`. Each call judges anew, so an item may be listed by many.
 - **Thinning.** When space is short, readings go from the team that has the most thinnable bytes for
   its allowance, or the most thinnable readings if only the count of items is short. So a team loses
   none while it's within its allowance's part of the room that unthinnable items leave, both in bytes
   and in number. The team's largest series is thinned first, evenly along its length.
-- **One batch at a time.** `plan` offers again whatever isn't confirmed, so pass on a batch's
+- **One batch at a time.** Each batch offers again whatever isn't confirmed, so pass on a batch's
   acknowledgments before planning the next. On a lossy link, split a window into several batches, so
   that gaps are filled before the item is replaced. Do the same if a window may close early, since
-  the last pieces are then cut off: those that aren't essential, and have the latest deadlines.
+  the last pieces are then cut off: those that aren't essential, and are set back or have the latest
+  deadlines.
 - **Collect regularly.** `add` is refused while `capacity.items` departures are uncollected.
 - **Restarts.** A restored outbox knows nothing after its snapshot: it sends later-confirmed bytes
   again, and reuses later ids. So store a snapshot before sending new items or deleting files.
@@ -91,11 +101,19 @@ describes every type and call.
 NOTES.md has the finer rules.
 
 ## Limits
-- **Deadline order can waste an overloaded link.** If a team's items need more than one window and
-  come faster than they go, each gets its turn just before its deadline, and expires half sent. Taking
-  the newest instead would lose items on a link that has room for them all.
-- **An essential item can still expire, or be replaced** by one with any deadline. Give it the deadline
-  `INT64_MAX` to have it never expire.
+- **`plan` can waste an overloaded link.** If a team's items need more than one window and come
+  faster than they go, each gets its turn just before its deadline, and expires half sent. Use
+  `plan_ahead` if the timetable is known.
+- **Reach is only an estimate.** A team's fraction of one batch changes with carries, urgent traffic
+  and what the others have waiting, and new items may go ahead of its old ones. So an item that's set
+  back may still arrive, and one that isn't may still expire. **List only the bytes that are likely to
+  arrive,** less framing, losses and urgent traffic. With too many, items are begun that can't finish,
+  and with too few, items are set back that could have.
+- **Some items are never set back or warned of:** urgent ones, those due after the last listed window,
+  and those of a team with no routine bytes in the batch. So list windows up to the deadlines that
+  matter. An empty window extends the list.
+- **An essential item can still be set back, expire, or be replaced** by one with any deadline. Give
+  it the deadline `INT64_MAX` to have it never expire.
 - **Essential items can hold up the rest of their team's.** If they come faster than the team's share
   carries them, as when a large one keeps being replaced, the team's other items of that urgency
   aren't sent.
@@ -122,7 +140,8 @@ Busy teams share the link by their allowances, with two exceptions in which carr
 If both go on at once, limits may not be enough. Smaller batches then leave less to be cut off.
 
 ## What's proved
-These hold for every call that returns, on an outbox that came from `new` or `restore`.
+These hold for every call that returns, on an outbox that came from `new` or `restore`. What's said of
+a batch holds for both `plan` and `plan_ahead`.
 - **Budget.** A batch never holds more bytes than its budget, and no byte is in it twice. It uses all
   of the budget, or else holds every unconfirmed byte.
 - **Never sent again.** A batch holds only bytes of waiting items that haven't been confirmed, and a
@@ -132,6 +151,16 @@ These hold for every call that returns, on an outbox that came from `new` or `re
 - **Essential first.** Essential pieces come first among the urgent ones, and again among the routine
   ones. A batch has a byte of a team's non-essential item only if it has every unconfirmed byte of
   that team's essential items of the same urgency.
+- **Set back goes last.** The items that `plan_ahead` lists come last among the essential routine
+  pieces, and again among the other routine ones. A batch has a byte of one only if it has every
+  unconfirmed byte of its team's equally essential routine items that aren't listed.
+- **Warned once.** The list is in order of id, with no item twice. Each is a waiting routine item
+  that's due by the last window, and has its own team, which has routine bytes in the batch. Which of
+  those items are set back, and by how much, is only tested.
+- **Windows cost nobody a byte.** With any list that it accepts, `plan_ahead` gives the same urgent
+  pieces as `plan` would, gives each team as many routine bytes, and leaves the outbox in the same
+  state, with the same departures and carries. It refuses a bad budget first, and then just the lists
+  that NOTES.md describes, and a refusal changes nothing.
 - **Accounted for.** Every accepted item is waiting, or is reported by `collect` once with one fate.
   The counts of waiting, delivered, replaced, expired and thinned items add up to the number
   accepted, and each departure is counted once, under its own fate.
@@ -139,10 +168,10 @@ These hold for every call that returns, on an outbox that came from `new` or `re
   departures are uncollected, and an invalid one is refused. That expiry, replacement and thinning
   make room for one that doesn't fit is only tested.
 - **Leaves for a reason.** An item is delivered when, and only when, all of it is confirmed. It only
-  expires when a call gives a time after its deadline, and an `add`, `plan` or `expire` that succeeds
-  leaves no overdue item waiting. It's only replaced by an accepted item of its team that names it.
-  It's only thinned by an `add` whose item didn't fit beside what was waiting before the call, and
-  never if it would fit in the room that's left afterward.
+  expires when a call gives a time after its deadline, and an `add`, `plan`, `plan_ahead` or
+  `expire` that succeeds leaves no overdue item waiting. It's only replaced by an accepted item of
+  its team that names it. It's only thinned by an `add` whose item didn't fit beside what was waiting
+  before the call, and never if it would fit in the room that's left afterward.
 - **Essential items stay.** One waits until it's delivered or overdue, or until an item that's also
   essential replaces it. That it isn't thinned rests on the run-time check below.
 - **Thinned fairly.** A team loses no reading while its thinnable readings, counting any new one, are
@@ -179,7 +208,10 @@ rather than drop such an item. It's proved that nothing is thinned without that 
 - That busy teams get their allowances of what arrives, when a link loses the same part of each
   team's bytes. Over 60 batches of 50,000 bytes, each stays within 180 bytes of its share.
 - The advice on carry limits, for two teams of 3:1.
-- That items which are equally urgent and essential go by deadline.
+- That items which are equally urgent and essential go by deadline, apart from being set back.
+- Which items are set back, and by how much. Also that `plan_ahead` leaves out no item that `plan`
+  would send whole, and that with one team and a true timetable, each item arrives in time unless
+  it's warned of, so long as no more are added.
 - Which `Problem` an invalid item gets.
 - Which readings are thinned, and that thinning is even.
 - That a restored outbox behaves like the saved one, and a damaged snapshot is refused.
@@ -190,5 +222,6 @@ tests/model.tests.
 
 hosts/c/load_test.c times each call. With a million items waiting, an `add` that thins one reading
 takes under 10 µs, `plan` about half a second, and the process peaks near 700 MB while saving and
-restoring. Adding an item of half the capacity can take a few seconds, even if it's then the only
-one that's thinned. A `confirm` takes longer the more gaps its item has: about 10 µs with 250,000.
+restoring. `plan_ahead` takes up to twice as long as `plan`, with one window or a thousand. Adding an
+item of half the capacity can take a few seconds, even if it's then the only one that's thinned. A
+`confirm` takes longer the more gaps its item has: about 10 µs with 250,000.
