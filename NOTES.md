@@ -1,7 +1,11 @@
 # Notes
 
 ## Open questions about the spec
-None.
+- The patient mark "never gets an item refused". Is that only the item that carries it? It's taken
+  so, since the mark speaks for one add, and the old item is then like any other. So an item that's
+  left to finish keeps its room, and a later item, even a newer report, can be refused as `full`.
+- Should readings be thinned so that an old item can finish? They are, since only a refusal is given
+  as a reason to replace it. They can be any team's, within rule 9, or the patient item itself.
 
 ## Rules that must always hold
 They hold for both ways of planning, `plan` and `plan_ahead`.
@@ -24,6 +28,10 @@ They hold for both ways of planning, `plan` and `plan_ahead`.
     team's equally essential routine items that aren't.
 11. An accepted list of windows never changes how many bytes a team gets in that batch, or which
     items leave during the call.
+12. An item that's left to finish loses none of its progress, and isn't reported as replaced by that
+    add.
+13. An add that would be accepted without the patient mark is accepted with it.
+14. If no item is marked patient, every answer is what it was before there was a mark.
 
 ## Other rules
 - An item can be sent until its deadline, inclusive. It expires at the first `add`, `plan`,
@@ -37,9 +45,15 @@ They hold for both ways of planning, `plan` and `plan_ahead`.
 - A new item is refused as `full` only if it wouldn't fit with every thinnable reading gone. That
   thins and replaces nothing.
 - An item can only replace one of its own team's, while that one waits. It does so even if the old
-  one is partly delivered. If the old one has left, the new one is simply added, so name the latest
-  version: replacement doesn't follow a chain.
-- What replaces a waiting essential item is essential too. It doesn't inherit urgency.
+  one is partly delivered, unless that's left to finish. If the old one has left, the new one is
+  simply added, so name the latest version: replacement doesn't follow a chain.
+- A patient item leaves the waiting item that it names to finish if any byte of that is confirmed,
+  and the two would fit with every thinnable reading gone. Otherwise the mark does nothing. The old
+  item keeps its place and its deadline, and a later item may name it again.
+- The patient mark isn't kept after its add. A departure's item is always unmarked, and a snapshot
+  has no marks.
+- What replaces a waiting essential item, or leaves it to finish, is essential too. It doesn't
+  inherit urgency.
 - A replacement keeps the old item's place in line if that's earlier and none of it was confirmed.
   A place only counts among items that are equally urgent and essential.
 - A reading isn't thinned once any of it is confirmed. Planning it doesn't protect it.
