@@ -118,14 +118,15 @@ fn is_valid_team(team: Team) -> Bool {
 
 // Registers an item, and returns its id. If space is short, routine readings are thinned, and the
 // new item may be one of them. Overdue items expire first, even if the item is then refused as
-// `full`.
+// `full`. A patient item leaves the one that it names to finish, if any of that is confirmed and
+// thinning can make room for both.
 export fn Outbox.add(edit self, item: Item, now: Time) -> Id fails Problem {
-  // **Accounted for.** The item gets a new id, and is recorded as it was given.
+  // **Accounted for.** The item gets a new id, and is recorded as it was given, less its mark.
   claim @ledger.accepted == old @ledger.accepted + if succeeds { 1 } else { 0 }
   claim if succeeds {
     result == @ledger.accepted
-      and (@ledger.item_of(result) == item
-        or @ledger.item_of(result) == Item { ..item, is_essential: true })
+      and (@ledger.item_of(result) == Item { ..item, is_patient: false }
+        or @ledger.item_of(result) == Item { ..item, is_patient: false, is_essential: true })
   }
 
   // **Refused for a reason.** A valid item that has room is always accepted.
@@ -162,9 +163,12 @@ export fn Outbox.add(edit self, item: Item, now: Time) -> Id fails Problem {
     @ledger.has_thinned_fairly(old @ledger, @capacity.bytes, @capacity.items)
   }
 
-  // No overdue or outdated item is left waiting.
+  // No overdue or outdated item is left waiting, except one that a patient item leaves to finish.
   claim if succeeds {
-    every id, entry in @ledger.waiting { entry.item.deadline >= now and item.replaces != id }
+    every id, entry in @ledger.waiting {
+      entry.item.deadline >= now
+        and (item.replaces != id or (item.is_patient and entry.is_started()))
+    }
   }
 
   // **Essential items stay** until they're overdue, or until another essential one is in their
@@ -189,7 +193,7 @@ export fn Outbox.add(edit self, item: Item, now: Time) -> Id fails Problem {
   @ledger.expire(now)
   if not @ledger.can_fit(item, @capacity.bytes, @capacity.items) { fail :full }
 
-  id = @ledger.accept(item)
+  id = @ledger.accept(item, @ledger.lets_finish(item, @capacity.bytes, @capacity.items))
 
   // An item that had room leaves nothing to thin.
   prove if (old self).has_room(item) {

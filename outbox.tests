@@ -623,6 +623,14 @@ test "a restored outbox carries on where the saved one was" {
   expect box.fates() == [(3, :thinned), (1, :expired), (5, :thinned)]
 }
 
+// What `busy_outbox().save()` returned before items could be patient.
+const unmarked_snapshot: [u8] = embed "tests/snapshots/before-patient.bin"
+
+test "a snapshot has the same bytes as it did before items could be patient" {
+  expect busy_outbox().save() == unmarked_snapshot
+  expect Outbox.restore(unmarked_snapshot).save() == unmarked_snapshot
+}
+
 // A full outbox of 100 bytes, with allowances of 3 and 1, from the library that went by deadline
 // alone and thinned by series alone. Each item has 10 bytes. Item 1 is due at 10, and item 3
 // replaced an essential one that was due at 20. Items 4 to 8 are a series of the first team's, and

@@ -1,5 +1,7 @@
 // What the daemon says about an item when it registers one.
 
+import bytes { Bytes }
+
 // The outbox numbers the items that it accepts from 1, and never uses a number twice.
 pub type Id = Int
 
@@ -24,13 +26,19 @@ pub data Item {
   // Urgent items are sent before routine ones, whatever their teams.
   is_urgent: Bool = false,
   // An essential item is never thinned, and is sent before the others of its urgency. One that
-  // replaces it while it's waiting is essential too.
+  // names it in `replaces` while it's waiting is essential too.
   is_essential: Bool = false,
   // Only readings are thinned, and only if they're neither urgent nor essential.
   reading: Reading? = none,
   // An earlier item of the same team that this one makes outdated.
   replaces: Id? = none,
+  // Leaves that earlier item to finish, if any of it is confirmed and the outbox can hold both. The
+  // mark only speaks for this one add, so it's always false in a departure.
+  is_patient: Bool = false,
 }
+
+// An item has lost its mark by the time that it's saved.
+pub Item is Bytes { skip is_patient }
 
 // Why an item is no longer waiting.
 pub type Fate =

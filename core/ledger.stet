@@ -258,27 +258,42 @@ pub fn Ledger.can_fit(self, item: Item, max_bytes: Int, max_items: Int) -> Bool 
   bytes <= max_bytes and count <= max_items
 }
 
-// Adds an item, and retires the one that it replaces, if that's still waiting.
-pub fn Ledger.accept(edit self, item: Item) -> Id {
+// Whether the item that this one names should be left to finish. If only one of the two can fit,
+// it's the newer.
+pub fn Ledger.lets_finish(self, item: Item, max_bytes: Int, max_items: Int) -> Bool {
+  item.is_patient
+    and @replaced_by(item) is some(outdated)
+    and outdated.is_started()
+    and @can_fit(Item { ..item, replaces: none }, max_bytes, max_items)
+}
+
+// Adds an item, and retires the one that it names, if that's still waiting and isn't to finish.
+pub fn Ledger.accept(edit self, item: Item, lets_finish: Bool) -> Id {
   require 1 <= item.size <= 1 << 56
   claim result == @accepted == old @accepted + 1
   claim @waiting.has(result)
   claim @waiting_bytes <= old @waiting_bytes + item.size and @waiting.size <= old @waiting.size + 1
   claim @item_of(result)
     == if (old self).replaced_by(item) is some(outdated) and outdated.item.is_essential {
-      Item { ..item, is_essential: true }
+      Item { ..item, is_patient: false, is_essential: true }
     } else {
-      item
+      Item { ..item, is_patient: false }
     }
 
   claim every byte: Int { @owes(result, byte) == (0 <= byte < item.size) }
   claim every id: Int {
     @fate_since(old self, id)
-      == if item.replaces == id and (old @waiting).has(id) { Fate.replaced } else { none }
+      == if item.replaces == id and (old @waiting).has(id) and not lets_finish {
+        Fate.replaced
+      } else {
+        none
+      }
   }
 
   entry = new_entry(@accepted + 1, item, @replaced_by(item))
-  if item.replaces is some(outdated) and @waiting.has(outdated) { @retire(outdated, :replaced) }
+  if item.replaces is some(outdated) and @waiting.has(outdated) and not lets_finish {
+    @retire(outdated, :replaced)
+  }
 
   spec before = self
   @accepted += 1
@@ -292,6 +307,9 @@ pub fn Ledger.accept(edit self, item: Item) -> Id {
 
 fn new_entry(id: Id, item: Item, outdated: read Entry?) -> Entry {
   var entry = Entry { item, unconfirmed: Spans.whole(item.size), place: (item.deadline, id) }
+
+  // The mark only speaks for the add.
+  entry.item.is_patient = false
 
   // Otherwise essential data could be lost by replacing it and then thinning the replacement.
   if outdated is some(earlier) and earlier.item.is_essential { entry.item.is_essential = true }
