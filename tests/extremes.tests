@@ -29,6 +29,7 @@ fn any_item(edit rng: random.Rng, latest: Int) -> Item {
     is_essential: rng.below(4) == 0,
     reading: Reading { series: pick(edit rng, others), taken_at: pick(edit rng, others) },
     replaces: if rng.below(4) == 0 { latest - rng.below(4) } else { none },
+    is_patient: rng.below(2) == 0,
   }
 }
 

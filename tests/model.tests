@@ -99,6 +99,8 @@ type Model {
   // The items that have left and haven't been collected, oldest first.
   departed: List<Id> = [],
   now: Int = 0,
+  // How many adds have left an item to finish.
+  left_to_finish: Int = 0,
 }
 
 fn Model.new(teams: [Team], urgent_odds: Int) -> Model {
@@ -138,7 +140,7 @@ fn Model.add(edit self, item: Item) -> Id fails Problem {
   id = @records.size + 1
   var new = Record {
     id,
-    item,
+    item: Item { ..item, is_patient: false },
     place: (item.deadline, id),
     confirmed: List.filled(item.size, false),
   }
@@ -146,8 +148,14 @@ fn Model.add(edit self, item: Item) -> Id fails Problem {
   staying = @waiting().filter(record => item.replaces != record.id and not record.is_thinnable())
   if not fits(staying + [new]) { fail :full }
 
+  both_fit = fits(@waiting().filter(record => not record.is_thinnable()) + [new])
   for outdated in @waiting().filter(record => item.replaces == record.id) {
-    @retire(outdated.id, :replaced)
+    if item.is_patient and outdated.confirmed.has(true) and both_fit {
+      @left_to_finish += 1
+    } else {
+      @retire(outdated.id, :replaced)
+    }
+
     if outdated.item.is_essential { new.item.is_essential = true }
     if not outdated.confirmed.has(true) and outdated.place < new.place {
       new.place = outdated.place
@@ -353,6 +361,10 @@ fn outcome<T: Owned>(call: fn() -> T fails Problem) -> Outcome<T> {
   :ok(call() catch problem { return :refused(problem) })
 }
 
+fn Model.add_in_both(edit self, edit box: Outbox, item: Item) {
+  expect outcome(() => box.add(item, @now)) == outcome(() => @add(item))
+}
+
 fn Model.confirm_in_both(edit self, edit box: Outbox, id: Id, offset: Int, size: Int) {
   expect outcome(() => box.confirm(id, offset, size)) == outcome(() => @confirm(id, offset, size))
 }
@@ -393,10 +405,7 @@ fn Model.take_step(edit self, edit box: Outbox, edit rng: random.Rng, lists_wind
       @check_batch(batch, budget, windows)
       @confirm_most(edit box, batch.pieces, edit rng)
     }
-    else => {
-      item = @random_item(edit rng)
-      expect outcome(() => box.add(item, @now)) == outcome(() => @add(item))
-    }
+    else => @add_in_both(edit box, @random_item(edit rng))
   }
 }
 
@@ -441,3 +450,47 @@ test "any teams agree with the model, when most batches list windows" (seed: u64
 }
 
 test "a long run that lists windows agrees with the model" { _ = run(1, 3000, lists_windows: true) }
+
+// Adds an item, usually a patient one, that names a waiting item, usually one that's under way.
+fn Model.renew_report(edit self, edit box: Outbox, edit rng: random.Rng) {
+  waiting = @waiting()
+  earlier = rng.choice(waiting) else return
+  if rng.below(3) > 0 {
+    @confirm_in_both(edit box, earlier.id, rng.below(earlier.item.size), 1)
+  }
+
+  item = Item {
+    ..@random_item(edit rng),
+    team: earlier.item.team,
+    replaces: earlier.id,
+    is_patient: rng.below(4) > 0,
+  }
+
+  @add_in_both(edit box, item)
+}
+
+// Does a random run with patient items among its steps. Returns how many left an item to finish.
+fn run_with_patience(seed: u64, steps: Int) -> Int {
+  var rng = random.new(seed), model = Model(two_teams, 8), box = Outbox.new(capacity, two_teams)
+  for _ in 0..steps {
+    match rng.below(8) {
+      0 | 1 => model.renew_report(edit box, edit rng)
+      2 => model.add_in_both(edit box, Item { ..model.random_item(edit rng), is_patient: true })
+      3 => model.collect_in_both(edit box)
+      else => model.take_step(edit box, edit rng, lists_windows: true)
+    }
+
+    model.check_state(box)
+  }
+
+  model.collect_in_both(edit box)
+  model.left_to_finish
+}
+
+test "the outbox agrees with the model, when items are patient" (seed: u64) {
+  _ = run_with_patience(seed, 120)
+}
+
+test "a long run agrees with the model, and leaves many items to finish" {
+  expect run_with_patience(1, 3000) > 50
+}
