@@ -66,6 +66,16 @@ static void test_replacement(void) {
   outbox_drop_Outbox(&box);
 }
 
+static void test_patience(void) {
+  outbox_Outbox box = new_outbox(200);
+  int64_t first = add(&box, (outbox_Item){.size = 100});
+  outbox_Outbox_confirm(&box, first, 0, 60);
+  add(&box, (outbox_Item){.size = 100, .replaces = {.is_some = true, .value = first}, .is_patient = true});
+  CHECK(outbox_Outbox_unconfirmed_bytes(&box, first).value == 40);
+  CHECK(outbox_Outbox_totals(&box).waiting == 2 && outbox_Outbox_totals(&box).replaced == 0);
+  outbox_drop_Outbox(&box);
+}
+
 static void test_batch(void) {
   outbox_Outbox box = new_outbox(1000);
   add(&box, (outbox_Item){.team = 0, .size = 400});
@@ -143,6 +153,7 @@ int main(void) {
   test_delivery();
   test_expiry();
   test_replacement();
+  test_patience();
   test_batch();
   test_windows();
   test_thinning();

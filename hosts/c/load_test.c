@@ -85,12 +85,16 @@ static void fragment(int64_t id, int64_t packets) {
   lap("confirm that item in packets, with every other one lost at first");
 }
 
-static void run(int64_t items, int64_t series_count) {
-  printf("%lld items in %lld series\n", (long long)items, (long long)series_count);
+static void make_outbox(int64_t items) {
   outbox_Team teams[TEAMS];
   for (int team = 0; team < TEAMS; team++) teams[team] = (outbox_Team){.allowance = 1 + team, .carry_limit = 1000};
   outbox_Capacity capacity = {.bytes = items * READING_BYTES, .items = items};
   box = outbox_Outbox_new(&capacity, (outbox_TeamSlice){teams, TEAMS}).ok;
+}
+
+static void run(int64_t items, int64_t series_count) {
+  printf("%lld items in %lld series\n", (long long)items, (long long)series_count);
+  make_outbox(items);
   lap(NULL);
 
   add_readings(0, items, series_count);
@@ -101,7 +105,7 @@ static void run(int64_t items, int64_t series_count) {
 
   restart();
   plan_ahead(items);
-  send_batch(capacity.bytes / 10);
+  send_batch(items * READING_BYTES / 10);
 
   int64_t large = add((outbox_Item){.size = items / 2 * READING_BYTES});
   lap("add an item of half the outbox");
@@ -115,9 +119,35 @@ static void run(int64_t items, int64_t series_count) {
   outbox_drop_Outbox(&box);
 }
 
+// Adds patient reports that each name the latest item, and confirms a byte of each.
+static void renew_report(int64_t count) {
+  int64_t latest = outbox_Outbox_totals(&box).accepted;
+  for (int64_t i = 0; i < count; i++) {
+    latest = add((outbox_Item){.size = READING_BYTES, .replaces = {.is_some = true, .value = latest}, .is_patient = true});
+    CHECK(outbox_Outbox_confirm(&box, latest, 0, 1).kind == outbox_ProgressOrProblem_ok);
+  }
+}
+
+static void run_patient(int64_t items) {
+  printf("%lld items, and patient reports\n", (long long)items);
+  make_outbox(items);
+  add_readings(0, items, 1);
+  lap(NULL);
+
+  // The first report replaces the last reading.
+  renew_report(items);
+  CHECK(outbox_Outbox_totals(&box).thinned == items - 1 && outbox_Outbox_totals(&box).replaced == 1);
+  lap("leave each to finish, thinning a reading for it");
+  renew_report(items);
+  CHECK(outbox_Outbox_totals(&box).waiting == items && outbox_Outbox_totals(&box).replaced == items + 1);
+  lap("add as many again, with no room for both");
+  outbox_drop_Outbox(&box);
+}
+
 int main(int argc, char **argv) {
   int64_t items = argc > 1 ? atoll(argv[1]) : 100000;
   run(items, 1);
   run(items, 1000);
   run(items, items);
+  run_patient(items);
 }
