@@ -171,6 +171,18 @@ export fn Outbox.add(edit self, item: Item, now: Time) -> Id fails Problem {
     }
   }
 
+  // **Left to finish.** If the outbox can hold both, the old item keeps all that it had. Otherwise
+  // it's replaced.
+  claim every id, entry in (old @ledger).waiting {
+    if succeeds and item.replaces == id and entry.item.deadline >= now {
+      if item.is_patient and entry.is_started() and (old self).can_make_room(item, now) {
+        @ledger.waiting.get(id) == entry and not @ledger.departed.has(id)
+      } else {
+        @ledger.fate_since(old @ledger, id) == Fate.replaced
+      }
+    }
+  }
+
   // **Essential items stay** until they're overdue, or until another essential one is in their
   // place.
   claim if succeeds and item.is_essential { @ledger.holds_essential(result) }
@@ -193,7 +205,18 @@ export fn Outbox.add(edit self, item: Item, now: Time) -> Id fails Problem {
   @ledger.expire(now)
   if not @ledger.can_fit(item, @capacity.bytes, @capacity.items) { fail :full }
 
-  id = @ledger.accept(item, @ledger.lets_finish(item, @capacity.bytes, @capacity.items))
+  lets_finish = @ledger.lets_finish(item, @capacity.bytes, @capacity.items)
+  prove every named, entry in (old @ledger).waiting {
+    if item.replaces == named and entry.item.deadline >= now {
+      @ledger.waiting.get(named) == entry
+        and lets_finish
+          == (item.is_patient and entry.is_started() and (old self).can_make_room(item, now))
+    }
+  } by {
+    ledger.unthinnable_items_stay(@ledger, now)
+  }
+
+  id = @ledger.accept(item, lets_finish)
 
   // An item that had room leaves nothing to thin.
   prove if (old self).has_room(item) {
@@ -222,6 +245,12 @@ spec fn Outbox.may_add(self, item: Item, now: Time) -> Bool {
 // Whether the item would fit beside all that's waiting.
 spec fn Outbox.has_room(self, item: Item) -> Bool {
   @ledger.waiting_bytes + item.size <= @capacity.bytes and @ledger.waiting.size < @capacity.items
+}
+
+// Whether the item would fit beside all that's waiting and is neither overdue nor thinnable.
+spec fn Outbox.can_make_room(self, item: Item, now: Time) -> Bool {
+  @ledger.staying(now, :bytes) + item.size <= @capacity.bytes
+    and @ledger.staying(now, :items) < @capacity.items
 }
 
 fn Outbox.has_issued(self, id: Id) -> Bool { 1 <= id <= @ledger.accepted }

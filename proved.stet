@@ -2,7 +2,7 @@
 
 import ./core/batch { routine_bytes }
 import ./core/forecast { Window }
-import ./core/items { Time }
+import ./core/items { Item, Time }
 import ./outbox { Outbox }
 
 // **Windows cost nobody a byte.** Both ways of planning give the same urgent pieces, give any team
@@ -27,4 +27,14 @@ pub fn plan_both_ways(
   prove has_same_urgent
   prove has_same_routine
   proof_only(identical(informed, plain) and has_same_urgent and has_same_routine)
+}
+
+// **The mark gets no item refused.** An item is accepted with it just when it is without.
+pub fn add_both_ways(box: Outbox, item: Item, now: Time) -> Bool {
+  claim result
+
+  var plain = copy box, patient = copy box
+  usual = plain.add(Item { ..item, is_patient: false }, now) catch _ { 0 }
+  marked = patient.add(Item { ..item, is_patient: true }, now) catch _ { 0 }
+  marked == usual
 }

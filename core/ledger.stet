@@ -295,6 +295,8 @@ pub fn Ledger.accept(edit self, item: Item, lets_finish: Bool) -> Id {
     @retire(outdated, :replaced)
   }
 
+  prove if (old self).has_deadline_index() { @has_deadline_index() }
+  prove not @waiting.has(@accepted + 1) and entry.item.deadline == item.deadline
   spec before = self
   @accepted += 1
   if entry.candidate(@accepted) is some(candidate) { @thinner.add(candidate) }
@@ -356,9 +358,14 @@ pub fn Ledger.expire(edit self, now: Time) {
   proved require @has_deadline_index()
   claim @has_shrunk_from(old self)
   claim @has_expired_since(old self, now)
+  claim every shortage: Shortage { @staying(now, shortage) == (old self).staying(now, shortage) }
 
   while @deadlines.first()?.key is some((deadline, id)) and deadline < now {
     invariant @has_deadline_index()
+    invariant every shortage: Shortage {
+      @staying(now, shortage) == (old self).staying(now, shortage)
+    }
+
     invariant @follows(old self) and @has_shrunk_from(old self)
     invariant @confirms_nothing_since(old self) and @thins_nothing_since(old self)
     invariant every other: Int {
@@ -386,6 +393,10 @@ pub fn Ledger.thin_to(edit self, max_bytes: Int, max_items: Int) {
 
   claim every id, entry in old @waiting {
     @waiting.has(id) or @waiting_bytes + entry.item.size > max_bytes or @waiting.size == max_items
+  }
+
+  claim every id, entry in old @waiting {
+    if entry.is_started() { @waiting.has(id) }
   }
 
   claim @has_thinned_fairly(old self, max_bytes, max_items)
@@ -446,6 +457,12 @@ fn Ledger.retire(edit self, id: Id, fate: Fate) {
   }
 
   claim (old self).exceeds(self, (old @waiting)[id])
+  claim every now: Int {
+    every shortage: Shortage {
+      @staying(now, shortage)
+        == (old self).staying(now, shortage) - (old @waiting)[id].staying(now, shortage)
+    }
+  }
 
   entry = @waiting.swap_remove(id) else panic("only a waiting item can leave")
   @waiting_bytes -= entry.item.size
