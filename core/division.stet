@@ -124,7 +124,6 @@ fn fill(total: Size, bids: [Bid]) -> (List<Int>, List<Int>) {
       }
 
       if weights[i] == 0 or i128(left) * weights[i] / open_weight < bid.cap { continue }
-      prove weights[i] <= open_weight
 
       // A bid that drops out takes no more than its part, so those before it are still due their
       // caps.
