@@ -59,7 +59,7 @@ builds the same way. out/outbox.h describes every type and call.
 | `outbox_Outbox_…` | What it does |
 |-|-|
 | `new` | Makes an outbox with a capacity and a list of teams |
-| `add` | Registers an item and returns its id. Give it a `reading` to let it be thinned |
+| `add` | Registers an item and returns its id. Give it a `reading` to let it be thinned, and `is_patient` to let the item that it `replaces` finish |
 | `plan` | Returns the pieces to send for a budget: urgent first, then essential first, then earliest deadline first |
 | `plan_ahead` | Does the same given the coming windows, and sets back the items that can't finish in time |
 | `confirm` | Records bytes that the shore has, in any order |
@@ -83,6 +83,13 @@ builds the same way. out/outbox.h describes every type and call.
   change. The result has the `pieces`, and lists in `set_back` each such item's `id`, `team` and the
   bytes that it's `short_by`, so that the team can send something smaller. Free it with
   `outbox_drop_Batch`. Each call judges anew, so an item may be listed by many.
+- **Patient items.** Set `is_patient` on each version of a report that may be renewed before it has
+  all been sent, if a whole report that's a little old is better than none. If any byte of the item
+  that it `replaces` is confirmed, that one is *left to finish*, with its progress, place and deadline.
+  The new one waits in its own place, and is essential if the old one is. Readings are thinned to
+  make room for both, and if that wouldn't be enough, the old one is replaced after all. The mark
+  speaks for one add, and doesn't protect the item that carries it. Leave it off if the old version
+  is wrong or useless, as when the new one corrects it.
 - **Thinning.** When space is short, readings go from the team that has the most thinnable bytes for
   its allowance, or the most thinnable readings if only the count of items is short. So a team loses
   none while it's within its allowance's part of the room that unthinnable items leave, both in bytes
@@ -112,6 +119,11 @@ NOTES.md has the finer rules.
 - **Some items are never set back or warned of:** urgent ones, those due after the last listed window,
   and those of a team with no routine bytes in the batch. So list windows up to the deadlines that
   matter. An empty window extends the list.
+- **An item that's left to finish may never finish,** and may then use its team's bytes until it
+  expires. So give such reports a real deadline, or name the old one again in an unmarked item.
+  Naming only the latest version doesn't replace it. It may also arrive after a newer version.
+- **An item that's left to finish keeps its room.** So more readings may be thinned, including a
+  patient item that's a routine reading, and a later item may be refused as `full`.
 - **An essential item can still be set back, expire, or be replaced** by one with any deadline. Give
   it the deadline `INT64_MAX` to have it never expire.
 - **Essential items can hold up the rest of their team's.** If they come faster than the team's share
@@ -172,6 +184,13 @@ a batch holds for both `plan` and `plan_ahead`.
   `expire` that succeeds leaves no overdue item waiting. It's only replaced by an accepted item of
   its team that names it. It's only thinned by an `add` whose item didn't fit beside what was waiting
   before the call, and never if it would fit in the room that's left afterward.
+- **Left to finish.** When an accepted item names one that's waiting and isn't overdue, the old one
+  stays if the new one is patient, some of the old one is confirmed, and the new one fits beside all
+  that's neither overdue nor thinnable. It then keeps its confirmed bytes, place and deadline, and
+  isn't reported. That it isn't thinned rests on the run-time check below. In every other case it's
+  replaced. Either way, the new one is essential if the old one is. Its place is only tested.
+- **The mark gets no item refused.** An `add` is accepted with the patient mark just when it would be
+  without. That's about the one call, and not later ones.
 - **Essential items stay.** One waits until it's delivered or overdue, or until an item that's also
   essential replaces it. That it isn't thinned rests on the run-time check below.
 - **Thinned fairly.** A team loses no reading while its thinnable readings, counting any new one, are
@@ -198,9 +217,9 @@ outbox, so it doesn't cover a daemon that swaps its outbox for another, as it do
 an older snapshot.
 
 ## What's checked at run time
-Essential and urgent items, and any that aren't readings, are never thinned. An index proposes what
-to thin, and each proposal is checked on every call, so a fault in the index would abort the call
-rather than drop such an item. It's proved that nothing is thinned without that check.
+Essential, urgent and partly confirmed items, and any that aren't readings, are never thinned. An
+index proposes what to thin, and each proposal is checked on every call, so a fault in the index would
+abort the call rather than drop such an item. It's proved that nothing is thinned without that check.
 
 ## What's only tested
 - That rounding doesn't add up. Over hundreds of confirmed batches, up to 16 busy teams each stay
@@ -212,6 +231,7 @@ rather than drop such an item. It's proved that nothing is thinned without that 
 - Which items are set back, and by how much. Also that `plan_ahead` leaves out no item that `plan`
   would send whole, and that with one team and a true timetable, each item arrives in time unless
   it's warned of, so long as no more are added.
+- That with no item marked patient, answers and snapshots are what they were before there was a mark.
 - Which `Problem` an invalid item gets.
 - Which readings are thinned, and that thinning is even.
 - That a restored outbox behaves like the saved one, and a damaged snapshot is refused.
