@@ -152,8 +152,12 @@ Busy teams share the link by their allowances, with two exceptions in which carr
 If both go on at once, limits may not be enough. Smaller batches then leave less to be cut off.
 
 ## What's proved
-These hold for every call that returns, on an outbox that came from `new` or `restore`. What's said of
-a batch holds for both `plan` and `plan_ahead`.
+These hold for every call that returns, on an outbox that came from `new` or `restore`. They don't
+reach across a restore of an older snapshot, which can send confirmed bytes again, report an item
+twice, and forget items that were added since.
+
+### Batches
+What's said of a batch holds for both `plan` and `plan_ahead`.
 - **Budget.** A batch never holds more bytes than its budget, and no byte is in it twice. It uses all
   of the budget, or else holds every unconfirmed byte.
 - **Never sent again.** A batch holds only bytes of waiting items that haven't been confirmed, and a
@@ -163,58 +167,69 @@ a batch holds for both `plan` and `plan_ahead`.
 - **Essential first.** Essential pieces come first among the urgent ones, and again among the routine
   ones. A batch has a byte of a team's non-essential item only if it has every unconfirmed byte of
   that team's essential items of the same urgency.
-- **Set back goes last.** The items that `plan_ahead` lists come last among the essential routine
+- **Set back goes last.** The items that `plan_ahead` sets back come last among the essential routine
   pieces, and again among the other routine ones. A batch has a byte of one only if it has every
-  unconfirmed byte of its team's equally essential routine items that aren't listed.
-- **Warned once.** The list is in order of id, with no item twice. Each is a waiting routine item
-  that's due by the last window, and has its own team, which has routine bytes in the batch. Which of
-  those items are set back, and by how much, is only tested.
-- **Windows cost nobody a byte.** With any list that it accepts, `plan_ahead` gives the same urgent
-  pieces as `plan` would, gives each team as many routine bytes, and leaves the outbox in the same
-  state, with the same departures and carries. It refuses a bad budget first, and then just the lists
-  that NOTES.md describes, and a refusal changes nothing.
+  unconfirmed byte of its team's items in that group that aren't set back.
+- **Warned once in each call.** `set_back` is in order of id, with no item twice. Each is a waiting
+  routine item that's due by the last window. Its team is given correctly, and has routine bytes in
+  the batch. Which of those items are set back, and by how much, is only tested.
+- **Windows cost nobody a byte.** With any list of windows that it accepts, `plan_ahead` gives the
+  same urgent pieces as `plan` would, gives each team as many routine bytes, and leaves the outbox in
+  the same state. It refuses only a bad budget or a bad list (see NOTES.md), and then changes nothing.
+
+### Items
 - **Accounted for.** Every accepted item is waiting, or is reported by `collect` once with one fate.
   The counts of waiting, delivered, replaced, expired and thinned items add up to the number
   accepted, and each departure is counted once, under its own fate.
+- **Bounded.** The waiting items never exceed the capacity, in bytes or in number.
 - **Refused for a reason.** A valid item that fits beside what's waiting is accepted, unless too many
   departures are uncollected, and an invalid one is refused. That expiry, replacement and thinning
   make room for one that doesn't fit is only tested.
-- **Leaves for a reason.** An item is delivered when, and only when, all of it is confirmed. It only
-  expires when a call gives a time after its deadline, and an `add`, `plan`, `plan_ahead` or
-  `expire` that succeeds leaves no overdue item waiting. It's only replaced by an accepted item of
-  its team that names it. It's only thinned by an `add` whose item didn't fit beside what was waiting
-  before the call, and never if it would fit in the room that's left afterward.
-- **Left to finish.** When an accepted item names one that's waiting and isn't overdue, the old one
-  stays if the new one is patient, some of the old one is confirmed, and the new one fits beside all
-  that's neither overdue nor thinnable. It then keeps its confirmed bytes, place and deadline, and
-  isn't reported. That it isn't thinned rests on the run-time check below. In every other case it's
-  replaced. Either way, the new one is essential if the old one is. Its place is only tested.
-- **The mark gets no item refused.** An `add` is accepted with the patient mark just when it would be
-  without. That's about the one call, and not later ones.
-- **Essential items stay.** One waits until it's delivered or overdue, or until an item that's also
-  essential replaces it. That it isn't thinned rests on the run-time check below.
-- **Thinned fairly.** A team loses no reading while its thinnable readings, counting any new one, are
-  within its allowance's part of the room that unthinnable items leave, both in bytes and in number.
-  Which of the other teams loses each reading is only tested.
-- **Bounded.** The waiting items never exceed the capacity, in bytes or in number.
-- **Shares, in one batch.** A team's credit is what it carries, up to its limit, plus its exact
-  share of the budget rounded up or down. A team with urgent bytes left behind has had its due of the
-  urgent bytes beside each other team, to within a byte each: by credit until its own is used, and by
-  allowance after that. The same goes for routine bytes. Fairness over many batches is only tested.
-- **Paid for once.** A confirmation takes the bytes that are new off the credit of the item's team,
-  down to 0, and off no other team's.
-- **Nobody gains by a loss.** If a batch fills its budget and none of it is confirmed, each team's
-  carry stays as it was. How a partial loss is shared is only tested.
-- **Restarts.** `save` encodes the whole state, and `restore` keeps all that it decodes, including
-  the uncollected departures in their order. That decoding gives back what was encoded is only
-  tested, and so is that `restore` accepts what `save` wrote.
+- **Leaves for a reason.**
+  - An item is delivered when, and only when, all of it is confirmed while it's still waiting. One
+    that leaves between `plan` and `confirm` keeps its other fate, even if the shore has all of it.
+  - It only expires when a call gives a time after its deadline. An `add`, `plan`, `plan_ahead` or
+    `expire` that succeeds leaves no overdue item waiting.
+  - It's only replaced by an accepted item of its team that names it.
+  - It's only thinned by an `add` whose item didn't fit beside what was waiting before the call, and
+    never if it would fit in the room that's left afterward.
+- **Left to finish.** When a patient item is accepted, the waiting item that it names stays if that's
+  partly confirmed, isn't overdue, and the two fit once all that's overdue or thinnable is gone. It
+  keeps its confirmed bytes, place and deadline, and that add doesn't report it. Without the mark or
+  the room, it's replaced. That one with nothing confirmed is replaced despite the mark is only
+  tested, and so is the new item's place in line.
+- **The mark doesn't get its item refused.** An `add` is accepted with the patient mark just when it
+  would be without. But a patient reading may be thinned at once, and a later item may be refused.
+- **Essential items stay.** One waits until it's delivered, overdue or replaced. What replaces it, or
+  leaves it to finish, is essential too. That `add` makes no other item essential is only tested.
+- **Thinned fairly.** None of a team's readings is thinned while its thinnable ones, counting any new
+  one, are within its allowance's part of the room that unthinnable items leave, both in bytes and in
+  number. Which of the other teams loses each reading is only tested.
 
-**The C header says that some claims are "not proved", and they are proved.** It says so of each of
-`Outbox`'s `every pub method` claims, on which several of the rules above rest. But
-`stet prove outbox.stet --list-claims` shows each as proved in every method that it covers, and
-`stet release` refuses a method that breaks one. Such a claim is about the calls that change an
-outbox, so it doesn't cover a daemon that swaps its outbox for another, as it does when it restores
-an older snapshot.
+That an essential item, or one that's left to finish, isn't thinned rests on the run-time check below.
+
+### Shares
+These are about one batch. That a team's unused share is carried forward, and that sharing is fair
+over many batches, are only tested. REVIEWS.md has a case in which it isn't fair.
+- **Credit.** A team's *credit* for a batch is its share of the budget, rounded up or down, plus what
+  it carries, which is never more than its limit.
+- **Divided by credit.** Urgent bytes are divided first, and then routine ones by the credit that's
+  left. Each time, the teams that have bytes to send get them in proportion to their credit, until
+  that's used, and by allowance after that. Rounding moves each team's part by at most a byte.
+- **Paid for once.** Confirming bytes of a waiting item takes the new ones off its team's credit, down
+  to 0, and off no other team's. Confirming bytes of an item that has left takes nothing off.
+- **A wholly lost batch changes no carry,** if it filled its budget. What any other loss does is only
+  tested, and it can add to the carry of the team whose bytes were lost.
+
+### Restarts
+`save` encodes the whole state, and `restore` keeps all that it decodes, including the uncollected
+departures in their order. That decoding gives back what was encoded is only tested, and so is that
+`restore` accepts what `save` wrote.
+
+### Claims that the C header calls "not proved"
+The header says that of `Outbox`'s `every pub method` claims, on which several of the rules above rest.
+They're proved for each call that changes an outbox, as `stet prove outbox.stet --list-claims` shows.
+They don't cover a daemon that swaps its outbox for another, such as one from an older snapshot.
 
 ## What's checked at run time
 Essential, urgent and partly confirmed items, and any that aren't readings, are never thinned. An
