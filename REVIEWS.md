@@ -92,3 +92,83 @@ README.md or NOTES.md allows each of these, and each could hurt a user. All were
 The limits that were settled earlier are as README.md gives them. A team got nothing beside one whose
 items were all urgent, or with a carry limit of 0 when windows closed halfway. On an overloaded link,
 `plan` delivered 20 files where `plan_ahead` delivered 457.
+
+## 2027-01-07, second review, of commit 1b50583
+One new bug, in sharing the link. The code is the same as for the review above, so its two bugs are
+still open. This one looked where that one didn't.
+
+### What was tried
+All of it called the release build through its C interface.
+- Shares with idle and nearly idle teams, up to five busy ones, random packet loss, bursts of urgent
+  items, and windows that close early at a fixed or a random point.
+- Which readings reach the shore over 30 days, while thinning, sending and expiry all go on.
+- Eight outboxes on eight threads, one outbox handed through 200 threads, and a fork. Each ended with
+  the same snapshot as a plain run. Memory stayed at 5 MB over 20 million adds.
+- Running out of memory in `outbox_TRY`, at 7,812 heap limits. Nothing aborted.
+- A snapshot from each of the 11 versions in saved/, and ones with 8 million items or 20 million gaps.
+  All were restored.
+- Times with shuffled deadlines, series numbers that differ only in their high bits, an outbox that
+  once held a million items, and acknowledgments in order, reversed and shuffled.
+
+### Bug: if a team is idle, no carry limit makes up for windows that close early
+**Input.** Make an outbox of 1,000,000,000 bytes and 1,000 items, with three teams whose allowances
+are 1, 1 and 2, and whose carry limits are each 1,000. Teams 0 and 1 each add a routine item of
+100,000,000 bytes, due `INT64_MAX`, in that order. Team 2 adds nothing. Then, at each time from 0 to
+9,999, `plan` 1,000 bytes, and confirm the first 500 bytes of the batch.
+
+**Right answer.** Teams 0 and 1 each get about 2,500,000 bytes. They're both busy and have equal
+allowances, and NOTES.md says that spare bytes go by allowance too. Early closing is an exception to
+rule 7, but README.md's "Choosing carry limits" says that a limit of one budget makes up for windows
+that close halfway. It only warns that limits may not be enough if there's urgent traffic as well, and
+here there's none.
+
+**What it did.** Team 0 got 3,750,250 bytes, and team 1 got 1,249,750. `carry(1)` ended at 250, well
+under its limit, and limits of 1,000,000 or `max_bytes` gave the same bytes. So did `plan_ahead`, and
+restarting before each batch.
+
+| With one thing changed | Team 0 | Team 1 | Should be |
+|-|-|-|-|
+| The allowances are 1, 1 and 1 | 3,337,000 | 1,663,000 | 1:1 |
+| They're 1, 1 and 8 | 4,500,100 | 499,900 | 1:1 |
+| They're 1, 2 and 3 | 3,333,334 | 1,666,666 | 1:2 |
+| Team 1's item is essential | 1,249,750 | 3,750,250 | 1:1 |
+| Team 2 adds 20 bytes before each batch, due 10 later | 3,550,270 | 1,249,730 | 1:1 |
+| 900 bytes of each batch arrive | 5,000,000 | 4,000,000 | 1:1 |
+
+The two teams get exactly as much as each other if team 2 is busy too, or if whole batches arrive.
+
+### A time in README.md that's too low
+It gives about 10 µs for a `confirm` of an item with 250,000 gaps. Send 850,000,000 bytes in packets
+of 340, lose every tenth, and then confirm those in order. The first 10,000 took 138 µs each, and all
+250,000 took 14 s. On the same machine, load_test's `add` and `plan` met their times. It's too little
+beside the time to send such a file to count as a bug.
+
+### For the owner to decide
+README.md or NOTES.md allows each of these, and each could hurt a user. All were run, and none is in
+the list above.
+1. **A larger outbox can leave far longer holes in a series.** A team adds a 4 KB reading each minute,
+   due in 48 hours, and the link carries 60 KB every 90 minutes. With an outbox of 1 MB, the readings
+   that arrived were at most 8 minutes apart. With 5 MB that was 63 minutes, and with 20 MB it was 76,
+   although just as many arrived. Readings are only thinned for space, and otherwise expire in blocks.
+   `plan_ahead` did the same.
+2. **A team can lose every reading while its share of the link goes unused.** Take an outbox of 1 MB,
+   allowances of 9:1, and 120 KB every 90 minutes. The large team adds readings as above. The small
+   one only adds a reading of 120 KB a day, due in 48 hours, and its share is 192 KB a day. All 30
+   were thinned, since its part of the room is 100 KB. At 90 KB each, all 30 arrived.
+3. **Whole series can vanish when there's little room for each.** A team adds 1 KB to each of 50
+   series every 10 minutes, due in 48 hours, and the link carries 20 KB every 90 minutes. With room
+   for 60 items, series 0 to 9 each got 960 readings through in 30 days, and the other 40 got none.
+   With room for 100, each got at least 160.
+4. **A large replacement can use a small item's place to make another expire.** Add 1 byte, due 5, and
+   100 bytes, due 10. Replace the first by 10,000 bytes, due `INT64_MAX`. With a batch of 100 bytes at
+   each time from 0 and a true timetable, the item of 100 was set back and expired. If the large one
+   is simply added, both arrive.
+5. **A correction of an urgent item isn't urgent** unless it's marked so. It replaced the urgent one,
+   and then waited behind routine data.
+6. **Two versions of a report can both wait.** If items 2 and 3 each name item 1, item 2 isn't
+   replaced, and nothing in the second `add`'s answer says so.
+7. **One wrong time expires items for good, even in an `add` that's refused.** With `now` given once in
+   milliseconds and not seconds, the add was refused as `full`, and an essential item expired.
+8. **Running out of memory in `save` can lose the outbox itself.** README.md offers `outbox_TRY` to
+   avoid the abort. With a heap, the next call gave `outbox_HEAP_LOST`, so there was no second chance
+   to save. outbox_rt.h says that, but README.md doesn't.
