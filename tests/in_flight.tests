@@ -97,3 +97,49 @@ test "a thinned reading is paid for too, by a range of any length" {
   expect box.confirm(1, huge, huge) == :already_gone and box.carry(0) == 250
   expect box.confirm(1, 200, huge) == :already_gone and box.carry(0) == 100
 }
+
+type Small = Int where 0 <= it <= 9
+
+// A call that can come between a batch and its confirmations.
+type Call = add(Draw) | expire(Small) | collect | restart
+
+data Draw { size: Small, due: Small, is_second_teams: Bool, is_reading: Bool, replaces: Small? }
+
+fn make(edit box: Outbox, call: Call) {
+  match call {
+    :add(draw) => {
+      item = Item {
+        team: if draw.is_second_teams { 1 } else { 0 },
+        size: draw.size + 1,
+        deadline: draw.due,
+        reading: if draw.is_reading { Reading { series: 0, taken_at: draw.due } } else { none },
+        replaces: draw.replaces.map(back => box.totals().accepted - back),
+      }
+
+      _ = box.add(item, 0) catch _ { 0 }
+    }
+    :expire(now) => box.expire(now)
+    :collect => _ = box.collect()
+    :restart => box = Outbox.restore(box.save())
+  }
+}
+
+test "what a team pays for a batch doesn't depend on the calls before its confirmations" (
+  draws: List<Draw>,
+  budget: Small,
+  calls: List<Call>,
+) {
+  var prompt = new_outbox(bytes: 20)
+  for draw in draws { make(edit prompt, :add(draw)) }
+
+  // A batch that's mostly unused leaves both teams some credit to pay from.
+  _ = prompt.plan(100, 0)
+  pieces = prompt.plan(2 * budget, 0)
+  var late = copy prompt
+  for call in calls { make(edit late, call) }
+  for piece in pieces + pieces {
+    _ = prompt.confirm(piece.id, piece.offset, piece.size)
+    _ = late.confirm(piece.id, piece.offset, piece.size)
+    for team in 0..2 { expect late.carry(team) == prompt.carry(team) }
+  }
+}

@@ -93,6 +93,9 @@ type Model {
   // Each team's share of the latest budget, and how many bytes of that batch haven't arrived.
   shares: List<Int>,
   missing: Int = 0,
+  // The latest batch's pieces, and those of the one before.
+  latest: List<Piece> = [],
+  previous: List<Piece> = [],
   lost_on_shares: List<Int>,
   lost_on_batches: List<Int>,
   records: List<Record> = [],
@@ -184,10 +187,11 @@ fn Model.thin(edit self) {
 
 fn Model.confirm(edit self, id: Id, offset: Int, size: Int) -> Progress fails Problem {
   edit record = @records.get(id - 1) else fail :unknown_item
-  if record.fate is not none { return :already_gone }
-  if offset + size > record.item.size { fail :bad_range }
+  has_left = record.fate is not none
+  if not has_left and offset + size > record.item.size { fail :bad_range }
 
   for byte in offset..offset + size {
+    if has_left and not bytes_of(@latest).has((id, byte)) { continue }
     if not record.confirmed[byte] and @credits[record.item.team] > 0 {
       @credits[record.item.team] -= 1
     }
@@ -196,6 +200,7 @@ fn Model.confirm(edit self, id: Id, offset: Int, size: Int) -> Progress fails Pr
     record.confirmed[byte] = true
   }
 
+  if has_left { return :already_gone }
   if record.confirmed.has(false) { return :partial }
   @retire(id, :delivered)
   :complete
@@ -293,6 +298,7 @@ fn Model.check_batch(edit self, planned: Batch, budget: Int, windows: [Window]) 
 
   sent = @allot(budget)
   @missing = sent.sum()
+  @previous = replace(edit @latest, batch)
   expect set_back == @setbacks(sent, windows)
 
   lines = List.filled_by(count, team => @line(team, true) + @line(team, false, set_back))
@@ -381,6 +387,14 @@ fn Model.confirm_most(edit self, edit box: Outbox, pieces: [Piece], edit rng: ra
       @confirm_in_both(edit box, piece.id, piece.offset, piece.size)
     }
   }
+}
+
+// Confirms some bytes in or near a piece of the last two batches, whatever has become of its item.
+fn Model.confirm_late(edit self, edit box: Outbox, edit rng: random.Rng) {
+  pieces = @latest + @previous
+  piece = rng.choice(pieces) else return
+  offset = rng.below(piece.offset + piece.size)
+  @confirm_in_both(edit box, piece.id, offset, 1 + rng.below(piece.size + 1))
 }
 
 fn Model.take_step(edit self, edit box: Outbox, edit rng: random.Rng, lists_windows: Bool) {
@@ -493,4 +507,30 @@ test "the outbox agrees with the model, when items are patient" (seed: u64) {
 
 test "a long run agrees with the model, and leaves many items to finish" {
   expect run_with_patience(1, 3000) > 50
+}
+
+// Does a random run in which other calls come between a batch and its confirmations.
+fn run_with_late_confirmations(seed: u64, steps: Int) {
+  var rng = random.new(seed), model = Model(two_teams, 8), box = Outbox.new(capacity, two_teams)
+  for _ in 0..steps {
+    match rng.below(8) {
+      0 => {
+        (budget, windows) = (rng.below(25), model.random_windows(edit rng))
+        model.check_batch(box.plan_ahead(budget, model.now, windows), budget, windows)
+      }
+      1 => model.renew_report(edit box, edit rng)
+      2 | 3 => model.confirm_late(edit box, edit rng)
+      else => model.take_step(edit box, edit rng, lists_windows: true)
+    }
+
+    model.check_state(box)
+  }
+}
+
+test "the outbox agrees with the model, when confirmations come late" (seed: u64) {
+  run_with_late_confirmations(seed, 120)
+}
+
+test "a long run with late confirmations agrees with the model" {
+  run_with_late_confirmations(1, 3000)
 }
