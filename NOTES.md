@@ -1,11 +1,7 @@
 # Notes
 
 ## Open questions about the spec
-- The patient mark "never gets an item refused". Is that only the item that carries it? It's taken
-  so, since the mark speaks for one add, and the old item is then like any other. So an item that's
-  left to finish keeps its room, and a later item, even a newer report, can be refused as `full`.
-- Should readings be thinned so that an old item can finish? They are, since only a refusal is given
-  as a reason to replace it. They can be any team's, within rule 9, or the patient item itself.
+None.
 
 ## Rules that must always hold
 They hold for both ways of planning, `plan` and `plan_ahead`.
@@ -17,9 +13,10 @@ They hold for both ways of planning, `plan` and `plan_ahead`.
    thinned. It's only delivered once every byte of it is confirmed, expired after its deadline,
    replaced by an item that names it, or thinned when space is short.
 6. The outbox never holds more bytes or items than it was set up for.
-7. Busy teams share the link by their allowances, with two exceptions: lasting urgent traffic, and
-   windows that keep closing early. README.md says how to choose carry limits for each. No team
-   carries forward more than its limit, and bytes that the link loses earn nobody any credit.
+7. Busy teams share the link by their allowances, with three exceptions. Two are lasting urgent
+   traffic and windows that keep closing early, and README.md says how to choose carry limits for
+   each. The third is that a team whose own bytes keep being lost takes more of the link. No team
+   carries forward more than its limit, and a batch that's wholly lost earns nobody any credit.
 8. A batch has a byte of a team's non-essential item only if it has every unconfirmed byte of that
    team's essential items of the same urgency.
 9. A team loses no reading while its thinnable readings, counting any new one, are within its
@@ -31,14 +28,18 @@ They hold for both ways of planning, `plan` and `plan_ahead`.
 12. An item that's left to finish loses none of its progress, and isn't reported as replaced by that
     add.
 13. An add that would be accepted without the patient mark is accepted with it.
-14. If no item is marked patient, every answer is what it was before there was a mark.
+14. A team pays once for each byte of the latest batch that's confirmed, whatever has become of its
+    item.
 
 ## Other rules
 - An item can be sent until its deadline, inclusive. It expires at the first `add`, `plan`,
   `plan_ahead` or `expire` with a later time, even if it's partly delivered. Setting the clock back
   doesn't undo that. A call that's refused expires nothing, unless it's an `add` that's refused as
   `full`.
-- A confirmation for an item that has left changes nothing, so those bytes count as lost.
+- A confirmation for an item that has left answers `already_gone`, and its fate stays. Those of the
+  bytes that are in the latest batch and weren't confirmed before are paid for, and don't count as
+  lost, even after `collect` or a restart. The rest are ignored, even if they're past the item's end.
+  Any later batch ends this, even an empty one.
 - If a tenth of a budget is lost, each team's share of it shrinks by a tenth, rounded up, before it's
   carried. That goes for an idle team too. What a team had carried before isn't touched.
 - An item takes its full size out of the capacity until it leaves. An empty item is refused.
@@ -50,6 +51,9 @@ They hold for both ways of planning, `plan` and `plan_ahead`.
 - A patient item leaves the waiting item that it names to finish if any byte of that is confirmed,
   and the two would fit with every thinnable reading gone. Otherwise the mark does nothing. The old
   item keeps its place and its deadline, and a later item may name it again.
+- The patient mark only promises that its own add isn't refused. An item that's left to finish keeps
+  its room, so a later item can be refused as `full`. Readings may be thinned so that it can finish:
+  any team's, within rule 9, or the patient item itself.
 - The patient mark isn't kept after its add. A departure's item is always unmarked, and a snapshot
   has no marks.
 - What replaces a waiting essential item, or leaves it to finish, is essential too. It doesn't
@@ -88,6 +92,7 @@ They hold for both ways of planning, `plan` and `plan_ahead`.
   time or the one ahead of it, if its bytes are negative, or if all the bytes add up to more than the
   largest budget. Equal times and empty windows are fine.
 - The capacity and the teams are fixed when the outbox is made, and a snapshot keeps them.
-- A snapshot from any earlier version of the library is still restored, with none of its last batch
-  counted as lost, and is then sent and thinned by today's rules. A library from before lost bytes
+- A snapshot from any earlier version of the library is still restored, and is then sent and thinned
+  by today's rules. If it doesn't say which bytes were in its last batch, nobody pays for those of an
+  item that leaves. If it doesn't say how many were lost, none were. A library from before lost bytes
   were shared refuses today's snapshots.

@@ -71,7 +71,8 @@ builds the same way. out/outbox.h describes every type and call.
 - **Sharing.** Each budget is divided in proportion to the allowances. A team pays for the bytes that
   are confirmed, and carries the rest of its share forward, up to its limit. What it can't use goes
   to the others. Bytes that are planned and never confirmed come off every team's share in
-  proportion. A budget counts payload only, so subtract the radio's framing first.
+  proportion. So confirm the latest batch's bytes even if their item has since left: its team still
+  pays for them. A budget counts payload only, so subtract the radio's framing first.
 - **Order.** Among the urgent items, and again among the routine ones, essential items go first. That
   settles what a team's bytes are spent on, and the order of the pieces. It gets a team no more bytes
   in a batch, and a routine essential item still waits behind every urgent one.
@@ -139,7 +140,7 @@ NOTES.md has the finer rules.
   than the others makes it up from its carry, so one with a small limit can't.
 
 ### Choosing carry limits
-Busy teams share the link by their allowances, with two exceptions in which carry limits count too.
+Busy teams share the link by their allowances, with three exceptions in which carry limits count too.
 - **Lasting urgent traffic.** The other teams' carries fill up, and then decide how they divide what's
   left. So make the limits proportional to the allowances. With one large limit for all, the teams
   with the larger allowances lose more than their part.
@@ -148,8 +149,12 @@ Busy teams share the link by their allowances, with two exceptions in which carr
   come last, since another's essential items go first. So give each a limit of at least
   `budget × bytes cut off ÷ bytes that arrive`. That's one budget if windows close halfway, and three
   if a quarter arrives. The shares may take hundreds of batches to settle.
+- **A team whose own bytes keep being lost takes more of the link.** Bytes that are never
+  acknowledged stay lost, as when a team's file can't be read. That team pays nothing for them, so
+  its carry grows and it gets more of each batch. Only a smaller limit holds it back.
 
-If both go on at once, limits may not be enough. Smaller batches then leave less to be cut off.
+If urgent traffic and early closing go on at once, limits may not be enough. Smaller batches then
+leave less to be cut off.
 
 ## What's proved
 These hold for every call that returns, on an outbox that came from `new` or `restore`. They don't
@@ -175,7 +180,8 @@ What's said of a batch holds for both `plan` and `plan_ahead`.
   the batch. Which of those items are set back, and by how much, is only tested.
 - **Windows cost nobody a byte.** With any list of windows that it accepts, `plan_ahead` gives the
   same urgent pieces as `plan` would, gives each team as many routine bytes, and leaves the outbox in
-  the same state. It refuses only a bad budget or a bad list (see NOTES.md), and then changes nothing.
+  the same state, apart from its record of the batch's pieces. It refuses only a bad budget or a bad
+  list (see NOTES.md), and then changes nothing.
 
 ### Items
 - **Accounted for.** Every accepted item is waiting, or is reported by `collect` once with one fate.
@@ -217,7 +223,9 @@ over many batches, are only tested. REVIEWS.md has a case in which it isn't fair
   left. Each time, the teams that have bytes to send get them in proportion to their credit, until
   that's used, and by allowance after that. Rounding moves each team's part by at most a byte.
 - **Paid for once.** Confirming bytes of a waiting item takes the new ones off its team's credit, down
-  to 0, and off no other team's. Confirming bytes of an item that has left takes nothing off.
+  to 0, and off no other team's. If the item has left, the same goes for those of the bytes that are
+  in the latest batch and haven't been confirmed since it was planned, and for no others. Bytes that
+  are paid for no longer count as lost.
 - **A wholly lost batch changes no carry,** if it filled its budget. What any other loss does is only
   tested, and it can add to the carry of the team whose bytes were lost.
 
@@ -246,7 +254,7 @@ abort the call rather than drop such an item. It's proved that nothing is thinne
 - Which items are set back, and by how much. Also that `plan_ahead` leaves out no item that `plan`
   would send whole, and that with one team and a true timetable, each item arrives in time unless
   it's warned of, so long as no more are added.
-- That with no item marked patient, answers and snapshots are what they were before there was a mark.
+- That snapshots from earlier versions are restored.
 - Which `Problem` an invalid item gets.
 - Which readings are thinned, and that thinning is even.
 - That a restored outbox behaves like the saved one, and a damaged snapshot is refused.

@@ -5,6 +5,7 @@ import bytes { Bytes }
 import crc
 import ./core/batch { Batch, Piece }
 import ./core/forecast { Window }
+import ./core/in_flight { InFlight }
 import ./core/items { Departure, Fate, Id, Item, Time }
 import ./core/ledger { Ledger }
 import ./core/shares { Account, Team, Usage }
@@ -70,7 +71,13 @@ pub data Totals {
   thinned: Int,
 }
 
-pub type Outbox { capacity: Capacity, accounts: List<Account>, usage: Usage, ledger: Ledger }
+pub type Outbox {
+  capacity: Capacity,
+  accounts: List<Account>,
+  usage: Usage,
+  in_flight: InFlight,
+  ledger: Ledger,
+}
   // **Bounded.**
   claim @ledger.waiting_bytes <= @capacity.bytes and @ledger.waiting.size <= @capacity.items
   claim @ledger.waiting.size + @ledger.departed.size <= 2 * @capacity.items
@@ -84,7 +91,7 @@ pub type Outbox { capacity: Capacity, accounts: List<Account>, usage: Usage, led
     @accounts.map(account => account.team) == (old @accounts).map(account => account.team)
   }
   claim every pub method except [plan, plan_ahead, confirm] {
-    @accounts == old @accounts and @usage == old @usage
+    @accounts == old @accounts and @usage == old @usage and identical(@in_flight, old @in_flight)
   }
   // **Accounted for**, and **never sent again.**
   claim every pub method except [collect] { @ledger.follows(old @ledger) }
@@ -106,6 +113,7 @@ export fn Outbox.new(capacity: Capacity, teams: [Team]) -> Outbox fails Problem 
     capacity,
     accounts: teams.map(team => Account { team }),
     usage: Usage {},
+    in_flight: InFlight.new([]),
     ledger: Ledger.new(teams.map(team => team.allowance)),
   }
 }
@@ -291,6 +299,9 @@ export fn Outbox.plan(edit self, budget: Int, now: Time) -> List<Piece> fails Pr
 
   claim if succeeds { batch.shares_fairly(result, @ledger, @accounts) }
 
+  // **Paid for once.** This batch is now the one in flight.
+  claim if succeeds { @in_flight.holds_just(result) }
+
   // **Nobody gains by a loss.** If a full batch is never confirmed, each carry stays as it was.
   claim if succeeds and result.sum(piece => piece.size) == budget {
     every team in 0..@accounts.size { @carry(team) == (old self).carry(team) }
@@ -367,6 +378,9 @@ export fn Outbox.plan_ahead(edit self, budget: Int, now: Time, windows: [Window]
 
   claim if succeeds { batch.shares_fairly(result.pieces, @ledger, @accounts) }
 
+  // **Paid for once.** This batch is now the one in flight.
+  claim if succeeds { @in_flight.holds_just(result.pieces) }
+
   // **Nobody gains by a loss.** If a full batch is never confirmed, each carry stays as it was.
   claim if succeeds and result.pieces.sum(piece => piece.size) == budget {
     every team in 0..@accounts.size { @carry(team) == (old self).carry(team) }
@@ -385,7 +399,13 @@ export fn Outbox.plan_ahead(edit self, budget: Int, now: Time, windows: [Window]
   shares.renew(edit @accounts, @usage, budget)
   (chosen, _) = batch.choose(@ledger, edit @accounts, budget, windows)
   @usage = Usage { budget, unconfirmed: chosen.pieces.sum(piece => piece.size) }
+  @in_flight = InFlight.new(chosen.pieces)
   chosen
+}
+
+// Whether the two differ in nothing but which bytes are in flight.
+pub spec fn Outbox.differs_only_in_flight(self, other: Outbox) -> Bool {
+  identical(self, Outbox { ..other, in_flight: @in_flight })
 }
 
 spec fn is_timetable(windows: [Window], now: Time) -> Bool {
@@ -408,7 +428,8 @@ fn are_valid_windows(windows: [Window], now: Time) -> Bool {
 }
 
 // Records that the shore has `size` bytes of an item, from `offset` on. Confirmations may come in
-// any order, overlap or repeat, and needn't match the pieces of a batch.
+// any order, overlap or repeat, and needn't match the pieces of a batch. The team pays for bytes of
+// the latest batch even if the item has left since.
 export fn Outbox.confirm(edit self, id: Id, offset: Int, size: Int) -> Progress fails Problem {
   // **Never sent again.** These bytes are no longer owed, and all the others still are.
   claim if succeeds {
@@ -423,6 +444,8 @@ export fn Outbox.confirm(edit self, id: Id, offset: Int, size: Int) -> Progress 
 
   claim if (old @ledger).waiting.get(id) is some(entry) {
     succeeds == (0 <= offset < offset + size <= entry.item.size)
+  } else {
+    succeeds == (1 <= id <= @ledger.accepted and offset >= 0 and size >= 1)
   }
 
   claim if fails { identical(self, old self) }
@@ -432,23 +455,30 @@ export fn Outbox.confirm(edit self, id: Id, offset: Int, size: Int) -> Progress 
     match result {
       :partial => @ledger.bytes_owed(id) > 0
       :complete => (old @ledger).waiting.has(id)
-      :already_gone => not (old @ledger).waiting.has(id) and identical(self, old self)
+      :already_gone => not (old @ledger).waiting.has(id) and identical(@ledger, old @ledger)
     }
   }
 
-  // **Paid for once.** Only the item's team pays, and only for the bytes that are new.
-  claim if succeeds and (old @ledger).waiting.get(id) is some(entry) {
-    new_bytes = (old @ledger).bytes_owed(id) - @ledger.bytes_owed(id)
-    @usage.budget == old @usage.budget
-      and @usage.unconfirmed == max(old @usage.unconfirmed - new_bytes, 0)
-      and every team, account in old @accounts {
-        @accounts[team]
-          == if team == entry.item.team {
-            Account { ..account, credit: max(account.credit - new_bytes, 0) }
-          } else {
-            account
-          }
+  // **Paid for once.** Only the item's team pays, and only for the bytes that are new. If the item
+  // has left, those are the ones that were still in flight.
+  claim if succeeds {
+    if (old @ledger).waiting.get(id) is some(entry) {
+      @has_charged(old self, entry.item.team, (old @ledger).bytes_owed(id) - @ledger.bytes_owed(id))
+    } else if (old @in_flight).team_of(id) is some(team) {
+      @has_charged(old self, team, (old @in_flight).bytes_of(id) - @in_flight.bytes_of(id))
+    } else {
+      identical(self, old self)
+    }
+  }
+
+  claim if succeeds {
+    every other: Int {
+      @in_flight.team_of(other) == (old @in_flight).team_of(other) and every byte: Int {
+        @in_flight.has(other, byte)
+          == ((old @in_flight).has(other, byte)
+            and not (other == id and offset <= byte < offset + size))
       }
+    }
   }
 
   // **Leaves for a reason.**
@@ -461,15 +491,37 @@ export fn Outbox.confirm(edit self, id: Id, offset: Int, size: Int) -> Progress 
 
   if not @has_issued(id) { fail :unknown_item }
   if offset < 0 or size < 1 { fail :bad_range }
-  entry = @ledger.waiting.get(id) else return :already_gone
+  entry = @ledger.waiting.get(id) else {
+    if @in_flight.team_of(id) is some(team) { @charge(team, @in_flight.confirm(id, offset, size)) }
+    return :already_gone
+  }
+
   if offset > entry.item.size - size { fail :bad_range }
 
-  // A team pays for what arrives, so it can make up for a window that's cut short before its turn.
   team = entry.item.team
-  new_bytes = @ledger.confirm(id, Span { start: offset, end: offset + size })
+  _ = @in_flight.confirm(id, offset, size)
+  @charge(team, @ledger.confirm(id, Span { start: offset, end: offset + size }))
+  if @ledger.waiting.has(id) { :partial } else { :complete }
+}
+
+// A team pays for what arrives, so it can make up for a window that's cut short before its turn.
+fn Outbox.charge(edit self, team: Int, new_bytes: Int) {
   @accounts[team].charge(new_bytes)
   @usage.unconfirmed = max(@usage.unconfirmed - new_bytes, 0)
-  if @ledger.waiting.has(id) { :partial } else { :complete }
+}
+
+// Whether this team and no other has paid for these bytes since then, and they don't count as lost.
+spec fn Outbox.has_charged(self, earlier: Outbox, payer: Int, new_bytes: Int) -> Bool {
+  @usage.budget == earlier.usage.budget
+    and @usage.unconfirmed == max(earlier.usage.unconfirmed - new_bytes, 0)
+    and every team, account in earlier.accounts {
+      @accounts[team]
+        == if team == payer {
+          Account { ..account, credit: max(account.credit - new_bytes, 0) }
+        } else {
+          account
+        }
+    }
 }
 
 // Expires each item whose deadline is before `now`.
@@ -536,6 +588,7 @@ data Snapshot {
   capacity: Capacity,
   accounts: List<Account>,
   usage: Usage = Usage {},
+  in_flight: InFlight = InFlight.new([]),
   ledger: Ledger,
 }
 
@@ -551,6 +604,7 @@ spec fn Outbox.matches(self, snapshot: Snapshot) -> Bool {
   @capacity == snapshot.capacity
     and @accounts == snapshot.accounts
     and @usage == snapshot.usage
+    and identical(@in_flight, snapshot.in_flight)
     and @ledger.has_same_record(snapshot.ledger)
 }
 
@@ -561,6 +615,7 @@ export fn Outbox.save(self) -> List<u8> {
     capacity: @capacity,
     accounts: @accounts,
     usage: @usage,
+    in_flight: @in_flight,
     ledger: @ledger,
   })
 
@@ -568,6 +623,7 @@ export fn Outbox.save(self) -> List<u8> {
     capacity: @capacity,
     accounts: @accounts,
     usage: @usage,
+    in_flight: @in_flight,
     ledger: @ledger,
   })
 
@@ -595,6 +651,7 @@ export fn Outbox.restore(saved: [u8]) -> Outbox fails Problem {
     capacity: snapshot.capacity,
     accounts: snapshot.accounts,
     usage: snapshot.usage,
+    in_flight: snapshot.in_flight,
     ledger: snapshot.ledger,
   }
 }
@@ -613,6 +670,7 @@ fn Snapshot.is_valid(self) -> Bool {
         and account.share <= @usage.budget
         and account.has_valid_remainders()
     })
+    and @in_flight.items.all((_, sent) => 0 <= sent.team < @accounts.size)
     and @ledger.waiting.all((_, entry) => {
       0 <= entry.item.team < @accounts.size and entry.unconfirmed.is_remainder_of(entry.item.size)
     })

@@ -623,12 +623,15 @@ test "a restored outbox carries on where the saved one was" {
   expect box.fates() == [(3, :thinned), (1, :expired), (5, :thinned)]
 }
 
-// What `busy_outbox().save()` returned before items could be patient.
+// What `busy_outbox().save()` returned before snapshots had the bytes in flight.
 const unmarked_snapshot: [u8] = embed "tests/snapshots/before-patient.bin"
 
-test "a snapshot has the same bytes as it did before items could be patient" {
-  expect busy_outbox().save() == unmarked_snapshot
-  expect Outbox.restore(unmarked_snapshot).save() == unmarked_snapshot
+test "an older snapshot gives back all that it had, and has no bytes in flight" {
+  var box = Outbox.restore(unmarked_snapshot)
+  expect box.save() == Outbox { ..busy_outbox(), in_flight: InFlight.new([]) }.save()
+
+  box.expire(10)
+  expect box.confirm(1, 0, 5) == :already_gone and box.carry(1) == busy_outbox().carry(1)
 }
 
 // A full outbox of 100 bytes, with allowances of 3 and 1, from the library that went by deadline
@@ -764,6 +767,12 @@ test "a snapshot with a departure from an unknown team is refused" {
   }
 
   expect Outbox.restore(snapshot_of(record: record)) fails :bad_snapshot
+}
+
+test "a snapshot with bytes in flight from an unknown team is refused" {
+  piece = Piece { id: 1, team: each(-1, 2), is_urgent: false, offset: 0, size: 1 }
+  wrong = Outbox { ..busy_outbox(), in_flight: InFlight.new([piece]) }
+  expect Outbox.restore(wrong.save()) fails :bad_snapshot
 }
 
 const odd_counts = [-(1 << 62), -1, 0, 1, 1 << 40, (1 << 56) - 1, 1 << 56, Int.max_value()]

@@ -6,7 +6,8 @@ import ./core/items { Item, Time }
 import ./outbox { Outbox }
 
 // **Windows cost nobody a byte.** Both ways of planning give the same urgent pieces, give any team
-// as many routine bytes, and leave the outbox in the same state, with the same departures.
+// as many routine bytes, and leave the outbox in the same state, with the same departures. Only the
+// record of which bytes are in flight differs, as the pieces do.
 pub fn plan_both_ways(
   box: Outbox,
   budget: Int,
@@ -23,10 +24,10 @@ pub fn plan_both_ways(
   spec has_same_urgent =
     pieces.filter(piece => piece.is_urgent) == usual.filter(piece => piece.is_urgent)
   spec has_same_routine = routine_bytes(pieces, team) == routine_bytes(usual, team)
-  prove identical(informed, plain)
+  prove informed.differs_only_in_flight(plain)
   prove has_same_urgent
   prove has_same_routine
-  proof_only(identical(informed, plain) and has_same_urgent and has_same_routine)
+  proof_only(informed.differs_only_in_flight(plain) and has_same_urgent and has_same_routine)
 }
 
 // **The mark gets no item refused.** An item is accepted with it just when it is without.

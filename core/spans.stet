@@ -15,6 +15,8 @@ pub type Spans { pub readonly runs: List<Span> }
 
 pub Spans is Bytes
 
+pub fn Spans.empty() -> Spans { Spans { runs: [] } }
+
 // Every byte of an item of this size.
 pub fn Spans.whole(size: Size) -> Spans {
   require size >= 1
@@ -46,6 +48,14 @@ pub fn Spans.is_whole(self, size: Int) -> Bool {
 // Whether these could be what's left to confirm of an item of this size.
 pub fn Spans.is_remainder_of(self, size: Int) -> Bool {
   @runs.last() is some(last) and last.end <= size
+}
+
+// Adds a run that comes after all the others, with a gap.
+pub fn Spans.push(edit self, run: Span) {
+  require @runs.is_empty() or @runs[@runs.size - 1].end < run.start
+  claim every byte: Int { @has(byte) == ((old self).has(byte) or run.has(byte)) }
+
+  @runs.push(run)
 }
 
 // Removes the bytes that are in `cut`, and returns how many there were.

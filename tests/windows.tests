@@ -189,7 +189,7 @@ test "windows cost no team a byte, and no item that `plan` would send whole is l
   var box = outbox_of(items, allowances: [2, 1]), plain = copy box
   windows = List.filled_by(timetable.size, i => Window { time: now + i, bytes: timetable[i] })
   (pieces, usual) = (box.plan_ahead(budget, now, windows).pieces, plain.plan(budget, now))
-  expect box.save() == plain.save()
+  if pieces == usual { expect box.save() == plain.save() }
   for team in 0..2 {
     expect pieces.filter(piece => piece.team == team).sum(piece => piece.size)
       == usual.filter(piece => piece.team == team).sum(piece => piece.size)
@@ -198,6 +198,10 @@ test "windows cost no team a byte, and no item that `plan` would send whole is l
   for piece in usual {
     if piece.size == items[piece.id - 1].size { expect pieces.has(piece) }
   }
+
+  // The two only differ in which bytes are in flight, and the next batch forgets those.
+  expect box.plan(budget, now) == plain.plan(budget, now)
+  expect box.save() == plain.save()
 }
 
 test "the carry limit that README.md gives makes up for early closing, whoever is set back" {
