@@ -1,0 +1,73 @@
+// Tests how busy teams share windows that close early, while other teams leave their shares unused.
+
+import ../core/items { Item, Time }
+import ../core/shares { Team }
+import ../outbox { Capacity, Outbox }
+
+fn backlog(team: Int) -> Item { Item { team, size: 100_000_000, deadline: Int.max_value() } }
+
+// An outbox in which the first two teams are busy, and the second's pieces come last unless its
+// backlog is essential.
+fn two_busy(allowances: [Int], carry_limit: Int = 1000, is_essential: Bool = false) -> Outbox {
+  teams = allowances.map(allowance => Team { allowance, carry_limit })
+  var box = Outbox.new(Capacity { bytes: 1_000_000_000, items: 1000 }, teams)
+  _ = box.add(backlog(0), 0)
+  _ = box.add(Item { ..backlog(1), is_essential }, 0)
+  box
+}
+
+// Plans 1,000 bytes, confirms the first of them, and adds those to what their teams have got.
+fn send(edit box: Outbox, arriving: Int, edit got: [Int], now: Time = 0) {
+  var left = arriving
+  for piece in box.plan(1000, now) {
+    size = min(piece.size, left)
+    if size > 0 { _ = box.confirm(piece.id, piece.offset, size) }
+    got[piece.team] += size
+    left -= size
+  }
+}
+
+fn percent_off(got: Int, due: Int) -> Int { ((got - due).abs() * 100).ceil_div(due) }
+
+test "an idle team doesn't change how the busy ones share windows that close early" {
+  (allowances, is_essential, arriving, due) = each(
+    ([1, 1, 2], false, 500, [2_500_000, 2_500_000]),
+    ([1, 1, 8], false, 500, [2_500_000, 2_500_000]),
+    ([1, 1, 2], true, 500, [2_500_000, 2_500_000]),
+    ([1, 2, 3], false, 500, [1_666_667, 3_333_333]),
+    ([1, 1, 2], false, 900, [4_500_000, 4_500_000]),
+  )
+
+  var box = two_busy(allowances, is_essential: is_essential), got = [0, 0, 0]
+  for now in 0..10_000 { send(edit box, arriving, edit got, now) }
+  for team in 0..2 { expect percent_off(got[team], due[team]) <= 1 }
+}
+
+test "nor does a team that has little to send" {
+  var box = two_busy([1, 1, 2], carry_limit: 2000), got = [0, 0, 0]
+  for now in 0..10_000 {
+    _ = box.add(Item { team: 2, size: 20, deadline: now + 10 }, now)
+    _ = box.collect()
+    send(edit box, 500, edit got, now)
+  }
+
+  expect got[2] == 200_000
+  for team in 0..2 { expect percent_off(got[team], 2_400_000) <= 1 }
+}
+
+fn carries(box: Outbox) -> List<Int?> { List.filled_by(3, team => box.carry(team)) }
+
+test "an idle team carries its share, and those that used it in whole batches carry nothing" {
+  var box = two_busy([1, 1, 2]), got = [0, 0, 0]
+  for batches in 1..=3 {
+    send(edit box, 1000, edit got)
+    expect got == [500 * batches, 500 * batches, 0]
+  }
+
+  expect carries(box) == [0, 0, 1000]
+
+  _ = box.add(backlog(2), 0)
+  got = [0, 0, 0]
+  send(edit box, 1000, edit got)
+  expect got == [125, 125, 750]
+}
