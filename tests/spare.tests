@@ -71,3 +71,52 @@ test "an idle team carries its share, and those that used it in whole batches ca
   send(edit box, 1000, edit got)
   expect got == [125, 125, 750]
 }
+
+type Allowance = Int where 1 <= it <= 20
+type Load = Int where 0 <= it <= 20
+
+// A team that has a backlog, or else adds `load` bytes before each batch.
+type Sender = busy(Allowance) | quiet(Allowance, Load)
+
+type Senders = List<Sender> where it.size <= 4
+type Arriving = Int where 250 <= it <= 1000
+type Arrivals = List<Arriving> where 1 <= it.size <= 4
+
+// The windows close at each of `arrivals` in turn. A team may end up behind by what it carries, and
+// rounding may cost it 2 bytes of a batch of 1,000.
+test "with the limits that README.md gives, busy teams get their allowances whoever is quiet" (
+  first: Allowance,
+  last: Allowance,
+  between: Senders,
+  arrivals: Arrivals,
+) {
+  batches = 400
+  least = Int(arrivals.min() else panic("there's at least one"))
+  carry_limit = (1000 * (1000 - least)).ceil_div(least)
+  senders = [Sender.busy(first)] + between + [Sender.busy(last)]
+  teams = senders.map(sender => match sender {
+    :busy(allowance) | :quiet(allowance, _) => Team { allowance, carry_limit }
+  })
+
+  var box = Outbox.new(Capacity { bytes: 1_000_000_000, items: 1000 }, teams)
+  busy = List.filled_by(teams.size, team => team).filter(team => senders[team] is :busy(_))
+  for team in busy { _ = box.add(backlog(team), 0) }
+
+  var got = List.filled(teams.size, 0)
+  for now in 0..batches {
+    for team, sender in senders {
+      if sender is :quiet(_, size) and size > 0 {
+        _ = box.add(Item { team, size, deadline: now + 10 }, now)
+      }
+    }
+
+    send(edit box, arrivals[now % arrivals.size], edit got, now)
+    _ = box.collect()
+    if now % 100 == 50 { box = Outbox.restore(box.save()) }
+  }
+
+  (all_got, allowances) = (busy.sum(team => got[team]), busy.sum(team => teams[team].allowance))
+  for team in busy {
+    expect all_got * teams[team].allowance / allowances - got[team] <= carry_limit + 2 * batches
+  }
+}
