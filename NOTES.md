@@ -1,7 +1,10 @@
 # Notes
 
 ## Open questions about the spec
-None.
+- Has a team left its share unused if it's given all of it, and its pieces are always cut off? It's
+  taken as no, and as a team whose own bytes keep being lost (rule 7). The busy teams may then share
+  unevenly. With allowances of 3, 3 and 1, two essential backlogs, and windows of 1,000 that close
+  halfway, a third team that adds 20 bytes a batch, due 10 later, gets nothing, and the others 4:3.
 
 ## Rules that must always hold
 They hold for both ways of planning, `plan` and `plan_ahead`.
@@ -13,10 +16,11 @@ They hold for both ways of planning, `plan` and `plan_ahead`.
    thinned. It's only delivered once every byte of it is confirmed, expired after its deadline,
    replaced by an item that names it, or thinned when space is short.
 6. The outbox never holds more bytes or items than it was set up for.
-7. Busy teams share the link by their allowances, with three exceptions. Two are lasting urgent
-   traffic and windows that keep closing early, and README.md says how to choose carry limits for
-   each. The third is that a team whose own bytes keep being lost takes more of the link. No team
-   carries forward more than its limit, and a batch that's wholly lost earns nobody any credit.
+7. Busy teams share the link by their allowances, however many others are idle, with three
+   exceptions. Two are lasting urgent traffic and windows that keep closing early, and README.md says
+   how to choose carry limits for each. The third is that a team whose own bytes keep being lost
+   takes more of the link. No team carries forward more than its limit, and a batch that's wholly
+   lost earns nobody any credit.
 8. A batch has a byte of a team's non-essential item only if it has every unconfirmed byte of that
    team's essential items of the same urgency.
 9. A team loses no reading while its thinnable readings, counting any new one, are within its
@@ -42,6 +46,14 @@ They hold for both ways of planning, `plan` and `plan_ahead`.
   Any later batch ends this, even an empty one.
 - If a tenth of a budget is lost, each team's share of it shrinks by a tenth, rounded up, before it's
   carried. That goes for an idle team too. What a team had carried before isn't touched.
+- **Busy teams keep pace with the one that's furthest ahead,** after a batch for which some team had
+  fewer bytes waiting than its share. A team is busy if the batch left some of its bytes out, and its
+  *part* is its share plus the bytes that it was given beyond its credit. Each earns the same fraction
+  of its part as the one that has used the most of its own, if that's more than its shrunken share.
+  - What a team has used is its confirmed bytes, less what it carried in, and at most its part. Half
+    a byte comes off that for the fraction, and what's earned is rounded up.
+  - As always, a team carries what it had, plus what it earned, less its confirmed bytes, from 0 up
+    to its limit. So this changes nothing after a batch that arrives whole, or is wholly lost.
 - An item takes its full size out of the capacity until it leaves. An empty item is refused.
 - A new item is refused as `full` only if it wouldn't fit with every thinnable reading gone. That
   thins and replaces nothing.
@@ -94,5 +106,5 @@ They hold for both ways of planning, `plan` and `plan_ahead`.
 - The capacity and the teams are fixed when the outbox is made, and a snapshot keeps them.
 - A snapshot from any earlier version of the library is still restored, and is then sent and thinned
   by today's rules. If it doesn't say which bytes were in its last batch, nobody pays for those of an
-  item that leaves. If it doesn't say how many were lost, none were. A library from before lost bytes
-  were shared refuses today's snapshots.
+  item that leaves. If it doesn't say how many were lost, none were. An earlier library refuses
+  today's snapshots.

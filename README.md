@@ -148,10 +148,13 @@ Busy teams share the link by their allowances, with three exceptions in which ca
   carried enough to take more of a batch, and with a small limit it may get nothing. Any team's can
   come last, since another's essential items go first. So give each a limit of at least
   `budget × bytes cut off ÷ bytes that arrive`. That's one budget if windows close halfway, and three
-  if a quarter arrives. The shares may take hundreds of batches to settle.
+  if a quarter arrives. The shares may take hundreds of batches to settle. The same limits do if
+  other teams are idle or have little to send, since a busy team that's cut off then also carries the
+  spare bytes that it missed.
 - **A team whose own bytes keep being lost takes more of the link.** Bytes that are never
   acknowledged stay lost, as when a team's file can't be read. That team pays nothing for them, so
-  its carry grows and it gets more of each batch. Only a smaller limit holds it back.
+  its carry grows and it gets more of each batch. Only a smaller limit holds it back. The same goes for
+  a team with little to send whose pieces are always cut off, and the others may then share unevenly.
 
 If urgent traffic and early closing go on at once, limits may not be enough. Smaller batches then
 leave less to be cut off.
@@ -216,16 +219,17 @@ That an essential item, or one that's left to finish, isn't thinned rests on the
 
 ### Shares
 These are about one batch. That a team's unused share is carried forward, and that sharing is fair
-over many batches, are only tested. REVIEWS.md has a case in which it isn't fair.
+over many batches, are only tested.
 - **Credit.** A team's *credit* for a batch is its share of the budget, rounded up or down, plus what
   it carries, which is never more than its limit.
 - **Divided by credit.** Urgent bytes are divided first, and then routine ones by the credit that's
   left. Each time, the teams that have bytes to send get them in proportion to their credit, until
   that's used, and by allowance after that. Rounding moves each team's part by at most a byte.
-- **Paid for once.** Confirming bytes of a waiting item takes the new ones off its team's credit, down
-  to 0, and off no other team's. If the item has left, the same goes for those of the bytes that are
-  in the latest batch and haven't been confirmed since it was planned, and for no others. Bytes that
-  are paid for no longer count as lost.
+- **Paid for once.** Confirming bytes of a waiting item takes the new ones off its team's credit, and
+  off no other team's, and they no longer count as lost. If the item has left, the same goes for those
+  of the bytes that are in the latest batch and haven't been confirmed since it was planned, and for no
+  others. Credit stops at 0, or as far below as the spare bytes that were noted for the team. Which
+  are noted is only tested, and no debt is carried.
 - **A wholly lost batch changes no carry,** if it filled its budget. What any other loss does is only
   tested, and it can add to the carry of the team whose bytes were lost.
 
@@ -249,7 +253,8 @@ abort the call rather than drop such an item. It's proved that nothing is thinne
   within as many bytes of their shares as there are teams, and 12 equal ones within one byte.
 - That busy teams get their allowances of what arrives, when a link loses the same part of each
   team's bytes. Over 60 batches of 50,000 bytes, each stays within 180 bytes of its share.
-- The advice on carry limits, for two teams of 3:1.
+- The advice on carry limits, for two teams of 3:1. For early closing, also with up to six teams, some
+  of them idle or light: no busy one falls behind by more than its limit and 2 bytes a batch of 1,000.
 - That items which are equally urgent and essential go by deadline, apart from being set back.
 - Which items are set back, and by how much. Also that `plan_ahead` leaves out no item that `plan`
   would send whole, and that with one team and a true timetable, each item arrives in time unless

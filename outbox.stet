@@ -3,7 +3,7 @@
 
 import bytes { Bytes }
 import crc
-import ./core/batch { Batch, Piece }
+import ./core/batch { Batch, Grants, Piece }
 import ./core/forecast { Window }
 import ./core/in_flight { InFlight }
 import ./core/items { Departure, Fate, Id, Item, Time }
@@ -301,6 +301,12 @@ export fn Outbox.plan(edit self, budget: Int, now: Time) -> List<Piece> fails Pr
 
   // **Paid for once.** This batch is now the one in flight.
   claim if succeeds { @in_flight.holds_just(result) }
+  claim if succeeds {
+    @usage == Usage { budget, unconfirmed: result.sum(piece => piece.size) }
+  }
+
+  // **Windows cost nobody a byte,** as proved.stet shows from this.
+  claim if succeeds { (old self).grants(budget, now, []).are_spent_on(result) }
 
   // **Nobody gains by a loss.** If a full batch is never confirmed, each carry stays as it was.
   claim if succeeds and result.sum(piece => piece.size) == budget {
@@ -380,6 +386,14 @@ export fn Outbox.plan_ahead(edit self, budget: Int, now: Time, windows: [Window]
 
   // **Paid for once.** This batch is now the one in flight.
   claim if succeeds { @in_flight.holds_just(result.pieces) }
+  claim if succeeds {
+    @usage == Usage { budget, unconfirmed: result.pieces.sum(piece => piece.size) }
+  }
+
+  // **Windows cost nobody a byte,** as proved.stet shows from this.
+  claim if succeeds {
+    (old self).grants(budget, now, windows).are_spent_on(result.pieces)
+  }
 
   // **Nobody gains by a loss.** If a full batch is never confirmed, each carry stays as it was.
   claim if succeeds and result.pieces.sum(piece => piece.size) == budget {
@@ -401,6 +415,16 @@ export fn Outbox.plan_ahead(edit self, budget: Int, now: Time, windows: [Window]
   @usage = Usage { budget, unconfirmed: chosen.pieces.sum(piece => piece.size) }
   @in_flight = InFlight.new(chosen.pieces)
   chosen
+}
+
+// What the next batch would grant the teams. It's for the proof that windows cost nobody a byte.
+pub spec fn Outbox.grants(self, budget: Size, now: Time, windows: [Window]) -> Grants {
+  opaque
+  var expired = copy @ledger, accounts = copy @accounts
+  expired.expire(now)
+  shares.renew(edit accounts, @usage, budget)
+  (_, grants) = batch.choose(expired, edit accounts, budget, windows)
+  grants
 }
 
 // Whether the two differ in nothing but which bytes are in flight.
@@ -492,22 +516,21 @@ export fn Outbox.confirm(edit self, id: Id, offset: Int, size: Int) -> Progress 
   if not @has_issued(id) { fail :unknown_item }
   if offset < 0 or size < 1 { fail :bad_range }
   entry = @ledger.waiting.get(id) else {
-    if @in_flight.team_of(id) is some(team) { @charge(team, @in_flight.confirm(id, offset, size)) }
+    if @in_flight.team_of(id) is some(team) {
+      @accounts[team].charge(@in_flight.confirm(id, offset, size), edit @usage)
+    }
+
     return :already_gone
   }
 
   if offset > entry.item.size - size { fail :bad_range }
 
+  // A team pays for what arrives, so it can make up for a window that's cut short before its turn.
   team = entry.item.team
+  new_bytes = @ledger.confirm(id, Span { start: offset, end: offset + size })
   _ = @in_flight.confirm(id, offset, size)
-  @charge(team, @ledger.confirm(id, Span { start: offset, end: offset + size }))
+  @accounts[team].charge(new_bytes, edit @usage)
   if @ledger.waiting.has(id) { :partial } else { :complete }
-}
-
-// A team pays for what arrives, so it can make up for a window that's cut short before its turn.
-fn Outbox.charge(edit self, team: Int, new_bytes: Int) {
-  @accounts[team].charge(new_bytes)
-  @usage.unconfirmed = max(@usage.unconfirmed - new_bytes, 0)
 }
 
 // Whether this team and no other has paid for these bytes since then, and they don't count as lost.
@@ -517,7 +540,7 @@ spec fn Outbox.has_charged(self, earlier: Outbox, payer: Int, new_bytes: Int) ->
     and every team, account in earlier.accounts {
       @accounts[team]
         == if team == payer {
-          Account { ..account, credit: max(account.credit - new_bytes, 0) }
+          Account { ..account, credit: max(account.credit - new_bytes, -(account.spare else 0)) }
         } else {
           account
         }
@@ -665,9 +688,10 @@ fn Snapshot.is_valid(self) -> Bool {
     and @ledger.waiting.size + @ledger.departed.size <= 2 * @capacity.items
     and not @accounts.is_empty()
     and @accounts.all(account => {
+      spare = account.spare else 0
       is_valid_team(account.team)
-        and 0 <= account.credit <= 2 * max_bytes
-        and account.share <= @usage.budget
+        and -spare <= account.credit <= 2 * max_bytes
+        and account.share + spare <= @usage.budget
         and account.has_valid_remainders()
     })
     and @in_flight.items.all((_, sent) => 0 <= sent.team < @accounts.size)

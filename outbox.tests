@@ -732,7 +732,9 @@ test "a snapshot with numbers that no outbox could have is refused" {
   far = each(Int.min_value(), Int.max_value())
   for wrong in [
     Account { ..account, credit: far },
+    Account { ..account, credit: -1 },
     Account { ..account, share: 1 },
+    Account { ..account, spare: 1 },
     Account { ..account, share_remainder: far },
     Account { ..account, grant_remainder: far },
     Account { team: Team { allowance: far, carry_limit: 0 } },

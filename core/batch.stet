@@ -2,6 +2,7 @@
 
 part batch_setbacks
 
+import ./division { add_up }
 import ./forecast { Forecast, Window }
 import ./items { Id, Time }
 import ./ledger { Entry, Ledger }
@@ -157,8 +158,11 @@ pub fn choose(
 
   urgent = backlog(ledger, true)
   urgent_bytes = urgent.sum(piece => piece.size)
+  waiting = ledger.unconfirmed_by_team(accounts.size)
   if urgent_bytes >= budget {
-    batch = cut(urgent, share_out(urgent, edit accounts, budget, ahead: []))
+    sent = share_out(urgent, edit accounts, budget, ahead: [])
+    shares.note_spare(edit accounts, waiting, sent)
+    batch = cut(urgent, sent)
     proof cut_skips_nothing(batch, urgent, ledger, true)
     spec grants = Grants { urgent: batch, routine: [] }
     return (Batch { pieces: batch, set_back: [] }, proof_only(grants))
@@ -167,6 +171,7 @@ pub fn choose(
   // Urgent bytes come out of their team's share. The real charge is made when they're confirmed.
   all_routine = backlog(ledger, false)
   granted = share_out(all_routine, edit accounts, budget - urgent_bytes, ahead: urgent)
+  shares.note_spare(edit accounts, waiting, add_up(bytes_by_team(urgent, accounts.size), granted))
 
   // The windows only decide what each team's bytes are spent on.
   line = set_back_late_items(all_routine, ledger, Forecast(windows, granted))

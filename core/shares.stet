@@ -13,16 +13,40 @@ pub data Team {
   carry_limit: Int,
 }
 
-// The latest batch's budget, and how many of its bytes are lost unless they're still confirmed.
-pub data Usage { budget: Size = 0, unconfirmed: Size = 0 } where unconfirmed <= budget
+// What has become of the latest batch.
+pub data Usage {
+  budget: Size = 0,
+  // How many of its bytes are lost unless they're still confirmed.
+  unconfirmed: Size = 0,
+  // The pace of the busy team that's furthest ahead.
+  lead: Pace = Pace {},
+} where unconfirmed <= budget
+
+// How much a busy team has used of its part, which is its share and its spare bytes. What it
+// carried into the batch is used first, and isn't counted.
+pub data Pace { used: Size = 0, part: Size = 1 } where used <= part and part >= 1
+
+// Returns the same fraction of another part, rounded up. Half a byte comes off what was used, or a
+// team whose part was rounded up to one byte would set a pace that no other could have kept.
+fn Pace.of_part(self, part: Int) -> Int {
+  if @used == 0 { return 0 }
+  Int(((2 * i128(@used) - 1) * part + 2 * @part - 1) / (2 * @part))
+}
+
+fn Pace.is_ahead_of(self, other: Pace) -> Bool {
+  (2 * i128(@used) - 1) * other.part > (2 * i128(other.used) - 1) * @part
+}
 
 // A team's credit is its share of the latest budget, plus what it carried into that batch, less
-// what the shore has confirmed since.
+// what the shore has confirmed since. It only goes below 0 by the `spare` bytes.
 pub data Account {
   team: Team,
   credit: Int = 0,
   // Its share of the latest budget.
   share: Size = 0,
+  // How many bytes it was given beyond its credit, if it was busy while another team left some of
+  // its share unused.
+  spare: Size? = none,
   // These are apart from the credit, so that rounding is made up even if nothing can be carried.
   // And they're apart from each other, since a team can be given a share that it doesn't use.
   share_remainder: Remainder = 0,
@@ -32,12 +56,16 @@ pub data Account {
 // What the team would carry into a batch that began now. Lost bytes aren't carried: no later batch
 // has room to make them up, so they would pile up until carry limits counted and allowances didn't.
 pub fn Account.carry(self, usage: Usage) -> Int {
-  spec left = max(@credit - @lost_share(usage), 0)
+  spec usual = min(max(@credit - @lost_share(usage), 0), @team.carry_limit)
 
-  claim result <= @team.carry_limit and result <= left
-  claim result == @team.carry_limit or result == left
+  claim usual <= result <= @team.carry_limit
+  claim if @spare is none or usage.lead.used == 0 { result == usual }
 
-  min(max(@credit - @lost_share(usage), 0), @team.carry_limit)
+  // Spare bytes are free, so the team that's sent first would keep its lead for good. The other
+  // busy teams therefore earn as much of their parts as it has used of its own.
+  var earned = @share - @lost_share(usage)
+  if @spare is some(spare) { earned = max(earned, usage.lead.of_part(@share + spare)) }
+  min(max(@credit - @share + earned, 0), @team.carry_limit)
 }
 
 // Every team loses the same fraction of its share as the link lost of the budget, whoever's bytes
@@ -50,8 +78,20 @@ fn Account.lost_share(self, usage: Usage) -> Size {
   Int((i128(@share) * usage.unconfirmed + usage.budget - 1) / usage.budget)
 }
 
-// A team that was given more than its credit, from spare or urgent bytes, runs up no debt.
-pub fn Account.charge(edit self, bytes: Int) { @credit = max(@credit - bytes, 0) }
+// Pays for confirmed bytes, which then aren't lost. A team that was given more than its credit,
+// from spare or urgent bytes, carries no debt.
+pub fn Account.charge(edit self, bytes: Int, edit usage: Usage) {
+  claim self == Account { ..old self, credit: max(old @credit - bytes, -(@spare else 0)) }
+  claim usage.budget == old usage.budget
+  claim usage.unconfirmed == max(old usage.unconfirmed - bytes, 0)
+
+  @credit = max(@credit - bytes, -(@spare else 0))
+  usage.unconfirmed = max(usage.unconfirmed - bytes, 0)
+  if @spare is some(spare) and @credit < @share {
+    pace = Pace { used: @share - @credit, part: @share + spare }
+    if pace.is_ahead_of(usage.lead) { usage.lead = pace }
+  }
+}
 
 pub fn Account.has_valid_remainders(self) -> Bool {
   is_valid_remainder(@share_remainder) and is_valid_remainder(@grant_remainder)
@@ -61,7 +101,7 @@ pub spec fn have_allowances(accounts: [Account]) -> Bool {
   every account in accounts { account.team.allowance >= 1 }
 }
 
-// Whether the accounts differ in nothing but their remainders.
+// Whether the accounts differ in nothing but their remainders and spare bytes.
 pub spec fn have_same_credit(accounts: [Account], others: [Account]) -> Bool {
   accounts.size == others.size and every i in 0..accounts.size {
     accounts[i].team == others[i].team
@@ -107,6 +147,7 @@ pub fn renew(edit accounts: [Account], usage: Usage, budget: Size) {
   for team, edit account in accounts {
     account.credit = account.carry(usage) + shares[team]
     account.share = shares[team]
+    account.spare = none
     account.share_remainder = remainders[team]
   }
 }
@@ -148,4 +189,22 @@ pub fn allot(budget: Size, edit accounts: [Account], demands: [Int], spent: [Int
   for team, edit account in accounts { account.grant_remainder = remainders[team] }
 
   add_up(earned, spare)
+}
+
+// Takes how many bytes each team has waiting, and how many of them are in the batch. If any team
+// has too few for its share, notes the spare bytes of each that's busy, meaning that it has some
+// left out.
+pub fn note_spare(edit accounts: [Account], waiting: [Int], sent: [Int]) {
+  require waiting.size == accounts.size and sent.size == accounts.size
+  claim have_same_credit(accounts, old accounts)
+
+  var is_any_unused = false
+  for team, account in accounts {
+    if waiting[team] < account.share { is_any_unused = true }
+  }
+
+  if not is_any_unused { return }
+  for team, edit account in accounts {
+    if sent[team] < waiting[team] { account.spare = max(sent[team] - account.credit, 0) }
+  }
 }

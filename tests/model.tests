@@ -93,6 +93,11 @@ type Model {
   // Each team's share of the latest budget, and how many bytes of that batch haven't arrived.
   shares: List<Int>,
   missing: Int = 0,
+  // What each team carried into that batch, and has paid since.
+  carried: List<Int>,
+  paid: List<Int>,
+  // Each busy team's share and spare bytes, if some team left its share unused. The rest are 0.
+  parts: List<Int>,
   // The latest batch's pieces, and those of the one before.
   latest: List<Piece> = [],
   previous: List<Piece> = [],
@@ -113,6 +118,9 @@ fn Model.new(teams: [Team], urgent_odds: Int) -> Model {
     urgent_odds,
     credits: zeros,
     shares: zeros,
+    carried: zeros,
+    paid: zeros,
+    parts: zeros,
     lost_on_shares: zeros,
     lost_on_batches: zeros,
   }
@@ -192,10 +200,7 @@ fn Model.confirm(edit self, id: Id, offset: Int, size: Int) -> Progress fails Pr
 
   for byte in offset..offset + size {
     if has_left and not bytes_of(@latest).has((id, byte)) { continue }
-    if not record.confirmed[byte] and @credits[record.item.team] > 0 {
-      @credits[record.item.team] -= 1
-    }
-
+    if not record.confirmed[byte] { @paid[record.item.team] += 1 }
     if not record.confirmed[byte] and @missing > 0 { @missing -= 1 }
     record.confirmed[byte] = true
   }
@@ -224,17 +229,24 @@ fn bytes_of(pieces: [Piece]) -> List<(Id, Int)> {
 
 fn Model.allowances(self) -> List<Int> { @teams.map(team => team.allowance) }
 
-// A share only counts for the part of its budget that wasn't lost.
+// A share only counts for the part of its budget that wasn't lost, unless another busy team has got
+// further through its part.
 fn Model.carry(self, team: Int) -> Int {
-  (share, budget) = (@shares[team], @shares.sum())
-  earned = if budget == 0 { 0 } else { share * (budget - @missing) / budget }
-  (@credits[team] - share + earned).clamp(0, @teams[team].carry_limit)
+  budget = @shares.sum()
+  var earned = if budget == 0 { 0 } else { @shares[team] * (budget - @missing) / budget }
+  for other, part in @parts {
+    half_bytes_used = 2 * min(@paid[other] - @carried[other], part) - 1
+    while half_bytes_used > 0 and earned * 2 * part < half_bytes_used * @parts[team] { earned += 1 }
+  }
+
+  (@carried[team] + earned - @paid[team]).clamp(0, @teams[team].carry_limit)
 }
 
 fn Model.renew(edit self, budget: Int) {
-  carries = List.filled_by(@teams.size, team => @carry(team))
+  @carried = List.filled_by(@teams.size, team => @carry(team))
+  @paid = List.filled(@teams.size, 0)
   @shares = divide(budget, @allowances(), List.filled(@teams.size, budget), edit @lost_on_shares)
-  for team, share in @shares { @credits[team] = carries[team] + share }
+  for team, share in @shares { @credits[team] = @carried[team] + share }
 }
 
 // Returns how many bytes each team sends. The urgent bytes are divided first, and then the routine
@@ -304,6 +316,12 @@ fn Model.check_batch(edit self, planned: Batch, budget: Int, windows: [Window]) 
   lines = List.filled_by(count, team => @line(team, true) + @line(team, false, set_back))
   for team, line in lines {
     expect bytes_of(batch.filter(piece => piece.team == team)) == line[..sent[team]]
+  }
+
+  unused = List.filled_by(count, team => max(@shares[team] - lines[team].size, 0)).sum()
+  for team, line in lines {
+    spare = max(sent[team] - @credits[team], 0)
+    @parts[team] = if unused > 0 and line.size > sent[team] { @shares[team] + spare } else { 0 }
   }
 
   // No routine byte goes on spare budget while another team has both credit and data left.

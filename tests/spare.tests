@@ -72,6 +72,39 @@ test "an idle team carries its share, and those that used it in whole batches ca
   expect got == [125, 125, 750]
 }
 
+test "while a team is idle, a busy one that's cut off earns as much as the one that's ahead" {
+  var box = two_busy([1, 1, 2]), got = [0, 0, 0]
+  send(edit box, 500, edit got)
+  expect got == [500, 0, 0] and carries(box) == [0, 500, 250]
+
+  // A batch that's wholly lost earns nobody anything.
+  box = Outbox.restore(box.save())
+  send(edit box, 0, edit got)
+  expect carries(box) == [0, 500, 250]
+
+  // What a team has carried is used up before its spare bytes.
+  send(edit box, 1000, edit got)
+  expect got == [750, 750, 0] and carries(box) == [0, 0, 750]
+}
+
+test "a team that gets one byte by rounding doesn't set the pace for a whole batch" {
+  var box = two_busy([1, 999, 1]), got = [0, 0, 0]
+  send(edit box, 500, edit got)
+  expect got == [1, 499, 0] and carries(box) == [0, 1, 0]
+}
+
+test "while a team is idle, a team whose own bytes are all lost takes more, up to its limit" {
+  var box = two_busy([1, 1, 2], carry_limit: 100), sent = [0, 0]
+  for _ in 0..20 {
+    for piece in box.plan(1000, 0) {
+      if piece.team == 1 { _ = box.confirm(piece.id, piece.offset, piece.size) }
+      sent[piece.team] = piece.size
+    }
+  }
+
+  expect sent == [550, 450]
+}
+
 type Allowance = Int where 1 <= it <= 20
 type Load = Int where 0 <= it <= 20
 
