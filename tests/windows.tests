@@ -77,6 +77,27 @@ test "an essential item that's set back still goes before the others, and adds t
     == Offer { pieces: [(2, 0, 20), (1, 0, 30)], set_back: [(1, 0, 50), (3, 0, 30)] }
 }
 
+const hopeless = Item { team: 0, size: 1000, deadline: 10, is_essential: true }
+const past_hopeless = [(10, 10), (50, 100), (100, 100)]
+
+test "an essential item that's set back only counts for what can be sent by its deadline" {
+  for size in [10, 200] {
+    var box = outbox_of([hopeless, file(size, due: 100)])
+    expect offer(edit box, 10, past_hopeless)
+      == Offer { pieces: [(1, 0, 10)], set_back: [(1, 0, 980)] }
+  }
+
+  var box = outbox_of([hopeless, file(201, due: 100)])
+  expect offer(edit box, 10, past_hopeless)
+    == Offer { pieces: [(1, 0, 10)], set_back: [(1, 0, 980), (2, 0, 1)] }
+}
+
+test "essential items that aren't set back count in its place, if they have more bytes" {
+  var box = outbox_of([hopeless, file(171, due: 100), essential(file(50, due: 100))])
+  expect offer(edit box, 10, past_hopeless)
+    == Offer { pieces: [(3, 0, 10)], set_back: [(1, 0, 980), (2, 0, 1)] }
+}
+
 test "a replacement is judged in the old item's place, by its own deadline, after a restart" {
   renewed = Item { ..file(70, due: 20), replaces: 1 }
   var box = Outbox.restore(outbox_of([file(50, due: 5), file(50, due: 10), renewed]).save())
