@@ -269,6 +269,11 @@ fn Model.allot(edit self, budget: Int) -> List<Int> {
   sent
 }
 
+fn reach_at(deadline: Int, team: Int, routine: [Int], windows: [Window]) -> Int {
+  to_come = windows.filter(window => window.time <= deadline).sum(window => window.bytes)
+  routine[team] + to_come * routine[team] / routine.sum()
+}
+
 // Returns the items to set back, in order of id, given all the bytes that each team sends.
 fn Model.setbacks(self, sent: [Int], windows: [Window]) -> List<Setback> {
   routine = List.filled_by(sent.size, team => max(sent[team] - @line(team, true).size, 0))
@@ -278,15 +283,19 @@ fn Model.setbacks(self, sent: [Int], windows: [Window]) -> List<Setback> {
     (team, deadline) = (record.item.team, record.item.deadline)
     if routine[team] == 0 or windows.all(window => window.time < deadline) { continue }
 
-    to_come = windows.filter(window => window.time <= deadline).sum(window => window.bytes)
-    reach = routine[team] + to_come * routine[team] / routine.sum()
-    counted = line[..at].filter(earlier => {
-      earlier.item.team == team
-        and (not set_back.any(each => each.id == earlier.id)
-          or (earlier.item.is_essential and not record.item.is_essential))
-    })
+    reach = reach_at(deadline, team, routine, windows)
+    earlier = line[..at].filter(other => other.item.team == team)
+    late = earlier.filter(other => set_back.any(each => each.id == other.id))
+    in_time = earlier.filter(other => not late.has(other))
+    var need = in_time.filter(other => other.item.is_essential).sum(other => other.unconfirmed())
+    late_essential = late.filter(other => other.item.is_essential)
+    if not record.item.is_essential
+        and late_essential.map(other => other.item.deadline).max() is some(latest) {
+      need = max(need, reach_at(latest, team, routine, windows))
+    }
 
-    need = record.unconfirmed() + counted.sum(earlier => earlier.unconfirmed())
+    need += in_time.filter(other => not other.item.is_essential).sum(other => other.unconfirmed())
+    need += record.unconfirmed()
     if need > reach {
       set_back.push(Setback { id: record.id, team, short_by: need - reach })
     }

@@ -200,6 +200,26 @@ test "a lone team's item arrives in time unless it's warned of, if the timetable
   for gone in box.collect() { expect gone.fate == :delivered or warned.has(gone.id) }
 }
 
+test "bytes that can't be sent by their item's deadline get no other item warned of" (
+  draws: Draws,
+  timetable: Timetable,
+  budget: Bytes,
+) {
+  items = draws.map(draw => item_of(draw, 0))
+  windows = List.filled_by(timetable.size, time => (time, Int(timetable[time])))
+  var box = outbox_of(items)
+  warnings = offer(edit box, budget, windows).set_back
+
+  // An item that's set back already has more bytes than can be sent, so these add nothing.
+  for (id, _, _) in warnings {
+    var larger = copy items
+    larger[id - 1].size += 1000
+    box = outbox_of(larger)
+    expect offer(edit box, budget, windows).set_back.filter(other => other.0 != id)
+      == warnings.filter(other => other.0 != id)
+  }
+}
+
 test "windows cost no team a byte, and no item that `plan` would send whole is left out" (
   draws: Draws,
   timetable: Timetable,
