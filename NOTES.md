@@ -94,7 +94,9 @@ They hold for both ways of planning, `plan` and `plan_ahead`.
 - `plan_ahead` takes each team's routine items in `plan`'s order. An item's need is its unconfirmed
   bytes, plus those of the earlier ones that weren't set back. It's set back if that's more than the
   reach at its own deadline, even if it has an earlier item's place, and is short by the difference.
-  An essential item that's set back still counts toward the need of its team's non-essential items.
+- Toward the need of a team's non-essential items, its essential routine ones count as the greater of
+  the unconfirmed bytes of those that aren't set back, and its reach at the latest deadline of those
+  that are.
 - An item is never set back if it's urgent, if it's due after the last listed window or the list is
   empty, or if its team has no routine bytes in this batch.
 - Items that are set back go last among the essential routine items, and again among the other

@@ -258,7 +258,8 @@ abort the call rather than drop such an item. It's proved that nothing is thinne
 - That items which are equally urgent and essential go by deadline, apart from being set back.
 - Which items are set back, and by how much. Also that `plan_ahead` leaves out no item that `plan`
   would send whole, and that with one team and a true timetable, each item arrives in time unless
-  it's warned of, so long as no more are added.
+  it's warned of, so long as no more are added. And that the size of an item that's set back changes
+  no other item's warning, for one team.
 - That snapshots from earlier versions are restored.
 - Which `Problem` an invalid item gets.
 - Which readings are thinned, and that thinning is even.

@@ -114,8 +114,9 @@ fn set_back_late_items(take line: List<Piece>, ledger: Ledger, forecast: Forecas
   boundary = line.partition_point(piece => ledger.waiting[piece.id].item.is_essential)
   prove every piece in line[..boundary] { ledger.holds_essential(piece.id) }
   prove every piece in line[boundary..] { not ledger.holds_essential(piece.id) }
-  essential = triage(line[..boundary], ledger, forecast, ahead: [])
-  others = triage(line[boundary..], ledger, forecast, ahead: line[..boundary])
+  var queued = List.filled(forecast.granted.size, 0)
+  essential = triage(line[..boundary], ledger, forecast, edit queued)
+  others = triage(line[boundary..], ledger, forecast, edit queued)
 
   spec (first, second) = (essential, others)
   var set_back = essential.set_back + others.set_back
@@ -131,9 +132,10 @@ fn set_back_late_items(take line: List<Piece>, ledger: Ledger, forecast: Forecas
   Batch { pieces: essential.pieces + others.pieces, set_back }
 }
 
-// Judges equally essential items in turn, and moves those that it sets back to the end. The pieces
-// that are `ahead` will be sent before any of them.
-fn triage(line: [Piece], ledger: Ledger, forecast: Forecast, ahead: [Piece]) -> Batch {
+// Judges equally essential items in turn, and moves those that it sets back to the end. `queued`
+// has how many bytes each team will send before any of them, and is left with how many it will have
+// sent after them.
+fn triage(line: [Piece], ledger: Ledger, forecast: Forecast, edit queued: [Int]) -> Batch {
   proved require repeats_nothing(line), keeps_items_together(line)
   proved require every piece in line { piece.is_owed(ledger) and not piece.is_urgent }
   claim is_reordering(result.pieces, line) and repeats_nothing(result.pieces)
@@ -145,7 +147,7 @@ fn triage(line: [Piece], ledger: Ledger, forecast: Forecast, ahead: [Piece]) -> 
       and line.any(piece => piece.id == setback.id)
   }
 
-  var queued = bytes_by_team(ahead, forecast.granted.size)
+  var late_reach = List.filled(queued.size, 0)
   var in_time = List<Piece>(), late = List<Piece>(), set_back = List<Setback>()
   in_time.reserve(line.size)
 
@@ -170,6 +172,7 @@ fn triage(line: [Piece], ledger: Ledger, forecast: Forecast, ahead: [Piece]) -> 
       need = queued[piece.team] + bytes
       if forecast.reach(piece.team, deadline) is some(reach) and need > reach {
         set_back.push(Setback { id: piece.id, team: piece.team, short_by: need - reach })
+        late_reach[piece.team] = max(late_reach[piece.team], reach)
       } else {
         queued[piece.team] = need
       }
@@ -177,6 +180,9 @@ fn triage(line: [Piece], ledger: Ledger, forecast: Forecast, ahead: [Piece]) -> 
 
     if set_back.last()?.id == piece.id { late.push(piece) } else { in_time.push(piece) }
   }
+
+  // Items that are set back take what the rest leave of the link, but only until they expire.
+  for team, reach in late_reach { queued[team] = max(queued[team], reach) }
 
   Batch { pieces: in_time + late, set_back }
 }

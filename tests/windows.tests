@@ -72,7 +72,7 @@ test "urgent bytes aren't set back, and don't count toward a team's reach" {
 
 test "an essential item that's set back still goes before the others, and adds to their need" {
   var box =
-    outbox_of([essential(file(100, due: 5)), essential(file(20, due: 10)), file(10, due: 10)])
+    outbox_of([essential(file(100, due: 5)), essential(file(20, due: 10)), file(80, due: 10)])
   expect offer(edit box, 50, [(10, 50)])
     == Offer { pieces: [(2, 0, 20), (1, 0, 30)], set_back: [(1, 0, 50), (3, 0, 30)] }
 }
