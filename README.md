@@ -269,8 +269,18 @@ abort the call rather than drop such an item. It's proved that nothing is thinne
 Most of what's only tested is compared with a byte-by-byte model over random runs, with restarts, in
 tests/model.tests.
 
-hosts/c/load_test.c times each call. With a million items waiting, an `add` that thins one reading
-takes under 10 µs, `plan` about half a second, and the process peaks near 700 MB while saving and
-restoring. `plan_ahead` takes up to twice as long as `plan`, with one window or a thousand. Adding an
-item of half the capacity can take a few seconds, even if it's then the only one that's thinned. A
-`confirm` takes longer the more gaps its item has: about 10 µs with 250,000.
+## Times
+hosts/c/load_test.c times each call. These are from `load_test 1000000`, and were up to three
+times as long on another machine. With a million items waiting, `plan` takes under half a second, and
+the process peaks near 700 MB while saving and restoring. `plan_ahead` takes up to twice as long as
+`plan`, with one window or a thousand.
+- **An `add` takes 1 to 3 µs for each reading that it chooses to thin,** including any that it then
+  spares. If the readings are all of one size, that's just those that are thinned. But a large item
+  may choose thousands of small readings, and put them all back once it has chosen a large one. Beside
+  1,200,000 readings of 100 bytes, adding one of 3.5 MB took 9 ms and one of 17 MB took 240 ms (15 ms
+  and 420 ms on the other machine), although each thinned just one. Adding an item of half the
+  capacity can take a few seconds, even if it's then the only one that's thinned.
+- **A `confirm` takes longer the more gaps its item has after those bytes,** since their list is
+  moved along. Filling 250,000 gaps in order took 22 µs each on average (60 µs on the other machine),
+  and the first take longest. It took 48 µs if they were all in the latest batch, which has a list of
+  its own.

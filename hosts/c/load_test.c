@@ -1,5 +1,5 @@
-// Runs each call on a large outbox that's always full, and prints how long it takes. The number of
-// items that it holds is the first argument.
+// Runs each call on a large outbox, and prints how long it takes. The first argument is how many items
+// most of the outboxes hold, and the other sizes are in proportion.
 #include <time.h>
 #include "check.h"
 #include "outbox.h"
@@ -144,10 +144,59 @@ static void run_patient(int64_t items) {
   outbox_drop_Outbox(&box);
 }
 
+static void make_two_teams(outbox_Capacity capacity) {
+  outbox_Team teams[] = {{.allowance = 1, .carry_limit = 2000}, {.allowance = 1, .carry_limit = 2000}};
+  box = outbox_Outbox_new(&capacity, (outbox_TeamSlice){teams, 2}).ok;
+}
+
+static void add_series(int team, int64_t size, int64_t from, int64_t to) {
+  for (int64_t time = from; time < to; time++) {
+    add((outbox_Item){.team = team, .size = size, .reading = {.is_some = true, .value = {.taken_at = time}}});
+  }
+}
+
+// Each of the last adds chooses many small readings, and spares them once it has chosen a large one.
+static void run_unequal(int64_t items, int64_t large) {
+  printf("%lld small readings beside ones of %lld bytes\n", (long long)(items * 6 / 5), (long long)large);
+  int64_t bytes = 2 * items * READING_BYTES, count = bytes / large;
+  make_two_teams((outbox_Capacity){.bytes = bytes, .items = 2 * items});
+  add_series(1, large, 0, count);
+  add_series(0, READING_BYTES, 0, items * 6 / 5);
+  int64_t thinned = outbox_Outbox_totals(&box).thinned;
+  lap(NULL);
+
+  add_series(1, large, count, count + 20);
+  CHECK(outbox_Outbox_totals(&box).thinned == thinned + 20);
+  lap("add 20 large readings, thinning one for each");
+  outbox_drop_Outbox(&box);
+}
+
+// Loses every tenth packet of a large file, and then confirms those in order.
+static void run_gaps(int64_t gaps, bool is_planned) {
+  enum { PACKET = 340 };
+  printf("an item with %lld gaps%s\n", (long long)gaps, is_planned ? ", all in the latest batch" : "");
+  int64_t size = 10 * gaps * PACKET;
+  make_two_teams((outbox_Capacity){.bytes = size, .items = 1});
+  int64_t id = add((outbox_Item){.size = size});
+  for (int64_t gap = 0; gap < gaps; gap++) outbox_Outbox_confirm(&box, id, (10 * gap + 1) * PACKET, 9 * PACKET);
+  outbox_PieceList batch = outbox_Outbox_plan(&box, is_planned ? size : 0, 0).ok;
+  outbox_drop_PieceList(&batch);
+  lap(NULL);
+
+  for (int64_t gap = 0; gap < gaps; gap++) outbox_Outbox_confirm(&box, id, 10 * gap * PACKET, PACKET);
+  CHECK(outbox_Outbox_totals(&box).delivered == 1);
+  lap("confirm them in order");
+  outbox_drop_Outbox(&box);
+}
+
 int main(int argc, char **argv) {
   int64_t items = argc > 1 ? atoll(argv[1]) : 100000;
   run(items, 1);
   run(items, 1000);
   run(items, items);
   run_patient(items);
+  run_unequal(items, items * 7 / 2);
+  run_unequal(items, items * 17);
+  run_gaps(items / 4, false);
+  run_gaps(items / 4, true);
 }
