@@ -50,8 +50,9 @@ They hold for both ways of planning, `plan` and `plan_ahead`.
   fewer bytes waiting than its share. A team is busy if the batch left some of its bytes out, and its
   *part* is its share plus the bytes that it was given beyond its credit. Each earns the same fraction
   of its part as the one that has used the most of its own, if that's more than its shrunken share.
-  - What a team has used is its confirmed bytes, less what it carried in, and at most its part. Half
-    a byte comes off that for the fraction, and what's earned is rounded up.
+  - What a team has used is its confirmed bytes, less what it carried in, and at most its part. Its
+    last byte may be rounding, so that earns another team at most a byte, and is left out when teams
+    are compared. The smaller part leads on a tie, and what's earned is rounded down.
   - As always, a team carries what it had, plus what it earned, less its confirmed bytes, from 0 up
     to its limit. So this changes nothing after a batch that arrives whole, or is wholly lost.
 - An item takes its full size out of the capacity until it leaves. An empty item is refused.

@@ -473,6 +473,13 @@ test "however much the link loses, busy teams get their allowances of what arriv
   expect worst_drift(senders, windows, is_urgent, percents) <= 3 * windows.size
 }
 
+test "rounding earns small teams nothing at a large one's cost, beside an idle team" {
+  small = Sender { allowance: 1, carry_limit: 3 }
+  idle = Sender { allowance: 4, carry_limit: 0, is_busy: false }
+  senders = [small, Sender { allowance: 998, carry_limit: 0 }, small, idle, small]
+  expect worst_drift(senders, List.filled(60, 50_000), false, [43]) <= 60
+}
+
 test "a renewed report keeps its place in line until it has had a turn" {
   var box = outbox_of(100)
   first = box.add(report(10, deadline: 10), 0)

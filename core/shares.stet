@@ -26,15 +26,16 @@ pub data Usage {
 // carried into the batch is used first, and isn't counted.
 pub data Pace { used: Size = 0, part: Size = 1 } where used <= part and part >= 1
 
-// Returns the same fraction of another part, rounded up. Half a byte comes off what was used, or a
-// team whose part was rounded up to one byte would set a pace that no other could have kept.
+// Returns the same fraction of another part, rounded down so that rounding makes no credit. The
+// last byte that was used may be due to rounding too, so it never counts for more than a byte.
 fn Pace.of_part(self, part: Int) -> Int {
   if @used == 0 { return 0 }
-  Int(((2 * i128(@used) - 1) * part + 2 * @part - 1) / (2 * @part))
+  Int((i128(@used - 1) * part + min(part, @part)) / @part)
 }
 
+// The last byte is left out here too, and only decides a tie.
 fn Pace.is_ahead_of(self, other: Pace) -> Bool {
-  (2 * i128(@used) - 1) * other.part > (2 * i128(other.used) - 1) * @part
+  (i128(@used - 1) * other.part, other.part) > (i128(other.used - 1) * @part, @part)
 }
 
 // A team's credit is its share of the latest budget, plus what it carried into that batch, less

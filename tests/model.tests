@@ -234,9 +234,11 @@ fn Model.allowances(self) -> List<Int> { @teams.map(team => team.allowance) }
 fn Model.carry(self, team: Int) -> Int {
   budget = @shares.sum()
   var earned = if budget == 0 { 0 } else { @shares[team] * (budget - @missing) / budget }
-  for other, part in @parts {
-    half_bytes_used = 2 * min(@paid[other] - @carried[other], part) - 1
-    while half_bytes_used > 0 and earned * 2 * part < half_bytes_used * @parts[team] { earned += 1 }
+  paces = List.filled_by(@teams.size, i => (min(@paid[i] - @carried[i], @parts[i]), @parts[i]))
+  leader =
+    paces.filter(pace => pace.0 > 0).max_by(((used, part)) => (F64(used - 1) / F64(part), -part))
+  if leader is some((used, part)) {
+    earned = max(earned, min(used * @parts[team] / part, (used - 1) * @parts[team] / part + 1))
   }
 
   (@carried[team] + earned - @paid[team]).clamp(0, @teams[team].carry_limit)

@@ -90,7 +90,7 @@ test "while a team is idle, a busy one that's cut off earns as much as the one t
 test "a team that gets one byte by rounding doesn't set the pace for a whole batch" {
   var box = two_busy([1, 999, 1]), got = [0, 0, 0]
   send(edit box, 500, edit got)
-  expect got == [1, 499, 0] and carries(box) == [0, 1, 0]
+  expect got == [1, 499, 0] and carries(box) == [0, 0, 0]
 }
 
 test "while a team is idle, a team whose own bytes are all lost takes more, up to its limit" {
