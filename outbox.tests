@@ -14,6 +14,11 @@ fn shared_by(allowances: [Int], bytes: Int = 1000, max_items: Int = 100) -> Outb
   Outbox.new(Capacity { bytes, items: max_items }, teams)
 }
 
+// An outbox with two equal teams, whose carry limits are large.
+fn even_pair(bytes: Int = 1_000_000, max_items: Int = 100) -> Outbox {
+  Outbox.new(Capacity { bytes, items: max_items }, [Team { allowance: 1, carry_limit: 1000 }; 2])
+}
+
 fn report(size: Int, team: Int = 0, deadline: Time = 1000) -> Item { Item { team, size, deadline } }
 
 fn reading(size: Int, taken_at: Time, team: Int = 0, series: Int = 0) -> Item {
@@ -138,6 +143,18 @@ test "overdue items make room for a new one" {
   expect box.add(report(100), 5) fails :full
   _ = box.add(report(100), 6)
   expect box.fates() == [(overdue, :expired)]
+}
+
+test "an add that's refused as full expires items for good, and other refusals don't" {
+  var box = even_pair(bytes: 200)
+  _ = box.add(report(10, deadline: 10).essential(), 0)
+  _ = box.add(report(150, deadline: 100), 0)
+  expect box.add(report(100, team: 2, deadline: 100), 11) fails :unknown_team
+  expect box.unconfirmed_bytes(1) == 10 and box.fates().is_empty()
+
+  expect box.add(report(100, deadline: 100), 11) fails :full
+  expect box.fates() == [(1, :expired)]
+  expect box.offer(200, now: 0) == [(2, 0, 150)]
 }
 
 test "a delivered item doesn't expire later" {
@@ -319,6 +336,17 @@ test "a team pays once for what arrives, and every team pays for what's lost" {
   expect box.carry(0) == 70 / 2 - 20 and box.carry(1) == 0
 }
 
+test "an idle team pays for what's lost too, rounded up" {
+  var box = even_pair()
+  id = box.add(report(10_000, deadline: 100), 0)
+  expect box.send(1000) == [1000, 0]
+  expect box.carry(0) == 0 and box.carry(1) == 500
+
+  expect box.offer(1000) == [(id, 1000, 1000)]
+  _ = box.confirm(id, 1000, 899)
+  expect box.carry(0) == 0 and box.carry(1) == 949
+}
+
 test "a batch that's lost doesn't use up what a team had carried" {
   var box = outbox_of(1000)
   _ = box.add(report(500, team: 0), 0)
@@ -492,6 +520,28 @@ test "a renewed report keeps its place in line until it has had a turn" {
   expect box.offer(5, now: 15) == [(other, 0, 5)]
 }
 
+test "a replacement takes the old item's place whatever its size, but not its urgency" {
+  var box = even_pair()
+  _ = box.add(report(10, deadline: 10).urgent(), 0)
+  _ = box.add(report(10, deadline: 5), 0)
+  _ = box.add(report(500, deadline: 20).replacing(1), 0)
+  _ = box.add(report(10, deadline: 15).replacing(1), 0)
+  expect box.fates() == [(1, :replaced)]
+
+  expect box.plan(515, 0).map(piece => (piece.id, piece.offset, piece.size, piece.is_urgent))
+    == [(2, 0, 10, false), (3, 0, 500, false), (4, 0, 5, false)]
+}
+
+test "a replacement can be thinned at once, and the old item is still replaced" {
+  var box = even_pair(bytes: 200)
+  _ = box.add(report(50, deadline: 100), 0)
+  _ = box.add(report(100, team: 1, deadline: 100), 0)
+  _ = box.add(Item { ..reading(40, 5), deadline: 100 }, 0)
+  expect box.add(Item { ..reading(100, 1), deadline: 100 }.replacing(1), 0) == 4
+  expect box.fates() == [(1, :replaced), (4, :thinned)]
+  expect box.totals().waiting_bytes == 140
+}
+
 test "readings are thinned evenly, and no further than it takes" {
   var box = outbox_of(90)
   for minute in 1..=9 { _ = box.add(reading(10, minute), 0) }
@@ -505,6 +555,16 @@ test "readings are thinned when there are too many items" {
   var box = outbox_of(1000, max_items: 3)
   for minute in 1..=4 { _ = box.add(reading(1, minute), 0) }
   expect box.fates() == [(2, :thinned)]
+}
+
+test "a reading that can't be thinned isn't counted as a neighbor" {
+  var box = even_pair(max_items: 5)
+  for taken_at in [0, 10, 11, 30, 36, 45] {
+    routine = Item { ..reading(10, taken_at), deadline: 100 }
+    _ = box.add(if taken_at == 11 { routine.essential() } else { routine }, 0)
+  }
+
+  expect box.fates() == [(5, :thinned)]
 }
 
 test "only a routine reading that hasn't started is thinned" {
@@ -628,6 +688,28 @@ test "a restored outbox carries on where the saved one was" {
   expect box.offer(100).first_items(2) == [(1, 0, 5), (1, 10, 30)]
   expect box.add(report(50), 10) == 9
   expect box.fates() == [(3, :thinned), (1, :expired), (5, :thinned)]
+}
+
+// An outbox with every kind of account. The first three teams keep pace: one has used some of its
+// spare bytes, one has used none, and one was given none. The last team is idle.
+fn pacing_outbox() -> Outbox {
+  teams = [Team { allowance: 1, carry_limit: 1000 }; 4]
+  var box = Outbox.new(Capacity { bytes: 10_000, items: 100 }, teams)
+  for team in 0..2 { _ = box.add(report(1000, team).urgent(), 0) }
+  _ = box.add(report(1000, team: 2), 0)
+  expect box.offer(401) == [(1, 0, 201), (2, 0, 200)]
+  _ = box.confirm(1, 0, 150)
+  _ = box.confirm(2, 0, 30)
+  box
+}
+
+// What `pacing_outbox().save()` returned in the first library whose teams kept pace.
+const pacing_snapshot: [u8] = embed "tests/snapshots/keeping-pace.bin"
+
+test "a snapshot of teams that keep pace has the same bytes as ever, and gives them back" {
+  expect pacing_outbox().save() == pacing_snapshot
+  box = Outbox.restore(pacing_snapshot)
+  expect box.accounts == pacing_outbox().accounts and box.save() == pacing_snapshot
 }
 
 // What `busy_outbox().save()` returned before snapshots had the bytes in flight.

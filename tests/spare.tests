@@ -87,6 +87,25 @@ test "while a team is idle, a busy one that's cut off earns as much as the one t
   expect got == [750, 750, 0] and carries(box) == [0, 0, 750]
 }
 
+test "a team only leaves its share unused if it has less than that waiting" {
+  (size, given, carried) =
+    each((100, [300, 300, 100], [0, 100, 50]), (99, [301, 300, 99], [0, 251, 50]))
+
+  teams = [3, 3, 1][..].map(allowance => Team { allowance, carry_limit: 1000 })
+  var box = Outbox.new(Capacity { bytes: 1_000_000, items: 100 }, teams)
+  for team in 0..2 {
+    _ = box.add(Item { team, size: 10_000, deadline: 100, is_essential: true }, 0)
+  }
+
+  _ = box.add(Item { team: 2, size, deadline: 100 }, 0)
+  expect box.plan(700, 0).map(piece => (piece.team, piece.size))
+    == [(0, given[0]), (1, given[1]), (2, given[2])]
+
+  _ = box.confirm(1, 0, given[0])
+  _ = box.confirm(2, 0, 350 - given[0])
+  for team in 0..3 { expect box.carry(team) == carried[team] }
+}
+
 test "a team that gets one byte by rounding doesn't set the pace for a whole batch" {
   var box = two_busy([1, 999, 1]), got = [0, 0, 0]
   send(edit box, 500, edit got)

@@ -98,6 +98,21 @@ test "essential items that aren't set back count in its place, if they have more
     == Offer { pieces: [(3, 0, 10)], set_back: [(1, 0, 980), (2, 0, 1)] }
 }
 
+test "essential items that are set back count up to their latest deadline, whatever their order" {
+  teams = [Team { allowance: 1, carry_limit: 1000 }; 2]
+  for size in [101, 100] {
+    var box = Outbox.new(Capacity { bytes: 1_000_000, items: 100 }, teams)
+    _ = box.add(essential(file(10, due: 5)), 0)
+    _ = box.add(hopeless, 0)
+    _ = box.add(Item { ..file(1000, due: 50), replaces: 1 }, 0)
+    _ = box.add(file(size, due: 100), 0)
+
+    var expected = Offer { pieces: [(3, 0, 10)], set_back: [(2, 0, 980), (3, 0, 880)] }
+    if size == 101 { expected.set_back.push((4, 0, 1)) }
+    expect offer(edit box, 10, past_hopeless) == expected
+  }
+}
+
 test "a replacement is judged in the old item's place, by its own deadline, after a restart" {
   renewed = Item { ..file(70, due: 20), replaces: 1 }
   var box = Outbox.restore(outbox_of([file(50, due: 5), file(50, due: 10), renewed]).save())
