@@ -8,7 +8,7 @@ import ./core/forecast { Window }
 import ./core/in_flight { InFlight }
 import ./core/items { Departure, Fate, Id, Item, Time }
 import ./core/ledger { Ledger }
-import ./core/shares { Account, Team, Usage }
+import ./core/shares { Account, SavedAccount, Team, Usage }
 import ./core/spans { Span }
 
 // The most that a size, a budget or a limit can be.
@@ -538,12 +538,11 @@ spec fn Outbox.has_charged(self, earlier: Outbox, payer: Int, new_bytes: Int) ->
   @usage.budget == earlier.usage.budget
     and @usage.unconfirmed == max(earlier.usage.unconfirmed - new_bytes, 0)
     and every team, account in earlier.accounts {
-      @accounts[team]
-        == if team == payer {
-          Account { ..account, credit: max(account.credit - new_bytes, -(account.spare else 0)) }
-        } else {
-          account
-        }
+      if team == payer {
+        @accounts[team].has_paid(account, new_bytes)
+      } else {
+        @accounts[team] == account
+      }
     }
 }
 
@@ -609,7 +608,7 @@ export fn Outbox.totals(self) -> Totals {
 
 data Snapshot {
   capacity: Capacity,
-  accounts: List<Account>,
+  accounts: List<SavedAccount>,
   usage: Usage = Usage {},
   in_flight: InFlight = InFlight.new([]),
   ledger: Ledger,
@@ -625,7 +624,7 @@ const max_restored_id = 1 << 55
 // Whether the outbox has all that's in the snapshot, and nothing else but its indexes.
 spec fn Outbox.matches(self, snapshot: Snapshot) -> Bool {
   @capacity == snapshot.capacity
-    and @accounts == snapshot.accounts
+    and @accounts.map(account => account.saved()) == snapshot.accounts
     and @usage == snapshot.usage
     and identical(@in_flight, snapshot.in_flight)
     and @ledger.has_same_record(snapshot.ledger)
@@ -636,7 +635,7 @@ export fn Outbox.save(self) -> List<u8> {
   // **Kept across a restart.** All of the state goes to the encoder.
   claim result[..result.size - checksum_size] == bytes.encode(Snapshot {
     capacity: @capacity,
-    accounts: @accounts,
+    accounts: @accounts.map(account => account.saved()),
     usage: @usage,
     in_flight: @in_flight,
     ledger: @ledger,
@@ -644,7 +643,7 @@ export fn Outbox.save(self) -> List<u8> {
 
   var saved = bytes.encode(Snapshot {
     capacity: @capacity,
-    accounts: @accounts,
+    accounts: @accounts.map(account => account.saved()),
     usage: @usage,
     in_flight: @in_flight,
     ledger: @ledger,
@@ -669,10 +668,11 @@ export fn Outbox.restore(saved: [u8]) -> Outbox fails Problem {
 
   var snapshot = bytes.try_decode<Snapshot>(saved[..end]) else fail :bad_snapshot
   if not snapshot.is_valid() { fail :bad_snapshot }
-  snapshot.ledger.build_indexes(snapshot.accounts.map(account => account.team.allowance))
+  accounts = snapshot.accounts.map(account => restore_account(account, snapshot.usage))
+  snapshot.ledger.build_indexes(accounts.map(account => account.team.allowance))
   Outbox {
     capacity: snapshot.capacity,
-    accounts: snapshot.accounts,
+    accounts,
     usage: snapshot.usage,
     in_flight: snapshot.in_flight,
     ledger: snapshot.ledger,
@@ -687,16 +687,17 @@ fn Snapshot.is_valid(self) -> Bool {
     and @ledger.waiting.size <= @capacity.items
     and @ledger.waiting.size + @ledger.departed.size <= 2 * @capacity.items
     and not @accounts.is_empty()
-    and @accounts.all(account => {
-      spare = account.spare else 0
-      is_valid_team(account.team)
-        and -spare <= account.credit <= 2 * max_bytes
-        and account.share + spare <= @usage.budget
-        and account.has_valid_remainders()
-    })
+    and @accounts.all(account => is_valid_team(account.team))
     and @in_flight.items.all((_, sent) => 0 <= sent.team < @accounts.size)
     and @ledger.waiting.all((_, entry) => {
       0 <= entry.item.team < @accounts.size and entry.unconfirmed.is_remainder_of(entry.item.size)
     })
     and @ledger.departed.all((_, departure) => 0 <= departure.item.team < @accounts.size)
+}
+
+fn restore_account(saved: SavedAccount, usage: Usage) -> Account fails Problem {
+  account = saved.restored() else fail :bad_snapshot
+  if account.credit > 2 * max_bytes or account.part() > usage.budget { fail :bad_snapshot }
+  if not account.has_valid_remainders() { fail :bad_snapshot }
+  account
 }

@@ -1,5 +1,6 @@
 import ./core/items { Fate, Reading }
 import ./core/ledger { Counts }
+import ./core/shares { SavedAccount }
 
 const one_team = [Team { allowance: 100, carry_limit: 0 }]
 const two_teams = [Team { allowance: 50, carry_limit: 120 }; 2]
@@ -795,7 +796,7 @@ test "a wrong snapshot with a right checksum is refused, or else is safe to use"
 }
 
 // These are encoded as a Snapshot and a Ledger are, but can hold any numbers.
-data RawSnapshot { capacity: Capacity, accounts: List<Account>, ledger: RawLedger }
+data RawSnapshot { capacity: Capacity, accounts: List<SavedAccount>, ledger: RawLedger }
 
 RawSnapshot is Bytes
 
@@ -807,7 +808,7 @@ data RawLedger {
 
 // Returns a snapshot with a right checksum, in which nothing is waiting.
 fn snapshot_of(
-  accounts: [Account] = [Account { team: one_team[0] }],
+  accounts: [SavedAccount] = [SavedAccount { team: one_team[0] }],
   capacity: Capacity = Capacity { bytes: 9, items: 9 },
   record: RawLedger = RawLedger {},
 ) -> List<u8> {
@@ -817,16 +818,17 @@ fn snapshot_of(
 }
 
 test "a snapshot with numbers that no outbox could have is refused" {
-  account = Account { team: one_team[0] }
+  account = SavedAccount { team: one_team[0] }
   far = each(Int.min_value(), Int.max_value())
   for wrong in [
-    Account { ..account, credit: far },
-    Account { ..account, credit: -1 },
-    Account { ..account, share: 1 },
-    Account { ..account, spare: 1 },
-    Account { ..account, share_remainder: far },
-    Account { ..account, grant_remainder: far },
-    Account { team: Team { allowance: far, carry_limit: 0 } },
+    SavedAccount { ..account, credit: far },
+    SavedAccount { ..account, credit: -1 },
+    SavedAccount { ..account, credit: -1, spare: 0 },
+    SavedAccount { ..account, share: 1 },
+    SavedAccount { ..account, spare: 1 },
+    SavedAccount { ..account, share_remainder: far },
+    SavedAccount { ..account, grant_remainder: far },
+    SavedAccount { team: Team { allowance: far, carry_limit: 0 } },
   ] {
     expect Outbox.restore(snapshot_of([wrong])) fails :bad_snapshot
   }
@@ -893,6 +895,6 @@ test "a snapshot is refused, or else has room to count more items of each fate" 
 
 test "a snapshot is accepted with remainders of as many bytes as there could be teams" {
   most = each(-1, 1) * (1 << 24) * (1 << 32)
-  account = Account { team: one_team[0], share_remainder: most, grant_remainder: most }
-  expect Outbox.restore(snapshot_of([account])).accounts == [account]
+  account = SavedAccount { team: one_team[0], share_remainder: most, grant_remainder: most }
+  expect Outbox.restore(snapshot_of([account])).accounts.map(each => each.saved()) == [account]
 }

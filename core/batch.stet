@@ -161,7 +161,7 @@ pub fn choose(
   waiting = ledger.unconfirmed_by_team(accounts.size)
   if urgent_bytes >= budget {
     sent = share_out(urgent, edit accounts, budget, ahead: [])
-    shares.note_spare(edit accounts, waiting, sent)
+    shares.decide_who_keeps_pace(edit accounts, waiting, sent)
     batch = cut(urgent, sent)
     proof cut_skips_nothing(batch, urgent, ledger, true)
     spec grants = Grants { urgent: batch, routine: [] }
@@ -171,7 +171,11 @@ pub fn choose(
   // Urgent bytes come out of their team's share. The real charge is made when they're confirmed.
   all_routine = backlog(ledger, false)
   granted = share_out(all_routine, edit accounts, budget - urgent_bytes, ahead: urgent)
-  shares.note_spare(edit accounts, waiting, add_up(bytes_by_team(urgent, accounts.size), granted))
+  shares.decide_who_keeps_pace(
+    edit accounts,
+    waiting,
+    add_up(bytes_by_team(urgent, accounts.size), granted),
+  )
 
   // The windows only decide what each team's bytes are spent on.
   line = set_back_late_items(all_routine, ledger, Forecast(windows, granted))

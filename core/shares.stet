@@ -1,5 +1,7 @@
 // Shares a budget among the teams, and keeps what each has left of its share.
 
+part shares_saved
+
 import ./division {
   Bid, Remainder, add_up, divide, is_rounded_part, is_valid_remainder, keeps_up, split,
 }
@@ -22,8 +24,7 @@ pub data Usage {
   lead: Pace = Pace {},
 } where unconfirmed <= budget
 
-// How much a busy team has used of its part, which is its share and its spare bytes. What it
-// carried into the batch is used first, and isn't counted.
+// How much a busy team has used of its part, which is its share and its spare bytes.
 pub data Pace { used: Size = 0, part: Size = 1 } where used <= part and part >= 1
 
 // Returns the same fraction of another part, rounded down so that rounding makes no credit. The
@@ -38,35 +39,54 @@ fn Pace.is_ahead_of(self, other: Pace) -> Bool {
   (i128(@used - 1) * other.part, other.part) > (i128(other.used - 1) * @part, @part)
 }
 
-// A team's credit is its share of the latest budget, plus what it carried into that batch, less
-// what the shore has confirmed since. It only goes below 0 by the `spare` bytes.
+// What a team was given in the latest batch, and how much of that it has used.
 pub data Account {
   team: Team,
-  credit: Int = 0,
-  // Its share of the latest budget.
+  // Its share of the budget.
   share: Size = 0,
-  // How many bytes it was given beyond its credit, if it was busy while another team left some of
-  // its share unused.
-  spare: Size? = none,
+  // Its share, plus what it carried into the batch, less what the shore has confirmed since.
+  credit: Int = 0,
+  // Whether it was busy while another team left some of its share unused.
+  keeps_pace: Bool = false,
+  // How many bytes it was given beyond its credit, and how many of those are confirmed. They're
+  // only counted for a team that keeps pace.
+  spare: Size = 0,
+  spare_used: Size = 0,
   // These are apart from the credit, so that rounding is made up even if nothing can be carried.
   // And they're apart from each other, since a team can be given a share that it doesn't use.
   share_remainder: Remainder = 0,
   grant_remainder: Remainder = 0,
 }
+  where credit >= 0
+    and spare_used <= spare
+    and (keeps_pace or spare == 0)
+    and (credit == 0 or spare_used == 0)
 
-// What the team would carry into a batch that began now. Lost bytes aren't carried: no later batch
-// has room to make them up, so they would pile up until carry limits counted and allowances didn't.
+pub fn Account.part(self) -> Int { @share + @spare }
+
+// How much of its part the team has used. What it carried into the batch is used first, so this is
+// negative while any of that is left.
+fn Account.used(self) -> Int { @share - @credit + @spare_used }
+
+// What the team would carry into a batch that began now.
 pub fn Account.carry(self, usage: Usage) -> Int {
   spec usual = min(max(@credit - @lost_share(usage), 0), @team.carry_limit)
 
   claim usual <= result <= @team.carry_limit
-  claim if @spare is none or usage.lead.used == 0 { result == usual }
+  claim if not @keeps_pace or usage.lead.used == 0 { result == usual }
+
+  min(max(@earned(usage) - @used(), 0), @team.carry_limit)
+}
+
+// How many of the batch's bytes the team may use or carry. Lost bytes aren't earned: no later batch
+// has room to make them up, so they would pile up until carry limits counted and allowances didn't.
+fn Account.earned(self, usage: Usage) -> Int {
+  by_share = @share - @lost_share(usage)
+  if not @keeps_pace { return by_share }
 
   // Spare bytes are free, so the team that's sent first would keep its lead for good. The other
   // busy teams therefore earn as much of their parts as it has used of its own.
-  var earned = @share - @lost_share(usage)
-  if @spare is some(spare) { earned = max(earned, usage.lead.of_part(@share + spare)) }
-  min(max(@credit - @share + earned, 0), @team.carry_limit)
+  max(by_share, usage.lead.of_part(@part()))
 }
 
 // Every team loses the same fraction of its share as the link lost of the budget, whoever's bytes
@@ -79,19 +99,33 @@ fn Account.lost_share(self, usage: Usage) -> Size {
   Int((i128(@share) * usage.unconfirmed + usage.budget - 1) / usage.budget)
 }
 
-// Pays for confirmed bytes, which then aren't lost. A team that was given more than its credit,
-// from spare or urgent bytes, carries no debt.
-pub fn Account.charge(edit self, bytes: Int, edit usage: Usage) {
-  claim self == Account { ..old self, credit: max(old @credit - bytes, -(@spare else 0)) }
+// Pays for confirmed bytes, which then aren't lost. They come out of the credit, and then out of
+// the spare bytes. A team that was given more than those, as for urgent items, carries no debt.
+pub fn Account.charge(edit self, bytes: Size, edit usage: Usage) {
+  claim @has_paid(old self, bytes)
   claim usage.budget == old usage.budget
   claim usage.unconfirmed == max(old usage.unconfirmed - bytes, 0)
 
-  @credit = max(@credit - bytes, -(@spare else 0))
+  from_credit = min(bytes, @credit)
+  @credit -= from_credit
+  @spare_used = min(@spare_used + (bytes - from_credit), @spare)
   usage.unconfirmed = max(usage.unconfirmed - bytes, 0)
-  if @spare is some(spare) and @credit < @share {
-    pace = Pace { used: @share - @credit, part: @share + spare }
+  if @keeps_pace and @used() > 0 {
+    pace = Pace { used: @used(), part: @part() }
     if pace.is_ahead_of(usage.lead) { usage.lead = pace }
   }
+}
+
+// Whether this is the earlier account, less these bytes.
+pub spec fn Account.has_paid(self, earlier: Account, bytes: Int) -> Bool {
+  @credit == max(earlier.credit - bytes, 0)
+    and @spare_used == min(earlier.spare_used + max(bytes - earlier.credit, 0), earlier.spare)
+    and @team == earlier.team
+    and @share == earlier.share
+    and @keeps_pace == earlier.keeps_pace
+    and @spare == earlier.spare
+    and @share_remainder == earlier.share_remainder
+    and @grant_remainder == earlier.grant_remainder
 }
 
 pub fn Account.has_valid_remainders(self) -> Bool {
@@ -102,7 +136,7 @@ pub spec fn have_allowances(accounts: [Account]) -> Bool {
   every account in accounts { account.team.allowance >= 1 }
 }
 
-// Whether the accounts differ in nothing but their remainders and spare bytes.
+// Whether the accounts differ in nothing but their remainders, and what's noted to keep pace.
 pub spec fn have_same_credit(accounts: [Account], others: [Account]) -> Bool {
   accounts.size == others.size and every i in 0..accounts.size {
     accounts[i].team == others[i].team
@@ -146,10 +180,13 @@ pub fn renew(edit accounts: [Account], usage: Usage, budget: Size) {
   var remainders = accounts.map(account => account.share_remainder)
   shares = split(budget, accounts.map(account => account.team.allowance), edit remainders)
   for team, edit account in accounts {
-    account.credit = account.carry(usage) + shares[team]
-    account.share = shares[team]
-    account.spare = none
-    account.share_remainder = remainders[team]
+    account = Account {
+      team: account.team,
+      share: shares[team],
+      credit: account.carry(usage) + shares[team],
+      share_remainder: remainders[team],
+      grant_remainder: account.grant_remainder,
+    }
   }
 }
 
@@ -173,29 +210,28 @@ pub fn allot(budget: Size, edit accounts: [Account], demands: [Int], spent: [Int
 
   // Credit comes first. With carries there can be more of it than budget.
   var remainders = accounts.map(account => account.grant_remainder)
-  by_credit = List.filled_by(accounts.size, team => {
+  credit_bids = List.filled_by(accounts.size, team => {
     credit = max(accounts[team].credit - spent[team], 0)
     Bid { weight: credit, cap: min(credit, demands[team]) }
   })
 
-  earned = divide(budget, by_credit, edit remainders)
+  by_credit = divide(budget, credit_bids, edit remainders)
 
   // What's left would otherwise be wasted.
-  by_allowance = List.filled_by(accounts.size, team => {
-    Bid { weight: accounts[team].team.allowance, cap: demands[team] - earned[team] }
+  allowance_bids = List.filled_by(accounts.size, team => {
+    Bid { weight: accounts[team].team.allowance, cap: demands[team] - by_credit[team] }
   })
 
-  spare = divide(budget - earned.sum(), by_allowance, edit remainders)
+  by_allowance = divide(budget - by_credit.sum(), allowance_bids, edit remainders)
 
   for team, edit account in accounts { account.grant_remainder = remainders[team] }
 
-  add_up(earned, spare)
+  add_up(by_credit, by_allowance)
 }
 
 // Takes how many bytes each team has waiting, and how many of them are in the batch. If any team
-// has too few for its share, notes the spare bytes of each that's busy, meaning that it has some
-// left out.
-pub fn note_spare(edit accounts: [Account], waiting: [Int], sent: [Int]) {
+// has too few for its share, each one that's busy, meaning that it has some left out, keeps pace.
+pub fn decide_who_keeps_pace(edit accounts: [Account], waiting: [Int], sent: [Int]) {
   require waiting.size == accounts.size and sent.size == accounts.size
   claim have_same_credit(accounts, old accounts)
 
@@ -206,6 +242,9 @@ pub fn note_spare(edit accounts: [Account], waiting: [Int], sent: [Int]) {
 
   if not is_any_unused { return }
   for team, edit account in accounts {
-    if sent[team] < waiting[team] { account.spare = max(sent[team] - account.credit, 0) }
+    if sent[team] < waiting[team] {
+      account.keeps_pace = true
+      account.spare = max(sent[team] - account.credit, 0)
+    }
   }
 }
