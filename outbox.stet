@@ -515,22 +515,21 @@ export fn Outbox.confirm(edit self, id: Id, offset: Int, size: Int) -> Progress 
 
   if not @has_issued(id) { fail :unknown_item }
   if offset < 0 or size < 1 { fail :bad_range }
-  entry = @ledger.waiting.get(id) else {
-    if @in_flight.team_of(id) is some(team) {
-      @accounts[team].charge(@in_flight.confirm(id, offset, size), edit @usage)
-    }
+  item = @ledger.waiting.get(id)?.item
+  if item is some(waiting) and offset > waiting.size - size { fail :bad_range }
 
-    return :already_gone
+  // The ledger knows which bytes of a waiting item are new. Of one that has left, all that's known
+  // is what was in flight.
+  landed = @in_flight.confirm(id, offset, size)
+  (team, new_bytes) = if item is some(waiting) {
+    (waiting.team, @ledger.confirm(id, Span { start: offset, end: offset + size }))
+  } else {
+    (@in_flight.team_of(id) else return :already_gone, landed)
   }
 
-  if offset > entry.item.size - size { fail :bad_range }
-
   // A team pays for what arrives, so it can make up for a window that's cut short before its turn.
-  team = entry.item.team
-  new_bytes = @ledger.confirm(id, Span { start: offset, end: offset + size })
-  _ = @in_flight.confirm(id, offset, size)
   @accounts[team].charge(new_bytes, edit @usage)
-  if @ledger.waiting.has(id) { :partial } else { :complete }
+  if item is none { :already_gone } else if @ledger.waiting.has(id) { :partial } else { :complete }
 }
 
 // Whether this team and no other has paid for these bytes since then, and they don't count as lost.
