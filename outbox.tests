@@ -1,56 +1,21 @@
-import ./core/items { Fate, Reading }
 import ./core/ledger { Counts }
-import ./core/shares { SavedAccount }
+import ./tests/helpers {
+  carries, confirm_all, confirm_first, day, essential, fates, hour, offer, reading, replacing,
+  report, shared_by, teams_of, two_teams, urgent,
+}
 
 const one_team = [Team { allowance: 100, carry_limit: 0 }]
-const two_teams = [Team { allowance: 50, carry_limit: 120 }; 2]
-
-fn outbox_of(bytes: Int, max_items: Int = 100) -> Outbox {
-  Outbox.new(Capacity { bytes, items: max_items }, two_teams)
-}
-
-// An outbox whose teams carry nothing.
-fn shared_by(allowances: [Int], bytes: Int = 1000, max_items: Int = 100) -> Outbox {
-  teams = allowances.map(allowance => Team { allowance, carry_limit: 0 })
-  Outbox.new(Capacity { bytes, items: max_items }, teams)
-}
-
-// An outbox with two equal teams, whose carry limits are large.
-fn even_pair(bytes: Int = 1_000_000, max_items: Int = 100) -> Outbox {
-  Outbox.new(Capacity { bytes, items: max_items }, [Team { allowance: 1, carry_limit: 1000 }; 2])
-}
-
-fn report(size: Int, team: Int = 0, deadline: Time = 1000) -> Item { Item { team, size, deadline } }
-
-fn reading(size: Int, taken_at: Time, team: Int = 0, series: Int = 0) -> Item {
-  Item { ..report(size, team), reading: Reading { series, taken_at } }
-}
-
-fn Item.essential(self) -> Item { Item { ..self, is_essential: true } }
-
-fn Item.replacing(self, id: Id) -> Item { Item { ..self, replaces: id } }
-
-fn Item.urgent(self) -> Item { Item { ..self, is_urgent: true } }
-
-// Plans a batch, and returns each piece's id, offset and size.
-fn Outbox.offer(edit self, budget: Int, now: Time = 0) -> List<(Id, Int, Int)> {
-  @plan(budget, now).map(piece => (piece.id, piece.offset, piece.size))
-}
 
 // Plans a batch and confirms this much of each piece. Returns how many bytes each team got through.
-fn Outbox.send(edit self, budget: Int, percent: Int = 100) -> List<Int> {
-  var sent = List.filled(@accounts.size, 0)
-  for piece in @plan(budget, 0) {
+fn send(edit box: Outbox, budget: Int, percent: Int = 100) -> List<Int> {
+  var sent = List.filled(carries(box).size, 0)
+  for piece in box.plan(budget, 0) {
     size = piece.size * percent / 100
-    if size > 0 { _ = @confirm(piece.id, piece.offset, size) }
+    if size > 0 { _ = box.confirm(piece.id, piece.offset, size) }
     sent[piece.team] += size
   }
 
   sent
-}
-
-fn Outbox.fates(edit self) -> List<(Id, Fate)> {
-  @collect().map(departure => (departure.id, departure.fate))
 }
 
 test "settings that are out of range are refused" {
@@ -66,7 +31,7 @@ test "settings that are out of range are refused" {
 }
 
 test "items are numbered from 1, and a refused one takes no number" {
-  var box = outbox_of(100)
+  var box = two_teams(100)
   expect box.add(report(10), 0) == 1
   expect box.add(report(10, team: each(-1, 2)), 0) fails :unknown_team
   expect box.add(report(each(0, -1, 101, Int.max_value())), 0) fails :bad_size
@@ -74,7 +39,7 @@ test "items are numbered from 1, and a refused one takes no number" {
 }
 
 test "the outbox fills to exactly its bytes" {
-  var box = outbox_of(100)
+  var box = two_teams(100)
   _ = box.add(report(60), 0)
   expect box.add(report(41), 0) fails :full
   _ = box.add(report(40), 0)
@@ -82,30 +47,30 @@ test "the outbox fills to exactly its bytes" {
 }
 
 test "the outbox fills to exactly its items" {
-  var box = outbox_of(100, max_items: 2)
+  var box = two_teams(100, max_items: 2)
   for _ in 0..2 { _ = box.add(report(1), 0) }
   expect box.add(report(1), 0) fails :full
   expect box.totals().waiting == 2
 }
 
 test "an item is delivered once all of it is confirmed, in any order" {
-  var box = outbox_of(100)
+  var box = two_teams(100)
   id = box.add(report(30), 0)
   expect box.confirm(id, 20, 10) == :partial
   expect box.confirm(id, 0, 9) == :partial
   expect box.confirm(id, 10, 15) == :partial
-  expect box.unconfirmed_bytes(id) == 1 and box.fates().is_empty()
+  expect box.unconfirmed_bytes(id) == 1 and fates(edit box).is_empty()
   expect box.totals().waiting_bytes == 30
 
   expect box.confirm(id, 9, 1) == :complete
   expect box.confirm(id, 0, 30) == :already_gone
-  expect box.fates() == [(id, :delivered)]
-  expect box.fates().is_empty() and box.unconfirmed_bytes(id) is none
+  expect fates(edit box) == [(id, :delivered)]
+  expect fates(edit box).is_empty() and box.unconfirmed_bytes(id) is none
   expect box.totals().delivered == 1 and box.totals().waiting_bytes == 0
 }
 
 test "a garbled confirmation is refused" {
-  var box = outbox_of(100)
+  var box = two_teams(100)
   id = box.add(report(30), 0)
   huge = Int.max_value()
   (offset, size) = each((-1, 5), (0, 0), (5, -1), (0, 31), (30, 1), (huge, huge), (1, huge))
@@ -115,7 +80,7 @@ test "a garbled confirmation is refused" {
 }
 
 test "departures can't pile up without limit" {
-  var box = outbox_of(100, max_items: 2)
+  var box = two_teams(100, max_items: 2)
   for _ in 0..2 { _ = box.confirm(box.add(report(1), 0), 0, 1) }
   expect box.add(report(1), 0) fails :collect_first
   expect box.collect().size == 2
@@ -123,151 +88,142 @@ test "departures can't pile up without limit" {
 }
 
 test "an item waits until its deadline, and expires after it" {
-  var box = outbox_of(100)
-  expect box.add(report(10, deadline: 4), 5) fails :too_late
-  never_due = box.add(report(10, deadline: Int.max_value()), 5)
-  later = box.add(report(10, deadline: 6), 5)
-  sooner = box.add(report(10, deadline: 5), 5)
+  var box = two_teams(100)
+  expect box.add(report(10, due: 4), 5) fails :too_late
+  never_due = box.add(report(10, due: Int.max_value()), 5)
+  later = box.add(report(10, due: 6), 5)
+  sooner = box.add(report(10, due: 5), 5)
   _ = box.confirm(later, 0, 9)
 
   box.expire(5)
-  expect box.fates().is_empty()
+  expect fates(edit box).is_empty()
   box.expire(Int.max_value())
-  expect box.fates() == [(sooner, :expired), (later, :expired)]
+  expect fates(edit box) == [(sooner, :expired), (later, :expired)]
   expect box.confirm(later, 9, 1) == :already_gone
   expect box.unconfirmed_bytes(never_due) == 10 and box.totals().expired == 2
 }
 
 test "overdue items make room for a new one" {
-  var box = outbox_of(100)
-  overdue = box.add(report(100, deadline: 5), 0)
+  var box = two_teams(100)
+  overdue = box.add(report(100, due: 5), 0)
   expect box.add(report(100), 5) fails :full
   _ = box.add(report(100), 6)
-  expect box.fates() == [(overdue, :expired)]
+  expect fates(edit box) == [(overdue, :expired)]
 }
 
 test "an add that's refused as full expires items for good, and other refusals don't" {
-  var box = even_pair(bytes: 200)
-  _ = box.add(report(10, deadline: 10).essential(), 0)
-  _ = box.add(report(150, deadline: 100), 0)
-  expect box.add(report(100, team: 2, deadline: 100), 11) fails :unknown_team
-  expect box.unconfirmed_bytes(1) == 10 and box.fates().is_empty()
+  var box = two_teams(200, carry_limit: 1000)
+  _ = box.add(essential(report(10, due: 10)), 0)
+  _ = box.add(report(150, due: 100), 0)
+  expect box.add(report(100, due: 100, team: 2), 11) fails :unknown_team
+  expect box.unconfirmed_bytes(1) == 10 and fates(edit box).is_empty()
 
-  expect box.add(report(100, deadline: 100), 11) fails :full
-  expect box.fates() == [(1, :expired)]
-  expect box.offer(200, now: 0) == [(2, 0, 150)]
+  expect box.add(report(100, due: 100), 11) fails :full
+  expect fates(edit box) == [(1, :expired)]
+  expect offer(edit box, 200, now: 0) == [(2, 0, 150)]
 }
 
 test "a delivered item doesn't expire later" {
-  var box = outbox_of(100)
-  id = box.add(report(10, deadline: 5), 0)
+  var box = two_teams(100)
+  id = box.add(report(10, due: 5), 0)
   _ = box.confirm(id, 0, 10)
   box.expire(6)
-  expect box.fates() == [(id, :delivered)]
+  expect fates(edit box) == [(id, :delivered)]
 }
 
 test "a newer report takes the room of the one that it replaces" {
-  var box = outbox_of(100, max_items: 1)
+  var box = two_teams(100, max_items: 1)
   first = box.add(report(80), 0)
   _ = box.confirm(first, 0, 40)
-  second = box.add(report(100).replacing(first), 0)
-  expect box.fates() == [(first, :replaced)]
+  second = box.add(replacing(first, report(100)), 0)
+  expect fates(edit box) == [(first, :replaced)]
   expect box.unconfirmed_bytes(second) == 100 and box.totals().replaced == 1
 }
 
 test "a replacement that's refused leaves the old report waiting" {
-  var box = outbox_of(100)
+  var box = two_teams(100)
   first = box.add(report(10), 0)
   _ = box.add(report(80), 0)
-  expect box.add(report(21).replacing(first), 0) fails :full
-  expect box.add(report(10, team: 1).replacing(first), 0) fails :replaces_other_team
-  expect box.add(report(10).replacing(each(0, 3)), 0) fails :unknown_item
-  expect box.unconfirmed_bytes(first) == 10 and box.fates().is_empty()
+  expect box.add(replacing(first, report(21)), 0) fails :full
+  expect box.add(replacing(first, report(10, team: 1)), 0) fails :replaces_other_team
+  expect box.add(replacing(each(0, 3), report(10)), 0) fails :unknown_item
+  expect box.unconfirmed_bytes(first) == 10 and fates(edit box).is_empty()
 }
 
 test "replacing an item that has left just adds the new one" {
-  var box = outbox_of(100)
+  var box = two_teams(100)
   delivered = box.add(report(10), 0)
-  overdue = box.add(report(10, deadline: 5), 0)
+  overdue = box.add(report(10, due: 5), 0)
   _ = box.confirm(delivered, 0, 10)
-  _ = box.add(report(10).replacing(each(delivered, overdue)), 6)
-  expect box.fates() == [(delivered, :delivered), (overdue, :expired)]
+  _ = box.add(replacing(each(delivered, overdue), report(10)), 6)
+  expect fates(edit box) == [(delivered, :delivered), (overdue, :expired)]
   expect box.totals().waiting == 1
 }
 
 test "a batch resumes with the gaps in a partly delivered item" {
-  var box = outbox_of(100)
+  var box = two_teams(100)
   id = box.add(report(100), 0)
-  expect box.offer(40) == [(id, 0, 40)]
-  expect box.offer(40) == [(id, 0, 40)]
+  expect offer(edit box, 40) == [(id, 0, 40)]
+  expect offer(edit box, 40) == [(id, 0, 40)]
   _ = box.confirm(id, 0, 10)
   _ = box.confirm(id, 20, 20)
-  expect box.offer(40) == [(id, 10, 10), (id, 40, 30)]
-  expect box.offer(0).is_empty()
-  expect box.offer(max_bytes) == [(id, 10, 10), (id, 40, 60)]
+  expect offer(edit box, 40) == [(id, 10, 10), (id, 40, 30)]
+  expect offer(edit box, 0).is_empty()
+  expect offer(edit box, max_bytes) == [(id, 10, 10), (id, 40, 60)]
   expect box.plan(each(-1, max_bytes + 1), 0) fails :bad_budget
 }
 
 test "items go by urgency, then deadline, then arrival, and an overdue one never goes" {
-  var box = outbox_of(100)
-  for deadline in [9, 7, 7, 4] { _ = box.add(report(10, deadline: deadline), 0) }
-  urgent = box.add(report(10, deadline: 99).urgent(), 0)
-  expect box.offer(100, now: 5) == [(urgent, 0, 10), (2, 0, 10), (3, 0, 10), (1, 0, 10)]
+  var box = two_teams(100)
+  for due in [9, 7, 7, 4] { _ = box.add(report(10, due), 0) }
+  alarm = box.add(urgent(report(10, due: 99)), 0)
+  expect offer(edit box, 100, now: 5) == [(alarm, 0, 10), (2, 0, 10), (3, 0, 10), (1, 0, 10)]
 }
 
 test "essential items go before the other routine ones, by deadline, but after the urgent ones" {
   var box = shared_by([1])
-  _ = box.add(report(100, deadline: 50), 0)
-  _ = box.add(report(60, deadline: Int.max_value()).essential(), 0)
-  _ = box.add(report(30, deadline: 90).essential(), 0)
-  _ = box.add(report(10, deadline: 70).urgent(), 0)
-  expect box.offer(120) == [(4, 0, 10), (3, 0, 30), (2, 0, 60), (1, 0, 20)]
+  _ = box.add(report(100, due: 50), 0)
+  _ = box.add(essential(report(60, due: Int.max_value())), 0)
+  _ = box.add(essential(report(30, due: 90)), 0)
+  _ = box.add(urgent(report(10, due: 70)), 0)
+  expect offer(edit box, 120) == [(4, 0, 10), (3, 0, 30), (2, 0, 60), (1, 0, 20)]
 }
 
 test "an essential item leads the batch, but gets its team no more bytes" {
   var box = shared_by([1, 1])
-  _ = box.add(report(100, deadline: 10), 0)
-  _ = box.add(report(500, team: 1, deadline: 99).essential(), 0)
-  _ = box.add(report(100, team: 1, deadline: 5), 0)
-  expect box.offer(100) == [(2, 0, 50), (1, 0, 50)]
+  _ = box.add(report(100, due: 10), 0)
+  _ = box.add(essential(report(500, due: 99, team: 1)), 0)
+  _ = box.add(report(100, due: 5, team: 1), 0)
+  expect offer(edit box, 100) == [(2, 0, 50), (1, 0, 50)]
 }
 
 test "essential items go first among the urgent ones too" {
   var box = shared_by([1])
-  _ = box.add(report(40, deadline: 10).urgent(), 0)
-  _ = box.add(report(40, deadline: 20).urgent().essential(), 0)
-  _ = box.add(report(40, deadline: 5).essential(), 0)
-  expect box.offer(60) == [(2, 0, 40), (1, 0, 20)]
+  _ = box.add(urgent(report(40, due: 10)), 0)
+  _ = box.add(essential(urgent(report(40, due: 20))), 0)
+  _ = box.add(essential(report(40, due: 5)), 0)
+  expect offer(edit box, 60) == [(2, 0, 40), (1, 0, 20)]
 }
 
 test "what replaces an essential item keeps its place among the essential ones, after a restart" {
   var box = shared_by([1])
-  _ = box.add(report(50, deadline: 10), 0)
-  _ = box.add(report(50, deadline: 20).essential(), 0)
-  _ = box.add(report(50, deadline: 30).essential(), 0)
-  _ = box.add(report(50, deadline: 40).replacing(2), 0)
+  _ = box.add(report(50, due: 10), 0)
+  _ = box.add(essential(report(50, due: 20)), 0)
+  _ = box.add(essential(report(50, due: 30)), 0)
+  _ = box.add(replacing(2, report(50, due: 40)), 0)
   box = Outbox.restore(box.save())
-  expect box.offer(150) == [(4, 0, 50), (3, 0, 50), (1, 0, 50)]
+  expect offer(edit box, 150) == [(4, 0, 50), (3, 0, 50), (1, 0, 50)]
 }
-
-// Plans a batch, and confirms all of it.
-fn Outbox.use_window(edit self, budget: Int, now: Time) {
-  for piece in @plan(budget, now) { _ = @confirm(piece.id, piece.offset, piece.size) }
-}
-
-// Times are in minutes.
-const hour = 60
-const day = 24 * hour
 
 test "hourly essential readings with no deadline each arrive in the next window, in a backlog" {
   var box = shared_by([1], bytes: 1_000_000, max_items: 1000), arrived = 0
   for now in 1..=14 * day {
-    routine = Item { ..reading(4000, now), deadline: now + 2 * day }
-    hourly = Item { ..routine.essential(), deadline: Int.max_value() }
+    routine = reading(4000, now, due: now + 2 * day)
+    hourly = Item { ..essential(routine), deadline: Int.max_value() }
     _ = box.add(if now % hour == 0 { hourly } else { routine }, now)
     if now % 90 != 0 { continue }
 
-    box.use_window(60_000, now)
+    confirm_all(edit box, box.plan(60_000, now))
     arrived += box.collect().count(gone => gone.item.is_essential and gone.fate == :delivered)
     expect arrived == now / hour
   }
@@ -276,92 +232,91 @@ test "hourly essential readings with no deadline each arrive in the next window,
 }
 
 test "urgent items come out of their team's share, and can go past it" {
-  var box = outbox_of(1000)
-  for team in 0..2 { _ = box.add(report(200, team), 0) }
-  _ = box.add(report(30).urgent(), 0)
-  expect box.send(100) == [50, 50]
+  var box = two_teams(1000)
+  for team in 0..2 { _ = box.add(report(200, team: team), 0) }
+  _ = box.add(urgent(report(30)), 0)
+  expect send(edit box, 100) == [50, 50]
 
-  _ = box.add(report(180).urgent(), 0)
-  expect box.send(100) == [100, 0]
-  expect box.send(100) == [80, 20]
-  expect box.carry(0) == 0 and box.carry(1) == 80
+  _ = box.add(urgent(report(180)), 0)
+  expect send(edit box, 100) == [100, 0]
+  expect send(edit box, 100) == [80, 20]
+  expect carries(box) == [0, 80]
 }
 
 test "urgent items that don't all fit share the batch" {
-  var box = outbox_of(1000)
-  for team in 0..2 { _ = box.add(report(200, team).urgent(), 0) }
-  expect box.send(100) == [50, 50]
+  var box = two_teams(1000)
+  for team in 0..2 { _ = box.add(urgent(report(200, team: team)), 0) }
+  expect send(edit box, 100) == [50, 50]
 }
 
 test "urgent items that don't all fit share the batch by allowance, and so do spare bytes" {
-  teams = [60, 20, 20][..].map(allowance => Team { allowance, carry_limit: 0 })
-  var box = Outbox.new(Capacity { bytes: 10_000, items: 10 }, teams)
-  for team in 0..2 { _ = box.add(report(1000, team).urgent(), 0) }
+  var box = shared_by([60, 20, 20], bytes: 10_000, max_items: 10)
+  for team in 0..2 { _ = box.add(urgent(report(1000, team: team)), 0) }
   _ = box.add(report(1000, team: 2), 0)
-  expect box.send(100) == [75, 25, 0]
+  expect send(edit box, 100) == [75, 25, 0]
 
-  _ = box.add(report(1000, team: 2).urgent(), 0)
-  expect box.send(100) == [60, 20, 20]
+  _ = box.add(urgent(report(1000, team: 2)), 0)
+  expect send(edit box, 100) == [60, 20, 20]
 }
 
 test "urgent items that don't all fit share the batch by what their teams have carried too" {
-  var box = outbox_of(1000)
+  var box = two_teams(1000)
   _ = box.add(report(200, team: 0), 0)
-  for _ in 0..2 { _ = box.send(100) }
-  expect box.carry(0) == 0 and box.carry(1) == 100
+  for _ in 0..2 { _ = send(edit box, 100) }
+  expect carries(box) == [0, 100]
 
-  for team in 0..2 { _ = box.add(report(200, team).urgent(), 0) }
-  expect box.send(100) == [25, 75]
+  for team in 0..2 { _ = box.add(urgent(report(200, team: team)), 0) }
+  expect send(edit box, 100) == [25, 75]
 }
 
 test "a quiet team carries its share forward, up to its limit" {
-  var box = outbox_of(10_000)
+  var box = two_teams(10_000)
   _ = box.add(report(5000, team: 0), 0)
   for carried in [50, 100, 120, 120] {
-    expect box.send(100) == [100, 0]
+    expect send(edit box, 100) == [100, 0]
     expect box.carry(1) == carried
   }
 
   _ = box.add(report(5000, team: 1), 0)
-  expect box.send(100) == [23, 77]
+  expect send(edit box, 100) == [23, 77]
   expect box.carry(2) is none
 }
 
 test "a team pays once for what arrives, and every team pays for what's lost" {
-  var box = outbox_of(1000)
+  var box = two_teams(1000)
   id = box.add(report(500), 0)
   other = box.add(report(500, team: 1), 0)
-  _ = box.offer(100)
+  _ = offer(edit box, 100)
   _ = box.confirm(other, 0, 50)
   for _ in 0..2 { _ = box.confirm(id, 0, 20) }
-  expect box.carry(0) == 70 / 2 - 20 and box.carry(1) == 0
+  expect carries(box) == [70 / 2 - 20, 0]
 }
 
 test "an idle team pays for what's lost too, rounded up" {
-  var box = even_pair()
-  id = box.add(report(10_000, deadline: 100), 0)
-  expect box.send(1000) == [1000, 0]
-  expect box.carry(0) == 0 and box.carry(1) == 500
+  var box = two_teams(1_000_000, carry_limit: 1000)
+  id = box.add(report(10_000, due: 100), 0)
+  expect send(edit box, 1000) == [1000, 0]
+  expect carries(box) == [0, 500]
 
-  expect box.offer(1000) == [(id, 1000, 1000)]
+  expect offer(edit box, 1000) == [(id, 1000, 1000)]
   _ = box.confirm(id, 1000, 899)
-  expect box.carry(0) == 0 and box.carry(1) == 949
+  expect carries(box) == [0, 949]
 }
 
 test "a batch that's lost doesn't use up what a team had carried" {
-  var box = outbox_of(1000)
+  var box = two_teams(1000)
   _ = box.add(report(500, team: 0), 0)
-  for _ in 0..2 { _ = box.send(100) }
+  for _ in 0..2 { _ = send(edit box, 100) }
   _ = box.add(report(500, team: 1), 0)
-  for _ in 0..10 { _ = box.send(99, percent: 0) }
-  expect box.send(100) == [25, 75]
+  for _ in 0..10 { _ = send(edit box, 99, percent: 0) }
+  expect send(edit box, 100) == [25, 75]
 }
 
 // An outbox in which each team has more to send than the link will ever carry. The first team's
 // deadline is the earliest.
 fn overloaded(teams: [Team]) -> Outbox {
   var box = Outbox.new(Capacity { bytes: max_bytes, items: 100 }, teams)
-  for team in 0..teams.size { _ = box.add(report(1 << 40, team, deadline: team), 0) }
+  for team in 0..teams.size { _ = box.add(report(1 << 40, due: team, team: team), 0) }
   box
 }
 
@@ -369,49 +324,44 @@ test "a link that loses a tenth of each batch doesn't starve the team that can c
   var teams = List.filled(10, Team { allowance: 1000, carry_limit: 100_000 })
   teams[0].carry_limit = 0
   var box = overloaded(teams)
-  for _ in 0..1000 { _ = box.send(10_000, percent: 90) }
-  expect box.send(10_000, percent: 90) == List.filled(10, 900)
+  for _ in 0..1000 { _ = send(edit box, 10_000, percent: 90) }
+  expect send(edit box, 10_000, percent: 90) == List.filled(10, 900)
 }
 
 test "batches that are lost altogether don't change the teams' parts of the next" {
-  var box = overloaded([300, 100][..].map(allowance => Team { allowance, carry_limit: 4000 }))
-  for _ in 0..100 { _ = box.send(400, percent: 0) }
-  expect box.send(400) == [300, 100]
+  var box = overloaded(teams_of([300, 100], carry_limit: 4000))
+  for _ in 0..100 { _ = send(edit box, 400, percent: 0) }
+  expect send(edit box, 400) == [300, 100]
 }
 
 // Plans 200 batches of 400 bytes, of which only the first bytes arrive. Returns how many each team
 // got through in the last 100.
-fn Outbox.send_cut_short(edit self, arriving: Int) -> List<Int> {
-  var got = List.filled(@accounts.size, 0)
+fn send_cut_short(edit box: Outbox, arriving: Int) -> List<Int> {
+  var got: List<Int> = [0, 0]
   for window in 0..200 {
-    var left = arriving
-    for piece in @plan(400, 0) {
-      size = min(piece.size, left)
-      if size > 0 { _ = @confirm(piece.id, piece.offset, size) }
-      if window >= 100 { got[piece.team] += size }
-      left -= size
-    }
+    if window == 100 { got = [0, 0] }
+    confirm_first(edit box, box.plan(400, 0), arriving, edit got)
   }
 
   got
 }
 
 test "windows that always close halfway don't starve the team whose pieces come last" {
-  var box = overloaded([300, 100][..].map(allowance => Team { allowance, carry_limit: 4000 }))
-  expect box.send_cut_short(200) == [100 * 150, 100 * 50]
+  var box = overloaded(teams_of([300, 100], carry_limit: 4000))
+  expect send_cut_short(edit box, 200) == [100 * 150, 100 * 50]
 }
 
 test "the carry limit that README.md gives makes up for windows that close early" {
   arriving = each(100, 200, 320)
   carry_limit = 400 * (400 - arriving) / arriving
-  var box = overloaded([3, 1][..].map(allowance => Team { allowance, carry_limit }))
+  var box = overloaded(teams_of([3, 1], carry_limit))
 
   // An essential item puts its team's pieces first, whatever the deadlines are.
-  _ = box.add(report(1 << 40, team: each(0, 1)).essential(), 0)
+  _ = box.add(essential(report(1 << 40, team: each(0, 1))), 0)
 
   // The carries take hundreds of batches to settle.
-  for _ in 0..4 { _ = box.send_cut_short(arriving) }
-  expect box.send_cut_short(arriving) == [75 * arriving, 25 * arriving]
+  for _ in 0..4 { _ = send_cut_short(edit box, arriving) }
+  expect send_cut_short(edit box, arriving) == [75 * arriving, 25 * arriving]
 }
 
 test "carry limits in proportion to the allowances make up for lasting urgent traffic" {
@@ -419,8 +369,8 @@ test "carry limits in proportion to the allowances make up for lasting urgent tr
   var box =
     overloaded([3, 1, 1][..].map(allowance => Team { allowance, carry_limit: scale * allowance }))
   for _ in 0..500 {
-    _ = box.add(report(200, team: 2).urgent(), 0)
-    expect box.send(400) == [150, 50, 200]
+    _ = box.add(urgent(report(200, team: 2)), 0)
+    expect send(edit box, 400) == [150, 50, 200]
     _ = box.collect()
   }
 }
@@ -443,7 +393,7 @@ fn worst_drift(
   var box = Outbox.new(Capacity { bytes: max_bytes, items: 100 }, teams), allowances: i128 = 0
   for team, sender in senders {
     if not sender.is_busy { continue }
-    _ = box.add(Item { ..report(1 << 40, team), is_urgent }, 0)
+    _ = box.add(Item { ..report(1 << 40, team: team), is_urgent }, 0)
     allowances += sender.allowance
   }
 
@@ -452,7 +402,7 @@ fn worst_drift(
     if window % 10 == 9 { box = Outbox.restore(box.save()) }
     percent = arrivals[window % arrivals.size]
     total += budget * percent / 100
-    for team, sent in box.send(budget, percent) {
+    for team, sent in send(edit box, budget, percent) {
       got[team] += sent
       if not senders[team].is_busy { continue }
       drift = (i128(got[team]) * allowances - i128(total) * senders[team].allowance) / allowances
@@ -510,87 +460,87 @@ test "rounding earns small teams nothing at a large one's cost, beside an idle t
 }
 
 test "a renewed report keeps its place in line until it has had a turn" {
-  var box = outbox_of(100)
-  first = box.add(report(10, deadline: 10), 0)
-  other = box.add(report(10, deadline: 20), 0)
-  second = box.add(report(10, deadline: 30).replacing(first), 0)
-  expect box.offer(5, now: 15) == [(second, 0, 5)]
+  var box = two_teams(100)
+  first = box.add(report(10, due: 10), 0)
+  other = box.add(report(10, due: 20), 0)
+  second = box.add(replacing(first, report(10, due: 30)), 0)
+  expect offer(edit box, 5, now: 15) == [(second, 0, 5)]
 
   _ = box.confirm(second, 0, 5)
-  _ = box.add(report(10, deadline: 40).replacing(second), 15)
-  expect box.offer(5, now: 15) == [(other, 0, 5)]
+  _ = box.add(replacing(second, report(10, due: 40)), 15)
+  expect offer(edit box, 5, now: 15) == [(other, 0, 5)]
 }
 
 test "a replacement takes the old item's place whatever its size, but not its urgency" {
-  var box = even_pair()
-  _ = box.add(report(10, deadline: 10).urgent(), 0)
-  _ = box.add(report(10, deadline: 5), 0)
-  _ = box.add(report(500, deadline: 20).replacing(1), 0)
-  _ = box.add(report(10, deadline: 15).replacing(1), 0)
-  expect box.fates() == [(1, :replaced)]
+  var box = two_teams(1_000_000, carry_limit: 1000)
+  _ = box.add(urgent(report(10, due: 10)), 0)
+  _ = box.add(report(10, due: 5), 0)
+  _ = box.add(replacing(1, report(500, due: 20)), 0)
+  _ = box.add(replacing(1, report(10, due: 15)), 0)
+  expect fates(edit box) == [(1, :replaced)]
 
   expect box.plan(515, 0).map(piece => (piece.id, piece.offset, piece.size, piece.is_urgent))
     == [(2, 0, 10, false), (3, 0, 500, false), (4, 0, 5, false)]
 }
 
 test "a replacement can be thinned at once, and the old item is still replaced" {
-  var box = even_pair(bytes: 200)
-  _ = box.add(report(50, deadline: 100), 0)
-  _ = box.add(report(100, team: 1, deadline: 100), 0)
-  _ = box.add(Item { ..reading(40, 5), deadline: 100 }, 0)
-  expect box.add(Item { ..reading(100, 1), deadline: 100 }.replacing(1), 0) == 4
-  expect box.fates() == [(1, :replaced), (4, :thinned)]
+  var box = two_teams(200, carry_limit: 1000)
+  _ = box.add(report(50, due: 100), 0)
+  _ = box.add(report(100, due: 100, team: 1), 0)
+  _ = box.add(reading(40, 5, due: 100), 0)
+  expect box.add(replacing(1, reading(100, 1, due: 100)), 0) == 4
+  expect fates(edit box) == [(1, :replaced), (4, :thinned)]
   expect box.totals().waiting_bytes == 140
 }
 
 test "readings are thinned evenly, and no further than it takes" {
-  var box = outbox_of(90)
+  var box = two_teams(90)
   for minute in 1..=9 { _ = box.add(reading(10, minute), 0) }
-  expect box.fates().is_empty()
+  expect fates(edit box).is_empty()
   _ = box.add(report(31), 0)
-  expect box.fates() == [(2, :thinned), (4, :thinned), (6, :thinned), (8, :thinned)]
+  expect fates(edit box) == [(2, :thinned), (4, :thinned), (6, :thinned), (8, :thinned)]
   expect box.totals().thinned == 4 and box.totals().waiting_bytes == 81
 }
 
 test "readings are thinned when there are too many items" {
-  var box = outbox_of(1000, max_items: 3)
+  var box = two_teams(1000, max_items: 3)
   for minute in 1..=4 { _ = box.add(reading(1, minute), 0) }
-  expect box.fates() == [(2, :thinned)]
+  expect fates(edit box) == [(2, :thinned)]
 }
 
 test "a reading that can't be thinned isn't counted as a neighbor" {
-  var box = even_pair(max_items: 5)
+  var box = two_teams(1_000_000, max_items: 5, carry_limit: 1000)
   for taken_at in [0, 10, 11, 30, 36, 45] {
-    routine = Item { ..reading(10, taken_at), deadline: 100 }
-    _ = box.add(if taken_at == 11 { routine.essential() } else { routine }, 0)
+    routine = reading(10, taken_at, due: 100)
+    _ = box.add(if taken_at == 11 { essential(routine) } else { routine }, 0)
   }
 
-  expect box.fates() == [(5, :thinned)]
+  expect fates(edit box) == [(5, :thinned)]
 }
 
 test "only a routine reading that hasn't started is thinned" {
-  var box = outbox_of(100)
-  _ = box.add(reading(10, 1).essential(), 0)
-  _ = box.add(reading(10, 2).urgent(), 0)
+  var box = two_teams(100)
+  _ = box.add(essential(reading(10, 1)), 0)
+  _ = box.add(urgent(reading(10, 2)), 0)
   _ = box.confirm(box.add(reading(10, 3), 0), 0, 1)
   _ = box.add(report(10), 0)
   routine = box.add(reading(10, 4), 0)
 
-  expect box.add(report(61).essential().urgent(), 0) fails :full
-  expect box.fates().is_empty()
+  expect box.add(urgent(essential(report(61))), 0) fails :full
+  expect fates(edit box).is_empty()
   _ = box.add(report(60), 0)
-  expect box.fates() == [(routine, :thinned)]
+  expect fates(edit box) == [(routine, :thinned)]
 }
 
 test "what replaces an essential item is essential too" {
-  var box = outbox_of(100)
-  first = box.add(reading(60, 1).essential(), 0)
-  _ = box.add(reading(60, 2).replacing(first), 0)
+  var box = two_teams(100)
+  first = box.add(essential(reading(60, 1)), 0)
+  _ = box.add(replacing(first, reading(60, 2)), 0)
   expect box.add(report(60), 0) fails :full
 }
 
 test "one team's flood of readings doesn't push out another's few" {
-  var box = outbox_of(200)
+  var box = two_teams(200)
   for minute in 0..5 { _ = box.add(reading(10, minute, team: 1), 0) }
   for minute in 0..50 { _ = box.add(reading(10, minute, team: 0), 0) }
   _ = box.add(reading(190, 50, team: 0), 0)
@@ -598,38 +548,38 @@ test "one team's flood of readings doesn't push out another's few" {
 }
 
 // Adds readings of one series, taken at 0, 10, 20 and so on.
-fn Outbox.add_series(edit self, team: Int, count: Int, size: Int = 10) {
-  for i in 0..count { _ = @add(reading(size, 10 * i, team), 0) }
+fn add_series(edit box: Outbox, team: Int, count: Int, size: Int = 10) {
+  for i in 0..count { _ = box.add(reading(size, 10 * i, team), 0) }
 }
 
 test "the team with the most thinnable bytes is thinned, however small its series are" {
   var box = shared_by([1, 1], bytes: 100)
-  box.add_series(team: 0, count: 4)
+  add_series(edit box, team: 0, count: 4)
   for series in reverse 0..7 { _ = box.add(reading(10, 0, team: 1, series: series), 0) }
-  expect box.fates() == [(5, :thinned)]
+  expect fates(edit box) == [(5, :thinned)]
 }
 
 test "a team's thinnable bytes are weighed against its allowance" {
   var box = shared_by([3, 1], bytes: 100)
-  box.add_series(team: 0, count: 7)
-  box.add_series(team: 1, count: 4)
-  expect box.fates() == [(9, :thinned)]
+  add_series(edit box, team: 0, count: 7)
+  add_series(edit box, team: 1, count: 4)
+  expect fates(edit box) == [(9, :thinned)]
 }
 
 test "when only items are short, thinnable readings are counted, and a tie goes to the last team" {
   var box = shared_by([2, 1], max_items: 6)
   _ = box.add(report(500), 0)
-  box.add_series(team: 0, count: 4, size: 50)
-  box.add_series(team: 1, count: 2, size: 1)
-  expect box.fates() == [(6, :thinned)]
+  add_series(edit box, team: 0, count: 4, size: 50)
+  add_series(edit box, team: 1, count: 2, size: 1)
+  expect fates(edit box) == [(6, :thinned)]
 }
 
 test "the team is chosen again for each reading" {
   var box = shared_by([1, 1], bytes: 100)
-  box.add_series(team: 0, count: 6)
-  box.add_series(team: 1, count: 4)
+  add_series(edit box, team: 0, count: 6)
+  add_series(edit box, team: 1, count: 4)
   _ = box.add(report(40, team: 1), 0)
-  expect box.fates() == [(2, :thinned), (4, :thinned), (8, :thinned), (5, :thinned)]
+  expect fates(edit box) == [(2, :thinned), (4, :thinned), (8, :thinned), (5, :thinned)]
 }
 
 test "teams are compared exactly, however little they differ by" {
@@ -638,19 +588,19 @@ test "teams are compared exactly, however little they differ by" {
   var box = shared_by([n, n + 1], bytes: 2 * n + 2)
   _ = box.add(reading(n + 1, 0, team: 0), 0)
   _ = box.add(reading(n + 2, 0, team: 1), 0)
-  expect box.fates() == [(1, :thinned)]
+  expect fates(edit box) == [(1, :thinned)]
 }
 
 test "one team's fifty series don't push out the readings of a team that's within its share" {
   var box = shared_by([1, 1], bytes: 1_000_000, max_items: 10_000), thinned = [0, 0]
   for now in 10..=5 * day by 10 {
     deadline = now + 2 * day
-    _ = box.add(Item { ..reading(4000, now), deadline }, now)
+    _ = box.add(reading(4000, now, due: deadline), now)
     for series in 0..50 {
-      _ = box.add(Item { ..reading(1000, now, 1, series), deadline }, now)
+      _ = box.add(reading(1000, now, 1, series, due: deadline), now)
     }
 
-    if now % 90 == 0 { box.use_window(120_000, now) }
+    if now % 90 == 0 { confirm_all(edit box, box.plan(120_000, now)) }
     for gone in box.collect() {
       if gone.fate == :thinned { thinned[gone.item.team] += 1 }
     }
@@ -660,17 +610,17 @@ test "one team's fifty series don't push out the readings of a team that's withi
 }
 
 test "a huge reading that's thinned at once doesn't take its series with it" {
-  var box = outbox_of(100)
+  var box = two_teams(100)
   for minute in 0..5 { _ = box.add(reading(10, minute), 0) }
   _ = box.add(reading(10, 0, team: 1), 0)
   huge = box.add(reading(95, 5), 0)
-  expect box.fates() == [(huge, :thinned)]
+  expect fates(edit box) == [(huge, :thinned)]
 }
 
 // An outbox with a partly delivered item, readings, a carry and an uncollected departure.
 fn busy_outbox() -> Outbox {
-  var box = outbox_of(100)
-  _ = box.add(report(40, deadline: 9), 0)
+  var box = shared_by([50, 50], carry_limit: 120, bytes: 100)
+  _ = box.add(report(40, due: 9), 0)
   for minute in 0..7 { _ = box.add(reading(10, minute, team: 1), 0) }
   _ = box.plan(20, 0)
   _ = box.confirm(1, 5, 5)
@@ -682,13 +632,13 @@ const older_snapshot: [u8] = embed "tests/snapshots/before-remainders.bin"
 
 test "a restored outbox carries on where the saved one was" {
   // The older snapshot doesn't say that 15 of its last batch's 20 bytes were lost.
-  (saved, carries) = each((busy_outbox().save(), (0, 2)), (copy older_snapshot, (5, 10)))
+  (saved, carried) = each((busy_outbox().save(), [0, 2]), (copy older_snapshot, [5, 10]))
   var box = Outbox.restore(saved)
   expect box.totals() == busy_outbox().totals()
-  expect box.carry(0) == carries.0 and box.carry(1) == carries.1
-  expect box.offer(100).first_items(2) == [(1, 0, 5), (1, 10, 30)]
+  expect carries(box) == carried
+  expect offer(edit box, 100).first_items(2) == [(1, 0, 5), (1, 10, 30)]
   expect box.add(report(50), 10) == 9
-  expect box.fates() == [(3, :thinned), (1, :expired), (5, :thinned)]
+  expect fates(edit box) == [(3, :thinned), (1, :expired), (5, :thinned)]
 }
 
 // An outbox with every kind of account. The first three teams keep pace: one has used some of its
@@ -696,9 +646,9 @@ test "a restored outbox carries on where the saved one was" {
 fn pacing_outbox() -> Outbox {
   teams = [Team { allowance: 1, carry_limit: 1000 }; 4]
   var box = Outbox.new(Capacity { bytes: 10_000, items: 100 }, teams)
-  for team in 0..2 { _ = box.add(report(1000, team).urgent(), 0) }
+  for team in 0..2 { _ = box.add(urgent(report(1000, team: team)), 0) }
   _ = box.add(report(1000, team: 2), 0)
-  expect box.offer(401) == [(1, 0, 201), (2, 0, 200)]
+  expect offer(edit box, 401) == [(1, 0, 201), (2, 0, 200)]
   _ = box.confirm(1, 0, 150)
   _ = box.confirm(2, 0, 30)
   box
@@ -732,36 +682,36 @@ const unequal_teams_snapshot: [u8] = embed "tests/snapshots/before-essential-fir
 
 test "an outbox from an older snapshot sends essential items first" {
   var box = Outbox.restore(unequal_teams_snapshot)
-  expect box.offer(20) == [(3, 0, 10), (1, 0, 5), (9, 0, 5)]
+  expect offer(edit box, 20) == [(3, 0, 10), (1, 0, 5), (9, 0, 5)]
 }
 
 test "an outbox from an older snapshot thins teams by their allowances" {
   var box = Outbox.restore(unequal_teams_snapshot)
   _ = box.add(report(10), 0)
-  expect box.fates() == [(10, :thinned)]
+  expect fates(edit box) == [(10, :thinned)]
 }
 
 test "uncollected departures survive restarts, in order, and are reported once" {
-  var box = outbox_of(30, max_items: 4)
-  overdue = box.add(report(10, deadline: 5), 0)
+  var box = two_teams(30, max_items: 4)
+  overdue = box.add(report(10, due: 5), 0)
   outdated = box.add(report(10), 0)
   thinned = box.add(reading(10, 0), 0)
-  delivered = box.add(report(25).replacing(outdated), 6)
+  delivered = box.add(replacing(outdated, report(25)), 6)
   _ = box.confirm(delivered, 0, 25)
 
   for _ in 0..2 { box = Outbox.restore(box.save()) }
   expect box.add(report(1), 6) fails :collect_first
-  expect box.fates()
+  expect fates(edit box)
     == [(overdue, :expired), (outdated, :replaced), (thinned, :thinned), (delivered, :delivered)]
 
   box = Outbox.restore(box.save())
-  expect box.fates().is_empty()
+  expect fates(edit box).is_empty()
 }
 
 test "an outbox is restored with as many departures as it can ever hold" {
-  var box = outbox_of(100, max_items: 3)
+  var box = two_teams(100, max_items: 3)
   for _ in 0..2 { _ = box.confirm(box.add(report(1), 0), 0, 1) }
-  for _ in 0..3 { _ = box.add(report(1, deadline: 5), 0) }
+  for _ in 0..3 { _ = box.add(report(1, due: 5), 0) }
   _ = box.add(report(1), 6)
   box.expire(Int.max_value())
 
@@ -789,7 +739,7 @@ test "a wrong snapshot with a right checksum is refused, or else is safe to use"
 
       var box = Outbox.restore(wrong) catch :bad_snapshot { continue }
       _ = box.add(report(1), 0) catch _ { 0 }
-      _ = box.send(1000)
+      _ = send(edit box, 1000)
       expect box.totals().waiting == 0
     }
   }
@@ -887,7 +837,7 @@ test "a snapshot is refused, or else has room to count more items of each fate" 
   }
 
   _ = box.confirm(box.add(report(1), 0), 0, 1)
-  _ = box.add(report(9, deadline: 0).replacing(box.add(reading(9, 0), 0)), 0)
+  _ = box.add(replacing(box.add(reading(9, 0), 0), report(9, due: 0)), 0)
   for minute in 1..=2 { _ = box.add(reading(9, minute), 1) }
   expect box.collect().map(departure => departure.fate)
     == [:delivered, :replaced, :expired, :thinned]

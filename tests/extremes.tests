@@ -5,6 +5,7 @@ import ../core/forecast { Window }
 import ../core/items { Item, Reading }
 import ../core/shares { Team }
 import ../outbox { Capacity, Outbox, max_bytes }
+import ./helpers { fates }
 
 const amounts = [1, 2, 3, max_bytes / 3, max_bytes - 1, max_bytes]
 const others = [Int.min_value(), -1, 0, 0, max_bytes + 1, Int.max_value()]
@@ -49,7 +50,7 @@ fn call(edit box: Outbox, seed: u64) -> Text {
   match rng.below(10) {
     0 | 1 => "{box.plan(any_number(edit rng), any_time(edit rng))}"
     2 | 3 => "{box.confirm(id, offset, any_number(edit rng))} {box.unconfirmed_bytes(id) else 0}"
-    4 => "{box.collect().map(departure => (departure.id, departure.fate))}"
+    4 => "{fates(edit box)}"
     5 | 6 => "{box.plan_ahead(any_number(edit rng), any_time(edit rng), any_windows(edit rng))}"
     else => "{box.add(any_item(edit rng, latest), any_time(edit rng))}"
   } catch problem {

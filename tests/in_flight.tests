@@ -1,30 +1,15 @@
 // Tests what a team pays when its item leaves between a batch and that batch's confirmations.
 
-import ../core/batch { Piece }
 import ../core/forecast { Window }
-import ../core/items { Fate, Id, Item, Reading, Time }
-import ../core/shares { Team }
-import ../outbox { Capacity, Outbox }
-
-fn new_outbox(carry_limit: Int = 2000, bytes: Int = 1_000_000_000) -> Outbox {
-  Outbox.new(Capacity { bytes, items: 1000 }, [Team { allowance: 1, carry_limit }; 2])
-}
-
-fn report(size: Int, due: Time) -> Item { Item { team: 0, size, deadline: due } }
-
-const backlog = Item { team: 1, size: 100_000_000, deadline: Int.max_value() }
-
-fn fates(edit box: Outbox) -> List<(Id, Fate)> { box.collect().map(gone => (gone.id, gone.fate)) }
-
-fn places(pieces: [Piece]) -> List<(Id, Int, Int)> {
-  pieces.map(piece => (piece.id, piece.offset, piece.size))
-}
+import ../core/items { Item, Reading }
+import ../outbox { Outbox }
+import ./helpers { backlog, fates, offer, reading, replacing, report, two_teams }
 
 test "a team that replaces its report during each batch gets only its share" {
   (carry_limit, is_patient) = (each(40_000, 1_000_000), each(false, true))
   (lists_windows, restarts) = (each(false, true), each(false, true))
-  var box = new_outbox(carry_limit), got = [0, 0]
-  _ = box.add(backlog, 0)
+  var box = two_teams(1_000_000_000, max_items: 1000, carry_limit: carry_limit), got = [0, 0]
+  _ = box.add(backlog(team: 1), 0)
   var latest = box.add(report(20_000, due: 3600), 0)
   for now in 0..100 {
     pieces = if lists_windows {
@@ -49,16 +34,16 @@ test "a team that replaces its report during each batch gets only its share" {
 
 // An outbox whose latest batch has 500 bytes of item 1, none of which is confirmed.
 fn half_sent(item: Item = report(1000, due: 10), bytes: Int = 1_000_000_000) -> Outbox {
-  var box = new_outbox(bytes: bytes)
-  for each_item in [item, backlog] { _ = box.add(each_item, 0) }
-  expect places(box.plan(1000, 0)) == [(1, 0, 500), (2, 0, 500)]
+  var box = two_teams(bytes, max_items: 1000, carry_limit: 2000)
+  for each_item in [item, backlog(team: 1)] { _ = box.add(each_item, 0) }
+  expect offer(edit box, 1000) == [(1, 0, 500), (2, 0, 500)]
   _ = box.confirm(2, 0, 500)
   box
 }
 
 test "a replaced item's bytes in the latest batch are paid for once, even after it's collected" {
   var box = half_sent()
-  _ = box.add(Item { ..report(1000, due: 10), replaces: 1 }, 0)
+  _ = box.add(replacing(1, report(1000, due: 10)), 0)
   expect fates(edit box) == [(1, :replaced)]
   expect box.carry(0) == 250
 
@@ -68,7 +53,7 @@ test "a replaced item's bytes in the latest batch are paid for once, even after 
   }
 
   expect fates(edit box).is_empty()
-  expect places(box.plan(1000, 0)) == [(3, 0, 500), (2, 500, 500)]
+  expect offer(edit box, 1000) == [(3, 0, 500), (2, 500, 500)]
 }
 
 test "bytes that were paid for before an item expired aren't paid for again" {
@@ -88,8 +73,7 @@ test "once there's another batch, even an empty one, it's too late to pay for an
 }
 
 test "a thinned reading is paid for too, by a range of any length" {
-  reading = Item { ..report(1000, due: 10), reading: Reading { series: 0, taken_at: 0 } }
-  var box = half_sent(reading, bytes: backlog.size + 1000)
+  var box = half_sent(reading(1000, 0, due: 10), bytes: backlog(team: 1).size + 1000)
   _ = box.add(report(1, due: 10), 0)
   expect fates(edit box) == [(1, :thinned)]
 
@@ -129,7 +113,7 @@ test "what a team pays for a batch doesn't depend on the calls before its confir
   budget: Small,
   calls: List<Call>,
 ) {
-  var prompt = new_outbox(bytes: 20)
+  var prompt = two_teams(20, max_items: 1000, carry_limit: 2000)
   for draw in draws { make(edit prompt, :add(draw)) }
 
   // A batch that's mostly unused leaves both teams some credit to pay from.

@@ -1,30 +1,17 @@
 // Tests how busy teams share windows that close early, while other teams leave their shares unused.
 
-import ../core/items { Item, Time }
+import ../core/items { Item }
 import ../core/shares { Team }
 import ../outbox { Capacity, Outbox }
-
-fn backlog(team: Int) -> Item { Item { team, size: 100_000_000, deadline: Int.max_value() } }
+import ./helpers { backlog, carries, confirm_first, essential, places, report, shared_by }
 
 // An outbox in which the first two teams are busy, and the second's pieces come last unless its
 // backlog is essential.
 fn two_busy(allowances: [Int], carry_limit: Int = 1000, is_essential: Bool = false) -> Outbox {
-  teams = allowances.map(allowance => Team { allowance, carry_limit })
-  var box = Outbox.new(Capacity { bytes: 1_000_000_000, items: 1000 }, teams)
+  var box = shared_by(allowances, carry_limit, bytes: 1_000_000_000, max_items: 1000)
   _ = box.add(backlog(0), 0)
   _ = box.add(Item { ..backlog(1), is_essential }, 0)
   box
-}
-
-// Plans 1,000 bytes, confirms the first of them, and adds those to what their teams have got.
-fn send(edit box: Outbox, arriving: Int, edit got: [Int], now: Time = 0) {
-  var left = arriving
-  for piece in box.plan(1000, now) {
-    size = min(piece.size, left)
-    if size > 0 { _ = box.confirm(piece.id, piece.offset, size) }
-    got[piece.team] += size
-    left -= size
-  }
 }
 
 fn percent_off(got: Int, due: Int) -> Int { ((got - due).abs() * 100).ceil_div(due) }
@@ -39,7 +26,10 @@ test "an idle team doesn't change how the busy ones share windows that close ear
   )
 
   var box = two_busy(allowances, is_essential: is_essential), got = [0, 0, 0]
-  for now in 0..10_000 { send(edit box, arriving, edit got, now) }
+  for now in 0..10_000 {
+    confirm_first(edit box, box.plan(1000, now), arriving, edit got)
+  }
+
   for team in 0..2 { expect percent_off(got[team], due[team]) <= 1 }
 }
 
@@ -48,19 +38,17 @@ test "nor does a team that has little to send" {
   for now in 0..10_000 {
     _ = box.add(Item { team: 2, size: 20, deadline: now + 10 }, now)
     _ = box.collect()
-    send(edit box, 500, edit got, now)
+    confirm_first(edit box, box.plan(1000, now), 500, edit got)
   }
 
   expect got[2] == 200_000
   for team in 0..2 { expect percent_off(got[team], 2_400_000) <= 1 }
 }
 
-fn carries(box: Outbox) -> List<Int?> { List.filled_by(3, team => box.carry(team)) }
-
 test "an idle team carries its share, and those that used it in whole batches carry nothing" {
   var box = two_busy([1, 1, 2]), got = [0, 0, 0]
   for batches in 1..=3 {
-    send(edit box, 1000, edit got)
+    confirm_first(edit box, box.plan(1000, 0), 1000, edit got)
     expect got == [500 * batches, 500 * batches, 0]
   }
 
@@ -68,22 +56,22 @@ test "an idle team carries its share, and those that used it in whole batches ca
 
   _ = box.add(backlog(2), 0)
   got = [0, 0, 0]
-  send(edit box, 1000, edit got)
+  confirm_first(edit box, box.plan(1000, 0), 1000, edit got)
   expect got == [125, 125, 750]
 }
 
 test "while a team is idle, a busy one that's cut off earns as much as the one that's ahead" {
   var box = two_busy([1, 1, 2]), got = [0, 0, 0]
-  send(edit box, 500, edit got)
+  confirm_first(edit box, box.plan(1000, 0), 500, edit got)
   expect got == [500, 0, 0] and carries(box) == [0, 500, 250]
 
   // A batch that's wholly lost earns nobody anything.
   box = Outbox.restore(box.save())
-  send(edit box, 0, edit got)
+  confirm_first(edit box, box.plan(1000, 0), 0, edit got)
   expect carries(box) == [0, 500, 250]
 
   // What a team has carried is used up before its spare bytes.
-  send(edit box, 1000, edit got)
+  confirm_first(edit box, box.plan(1000, 0), 1000, edit got)
   expect got == [750, 750, 0] and carries(box) == [0, 0, 750]
 }
 
@@ -91,24 +79,22 @@ test "a team only leaves its share unused if it has less than that waiting" {
   (size, given, carried) =
     each((100, [300, 300, 100], [0, 100, 50]), (99, [301, 300, 99], [0, 251, 50]))
 
-  teams = [3, 3, 1][..].map(allowance => Team { allowance, carry_limit: 1000 })
-  var box = Outbox.new(Capacity { bytes: 1_000_000, items: 100 }, teams)
+  var box = shared_by([3, 3, 1], carry_limit: 1000, bytes: 1_000_000), got = [0, 0, 0]
   for team in 0..2 {
-    _ = box.add(Item { team, size: 10_000, deadline: 100, is_essential: true }, 0)
+    _ = box.add(essential(report(10_000, due: 100, team: team)), 0)
   }
 
-  _ = box.add(Item { team: 2, size, deadline: 100 }, 0)
-  expect box.plan(700, 0).map(piece => (piece.team, piece.size))
-    == [(0, given[0]), (1, given[1]), (2, given[2])]
+  _ = box.add(report(size, due: 100, team: 2), 0)
+  pieces = box.plan(700, 0)
+  expect places(pieces) == [(1, 0, given[0]), (2, 0, given[1]), (3, 0, given[2])]
 
-  _ = box.confirm(1, 0, given[0])
-  _ = box.confirm(2, 0, 350 - given[0])
-  for team in 0..3 { expect box.carry(team) == carried[team] }
+  confirm_first(edit box, pieces, 350, edit got)
+  expect carries(box) == carried
 }
 
 test "a team that gets one byte by rounding doesn't set the pace for a whole batch" {
   var box = two_busy([1, 999, 1]), got = [0, 0, 0]
-  send(edit box, 500, edit got)
+  confirm_first(edit box, box.plan(1000, 0), 500, edit got)
   expect got == [1, 499, 0] and carries(box) == [0, 0, 0]
 }
 
@@ -162,7 +148,7 @@ test "with the limits that README.md gives, busy teams get their allowances whoe
       }
     }
 
-    send(edit box, arrivals[now % arrivals.size], edit got, now)
+    confirm_first(edit box, box.plan(1000, now), arrivals[now % arrivals.size], edit got)
     _ = box.collect()
     if now % 100 == 50 { box = Outbox.restore(box.save()) }
   }

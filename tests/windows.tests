@@ -2,20 +2,17 @@
 
 import ../core/forecast { Window }
 import ../core/items { Id, Item, Time }
-import ../core/shares { Team }
-import ../outbox { Capacity, Outbox, max_bytes }
+import ../outbox { Outbox, max_bytes }
+import ./helpers {
+  confirm_first, essential, places, replacing, report, shared_by, two_teams, urgent,
+}
 
-// An outbox that has room for these items, and whose teams carry nothing.
-fn outbox_of(items: [Item], allowances: [Int] = [1]) -> Outbox {
-  teams = allowances.map(allowance => Team { allowance, carry_limit: 0 })
-  var box = Outbox.new(Capacity { bytes: max_bytes, items: 1000 }, teams)
+// An outbox that holds these items, and whose teams carry nothing.
+fn holding(items: [Item], allowances: [Int] = [1]) -> Outbox {
+  var box = shared_by(allowances, bytes: max_bytes, max_items: 1000)
   for item in items { _ = box.add(item, 0) }
   box
 }
-
-fn file(size: Int, due: Time, team: Int = 0) -> Item { Item { team, size, deadline: due } }
-
-fn essential(item: Item) -> Item { Item { ..item, is_essential: true } }
 
 fn windows_of(pairs: [(Time, Int)]) -> List<Window> {
   pairs.map(((time, bytes)) => Window { time, bytes })
@@ -24,56 +21,59 @@ fn windows_of(pairs: [(Time, Int)]) -> List<Window> {
 // Each piece's id, offset and size, and each setback's id, team and shortfall.
 data Offer { pieces: List<(Id, Int, Int)>, set_back: List<(Id, Int, Int)> = [] }
 
-fn offer(edit box: Outbox, budget: Int, windows: [(Time, Int)], now: Time = 0) -> Offer {
+fn offer_ahead(edit box: Outbox, budget: Int, windows: [(Time, Int)], now: Time = 0) -> Offer {
   batch = box.plan_ahead(budget, now, windows_of(windows))
   Offer {
-    pieces: batch.pieces.map(piece => (piece.id, piece.offset, piece.size)),
+    pieces: places(batch.pieces),
     set_back: batch.set_back.map(setback => (setback.id, setback.team, setback.short_by)),
   }
 }
 
 test "an item that can't finish gives way to one that can, and each call judges anew" {
-  var box = outbox_of([file(80, due: 20), file(60, due: 30)])
+  var box = holding([report(80, due: 20), report(60, due: 30)])
   windows = [(10, 20), (20, 20), (30, 20)]
-  expect offer(edit box, 20, windows) == Offer { pieces: [(2, 0, 20)], set_back: [(1, 0, 20)] }
-  expect offer(edit box, 20, []) == Offer { pieces: [(1, 0, 20)] }
+  expect offer_ahead(edit box, 20, windows)
+    == Offer { pieces: [(2, 0, 20)], set_back: [(1, 0, 20)] }
+  expect offer_ahead(edit box, 20, []) == Offer { pieces: [(1, 0, 20)] }
 
   _ = box.confirm(1, 0, 20)
-  expect offer(edit box, 20, windows) == Offer { pieces: [(1, 20, 20)], set_back: [(2, 0, 40)] }
+  expect offer_ahead(edit box, 20, windows)
+    == Offer { pieces: [(1, 20, 20)], set_back: [(2, 0, 40)] }
 }
 
 test "items that are set back get what's left, keep waiting, and are listed by id" {
-  var box = outbox_of([file(200, due: 7), file(30, due: 6), file(500, due: 5), file(40, due: 11)])
-  expect offer(edit box, 100, [(10, 0)])
+  var box =
+    holding([report(200, due: 7), report(30, due: 6), report(500, due: 5), report(40, due: 11)])
+  expect offer_ahead(edit box, 100, [(10, 0)])
     == Offer { pieces: [(2, 0, 30), (4, 0, 40), (3, 0, 30)], set_back: [(1, 0, 130), (3, 0, 400)] }
 
   expect box.totals().waiting == 4
 }
 
 test "a team expects the fraction of later windows that it has of this batch" {
-  var box = outbox_of([file(44, due: 20), file(43, due: 20)], allowances: [1, 2])
+  var box = holding([report(44, due: 20), report(43, due: 20)], allowances: [1, 2])
   windows = [(10, 50), (20, 50)]
-  expect offer(edit box, 30, windows) == Offer { pieces: [(1, 0, 30)] }
+  expect offer_ahead(edit box, 30, windows) == Offer { pieces: [(1, 0, 30)] }
 
-  _ = box.add(file(1000, due: 21, team: 1), 0)
-  expect offer(edit box, 30, windows)
+  _ = box.add(report(1000, due: 21, team: 1), 0)
+  expect offer_ahead(edit box, 30, windows)
     == Offer { pieces: [(2, 0, 10), (3, 0, 20)], set_back: [(1, 0, 1)] }
 }
 
 test "urgent bytes aren't set back, and don't count toward a team's reach" {
-  alarm = Item { ..file(40, due: 1, team: 1), is_urgent: true }
-  items = [alarm, file(101, due: 10), file(100, due: 10), file(21, due: 9, team: 1)]
-  var box = outbox_of(items, allowances: [1, 1])
-  expect offer(edit box, 100, [(10, 60)])
+  alarm = urgent(report(40, due: 1, team: 1))
+  items = [alarm, report(101, due: 10), report(100, due: 10), report(21, due: 9, team: 1)]
+  var box = holding(items, allowances: [1, 1])
+  expect offer_ahead(edit box, 100, [(10, 60)])
     == Offer { pieces: [(1, 0, 40), (3, 0, 50), (4, 0, 10)], set_back: [(2, 0, 1), (4, 1, 11)] }
 
-  expect offer(edit box, 30, [(10, 60)]) == Offer { pieces: [(1, 0, 30)] }
+  expect offer_ahead(edit box, 30, [(10, 60)]) == Offer { pieces: [(1, 0, 30)] }
 }
 
 test "an essential item that's set back still goes before the others, and adds to their need" {
   var box =
-    outbox_of([essential(file(100, due: 5)), essential(file(20, due: 10)), file(80, due: 10)])
-  expect offer(edit box, 50, [(10, 50)])
+    holding([essential(report(100, due: 5)), essential(report(20, due: 10)), report(80, due: 10)])
+  expect offer_ahead(edit box, 50, [(10, 50)])
     == Offer { pieces: [(2, 0, 20), (1, 0, 30)], set_back: [(1, 0, 50), (3, 0, 30)] }
 }
 
@@ -82,61 +82,61 @@ const past_hopeless = [(10, 10), (50, 100), (100, 100)]
 
 test "an essential item that's set back only counts for what can be sent by its deadline" {
   for size in [10, 200] {
-    var box = outbox_of([hopeless, file(size, due: 100)])
-    expect offer(edit box, 10, past_hopeless)
+    var box = holding([hopeless, report(size, due: 100)])
+    expect offer_ahead(edit box, 10, past_hopeless)
       == Offer { pieces: [(1, 0, 10)], set_back: [(1, 0, 980)] }
   }
 
-  var box = outbox_of([hopeless, file(201, due: 100)])
-  expect offer(edit box, 10, past_hopeless)
+  var box = holding([hopeless, report(201, due: 100)])
+  expect offer_ahead(edit box, 10, past_hopeless)
     == Offer { pieces: [(1, 0, 10)], set_back: [(1, 0, 980), (2, 0, 1)] }
 }
 
 test "essential items that aren't set back count in its place, if they have more bytes" {
-  var box = outbox_of([hopeless, file(171, due: 100), essential(file(50, due: 100))])
-  expect offer(edit box, 10, past_hopeless)
+  var box = holding([hopeless, report(171, due: 100), essential(report(50, due: 100))])
+  expect offer_ahead(edit box, 10, past_hopeless)
     == Offer { pieces: [(3, 0, 10)], set_back: [(1, 0, 980), (2, 0, 1)] }
 }
 
 test "essential items that are set back count up to their latest deadline, whatever their order" {
-  teams = [Team { allowance: 1, carry_limit: 1000 }; 2]
   for size in [101, 100] {
-    var box = Outbox.new(Capacity { bytes: 1_000_000, items: 100 }, teams)
-    _ = box.add(essential(file(10, due: 5)), 0)
+    var box = two_teams(1_000_000, carry_limit: 1000)
+    _ = box.add(essential(report(10, due: 5)), 0)
     _ = box.add(hopeless, 0)
-    _ = box.add(Item { ..file(1000, due: 50), replaces: 1 }, 0)
-    _ = box.add(file(size, due: 100), 0)
+    _ = box.add(replacing(1, report(1000, due: 50)), 0)
+    _ = box.add(report(size, due: 100), 0)
 
     var expected = Offer { pieces: [(3, 0, 10)], set_back: [(2, 0, 980), (3, 0, 880)] }
     if size == 101 { expected.set_back.push((4, 0, 1)) }
-    expect offer(edit box, 10, past_hopeless) == expected
+    expect offer_ahead(edit box, 10, past_hopeless) == expected
   }
 }
 
 test "a replacement is judged in the old item's place, by its own deadline, after a restart" {
-  renewed = Item { ..file(70, due: 20), replaces: 1 }
-  var box = Outbox.restore(outbox_of([file(50, due: 5), file(50, due: 10), renewed]).save())
-  expect offer(edit box, 30, [(0, 10), (10, 20), (20, 30)])
+  renewed = replacing(1, report(70, due: 20))
+  var box = Outbox.restore(holding([report(50, due: 5), report(50, due: 10), renewed]).save())
+  expect offer_ahead(edit box, 30, [(0, 10), (10, 20), (20, 30)])
     == Offer { pieces: [(3, 0, 30)], set_back: [(2, 0, 60)] }
 }
 
 test "an item with gaps is judged as a whole, and is listed once" {
-  var box = outbox_of([file(50, due: 5), file(30, due: 6)])
+  var box = holding([report(50, due: 5), report(30, due: 6)])
   for id in 1..=2 { _ = box.confirm(id, 10, 10) }
-  expect offer(edit box, 35, [(6, 0)])
+  expect offer_ahead(edit box, 35, [(6, 0)])
     == Offer { pieces: [(2, 0, 10), (2, 20, 10), (1, 0, 10), (1, 20, 5)], set_back: [(1, 0, 5)] }
 }
 
 // This would run out of time if an item's gaps were added up again for each of them.
 test "an item with a great many gaps is judged quickly" {
   gaps = 500_000
-  var box = outbox_of([file(2 * gaps, due: 5)])
+  var box = holding([report(2 * gaps, due: 5)])
   for gap in 0..gaps { _ = box.confirm(1, 2 * gap + 1, 1) }
-  expect offer(edit box, 1, [(5, 0)]) == Offer { pieces: [(1, 0, 1)], set_back: [(1, 0, gaps - 1)] }
+  expect offer_ahead(edit box, 1, [(5, 0)])
+    == Offer { pieces: [(1, 0, 1)], set_back: [(1, 0, gaps - 1)] }
 }
 
 test "a bad list of windows is refused, after the budget, and changes nothing" {
-  var box = outbox_of([file(10, due: 3)])
+  var box = holding([report(10, due: 3)])
   before = box.save()
   for windows in [
     windows_of([(4, 10)]),
@@ -150,16 +150,16 @@ test "a bad list of windows is refused, after the budget, and changes nothing" {
     expect box.unconfirmed_bytes(1) == 10 and box.save() == before
   }
 
-  expect offer(edit box, 10, [(5, 0), (5, max_bytes)], now: 5) == Offer { pieces: [] }
+  expect offer_ahead(edit box, 10, [(5, 0), (5, max_bytes)], now: 5) == Offer { pieces: [] }
   expect box.collect().map(gone => (gone.id, gone.fate)) == [(1, :expired)]
 }
 
 // Runs 30 days in which a file is added every 4 hours, and a quarter of one can go every 90
 // minutes. Returns how many were delivered, and how many bytes were sent of those that expired.
 fn run_overloaded_month(is_timetable_known: Bool) -> (Int, Int) {
-  var box = outbox_of([]), sent = Map<Id, Int>()
+  var box = holding([]), sent = Map<Id, Int>()
   for now in 1..=43_200 {
-    if now % 240 == 0 { _ = box.add(file(80_000, due: now + 720), now) }
+    if now % 240 == 0 { _ = box.add(report(80_000, due: now + 720), now) }
     if now % 90 != 0 { continue }
 
     windows = List.filled_by(8, i => Window { time: now + 90 * (i + 1), bytes: 20_000 })
@@ -193,20 +193,20 @@ type Draws = List<Draw> where it.size <= 12
 type Timetable = List<Bytes> where it.size <= 10
 
 fn item_of(draw: Draw, team: Int) -> Item {
-  Item { ..file(draw.size + 1, draw.due, team), is_essential: draw.is_essential }
+  Item { ..report(draw.size + 1, draw.due, team), is_essential: draw.is_essential }
 }
 
 test "a lone team's item arrives in time unless it's warned of, if the timetable is true" (
   draws: Draws,
   timetable: Timetable,
 ) {
-  var box = outbox_of(draws.map(draw => item_of(draw, 0))), warned = List<Id>()
+  var box = holding(draws.map(draw => item_of(draw, 0))), warned = List<Id>()
 
   // The first batch has a byte, so that there's a judgment. The list ends after every deadline.
   listed = List.filled_by(timetable.size, time => (time, Int(timetable[time])))
   windows = [(0, 1)] + listed + [(10, 0)]
   for at, (now, budget) in windows {
-    batch = offer(edit box, budget, windows[at + 1..], now)
+    batch = offer_ahead(edit box, budget, windows[at + 1..], now)
     if at == 0 { warned = batch.set_back.map(((id, _, _)) => id) }
     for (id, offset, size) in batch.pieces { _ = box.confirm(id, offset, size) }
   }
@@ -222,15 +222,15 @@ test "bytes that can't be sent by their item's deadline get no other item warned
 ) {
   items = draws.map(draw => item_of(draw, 0))
   windows = List.filled_by(timetable.size, time => (time, Int(timetable[time])))
-  var box = outbox_of(items)
-  warnings = offer(edit box, budget, windows).set_back
+  var box = holding(items)
+  warnings = offer_ahead(edit box, budget, windows).set_back
 
   // An item that's set back already has more bytes than can be sent, so these add nothing.
   for (id, _, _) in warnings {
     var larger = copy items
     larger[id - 1].size += 1000
-    box = outbox_of(larger)
-    expect offer(edit box, budget, windows).set_back.filter(other => other.0 != id)
+    box = holding(larger)
+    expect offer_ahead(edit box, budget, windows).set_back.filter(other => other.0 != id)
       == warnings.filter(other => other.0 != id)
   }
 }
@@ -242,7 +242,7 @@ test "windows cost no team a byte, and no item that `plan` would send whole is l
   now: Due,
 ) {
   items = draws.map(draw => item_of(draw, if draw.is_second_teams { 1 } else { 0 }))
-  var box = outbox_of(items, allowances: [2, 1]), plain = copy box
+  var box = holding(items, allowances: [2, 1]), plain = copy box
   windows = List.filled_by(timetable.size, i => Window { time: now + i, bytes: timetable[i] })
   (pieces, usual) = (box.plan_ahead(budget, now, windows).pieces, plain.plan(budget, now))
   if pieces == usual { expect box.save() == plain.save() }
@@ -263,26 +263,20 @@ test "windows cost no team a byte, and no item that `plan` would send whole is l
 test "the carry limit that README.md gives makes up for early closing, whoever is set back" {
   arriving = each(100, 200, 320)
   carry_limit = 400 * (400 - arriving) / arriving
-  teams = [3, 1][..].map(allowance => Team { allowance, carry_limit })
-  var box = Outbox.new(Capacity { bytes: max_bytes, items: 2 }, teams), got = [0, 0]
+  var box = shared_by([3, 1], carry_limit, bytes: max_bytes, max_items: 2), got = [0, 0]
 
   // One team's item is due by the last window, so it's set back, and its pieces are the ones cut.
   late_team = each(0, 1)
   for team in 0..2 {
-    _ = box.add(file(1 << 40, if team == late_team { 1 } else { 2 }, team), 0)
+    _ = box.add(report(1 << 40, if team == late_team { 1 } else { 2 }, team), 0)
   }
 
   for round in 0..1000 {
     batch = box.plan_ahead(400, 0, windows_of([(1, arriving)]))
     expect batch.pieces.last()?.team == late_team
 
-    var left = arriving
-    for piece in batch.pieces {
-      size = min(piece.size, left)
-      if size > 0 { _ = box.confirm(piece.id, piece.offset, size) }
-      if round >= 900 { got[piece.team] += size }
-      left -= size
-    }
+    if round == 900 { got = [0, 0] }
+    confirm_first(edit box, batch.pieces, arriving, edit got)
   }
 
   expect got == [75 * arriving, 25 * arriving]
