@@ -76,6 +76,18 @@ pub fn confirm_first(edit box: Outbox, pieces: [Piece], arriving: Int, edit got:
   }
 }
 
+// Plans a batch and confirms this much of each piece. Returns how many bytes each team got through.
+pub fn send(edit box: Outbox, budget: Int, percent: Int = 100) -> List<Int> {
+  var sent = List.filled(carries(box).size, 0)
+  for piece in box.plan(budget, 0) {
+    size = piece.size * percent / 100
+    if size > 0 { _ = box.confirm(piece.id, piece.offset, size) }
+    sent[piece.team] += size
+  }
+
+  sent
+}
+
 // Collects the departures, and returns each one's id and fate.
 pub fn fates(edit box: Outbox) -> List<(Id, Fate)> {
   box.collect().map(departure => (departure.id, departure.fate))
