@@ -3,7 +3,7 @@
 import ../core/batch { Piece }
 import ../core/items { Fate, Id, Item, Reading, Time }
 import ../core/shares { Team }
-import ../outbox { Capacity, Outbox }
+import ../outbox { Capacity, Outbox, max_bytes }
 
 pub fn report(size: Int, due: Time = 1000, team: Int = 0) -> Item {
   Item { team, size, deadline: due }
@@ -49,6 +49,14 @@ pub fn shared_by(
 // An empty outbox with two equal teams.
 pub fn two_teams(bytes: Int, max_items: Int = 100, carry_limit: Int = 120) -> Outbox {
   shared_by([1, 1], carry_limit, bytes, max_items)
+}
+
+// An outbox in which each team has more to send than the link will ever carry. The first team's
+// deadline is the earliest.
+pub fn overloaded(teams: [Team]) -> Outbox {
+  var box = Outbox.new(Capacity { bytes: max_bytes, items: 100 }, teams)
+  for team in 0..teams.size { _ = box.add(report(1 << 40, due: team, team: team), 0) }
+  box
 }
 
 // Each piece's id, offset and size.

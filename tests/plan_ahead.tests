@@ -3,9 +3,7 @@
 import ../core/forecast { Window }
 import ../core/items { Id, Item, Time }
 import ../outbox { Outbox, max_bytes }
-import ./helpers {
-  confirm_first, essential, places, replacing, report, shared_by, two_teams, urgent,
-}
+import ./helpers { essential, places, replacing, report, shared_by, two_teams, urgent }
 
 // An outbox that holds these items, and whose teams carry nothing.
 fn holding(items: [Item], allowances: [Int] = [1]) -> Outbox {
@@ -258,26 +256,4 @@ test "windows cost no team a byte, and no item that `plan` would send whole is l
   // The two only differ in which bytes are in flight, and the next batch forgets those.
   expect box.plan(budget, now) == plain.plan(budget, now)
   expect box.save() == plain.save()
-}
-
-test "the carry limit that README.md gives makes up for early closing, whoever is set back" {
-  arriving = each(100, 200, 320)
-  carry_limit = 400 * (400 - arriving) / arriving
-  var box = shared_by([3, 1], carry_limit, bytes: max_bytes, max_items: 2), got = [0, 0]
-
-  // One team's item is due by the last window, so it's set back, and its pieces are the ones cut.
-  late_team = each(0, 1)
-  for team in 0..2 {
-    _ = box.add(report(1 << 40, if team == late_team { 1 } else { 2 }, team), 0)
-  }
-
-  for round in 0..1000 {
-    batch = box.plan_ahead(400, 0, windows_of([(1, arriving)]))
-    expect batch.pieces.last()?.team == late_team
-
-    if round == 900 { got = [0, 0] }
-    confirm_first(edit box, batch.pieces, arriving, edit got)
-  }
-
-  expect got == [75 * arriving, 25 * arriving]
 }

@@ -1,9 +1,39 @@
-// Tests what a team pays when its item leaves between a batch and that batch's confirmations.
+// Tests what teams pay for a batch, even if an item leaves before its bytes are confirmed.
 
 import ../core/forecast { Window }
 import ../core/items { Item, Reading }
 import ../outbox { Outbox }
-import ./helpers { backlog, fates, offer, reading, replacing, report, two_teams }
+import ./helpers { backlog, carries, fates, offer, reading, replacing, report, send, two_teams }
+
+test "a team pays once for what arrives, and every team pays for what's lost" {
+  var box = two_teams(1000)
+  id = box.add(report(500), 0)
+  other = box.add(report(500, team: 1), 0)
+  _ = offer(edit box, 100)
+  _ = box.confirm(other, 0, 50)
+  for _ in 0..2 { _ = box.confirm(id, 0, 20) }
+  expect carries(box) == [70 / 2 - 20, 0]
+}
+
+test "an idle team pays for what's lost too, rounded up" {
+  var box = two_teams(1_000_000, carry_limit: 1000)
+  id = box.add(report(10_000, due: 100), 0)
+  expect send(edit box, 1000) == [1000, 0]
+  expect carries(box) == [0, 500]
+
+  expect offer(edit box, 1000) == [(id, 1000, 1000)]
+  _ = box.confirm(id, 1000, 899)
+  expect carries(box) == [0, 949]
+}
+
+test "a batch that's lost doesn't use up what a team had carried" {
+  var box = two_teams(1000)
+  _ = box.add(report(500, team: 0), 0)
+  for _ in 0..2 { _ = send(edit box, 100) }
+  _ = box.add(report(500, team: 1), 0)
+  for _ in 0..10 { _ = send(edit box, 99, percent: 0) }
+  expect send(edit box, 100) == [25, 75]
+}
 
 test "a team that replaces its report during each batch gets only its share" {
   (carry_limit, is_patient) = (each(40_000, 1_000_000), each(false, true))

@@ -1,9 +1,64 @@
-// Tests how busy teams share windows that close early, while other teams leave their shares unused.
+// Tests how teams share windows that close early, so that only a batch's first bytes arrive.
 
+import ../core/forecast { Window }
 import ../core/items { Item }
 import ../core/shares { Team }
-import ../outbox { Capacity, Outbox }
-import ./helpers { backlog, carries, confirm_first, essential, places, report, shared_by }
+import ../outbox { Capacity, Outbox, max_bytes }
+import ./helpers {
+  backlog, carries, confirm_first, essential, overloaded, places, report, shared_by, teams_of,
+}
+
+// Plans 200 batches of 400 bytes, of which only the first bytes arrive. Returns how many each team
+// got through in the last 100.
+fn send_cut_short(edit box: Outbox, arriving: Int) -> List<Int> {
+  var got: List<Int> = [0, 0]
+  for window in 0..200 {
+    if window == 100 { got = [0, 0] }
+    confirm_first(edit box, box.plan(400, 0), arriving, edit got)
+  }
+
+  got
+}
+
+test "windows that always close halfway don't starve the team whose pieces come last" {
+  var box = overloaded(teams_of([300, 100], carry_limit: 4000))
+  expect send_cut_short(edit box, 200) == [100 * 150, 100 * 50]
+}
+
+test "the carry limit that README.md gives makes up for windows that close early" {
+  arriving = each(100, 200, 320)
+  carry_limit = 400 * (400 - arriving) / arriving
+  var box = overloaded(teams_of([3, 1], carry_limit))
+
+  // An essential item puts its team's pieces first, whatever the deadlines are.
+  _ = box.add(essential(report(1 << 40, team: each(0, 1))), 0)
+
+  // The carries take hundreds of batches to settle.
+  for _ in 0..4 { _ = send_cut_short(edit box, arriving) }
+  expect send_cut_short(edit box, arriving) == [75 * arriving, 25 * arriving]
+}
+
+test "the carry limit that README.md gives makes up for early closing, whoever is set back" {
+  arriving = each(100, 200, 320)
+  carry_limit = 400 * (400 - arriving) / arriving
+  var box = shared_by([3, 1], carry_limit, bytes: max_bytes, max_items: 2), got = [0, 0]
+
+  // One team's item is due by the last window, so it's set back, and its pieces are the ones cut.
+  late_team = each(0, 1)
+  for team in 0..2 {
+    _ = box.add(report(1 << 40, if team == late_team { 1 } else { 2 }, team), 0)
+  }
+
+  for round in 0..1000 {
+    batch = box.plan_ahead(400, 0, [Window { time: 1, bytes: arriving }])
+    expect batch.pieces.last()?.team == late_team
+
+    if round == 900 { got = [0, 0] }
+    confirm_first(edit box, batch.pieces, arriving, edit got)
+  }
+
+  expect got == [75 * arriving, 25 * arriving]
+}
 
 // An outbox in which the first two teams are busy, and the second's pieces come last unless its
 // backlog is essential.
