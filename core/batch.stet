@@ -1,6 +1,6 @@
 // Chooses the pieces to send in one satellite window.
 
-part batch_setbacks
+part batch_rules, batch_setbacks
 
 import ./division { add_up }
 import ./forecast { Forecast, Window }
@@ -14,119 +14,6 @@ pub data Piece { id: Id, team: Int, is_urgent: Bool, offset: Int, size: Int }
 
 // What to send, and what's unlikely to arrive in time.
 pub data Batch { pieces: List<Piece>, set_back: List<Setback> }
-
-// Whether the piece is a true description of bytes that the shore hasn't confirmed.
-pub spec fn Piece.is_owed(self, ledger: Ledger) -> Bool {
-  ledger.waiting.get(@id) is some(entry)
-    and @team == entry.item.team
-    and @is_urgent == entry.item.is_urgent
-    and @size >= 1
-    and entry.unconfirmed.runs.any(run => run.start <= @offset and @offset + @size <= run.end)
-}
-
-// Whether no byte is in two of the pieces. Those of one item are in order.
-pub spec fn repeats_nothing(pieces: [Piece]) -> Bool {
-  every j in 0..pieces.size {
-    every i in 0..j { pieces[i].can_precede(pieces[j]) }
-  }
-}
-
-spec fn Piece.can_precede(self, later: Piece) -> Bool {
-  @id != later.id or @offset + @size <= later.offset
-}
-
-// Whether the pieces hold every unconfirmed byte of the urgent items, or else of the routine ones.
-pub spec fn holds_all(pieces: [Piece], ledger: Ledger, is_urgent: Bool) -> Bool {
-  every id, entry in ledger.waiting {
-    if entry.item.is_urgent == is_urgent { holds_item(pieces, id, entry) }
-  }
-}
-
-spec fn holds_item(pieces: [Piece], id: Id, entry: Entry) -> Bool {
-  every run in entry.unconfirmed.runs { pieces.has(piece_of(id, entry, run)) }
-}
-
-// Whether routine pieces come only after all of the urgent bytes.
-pub spec fn puts_urgent_first(pieces: [Piece], ledger: Ledger) -> Bool {
-  (every i in 1..pieces.size {
-    if pieces[i].is_urgent { pieces[i - 1].is_urgent }
-  }) and (pieces.all(piece => piece.is_urgent) or holds_all(pieces, ledger, true))
-}
-
-// Whether essential pieces come first among the urgent ones, and again among the routine ones.
-pub spec fn puts_essential_first(pieces: [Piece], ledger: Ledger) -> Bool {
-  every j in 0..pieces.size {
-    every i in 0..j { not pieces[j].outranks(pieces[i], ledger) }
-  }
-}
-
-// Whether a team's other items only have a piece if the pieces hold all of its essential items of
-// the same urgency.
-pub spec fn skips_nothing_essential(pieces: [Piece], ledger: Ledger) -> Bool {
-  every piece in pieces {
-    every id, entry in ledger.waiting {
-      if entry.item.is_essential
-          and not ledger.holds_essential(piece.id)
-          and entry.item.team == piece.team
-          and entry.item.is_urgent == piece.is_urgent {
-        holds_item(pieces, id, entry)
-      }
-    }
-  }
-}
-
-spec fn Piece.outranks(self, other: Piece, ledger: Ledger) -> Bool {
-  @is_urgent == other.is_urgent
-    and ledger.holds_essential(@id)
-    and not ledger.holds_essential(other.id)
-}
-
-// Whether the pieces use the whole budget, or else leave nothing behind.
-pub spec fn wastes_nothing(pieces: [Piece], ledger: Ledger, budget: Int) -> Bool {
-  pieces.sum(piece => piece.size) == budget
-    or (holds_all(pieces, ledger, true) and holds_all(pieces, ledger, false))
-}
-
-// Whether each team that has urgent bytes left behind has had its due of the urgent bytes, and the
-// same for routine ones, once the urgent ones have been taken out of their teams' credit.
-pub spec fn shares_fairly(pieces: [Piece], ledger: Ledger, accounts: [Account]) -> Bool {
-  urgent = pieces.filter(piece => piece.is_urgent)
-  routine = pieces.filter(piece => not piece.is_urgent)
-  every id, entry in ledger.waiting {
-    holds_item(pieces, id, entry)
-      or if entry.item.is_urgent {
-        is_fair_to(entry.item.team, urgent, accounts, [])
-      } else {
-        is_fair_to(entry.item.team, routine, accounts, urgent)
-      }
-  }
-}
-
-spec fn is_fair_to(team: Int, pieces: [Piece], accounts: [Account], ahead: [Piece]) -> Bool {
-  0 <= team < accounts.size and every other in 0..accounts.size {
-    accounts[team].portion(team_bytes(ahead, team), team_bytes(pieces, team))
-      .is_fair_beside(accounts[other].portion(team_bytes(ahead, other), team_bytes(pieces, other)))
-  }
-}
-
-spec fn team_bytes(pieces: [Piece], team: Int) -> Int {
-  pieces.sum(piece => if piece.team == team { piece.size } else { 0 })
-}
-
-// What's settled about a batch before the coming windows are looked at: its urgent pieces, and how
-// many routine bytes each team has.
-pub spec data Grants { urgent: List<Piece>, routine: List<Int> }
-
-pub spec fn Grants.are_spent_on(self, pieces: [Piece]) -> Bool {
-  pieces.filter(piece => piece.is_urgent) == @urgent
-    and pieces.sum(piece => piece.size) == @urgent.sum(piece => piece.size) + @routine.sum()
-    and every team: Int { routine_bytes(pieces, team) == (@routine.get(team) else 0) }
-}
-
-pub spec fn routine_bytes(pieces: [Piece], team: Int) -> Int {
-  opaque
-  team_bytes(pieces.filter(piece => not piece.is_urgent), team)
-}
 
 // The grants are for the proof that windows cost nobody a byte, in proved.stet.
 pub fn choose(
@@ -162,10 +49,10 @@ pub fn choose(
   if urgent_bytes >= budget {
     sent = share_out(urgent, edit accounts, budget, ahead: [])
     shares.decide_who_keeps_pace(edit accounts, waiting, sent)
-    batch = cut(urgent, sent)
-    proof cut_skips_nothing(batch, urgent, ledger, true)
-    spec grants = Grants { urgent: batch, routine: [] }
-    return (Batch { pieces: batch, set_back: [] }, proof_only(grants))
+    to_send = cut(urgent, sent)
+    proof cut_skips_nothing(to_send, urgent, ledger, true)
+    spec grants = Grants { urgent: to_send, routine: [] }
+    return (Batch { pieces: to_send, set_back: [] }, proof_only(grants))
   }
 
   // Urgent bytes come out of their team's share. The real charge is made when they're confirmed.
@@ -349,33 +236,33 @@ fn cut(pieces: [Piece], granted: [Int]) -> List<Piece> {
     }
   }
 
-  var grants = copy granted, batch = List<Piece>()
+  var grants = copy granted, to_send = List<Piece>()
   for at, piece in pieces {
-    invariant batch.sum(kept => kept.size) + grants.sum() == granted.sum()
+    invariant to_send.sum(kept => kept.size) + grants.sum() == granted.sum()
     invariant every team in 0..grants.size {
       grants[team] == max(granted[team] - team_bytes(pieces[..at], team), 0)
     }
 
     invariant every team in 0..grants.size {
-      team_bytes(batch, team) + grants[team] == granted[team]
+      team_bytes(to_send, team) + grants[team] == granted[team]
     }
 
     invariant every done in pieces[..at] {
       0 <= done.team < grants.size
-        and (granted[done.team] < team_bytes(pieces, done.team) or batch.has(done))
+        and (granted[done.team] < team_bytes(pieces, done.team) or to_send.has(done))
     }
 
     invariant if repeats_nothing(pieces) {
-      repeats_nothing(batch) and every kept in batch {
+      repeats_nothing(to_send) and every kept in to_send {
         every later in at..pieces.size { kept.can_precede(pieces[later]) }
       }
     }
 
     invariant every ledger: Ledger {
       if puts_essential_first(pieces, ledger) {
-        puts_essential_first(batch, ledger)
-          and keeps_essential(batch, pieces, ledger)
-          and every kept in batch {
+        puts_essential_first(to_send, ledger)
+          and keeps_essential(to_send, pieces, ledger)
+          and every kept in to_send {
             every later in at..pieces.size { not pieces[later].outranks(kept, ledger) }
           }
       }
@@ -384,31 +271,31 @@ fn cut(pieces: [Piece], granted: [Int]) -> List<Piece> {
     invariant every ledger: Ledger {
       every set_back: List<Setback> {
         if puts_setbacks_last(pieces, set_back, ledger) {
-          puts_setbacks_last(batch, set_back, ledger)
-            and keeps_in_time(batch, pieces, set_back, ledger)
-            and every kept in batch {
+          puts_setbacks_last(to_send, set_back, ledger)
+            and keeps_in_time(to_send, pieces, set_back, ledger)
+            and every kept in to_send {
               every later in at..pieces.size { not pieces[later].overtakes(kept, set_back, ledger) }
             }
         }
       }
     }
 
-    invariant every done in pieces[..at] { grants[done.team] == 0 or batch.has(done) }
+    invariant every done in pieces[..at] { grants[done.team] == 0 or to_send.has(done) }
 
     size = min(piece.size, grants[piece.team])
     if size <= 0 { continue }
-    batch.push(Piece { ..piece, size })
+    to_send.push(Piece { ..piece, size })
     grants[piece.team] -= size
   }
 
-  batch
+  to_send
 }
 
-// Whether the batch has each of the pieces that outranks one of the same team's in it.
-spec fn keeps_essential(batch: [Piece], pieces: [Piece], ledger: Ledger) -> Bool {
-  every kept in batch {
+// Whether `to_send` has each of the pieces that outranks one of the same team's in it.
+spec fn keeps_essential(to_send: [Piece], pieces: [Piece], ledger: Ledger) -> Bool {
+  every kept in to_send {
     every piece in pieces {
-      if piece.team == kept.team and piece.outranks(kept, ledger) { batch.has(piece) }
+      if piece.team == kept.team and piece.outranks(kept, ledger) { to_send.has(piece) }
     }
   }
 }
@@ -426,10 +313,10 @@ spec fn Piece.is_start_of(self, whole: Piece) -> Bool {
   1 <= @size <= whole.size and self == Piece { ..whole, size: @size }
 }
 
-proof fn cut_skips_nothing(batch: [Piece], pieces: [Piece], ledger: Ledger, is_urgent: Bool) {
-  require holds_all(pieces, ledger, is_urgent), keeps_essential(batch, pieces, ledger)
-  require every kept in batch { kept.is_urgent == is_urgent }
-  claim skips_nothing_essential(batch, ledger)
+proof fn cut_skips_nothing(to_send: [Piece], pieces: [Piece], ledger: Ledger, is_urgent: Bool) {
+  require holds_all(pieces, ledger, is_urgent), keeps_essential(to_send, pieces, ledger)
+  require every kept in to_send { kept.is_urgent == is_urgent }
+  claim skips_nothing_essential(to_send, ledger)
 }
 
 proof fn join_skips_nothing(urgent: [Piece], routine: [Piece], ledger: Ledger) {

@@ -10,6 +10,9 @@ pub data Setback {
   short_by: Int,
 }
 
+// Waiting pieces in their new order, and the items that were set back to get it.
+data Triaged { pieces: List<Piece>, set_back: List<Setback> }
+
 spec fn is_set_back(id: Id, set_back: [Setback]) -> Bool { set_back.any(each => each.id == id) }
 
 // Whether this is a true description of a routine item that's due by the last window.
@@ -63,16 +66,16 @@ pub spec fn skips_nothing_in_time(pieces: [Piece], set_back: [Setback], ledger: 
   }
 }
 
-// Whether the batch has each of the pieces that overtakes one of the same team's in it.
+// Whether `to_send` has each of the pieces that overtakes one of the same team's in it.
 spec fn keeps_in_time(
-  batch: [Piece],
+  to_send: [Piece],
   pieces: [Piece],
   set_back: [Setback],
   ledger: Ledger,
 ) -> Bool {
-  every kept in batch {
+  every kept in to_send {
     every piece in pieces {
-      if piece.team == kept.team and piece.overtakes(kept, set_back, ledger) { batch.has(piece) }
+      if piece.team == kept.team and piece.overtakes(kept, set_back, ledger) { to_send.has(piece) }
     }
   }
 }
@@ -95,7 +98,7 @@ spec fn is_reordering(pieces: [Piece], line: [Piece]) -> Bool {
 
 // Takes the routine backlog. Returns it with the items that are set back last among the essential
 // ones, and again among the others.
-fn set_back_late_items(take line: List<Piece>, ledger: Ledger, forecast: Forecast) -> Batch {
+fn set_back_late_items(take line: List<Piece>, ledger: Ledger, forecast: Forecast) -> Triaged {
   proved require every piece in line { piece.is_owed(ledger) and not piece.is_urgent }
   proved require repeats_nothing(line),
     keeps_items_together(line),
@@ -108,7 +111,7 @@ fn set_back_late_items(take line: List<Piece>, ledger: Ledger, forecast: Forecas
     setback.is_allowed(ledger, forecast.windows) and forecast.has_bytes(setback.team)
   }
 
-  if forecast.windows.is_empty() { return Batch { pieces: line, set_back: [] } }
+  if forecast.windows.is_empty() { return Triaged { pieces: line, set_back: [] } }
 
   // Every essential byte goes before the others, even if its item is set back.
   boundary = line.partition_point(piece => ledger.waiting[piece.id].item.is_essential)
@@ -129,13 +132,13 @@ fn set_back_late_items(take line: List<Piece>, ledger: Ledger, forecast: Forecas
     is_set_back(piece.id, set_back) == is_set_back(piece.id, second.set_back)
   }
 
-  Batch { pieces: essential.pieces + others.pieces, set_back }
+  Triaged { pieces: essential.pieces + others.pieces, set_back }
 }
 
 // Judges equally essential items in turn, and moves those that it sets back to the end. `queued`
 // has how many bytes each team will send before any of them, and is left with how many it will have
 // sent after them.
-fn triage(line: [Piece], ledger: Ledger, forecast: Forecast, edit queued: [Int]) -> Batch {
+fn triage(line: [Piece], ledger: Ledger, forecast: Forecast, edit queued: [Int]) -> Triaged {
   proved require repeats_nothing(line), keeps_items_together(line)
   proved require every piece in line { piece.is_owed(ledger) and not piece.is_urgent }
   claim is_reordering(result.pieces, line) and repeats_nothing(result.pieces)
@@ -184,10 +187,10 @@ fn triage(line: [Piece], ledger: Ledger, forecast: Forecast, edit queued: [Int])
   // Items that are set back take what the rest leave of the link, but only until they expire.
   for team, reach in late_reach { queued[team] = max(queued[team], reach) }
 
-  Batch { pieces: in_time + late, set_back }
+  Triaged { pieces: in_time + late, set_back }
 }
 
-proof fn cut_sets_back(urgent: [Piece], routine: [Piece], line: Batch, ledger: Ledger) {
+proof fn cut_sets_back(urgent: [Piece], routine: [Piece], line: Triaged, ledger: Ledger) {
   require holds_all(line.pieces, ledger, false)
   require keeps_in_time(routine, line.pieces, line.set_back, ledger)
   require puts_setbacks_last(routine, line.set_back, ledger)

@@ -13,7 +13,7 @@ pub type InFlight { pub readonly items: Map<Id, Sent> = Map() }
 
 pub InFlight is Bytes
 
-// Takes a batch. An item's pieces have to be in order, with gaps between them.
+// Takes a batch's pieces. Those of one item have to be in order, with gaps between them.
 pub fn InFlight.new(pieces: [Piece]) -> InFlight {
   claim result.holds_just(pieces)
 

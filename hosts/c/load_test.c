@@ -32,17 +32,17 @@ static void add_readings(int64_t from, int64_t to, int64_t series_count) {
 }
 
 static void send_batch(int64_t budget) {
-  outbox_PieceList batch = outbox_Outbox_plan(&box, budget, 0).ok;
+  outbox_PieceList pieces = outbox_Outbox_plan(&box, budget, 0).ok;
   lap("plan a batch");
 
-  for (size_t i = 0; i < batch.size; i++) {
-    outbox_Piece piece = batch.data[i];
+  for (size_t i = 0; i < pieces.size; i++) {
+    outbox_Piece piece = pieces.data[i];
     CHECK(outbox_Outbox_confirm(&box, piece.id, piece.offset, piece.size).kind == outbox_ProgressOrProblem_ok);
     budget -= piece.size;
   }
 
   CHECK(budget == 0);
-  outbox_drop_PieceList(&batch);
+  outbox_drop_PieceList(&pieces);
   lap("confirm a tenth of the outbox");
 }
 
@@ -179,8 +179,8 @@ static void run_gaps(int64_t gaps, bool is_planned) {
   make_two_teams((outbox_Capacity){.bytes = size, .items = 1});
   int64_t id = add((outbox_Item){.size = size});
   for (int64_t gap = 0; gap < gaps; gap++) outbox_Outbox_confirm(&box, id, (10 * gap + 1) * PACKET, 9 * PACKET);
-  outbox_PieceList batch = outbox_Outbox_plan(&box, is_planned ? size : 0, 0).ok;
-  outbox_drop_PieceList(&batch);
+  outbox_PieceList pieces = outbox_Outbox_plan(&box, is_planned ? size : 0, 0).ok;
+  outbox_drop_PieceList(&pieces);
   lap(NULL);
 
   for (int64_t gap = 0; gap < gaps; gap++) outbox_Outbox_confirm(&box, id, 10 * gap * PACKET, PACKET);
