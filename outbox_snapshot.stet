@@ -37,16 +37,21 @@ export fn Outbox.save(self) -> List<u8> {
     ledger: @ledger,
   })
 
-  var saved = bytes.encode(Snapshot {
+  var saved = @encode(@accounts.map(account => account.saved()))
+  saved.put_le32(crc.crc32c(0, saved))
+  saved
+}
+
+// The accounts are passed in so that every field is borrowed. If the snapshot owned one of them, it
+// would be given a real copy of the ledger, and saving would take three times as long.
+fn Outbox.encode(self, accounts: List<SavedAccount>) -> List<u8> {
+  bytes.encode(Snapshot {
     capacity: @capacity,
-    accounts: @accounts.map(account => account.saved()),
+    accounts,
     usage: @usage,
     in_flight: @in_flight,
     ledger: @ledger,
   })
-
-  saved.put_le32(crc.crc32c(0, saved))
-  saved
 }
 
 // Returns the outbox as it was when `save` was called, with its settings and uncollected

@@ -1,12 +1,11 @@
 // Chooses the pieces to send in one satellite window.
 
-part batch_rules, batch_setbacks
+part batch_lemmas, batch_rules, batch_setbacks
 
-import ./division { add_up }
 import ./forecast { Forecast, Window }
 import ./items { Id, Time }
 import ./ledger { Entry, Ledger }
-import ./shares { Account }
+import ./shares { Account, TeamBytes }
 import ./spans { Span }
 
 // A run of an item's bytes to send.
@@ -43,56 +42,70 @@ pub fn choose(
 
   claim result.1.are_spent_on(chosen.pieces)
 
-  urgent = backlog(ledger, true)
-  urgent_bytes = urgent.sum(piece => piece.size)
-  waiting = ledger.unconfirmed_by_team(accounts.size)
-  if urgent_bytes >= budget {
-    sent = share_out(urgent, edit accounts, budget, ahead: [])
-    shares.decide_who_keeps_pace(edit accounts, waiting, sent)
-    to_send = cut(urgent, sent)
-    proof cut_skips_nothing(to_send, urgent, ledger, true)
-    spec grants = Grants { urgent: to_send, routine: [] }
-    return (Batch { pieces: to_send, set_back: [] }, proof_only(grants))
+  waiting = unconfirmed_by_team(ledger, accounts.size)
+  granted = shares.grant(budget, edit accounts, waiting)
+  urgent = spend_urgent(granted.urgent, ledger)
+  (routine, set_back) = spend_routine(granted.routine, ledger, windows)
+
+  proof join_keeps_order(urgent, routine, granted, ledger)
+  proof join_sets_back(urgent, routine, set_back, ledger)
+  proof join_is_fair(urgent, routine, granted, waiting, ledger, accounts, budget)
+  spec grants = Grants { urgent, routine: granted.routine }
+  (Batch { pieces: urgent + routine, set_back }, proof_only(grants))
+}
+
+fn unconfirmed_by_team(ledger: Ledger, team_count: Size) -> TeamBytes {
+  claim is_tally(result, ledger, team_count)
+
+  var urgent = List.filled(team_count, 0), routine = List.filled(team_count, 0)
+  for _, entry in ledger.waiting {
+    (team, bytes) = (entry.item.team, entry.unconfirmed.byte_count())
+    if entry.item.is_urgent { urgent[team] += bytes } else { routine[team] += bytes }
   }
 
-  // Urgent bytes come out of their team's share. The real charge is made when they're confirmed.
-  all_routine = backlog(ledger, false)
-  granted = share_out(all_routine, edit accounts, budget - urgent_bytes, ahead: urgent)
-  shares.decide_who_keeps_pace(
-    edit accounts,
-    waiting,
-    add_up(bytes_by_team(urgent, accounts.size), granted),
-  )
+  TeamBytes { urgent, routine }
+}
 
-  // The windows only decide what each team's bytes are spent on.
-  line = set_back_late_items(all_routine, ledger, Forecast(windows, granted))
-  routine = cut(line.pieces, granted)
-  prove every piece in routine { not piece.is_urgent }
-  proof cut_skips_nothing(routine, line.pieces, ledger, false)
-  proof join_skips_nothing(urgent, routine, ledger)
-  proof cut_sets_back(urgent, routine, line, ledger)
-  prove every setback in line.set_back {
-    setback.is_allowed(ledger, windows) and sends_routine(urgent + routine, setback.team)
-  } by {
-    prove team_bytes(routine, setback.team) != 0
-    bytes_need_a_piece(routine, setback.team)
+// Returns the pieces that the teams' urgent bytes are spent on.
+fn spend_urgent(granted: [Int], ledger: Ledger) -> List<Piece> {
+  proved require can_spend(granted, ledger, true)
+  claim spends(result, granted, ledger, true)
+
+  if granted.all(bytes => bytes == 0) { return [] }
+
+  line = backlog(ledger, true)
+  to_send = cut(line, granted)
+  proof cut_skips_nothing(to_send, line, ledger, true)
+  to_send
+}
+
+// Returns the pieces that the teams' routine bytes are spent on, and the items that are set back.
+fn spend_routine(
+  granted: [Int],
+  ledger: Ledger,
+  windows: [Window],
+) -> (List<Piece>, List<Setback>) {
+  spec pieces = result.0
+  spec set_back = result.1
+
+  proved require can_spend(granted, ledger, false)
+  claim spends(pieces, granted, ledger, false)
+  claim puts_setbacks_last(pieces, set_back, ledger)
+  claim skips_nothing_in_time(pieces, set_back, ledger)
+  claim are_in_id_order(set_back)
+  claim every setback in set_back {
+    setback.is_allowed(ledger, windows) and sends_routine(pieces, setback.team)
   }
 
-  prove (urgent + routine).filter(piece => piece.is_urgent) == urgent
-  prove (urgent + routine).filter(piece => not piece.is_urgent) == routine
-  prove every id, entry in ledger.waiting {
-    entry.item.is_urgent
-      or holds_item(routine, id, entry)
-      or is_fair_to(entry.item.team, routine, accounts, urgent)
-  }
+  // Sorting the backlog is most of a batch's work, so it's skipped if none of it can go.
+  if granted.all(bytes => bytes == 0) { return ([], []) }
 
-  prove every id, entry in ledger.waiting {
-    holds_item(urgent + routine, id, entry)
-      or (not entry.item.is_urgent and is_fair_to(entry.item.team, routine, accounts, urgent))
-  }
-
-  spec grants = Grants { urgent, routine: granted }
-  (Batch { pieces: urgent + routine, set_back: line.set_back }, proof_only(grants))
+  line = set_back_late_items(backlog(ledger, false), ledger, Forecast(windows, granted))
+  to_send = cut(line.pieces, granted)
+  proof cut_skips_nothing(to_send, line.pieces, ledger, false)
+  proof cut_sets_back(to_send, line, ledger)
+  proof bytes_need_a_piece(to_send)
+  (to_send, line.set_back)
 }
 
 // Returns all that's unconfirmed of the urgent items, or else the routine ones, in sending order.
@@ -102,12 +115,17 @@ fn backlog(ledger: Ledger, is_urgent: Bool) -> List<Piece> {
   claim repeats_nothing(result)
   claim puts_essential_first(result, ledger)
   claim keeps_items_together(result)
+  claim every team: Int { team_bytes(result, team) == owed_by(team, ledger, is_urgent) }
 
   ids = in_line(ledger, is_urgent)
   var pieces = List<Piece>()
+  pieces.reserve(ids.size)
   for at, id in ids {
     invariant every done in ids[..at] { holds_item(pieces, done, ledger.waiting[done]) }
     invariant every piece in pieces { ids[..at].has(piece.id) }
+    invariant every team: Int {
+      team_bytes(pieces, team) == owed_among(ids[..at], team, ledger, is_urgent)
+    }
 
     entry = ledger.waiting[id]
     pieces.append(pieces_of(id, entry))
@@ -127,6 +145,10 @@ fn in_line(ledger: Ledger, is_urgent: Bool) -> List<Id> {
     if entry.item.is_urgent == is_urgent { result.has(id) }
   }
 
+  claim every team: Int {
+    owed_among(result, team, ledger, is_urgent) == owed_by(team, ledger, is_urgent)
+  }
+
   claim are_distinct(result)
   claim every j in 0..result.size {
     every i in 0..j {
@@ -144,6 +166,12 @@ fn in_line(ledger: Ledger, is_urgent: Bool) -> List<Id> {
     }
 
     invariant are_distinct(essential) and are_distinct(others)
+    invariant every team: Int {
+      owed_by(team, ledger, is_urgent)
+        == owed_among(essential, team, ledger, is_urgent)
+          + owed_among(others, team, ledger, is_urgent)
+          + _rest.entry_list().sum(other => owed_of(other.value, team, is_urgent))
+    }
 
     if entry.item.is_urgent != is_urgent { continue }
     if entry.item.is_essential { essential.push(id) } else { others.push(id) }
@@ -162,6 +190,10 @@ spec fn are_distinct(ids: [Id]) -> Bool {
 
 fn pieces_of(id: Id, entry: Entry) -> List<Piece> {
   claim holds_item(result, id, entry)
+  claim every team: Int {
+    team_bytes(result, team) == owed_of(entry, team, entry.item.is_urgent)
+  }
+
   claim repeats_nothing(result)
   claim every piece in result {
     entry.unconfirmed.runs.any(run => piece == piece_of(id, entry, run))
@@ -181,27 +213,6 @@ fn piece_of(id: Id, entry: Entry, run: Span) -> Piece {
     offset: run.start,
     size: run.size(),
   }
-}
-
-// Returns how many bytes of the pieces each team may send. The pieces that are `ahead` are already
-// in the batch, and have used some of their teams' credit.
-fn share_out(pieces: [Piece], edit accounts: [Account], budget: Size, ahead: [Piece]) -> List<Int> {
-  proved require shares.have_allowances(accounts)
-  claim result.size == accounts.size and can_fill(pieces, result)
-  claim result.sum() == min(budget, pieces.sum(piece => piece.size))
-  claim result.sum() == budget
-    or every team in 0..result.size { result[team] == team_bytes(pieces, team) }
-  claim shares.have_same_credit(accounts, old accounts)
-  claim every team in 0..result.size {
-    result[team] == team_bytes(pieces, team) or every other in 0..result.size {
-      accounts[team].portion(team_bytes(ahead, team), result[team])
-        .is_fair_beside(accounts[other].portion(team_bytes(ahead, other), result[other]))
-    }
-  }
-
-  demands = bytes_by_team(pieces, accounts.size)
-  spent = bytes_by_team(ahead, accounts.size)
-  shares.allot(budget, edit accounts, demands, spent)
 }
 
 // Whether each team has enough bytes among the pieces to use all that it's granted.
@@ -300,27 +311,6 @@ spec fn keeps_essential(to_send: [Piece], pieces: [Piece], ledger: Ledger) -> Bo
   }
 }
 
-fn bytes_by_team(pieces: [Piece], team_count: Size) -> List<Int> {
-  claim result.size == team_count and result.sum() == pieces.sum(piece => piece.size)
-  claim every team in 0..team_count { result[team] == team_bytes(pieces, team) }
-
-  var bytes = List.filled(team_count, 0)
-  for piece in pieces { bytes[piece.team] += piece.size }
-  bytes
-}
-
 spec fn Piece.is_start_of(self, whole: Piece) -> Bool {
   1 <= @size <= whole.size and self == Piece { ..whole, size: @size }
-}
-
-proof fn cut_skips_nothing(to_send: [Piece], pieces: [Piece], ledger: Ledger, is_urgent: Bool) {
-  require holds_all(pieces, ledger, is_urgent), keeps_essential(to_send, pieces, ledger)
-  require every kept in to_send { kept.is_urgent == is_urgent }
-  claim skips_nothing_essential(to_send, ledger)
-}
-
-proof fn join_skips_nothing(urgent: [Piece], routine: [Piece], ledger: Ledger) {
-  require holds_all(urgent, ledger, true), skips_nothing_essential(routine, ledger)
-  require every piece in urgent { piece.is_urgent }
-  claim skips_nothing_essential(urgent + routine, ledger)
 }

@@ -100,6 +100,57 @@ spec fn team_bytes(pieces: [Piece], team: Int) -> Int {
   pieces.sum(piece => if piece.team == team { piece.size } else { 0 })
 }
 
+// How many urgent bytes a team has waiting, or else routine ones.
+spec fn owed_by(team: Int, ledger: Ledger, is_urgent: Bool) -> Int {
+  ledger.waiting.values().sum(entry => owed_of(entry, team, is_urgent))
+}
+
+spec fn owed_of(entry: Entry, team: Int, is_urgent: Bool) -> Int {
+  if entry.item.team == team and entry.item.is_urgent == is_urgent {
+    spans.bytes_in(entry.unconfirmed.runs)
+  } else {
+    0
+  }
+}
+
+// The same, counting only these items.
+spec fn owed_among(ids: [Id], team: Int, ledger: Ledger, is_urgent: Bool) -> Int {
+  ids.sum(id => if ledger.waiting.get(id) is some(entry) {
+    owed_of(entry, team, is_urgent)
+  } else {
+    0
+  })
+}
+
+// Whether these are the bytes that each team has waiting.
+spec fn is_tally(waiting: TeamBytes, ledger: Ledger, team_count: Int) -> Bool {
+  waiting.urgent.size == waiting.routine.size == team_count and every team in 0..team_count {
+    waiting.urgent[team] == owed_by(team, ledger, true)
+      and waiting.routine[team] == owed_by(team, ledger, false)
+  }
+}
+
+// Whether each team has enough bytes of this urgency waiting to use all that it's granted.
+spec fn can_spend(granted: [Int], ledger: Ledger, is_urgent: Bool) -> Bool {
+  every team in 0..granted.size { 0 <= granted[team] <= owed_by(team, ledger, is_urgent) }
+}
+
+// Whether the pieces are a right way to spend the teams' urgent bytes, or else their routine ones.
+spec fn spends(pieces: [Piece], granted: [Int], ledger: Ledger, is_urgent: Bool) -> Bool {
+  (every piece in pieces { piece.is_owed(ledger) and piece.is_urgent == is_urgent })
+    and repeats_nothing(pieces)
+    and puts_essential_first(pieces, ledger)
+    and skips_nothing_essential(pieces, ledger)
+    and pieces.sum(piece => piece.size) == granted.sum()
+    and (every team: Int { team_bytes(pieces, team) == (granted.get(team) else 0) })
+    and every id, entry in ledger.waiting {
+      if entry.item.is_urgent == is_urgent
+          and granted.get(entry.item.team) == owed_by(entry.item.team, ledger, is_urgent) {
+        holds_item(pieces, id, entry)
+      }
+    }
+}
+
 // What's settled about a batch before the coming windows are looked at: its urgent pieces, and how
 // many routine bytes each team has.
 pub spec data Grants { urgent: List<Piece>, routine: List<Int> }

@@ -189,17 +189,3 @@ fn triage(line: [Piece], ledger: Ledger, forecast: Forecast, edit queued: [Int])
 
   Triaged { pieces: in_time + late, set_back }
 }
-
-proof fn cut_sets_back(urgent: [Piece], routine: [Piece], line: Triaged, ledger: Ledger) {
-  require holds_all(line.pieces, ledger, false)
-  require keeps_in_time(routine, line.pieces, line.set_back, ledger)
-  require puts_setbacks_last(routine, line.set_back, ledger)
-  require every piece in routine { not piece.is_urgent }
-  require every piece in urgent { piece.is_urgent and not is_set_back(piece.id, line.set_back) }
-  claim puts_setbacks_last(urgent + routine, line.set_back, ledger)
-  claim skips_nothing_in_time(urgent + routine, line.set_back, ledger)
-}
-
-proof fn bytes_need_a_piece(pieces: [Piece], team: Int) {
-  claim team_bytes(pieces, team) == 0 or pieces.any(piece => piece.team == team)
-}

@@ -26,6 +26,7 @@ pub fn split(total: Size, weights: [Int], edit remainders: [Remainder]) -> List<
     invariant every j in inexact { 0 <= j < i and total * weights[j] % all_weight != 0 }
     invariant every j in inexact { inexact.count_of(j) == 1 }
 
+    if weight == 0 { continue }
     parts[i] = Int(i128(total) * weight / all_weight)
     fraction = i128(total) * weight % all_weight
     if fraction == 0 { continue }
@@ -53,11 +54,12 @@ pub spec fn is_rounded_part(part: Int, total: Int, weight: Int, all_weight: Int)
   part >= 0 and (part - 1) * all_weight < total * weight < (part + 1) * all_weight
 }
 
-fn sum_of(weights: [Int]) -> i128 {
-  claim result == weights.sum()
+// Adds up numbers whose sum may be too large for an Int.
+pub fn sum_of(numbers: [Int]) -> i128 {
+  claim result == numbers.sum()
 
   var sum: i128 = 0
-  for weight in weights { sum += weight }
+  for number in numbers { sum += number }
   sum
 }
 

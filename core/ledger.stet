@@ -240,15 +240,6 @@ pub fn Ledger.build_indexes(edit self, allowances: [Int]) {
   @thinner = thinner
 }
 
-// Returns how many unconfirmed bytes each team has waiting.
-pub fn Ledger.unconfirmed_by_team(self, team_count: Size) -> List<Int> {
-  claim result.size == team_count
-
-  var totals = List.filled(team_count, 0)
-  for _, entry in @waiting { totals[entry.item.team] += entry.unconfirmed.byte_count() }
-  totals
-}
-
 // The waiting item that this one would replace.
 pub fn Ledger.replaced_by(self, item: Item) -> read Entry? { @waiting.get(try item.replaces) }
 

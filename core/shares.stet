@@ -3,7 +3,7 @@
 part shares_saved
 
 import ./division {
-  Bid, Remainder, add_up, divide, is_rounded_part, is_valid_remainder, keeps_up, split,
+  Bid, Remainder, add_up, divide, is_rounded_part, is_valid_remainder, keeps_up, split, sum_of,
 }
 
 // A science team's terms.
@@ -190,23 +190,73 @@ pub fn renew(edit accounts: [Account], usage: Usage, budget: Size) {
   }
 }
 
-// Returns how many more bytes each team may send, given how many it has waiting, and how much of
-// its credit it has already spent on this batch.
-pub fn allot(budget: Size, edit accounts: [Account], demands: [Int], spent: [Int]) -> List<Int> {
-  require demands.size == accounts.size and spent.size == accounts.size
+// A number of urgent bytes and of routine bytes for each team.
+pub data TeamBytes { urgent: List<Int>, routine: List<Int> }
+
+fn TeamBytes.total(self, team: Int) -> Int { @urgent[team] + @routine[team] }
+
+// Returns how many of its waiting bytes each team may send in a batch. The urgent ones are divided
+// first, and leave their teams less credit for the routine ones. The real charge is made when
+// they're confirmed.
+pub fn grant(budget: Size, edit accounts: [Account], waiting: TeamBytes) -> TeamBytes {
   proved require have_allowances(accounts)
-  claim result.size == accounts.size and result.sum() == min(budget, demands.sum())
-  claim every team in 0..result.size { 0 <= result[team] <= demands[team] }
-  claim result.sum() == budget or result == demands
+  proved require every bytes in waiting.urgent + waiting.routine { bytes >= 0 }
   claim have_same_credit(accounts, old accounts)
-  claim every i in 0..result.size {
-    if result[i] < demands[i] {
-      every j in 0..result.size {
-        accounts[i].portion(spent[i], result[i])
-          .is_fair_beside(accounts[j].portion(spent[j], result[j]))
+  claim is_granted(result, budget, accounts, waiting)
+
+  urgent = allot(budget, edit accounts, waiting.urgent, spent: List.filled(accounts.size, 0))
+  routine = allot(budget - urgent.sum(), edit accounts, waiting.routine, spent: urgent)
+  granted = TeamBytes { urgent, routine }
+  decide_who_keeps_pace(edit accounts, waiting, granted)
+  granted
+}
+
+pub spec fn is_granted(
+  granted: TeamBytes,
+  budget: Int,
+  accounts: [Account],
+  waiting: TeamBytes,
+) -> Bool {
+  left = budget - granted.urgent.sum()
+  is_allotted(granted.urgent, budget, accounts, waiting.urgent, List.filled(accounts.size, 0))
+    and is_allotted(granted.routine, left, accounts, waiting.routine, granted.urgent)
+}
+
+// Whether the parts use up the budget or else meet every demand, and each team that wanted more has
+// had its due.
+spec fn is_allotted(
+  parts: [Int],
+  budget: Int,
+  accounts: [Account],
+  demands: [Int],
+  spent: [Int],
+) -> Bool {
+  parts.size == accounts.size == demands.size == spent.size
+    and parts.sum() == min(budget, demands.sum())
+    and (every team in 0..parts.size { 0 <= parts[team] <= demands[team] })
+    and (parts.sum() == budget or parts == demands)
+    and every i in 0..parts.size {
+      if parts[i] < demands[i] {
+        every j in 0..parts.size {
+          accounts[i].portion(spent[i], parts[i])
+            .is_fair_beside(accounts[j].portion(spent[j], parts[j]))
+        }
       }
     }
-  }
+}
+
+// Returns how many more bytes each team may send, given how many it has waiting, and how much of
+// its credit it has already spent on this batch.
+fn allot(budget: Size, edit accounts: [Account], demands: [Int], spent: [Int]) -> List<Int> {
+  require demands.size == accounts.size and spent.size == accounts.size
+  proved require have_allowances(accounts), every demand in demands { demand >= 0 }
+  claim is_allotted(result, budget, accounts, demands, spent)
+  claim have_same_credit(accounts, old accounts)
+
+  // In each batch, either all of the urgent bytes fit or no routine ones do. So these save one of
+  // its two divisions.
+  if sum_of(demands) <= budget { return demands }
+  if budget == 0 { return List.filled(accounts.size, 0) }
 
   // Credit comes first. With carries there can be more of it than budget.
   var remainders = accounts.map(account => account.grant_remainder)
@@ -229,22 +279,21 @@ pub fn allot(budget: Size, edit accounts: [Account], demands: [Int], spent: [Int
   add_up(by_credit, by_allowance)
 }
 
-// Takes how many bytes each team has waiting, and how many of them are in the batch. If any team
-// has too few for its share, each one that's busy, meaning that it has some left out, keeps pace.
-pub fn decide_who_keeps_pace(edit accounts: [Account], waiting: [Int], sent: [Int]) {
-  require waiting.size == accounts.size and sent.size == accounts.size
+// If any team has too few bytes waiting for its share, each one that's busy keeps pace. A team is
+// busy if some of its bytes are left out of the batch.
+fn decide_who_keeps_pace(edit accounts: [Account], waiting: TeamBytes, granted: TeamBytes) {
   claim have_same_credit(accounts, old accounts)
 
   var is_any_unused = false
   for team, account in accounts {
-    if waiting[team] < account.share { is_any_unused = true }
+    if waiting.total(team) < account.share { is_any_unused = true }
   }
 
   if not is_any_unused { return }
   for team, edit account in accounts {
-    if sent[team] < waiting[team] {
+    if granted.total(team) < waiting.total(team) {
       account.keeps_pace = true
-      account.spare = max(sent[team] - account.credit, 0)
+      account.spare = max(granted.total(team) - account.credit, 0)
     }
   }
 }
