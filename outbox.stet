@@ -270,57 +270,11 @@ fn Outbox.has_issued(self, id: Id) -> Bool { 1 <= id <= @ledger.accepted }
 export fn Outbox.plan(edit self, budget: Int, now: Time) -> List<Piece> fails Problem {
   claim succeeds == (0 <= budget <= max_bytes)
 
-  // **Within budget.**
-  claim if succeeds { result.sum(piece => piece.size) <= budget }
-
-  // **Never sent again.**
-  claim if succeeds {
-    every piece in result {
-      piece.is_owed(@ledger)
-        and every byte in piece.offset..piece.offset + piece.size { @ledger.owes(piece.id, byte) }
-    }
-  }
-
-  // **No byte twice.**
-  claim if succeeds { batch.repeats_nothing(result) }
-
-  // **Urgent first.**
-  claim if succeeds { batch.puts_urgent_first(result, @ledger) }
-
-  // **Essential first.**
-  claim if succeeds { batch.puts_essential_first(result, @ledger) }
-  claim if succeeds { batch.skips_nothing_essential(result, @ledger) }
-
-  // **No budget is wasted.**
-  claim if succeeds { batch.wastes_nothing(result, @ledger, budget) }
-
-  // **Shared by allowance.**
-  claim if succeeds {
-    shares.is_renewed(@accounts, old @accounts, old @usage, budget)
-  }
-
-  claim if succeeds { batch.shares_fairly(result, @ledger, @accounts) }
-
-  // **Paid for once.** This batch is now the one in flight.
-  claim if succeeds { @in_flight.holds_just(result) }
-  claim if succeeds {
-    @usage == Usage { budget, unconfirmed: result.sum(piece => piece.size) }
-  }
-
-  // **Windows cost nobody a byte,** as proved.stet shows from this.
-  claim if succeeds { (old self).grants(budget, now, []).are_spent_on(result) }
-
-  // **Nobody gains by a loss.** If a full batch is never confirmed, each carry stays as it was.
-  claim if succeeds and result.sum(piece => piece.size) == budget {
-    every team in 0..@accounts.size { @carry(team) == (old self).carry(team) }
-  }
-
-  // **Leaves for a reason.**
-  claim if succeeds {
-    @ledger.has_expired_since(old @ledger, now)
-  } else {
-    identical(self, old self)
-  }
+  // **Within budget. Never sent again. No byte twice. Urgent first. Essential first. No budget is
+  // wasted. Shared by allowance. Paid for once. Windows cost nobody a byte. Nobody gains by a loss.
+  // Leaves for a reason.**
+  claim if succeeds { @has_planned(old self, result, budget, now, []) }
+  claim if fails { identical(self, old self) }
 
   @plan_ahead(budget, now, []).pieces
 }
@@ -337,6 +291,12 @@ export fn Outbox.plan_ahead(edit self, budget: Int, now: Time, windows: [Window]
   } else {
     fails :bad_windows
   }
+
+  // **Within budget. Never sent again. No byte twice. Urgent first. Essential first. No budget is
+  // wasted. Shared by allowance. Paid for once. Windows cost nobody a byte. Nobody gains by a loss.
+  // Leaves for a reason.**
+  claim if succeeds { @has_planned(old self, result.pieces, budget, now, windows) }
+  claim if fails { identical(self, old self) }
 
   // **Set back goes last.**
   claim if succeeds {
@@ -355,60 +315,6 @@ export fn Outbox.plan_ahead(edit self, budget: Int, now: Time, windows: [Window]
     }
   }
 
-  // **Within budget.**
-  claim if succeeds { result.pieces.sum(piece => piece.size) <= budget }
-
-  // **Never sent again.**
-  claim if succeeds {
-    every piece in result.pieces {
-      piece.is_owed(@ledger)
-        and every byte in piece.offset..piece.offset + piece.size { @ledger.owes(piece.id, byte) }
-    }
-  }
-
-  // **No byte twice.**
-  claim if succeeds { batch.repeats_nothing(result.pieces) }
-
-  // **Urgent first.**
-  claim if succeeds { batch.puts_urgent_first(result.pieces, @ledger) }
-
-  // **Essential first.**
-  claim if succeeds { batch.puts_essential_first(result.pieces, @ledger) }
-  claim if succeeds { batch.skips_nothing_essential(result.pieces, @ledger) }
-
-  // **No budget is wasted.**
-  claim if succeeds { batch.wastes_nothing(result.pieces, @ledger, budget) }
-
-  // **Shared by allowance.**
-  claim if succeeds {
-    shares.is_renewed(@accounts, old @accounts, old @usage, budget)
-  }
-
-  claim if succeeds { batch.shares_fairly(result.pieces, @ledger, @accounts) }
-
-  // **Paid for once.** This batch is now the one in flight.
-  claim if succeeds { @in_flight.holds_just(result.pieces) }
-  claim if succeeds {
-    @usage == Usage { budget, unconfirmed: result.pieces.sum(piece => piece.size) }
-  }
-
-  // **Windows cost nobody a byte,** as proved.stet shows from this.
-  claim if succeeds {
-    (old self).grants(budget, now, windows).are_spent_on(result.pieces)
-  }
-
-  // **Nobody gains by a loss.** If a full batch is never confirmed, each carry stays as it was.
-  claim if succeeds and result.pieces.sum(piece => piece.size) == budget {
-    every team in 0..@accounts.size { @carry(team) == (old self).carry(team) }
-  }
-
-  // **Leaves for a reason.**
-  claim if succeeds {
-    @ledger.has_expired_since(old @ledger, now)
-  } else {
-    identical(self, old self)
-  }
-
   if not 0 <= budget <= max_bytes { fail :bad_budget }
   if not are_valid_windows(windows, now) { fail :bad_windows }
   @ledger.expire(now)
@@ -417,6 +323,50 @@ export fn Outbox.plan_ahead(edit self, budget: Int, now: Time, windows: [Window]
   @usage = Usage { budget, unconfirmed: chosen.pieces.sum(piece => piece.size) }
   @in_flight = InFlight.new(chosen.pieces)
   chosen
+}
+
+// The rules that `plan` and `plan_ahead` both keep. The C header only shows the comment above each
+// claim, so those two list the rules' names.
+spec fn Outbox.has_planned(
+  self,
+  earlier: Outbox,
+  pieces: [Piece],
+  budget: Size,
+  now: Time,
+  windows: [Window],
+) -> Bool {
+  size = pieces.sum(piece => piece.size)
+
+  // **Within budget.**
+  size <= budget
+    // **Never sent again.**
+    and (every piece in pieces {
+      piece.is_owed(@ledger)
+        and every byte in piece.offset..piece.offset + piece.size { @ledger.owes(piece.id, byte) }
+    })
+    // **No byte twice.**
+    and batch.repeats_nothing(pieces)
+    // **Urgent first.**
+    and batch.puts_urgent_first(pieces, @ledger)
+    // **Essential first.**
+    and batch.puts_essential_first(pieces, @ledger)
+    and batch.skips_nothing_essential(pieces, @ledger)
+    // **No budget is wasted.**
+    and batch.wastes_nothing(pieces, @ledger, budget)
+    // **Shared by allowance.**
+    and shares.is_renewed(@accounts, earlier.accounts, earlier.usage, budget)
+    and batch.shares_fairly(pieces, @ledger, @accounts)
+    // **Paid for once.** This batch is now the one in flight.
+    and @in_flight.holds_just(pieces)
+    and @usage == Usage { budget, unconfirmed: size }
+    // **Windows cost nobody a byte,** as proved.stet shows from this.
+    and earlier.grants(budget, now, windows).are_spent_on(pieces)
+    // **Nobody gains by a loss.** If a full batch is never confirmed, each carry stays as it was.
+    and (size < budget or every team in 0..@accounts.size {
+      if earlier.carry(team) returns before and @carry(team) returns after { after == before }
+    })
+    // **Leaves for a reason.**
+    and @ledger.has_expired_since(earlier.ledger, now)
 }
 
 // What the next batch would grant the teams. It's for the proof that windows cost nobody a byte.
