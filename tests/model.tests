@@ -8,7 +8,7 @@ import ../core/shares { Team }
 import ../outbox { Capacity, Outbox, Problem, Progress, Totals }
 
 const capacity = Capacity { bytes: 40, items: 8 }
-const two_teams = [Team { allowance: 3, carry_limit: 9 }, Team { allowance: 1, carry_limit: 4 }]
+const usual_teams = [Team { allowance: 3, carry_limit: 9 }, Team { allowance: 1, carry_limit: 4 }]
 
 data Record { id: Id, item: Item, place: (Int, Id), confirmed: List<Bool>, fate: Fate? = none }
 
@@ -306,33 +306,40 @@ fn Model.setbacks(self, sent: [Int], windows: [Window]) -> List<Setback> {
   set_back.sorted_by(each => each.id)
 }
 
-fn Model.check_batch(edit self, planned: Batch, budget: Int, windows: [Window]) {
-  (batch, set_back) = (planned.pieces, planned.set_back)
+// Begins a batch, and returns how many bytes each team sends in it.
+fn Model.plan(edit self, budget: Int) -> List<Int> {
   @expire()
   @renew(budget)
+  sent = @allot(budget)
+  @missing = sent.sum()
+
+  count = @teams.size
+  waiting = List.filled_by(count, team => @line(team, true).size + @line(team, false).size)
+  unused = List.filled_by(count, team => max(@shares[team] - waiting[team], 0)).sum()
+  for team in 0..count {
+    spare = max(sent[team] - @credits[team], 0)
+    @parts[team] = if unused > 0 and waiting[team] > sent[team] { @shares[team] + spare } else { 0 }
+  }
+
+  sent
+}
+
+// Checks the outbox's batch, given what the model's `plan` has just returned.
+fn Model.check_batch(self, batch: Batch, sent: [Int], budget: Int, windows: [Window]) {
+  (pieces, set_back) = (batch.pieces, batch.set_back)
 
   // The budget is filled, by urgent bytes as far as they go.
   count = @teams.size
   urgent = List.filled_by(count, team => @line(team, true).size).sum()
   routine = List.filled_by(count, team => @line(team, false).size).sum()
-  expect batch.sum(piece => piece.size) == min(budget, urgent + routine)
-  expect bytes_of(batch.filter(piece => piece.is_urgent)).size == min(budget, urgent)
-  expect batch == batch.sorted_by(piece => @records[piece.id - 1].turn(set_back))
-
-  sent = @allot(budget)
-  @missing = sent.sum()
-  @previous = replace(edit @latest, batch)
+  expect pieces.sum(piece => piece.size) == min(budget, urgent + routine)
+  expect bytes_of(pieces.filter(piece => piece.is_urgent)).size == min(budget, urgent)
+  expect pieces == pieces.sorted_by(piece => @records[piece.id - 1].turn(set_back))
   expect set_back == @setbacks(sent, windows)
 
   lines = List.filled_by(count, team => @line(team, true) + @line(team, false, set_back))
   for team, line in lines {
-    expect bytes_of(batch.filter(piece => piece.team == team)) == line[..sent[team]]
-  }
-
-  unused = List.filled_by(count, team => max(@shares[team] - lines[team].size, 0)).sum()
-  for team, line in lines {
-    spare = max(sent[team] - @credits[team], 0)
-    @parts[team] = if unused > 0 and line.size > sent[team] { @shares[team] + spare } else { 0 }
+    expect bytes_of(pieces.filter(piece => piece.team == team)) == line[..sent[team]]
   }
 
   // No routine byte goes on spare budget while another team has both credit and data left.
@@ -400,6 +407,25 @@ fn Model.add_in_both(edit self, edit box: Outbox, item: Item) {
   expect outcome(() => box.add(item, @now)) == outcome(() => @add(item))
 }
 
+// Calls `plan_ahead` if there's a list of windows, and otherwise `plan`. Returns the pieces.
+fn Model.plan_in_both(
+  edit self,
+  edit box: Outbox,
+  budget: Int,
+  windows: List<Window>?,
+) -> List<Piece> {
+  batch = if windows is some(listed) {
+    box.plan_ahead(budget, @now, listed)
+  } else {
+    Batch { pieces: box.plan(budget, @now), set_back: [] }
+  }
+
+  sent = @plan(budget)
+  @check_batch(batch, sent, budget, windows else [])
+  @previous = replace(edit @latest, batch.pieces)
+  batch.pieces
+}
+
 fn Model.confirm_in_both(edit self, edit box: Outbox, id: Id, offset: Int, size: Int) {
   expect outcome(() => box.confirm(id, offset, size)) == outcome(() => @confirm(id, offset, size))
 }
@@ -426,74 +452,6 @@ fn Model.confirm_late(edit self, edit box: Outbox, edit rng: random.Rng) {
   @confirm_in_both(edit box, piece.id, offset, 1 + rng.below(piece.size + 1))
 }
 
-fn Model.take_step(edit self, edit box: Outbox, edit rng: random.Rng, lists_windows: Bool) {
-  match rng.below(if lists_windows { 17 } else { 15 }) {
-    0 => {
-      budget = rng.below(25)
-      pieces = box.plan(budget, @now)
-      @check_batch(Batch { pieces, set_back: [] }, budget, windows: [])
-      @confirm_most(edit box, pieces, edit rng)
-    }
-    1 => @confirm_in_both(edit box, @recent_id(edit rng), rng.below(5), 1 + rng.below(3))
-    2 => @now += rng.below(6) - 1  // A clock can be set back.
-    3 => {
-      box.expire(@now)
-      @expire()
-    }
-    4 => box = Outbox.restore(box.save())
-    5 | 6 => @collect_in_both(edit box)
-    15 | 16 => {
-      (budget, windows) = (rng.below(16), @random_windows(edit rng))
-      batch = box.plan_ahead(budget, @now, windows)
-      @check_batch(batch, budget, windows)
-      @confirm_most(edit box, batch.pieces, edit rng)
-    }
-    else => @add_in_both(edit box, @random_item(edit rng))
-  }
-}
-
-// Returns the totals after a random run, in which the outbox has to agree with the model.
-fn run(
-  seed: u64,
-  steps: Int,
-  teams: [Team] = two_teams,
-  urgent_odds: Int = 8,
-  lists_windows: Bool = false,
-) -> Totals {
-  var rng = random.new(seed), model = Model(teams, urgent_odds), box = Outbox.new(capacity, teams)
-  for _ in 0..steps {
-    model.take_step(edit box, edit rng, lists_windows)
-    model.check_state(box)
-  }
-
-  model.collect_in_both(edit box)
-  box.totals()
-}
-
-test "the outbox agrees with the model" (seed: u64) { _ = run(seed, 80) }
-
-test "a long run agrees with the model, and meets every fate" {
-  totals = run(1, 3000)
-  for count in [totals.delivered, totals.replaced, totals.expired, totals.thinned] {
-    expect count > 50
-  }
-}
-
-type Small = Int where 0 <= it <= 20
-type Terms = List<(Small, Small)> where 1 <= it.size <= 6
-
-test "any teams agree with the model, when half the items are urgent" (seed: u64, terms: Terms) {
-  teams = terms.map(((allowance, carry_limit)) => Team { allowance: allowance + 1, carry_limit })
-  _ = run(seed, 120, teams, urgent_odds: 2)
-}
-
-test "any teams agree with the model, when most batches list windows" (seed: u64, terms: Terms) {
-  teams = terms.map(((allowance, carry_limit)) => Team { allowance: allowance + 1, carry_limit })
-  _ = run(seed, 120, teams, lists_windows: true)
-}
-
-test "a long run that lists windows agrees with the model" { _ = run(1, 3000, lists_windows: true) }
-
 // Adds an item, usually a patient one, that names a waiting item, usually one that's under way.
 fn Model.renew_report(edit self, edit box: Outbox, edit rng: random.Rng) {
   waiting = @waiting()
@@ -512,54 +470,129 @@ fn Model.renew_report(edit self, edit box: Outbox, edit rng: random.Rng) {
   @add_in_both(edit box, item)
 }
 
-// Does a random run with patient items among its steps. Returns how many left an item to finish.
-fn run_with_patience(seed: u64, steps: Int) -> Int {
-  var rng = random.new(seed), model = Model(two_teams, 8), box = Outbox.new(capacity, two_teams)
-  for _ in 0..steps {
-    match rng.below(8) {
-      0 | 1 => model.renew_report(edit box, edit rng)
-      2 => model.add_in_both(edit box, Item { ..model.random_item(edit rng), is_patient: true })
-      3 => model.collect_in_both(edit box)
-      else => model.take_step(edit box, edit rng, lists_windows: true)
-    }
+type Step =
+  | add
+  | add_patient
+  | renew_report
+  // These two confirm most of the batch at once.
+  | send
+  | send_with_windows
+  // This leaves the batch for later steps to confirm.
+  | plan_only
+  | confirm_any
+  | confirm_late
+  | move_clock
+  | expire
+  | restart
+  | collect
 
+fn Model.take_step(edit self, edit box: Outbox, step: Step, edit rng: random.Rng) {
+  match step {
+    :add => @add_in_both(edit box, @random_item(edit rng))
+    :add_patient => @add_in_both(edit box, Item { ..@random_item(edit rng), is_patient: true })
+    :renew_report => @renew_report(edit box, edit rng)
+    :send => {
+      pieces = @plan_in_both(edit box, rng.below(25), none)
+      @confirm_most(edit box, pieces, edit rng)
+    }
+    :send_with_windows => {
+      pieces = @plan_in_both(edit box, rng.below(16), @random_windows(edit rng))
+      @confirm_most(edit box, pieces, edit rng)
+    }
+    :plan_only => _ = @plan_in_both(edit box, rng.below(25), @random_windows(edit rng))
+    :confirm_any => @confirm_in_both(edit box, @recent_id(edit rng), rng.below(5), 1 + rng.below(3))
+    :confirm_late => @confirm_late(edit box, edit rng)
+    :move_clock => @now += rng.below(6) - 1  // A clock can be set back.
+    :expire => {
+      box.expire(@now)
+      @expire()
+    }
+    :restart => box = Outbox.restore(box.save())
+    :collect => @collect_in_both(edit box)
+  }
+}
+
+// The steps that a run draws from. If there are any `favored` ones, they're drawn half the time.
+data Mix { steps: List<Step>, favored: List<Step> = [] }
+
+fn Mix.draw(self, edit rng: random.Rng) -> Step {
+  if not @favored.is_empty() and @favored.get(rng.below(2 * @favored.size)) is some(step) {
+    return step
+  }
+
+  @steps[rng.below(@steps.size)]
+}
+
+const basic = Mix {
+  steps: [Step.send, :confirm_any, :move_clock, :expire, :restart, :collect, :collect]
+    + List.filled(8, Step.add),
+}
+
+const with_windows = Mix { steps: basic.steps + List.filled(2, Step.send_with_windows) }
+
+const with_patience = Mix {
+  ..with_windows,
+  favored: [:renew_report, :renew_report, :add_patient, :collect],
+}
+
+const with_late_confirmations = Mix {
+  ..with_windows,
+  favored: [:plan_only, :renew_report, :confirm_late, :confirm_late],
+}
+
+// Returns the model after a random run, in which the outbox has to agree with it.
+fn run(
+  seed: u64,
+  steps: Int,
+  mix: Mix,
+  teams: [Team] = usual_teams,
+  urgent_odds: Int = 8,
+) -> Model {
+  var rng = random.new(seed), model = Model(teams, urgent_odds), box = Outbox.new(capacity, teams)
+  for _ in 0..steps {
+    step = mix.draw(edit rng)
+    model.take_step(edit box, step, edit rng)
     model.check_state(box)
   }
 
   model.collect_in_both(edit box)
-  model.left_to_finish
+  model
 }
 
+test "the outbox agrees with the model" (seed: u64) { _ = run(seed, 80, basic) }
+
+test "a long run agrees with the model, and meets every fate" {
+  model = run(1, 3000, basic)
+  for fate in Fate.all { expect model.count(fate) > 50 }
+}
+
+type Small = Int where 0 <= it <= 20
+type Terms = List<(Small, Small)> where 1 <= it.size <= 6
+
+test "any teams agree with the model, when half the items are urgent" (seed: u64, terms: Terms) {
+  teams = terms.map(((allowance, carry_limit)) => Team { allowance: allowance + 1, carry_limit })
+  _ = run(seed, 120, basic, teams, urgent_odds: 2)
+}
+
+test "any teams agree with the model, when most batches list windows" (seed: u64, terms: Terms) {
+  teams = terms.map(((allowance, carry_limit)) => Team { allowance: allowance + 1, carry_limit })
+  _ = run(seed, 120, with_windows, teams)
+}
+
+test "a long run that lists windows agrees with the model" { _ = run(1, 3000, with_windows) }
+
 test "the outbox agrees with the model, when items are patient" (seed: u64) {
-  _ = run_with_patience(seed, 120)
+  _ = run(seed, 120, with_patience)
 }
 
 test "a long run agrees with the model, and leaves many items to finish" {
-  expect run_with_patience(1, 3000) > 50
-}
-
-// Does a random run in which other calls come between a batch and its confirmations.
-fn run_with_late_confirmations(seed: u64, steps: Int) {
-  var rng = random.new(seed), model = Model(two_teams, 8), box = Outbox.new(capacity, two_teams)
-  for _ in 0..steps {
-    match rng.below(8) {
-      0 => {
-        (budget, windows) = (rng.below(25), model.random_windows(edit rng))
-        model.check_batch(box.plan_ahead(budget, model.now, windows), budget, windows)
-      }
-      1 => model.renew_report(edit box, edit rng)
-      2 | 3 => model.confirm_late(edit box, edit rng)
-      else => model.take_step(edit box, edit rng, lists_windows: true)
-    }
-
-    model.check_state(box)
-  }
+  expect run(1, 3000, with_patience).left_to_finish > 50
 }
 
 test "the outbox agrees with the model, when confirmations come late" (seed: u64) {
-  run_with_late_confirmations(seed, 120)
+  _ = run(seed, 120, with_late_confirmations)
 }
 
 test "a long run with late confirmations agrees with the model" {
-  run_with_late_confirmations(1, 3000)
+  _ = run(1, 3000, with_late_confirmations)
 }
