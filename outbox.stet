@@ -14,7 +14,7 @@ import ./core/shares { Account, SavedAccount, Team, Usage }
 import ./core/spans { Span }
 
 // The most that a size, a budget or a limit can be.
-export const max_bytes = 1 << 56
+export const max_bytes = items.max_bytes
 
 // How much may be waiting at once.
 pub data Capacity {
@@ -206,7 +206,7 @@ export fn Outbox.add(edit self, item: Item, now: Time) -> Id fails Problem {
   if not 1 <= item.size <= @capacity.bytes { fail :bad_size }
   if item.deadline < now { fail :too_late }
   if item.replaces is some(earlier) and not @has_issued(earlier) { fail :unknown_item }
-  if @ledger.replaced_by(item) is some(outdated) and outdated.item.team != item.team {
+  if @ledger.named_by(item) is some(outdated) and outdated.item.team != item.team {
     fail :replaces_other_team
   }
 

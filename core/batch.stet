@@ -1,4 +1,4 @@
-// Chooses the pieces to send in one satellite window.
+// Chooses the pieces to send in one batch.
 
 part batch_lemmas, batch_rules, batch_setbacks
 

@@ -2,6 +2,9 @@
 
 import bytes { Bytes }
 
+// The most that a size, a budget or a limit can be.
+pub const max_bytes = 1 << 56
+
 // The outbox numbers the items that it accepts from 1, and never uses a number twice.
 pub type Id = Int
 

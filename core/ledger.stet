@@ -1,7 +1,7 @@
 // The record of every item that was accepted. Only this module can change it, so its claims hold
 // whatever the rest of the library does.
 
-part ledger_room
+part ledger_patient, ledger_room
 
 import bytes { Bytes }
 import sorted { SortedMap }
@@ -240,12 +240,12 @@ pub fn Ledger.build_indexes(edit self, allowances: [Int]) {
   @thinner = thinner
 }
 
-// The waiting item that this one would replace.
-pub fn Ledger.replaced_by(self, item: Item) -> read Entry? { @waiting.get(try item.replaces) }
+// The waiting item that this one names in `replaces`, which it will replace or leave to finish.
+pub fn Ledger.named_by(self, item: Item) -> read Entry? { @waiting.get(try item.replaces) }
 
 // Whether the item would fit if it took the place of any that it replaces, and every reading that
 // can be thinned was.
-pub fn Ledger.can_fit(self, item: Item, max_bytes: Int, max_items: Int) -> Bool {
+pub fn Ledger.can_fit(self, item: Item, capacity_bytes: Int, capacity_items: Int) -> Bool {
   var bytes = @waiting_bytes - @thinner.bytes + item.size
   var count = @waiting.size - @thinner.count + 1
   if item.replaces is some(id)
@@ -255,26 +255,26 @@ pub fn Ledger.can_fit(self, item: Item, max_bytes: Int, max_items: Int) -> Bool 
     count -= 1
   }
 
-  bytes <= max_bytes and count <= max_items
+  bytes <= capacity_bytes and count <= capacity_items
 }
 
 // Whether the item that this one names should be left to finish. If only one of the two can fit,
 // it's the newer.
-pub fn Ledger.lets_finish(self, item: Item, max_bytes: Int, max_items: Int) -> Bool {
+pub fn Ledger.lets_finish(self, item: Item, capacity_bytes: Int, capacity_items: Int) -> Bool {
   item.is_patient
-    and @replaced_by(item) is some(outdated)
+    and @named_by(item) is some(outdated)
     and outdated.is_started()
-    and @can_fit(Item { ..item, replaces: none }, max_bytes, max_items)
+    and @can_fit(Item { ..item, replaces: none }, capacity_bytes, capacity_items)
 }
 
 // Adds an item, and retires the one that it names, if that's still waiting and isn't to finish.
 pub fn Ledger.accept(edit self, item: Item, lets_finish: Bool) -> Id {
-  require 1 <= item.size <= 1 << 56
+  require 1 <= item.size <= items.max_bytes
   claim result == @accepted == old @accepted + 1
   claim @waiting.has(result)
   claim @waiting_bytes <= old @waiting_bytes + item.size and @waiting.size <= old @waiting.size + 1
   claim @item_of(result)
-    == if (old self).replaced_by(item) is some(outdated) and outdated.item.is_essential {
+    == if (old self).named_by(item) is some(outdated) and outdated.item.is_essential {
       Item { ..item, is_patient: false, is_essential: true }
     } else {
       Item { ..item, is_patient: false }
@@ -290,7 +290,7 @@ pub fn Ledger.accept(edit self, item: Item, lets_finish: Bool) -> Id {
       }
   }
 
-  entry = new_entry(@accepted + 1, item, @replaced_by(item))
+  entry = new_entry(@accepted + 1, item, @named_by(item))
   if item.replaces is some(outdated) and @waiting.has(outdated) and not lets_finish {
     @retire(outdated, :replaced)
   }
@@ -379,11 +379,11 @@ pub fn Ledger.expire(edit self, now: Time) {
 }
 
 // Drops readings until what's waiting is within these limits, which `can_fit` has to have allowed.
-pub fn Ledger.thin_to(edit self, max_bytes: Int, max_items: Int) {
+pub fn Ledger.thin_to(edit self, capacity_bytes: Int, capacity_items: Int) {
   proved require @has_thinner_index()
-  claim @waiting_bytes <= max_bytes and @waiting.size <= max_items
+  claim @waiting_bytes <= capacity_bytes and @waiting.size <= capacity_items
   claim @has_shrunk_from(old self)
-  claim if old (@waiting_bytes <= max_bytes and @waiting.size <= max_items) {
+  claim if old (@waiting_bytes <= capacity_bytes and @waiting.size <= capacity_items) {
     identical(self, old self)
   }
 
@@ -392,18 +392,20 @@ pub fn Ledger.thin_to(edit self, max_bytes: Int, max_items: Int) {
   }
 
   claim every id, entry in old @waiting {
-    @waiting.has(id) or @waiting_bytes + entry.item.size > max_bytes or @waiting.size == max_items
+    @waiting.has(id)
+      or @waiting_bytes + entry.item.size > capacity_bytes
+      or @waiting.size == capacity_items
   }
 
   claim every id, entry in old @waiting {
     if entry.is_started() { @waiting.has(id) }
   }
 
-  claim @has_thinned_fairly(old self, max_bytes, max_items)
+  claim @has_thinned_fairly(old self, capacity_bytes, capacity_items)
 
-  if @waiting_bytes <= max_bytes and @waiting.size <= max_items { return }
+  if @waiting_bytes <= capacity_bytes and @waiting.size <= capacity_items { return }
 
-  dropped = @thinner.shed(@waiting_bytes - max_bytes, @waiting.size - max_items)
+  dropped = @thinner.shed(@waiting_bytes - capacity_bytes, @waiting.size - capacity_items)
   spec thinner = @thinner
   for at, candidate in dropped {
     invariant @waiting_bytes == old @waiting_bytes - dropped[..at].sum(other => other.size)

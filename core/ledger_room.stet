@@ -7,13 +7,13 @@ part of ledger
 pub spec fn Ledger.has_thinned_fairly(
   self,
   earlier: Ledger,
-  max_bytes: Int,
-  max_items: Int,
+  capacity_bytes: Int,
+  capacity_items: Int,
 ) -> Bool {
   every team: Int {
     @thinned(team, :items) == earlier.thinned(team, :items)
-      or @was_over_part(earlier, team, :bytes, max_bytes - @waiting_bytes)
-      or @was_over_part(earlier, team, :items, max_items - @waiting.size)
+      or @was_over_part(earlier, team, :bytes, capacity_bytes - @waiting_bytes)
+      or @was_over_part(earlier, team, :items, capacity_items - @waiting.size)
   }
 }
 
@@ -66,15 +66,6 @@ spec fn Entry.thinnable_for(self, team: Int, shortage: Shortage) -> Int {
   if @item.team == team { @thinnable(shortage) } else { 0 }
 }
 
-// How much room the items take that are neither overdue nor thinnable.
-pub spec fn Ledger.staying(self, now: Time, shortage: Shortage) -> Int {
-  @waiting.values().sum(entry => entry.staying(now, shortage))
-}
-
-spec fn Entry.staying(self, now: Time, shortage: Shortage) -> Int {
-  if @item.deadline < now { 0 } else { shortage.room_for(@item.size) - @thinnable(shortage) }
-}
-
 // Whether as much can be thinned here as in the other ledger and this entry together.
 spec fn Ledger.exceeds(self, other: Ledger, entry: Entry) -> Bool {
   every shortage: Shortage {
@@ -114,15 +105,4 @@ proof fn index_keeps_step(larger: Ledger, smaller: Ledger, id: Id, entry: Entry)
   }
 
   claim larger.has_thinner_index() == smaller.has_thinner_index()
-}
-
-// Once nothing is overdue, what stays is all that the thinner doesn't hold.
-pub proof fn unthinnable_items_stay(ledger: Ledger, now: Time) {
-  require ledger.has_thinner_index()
-  require every _, entry in ledger.waiting { entry.item.deadline >= now }
-  claim ledger.staying(now, :bytes) == ledger.waiting_bytes - ledger.thinner.bytes
-  claim ledger.staying(now, :items) == ledger.waiting.size - ledger.thinner.count
-
-  prove ledger.staying(now, :bytes) == ledger.waiting_bytes - ledger.thinnable_in_all(:bytes)
-  prove ledger.staying(now, :items) == ledger.waiting.size - ledger.thinnable_in_all(:items)
 }
