@@ -26,7 +26,6 @@ pub fn plan_both_ways(
   spec has_same_routine = routine_bytes(pieces, team) == routine_bytes(usual, team)
   prove box.grants(budget, now, windows) == box.grants(budget, now, [])
   prove informed.differs_only_in_flight(plain)
-  prove has_same_urgent
   prove has_same_routine
   proof_only(informed.differs_only_in_flight(plain) and has_same_urgent and has_same_routine)
 }

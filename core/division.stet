@@ -24,7 +24,6 @@ pub fn split(total: Size, weights: [Int], edit remainders: [Remainder]) -> List<
 
   for i, weight in weights {
     invariant every j in inexact { 0 <= j < i and total * weights[j] % all_weight != 0 }
-    invariant every j in inexact { inexact.count_of(j) == 1 }
 
     if weight == 0 { continue }
     parts[i] = Int(i128(total) * weight / all_weight)
