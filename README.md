@@ -1,11 +1,22 @@
 # Ship To Shore Outbox
-A bounded outbox for a research ship's satellite link, as a library for a daemon written in C. The
-daemon keeps the radio, the clock and the payload files. The library keeps the queue: it replaces
-outdated reports, thins routine readings evenly when space runs short, remembers which bytes the
-shore has confirmed, and shares each byte budget among the science teams.
+A research ship makes far more data than its satellite link can carry. This library decides what to
+keep and what to send. A daemon written in C keeps the radio, the clock and the payload files, and
+the library keeps the queue. It replaces outdated reports, thins routine readings when space runs
+short, remembers which bytes the shore has confirmed, and shares the link among the science teams.
 
-## Using it
-Save this as first.c.
+## The daemon's round
+The daemon makes an outbox with `new`, giving it a capacity and a list of teams. It then repeats
+these steps. In C, each call's name begins with `outbox_Outbox_`.
+1. **`add`** each new file as an *item*, with its team, size and deadline. The answer is its id.
+2. **`plan`** a *batch* when the link is up. Give it a budget of payload bytes, less the radio's
+   framing, and it returns the pieces of files to send, in order.
+3. **`confirm`** the bytes that the shore acknowledges, in any order, even if their item has left.
+   Do this before planning again, since each batch offers whatever isn't confirmed.
+4. **`save`** a snapshot and store it, for `restore` to read after a restart.
+5. **`collect`** the items that have left, as delivered, replaced, expired or thinned, and delete
+   their files. `add` is refused while `capacity.items` of them are uncollected.
+
+This program goes round once. Save it as first.c, in the project's folder.
 ```c
 #include <stdio.h>
 #include "outbox.h"
@@ -27,15 +38,19 @@ int main(void) {
     if (outbox_Outbox_add(box, &items[i], now).kind != outbox_IntOrProblem_ok) return 1;
   }
 
-  outbox_PieceListOrProblem batch = outbox_Outbox_plan(box, 400, now);
-  if (batch.kind != outbox_PieceListOrProblem_ok) return 1;
-  for (size_t i = 0; i < batch.ok.size; i++) {
-    outbox_Piece piece = batch.ok.data[i];
+  outbox_PieceListOrProblem pieces = outbox_Outbox_plan(box, 400, now);
+  if (pieces.kind != outbox_PieceListOrProblem_ok) return 1;
+  for (size_t i = 0; i < pieces.ok.size; i++) {
+    outbox_Piece piece = pieces.ok.data[i];
     printf("send %lld bytes of item %lld\n", (long long)piece.size, (long long)piece.id);
     // Once the shore has acknowledged them:
     outbox_Outbox_confirm(box, piece.id, piece.offset, piece.size);
   }
-  outbox_drop_PieceList(&batch.ok);
+  outbox_drop_PieceList(&pieces.ok);
+
+  outbox_U8List snapshot = outbox_Outbox_save(box);
+  printf("store a snapshot of %zu bytes\n", snapshot.size);
+  outbox_drop_U8List(&snapshot);
 
   outbox_DepartureList gone = outbox_Outbox_collect(box);
   for (size_t i = 0; i < gone.size; i++) printf("delete item %lld\n", (long long)gone.data[i].id);
@@ -43,6 +58,7 @@ int main(void) {
   outbox_drop_Outbox(box);
 }
 ```
+Build the library, which takes a minute or two to prove, and run the program.
 ```sh
 stet release outbox.stet --lib c -o out
 cc -O2 -iquote out first.c out/outbox_rt.c out/liboutbox.a -pthread -o out/first && out/first
@@ -51,236 +67,193 @@ cc -O2 -iquote out first.c out/outbox_rt.c out/liboutbox.a -pthread -o out/first
 send 40 bytes of item 3
 send 300 bytes of item 1
 send 60 bytes of item 2
+store a snapshot of 302 bytes
 delete item 3
 ```
-hosts/c/cruise.c is a fuller daemon on a simulated cruise, which also lists its coming windows. It
-builds the same way. out/outbox.h describes every type and call.
+hosts/c/cruise.c is a fuller daemon on a simulated cruise, and builds the same way. out/outbox.h
+describes every type and call, including `totals`, `unconfirmed_bytes` and `carry`, which report on
+the outbox, an item and a team.
 
-| `outbox_Outbox_…` | What it does |
-|-|-|
-| `new` | Makes an outbox with a capacity and a list of teams |
-| `add` | Registers an item and returns its id. Give it a `reading` to let it be thinned, and `is_patient` to let the item that it `replaces` finish |
-| `plan` | Returns the pieces to send for a budget: urgent first, then essential first, then earliest deadline first |
-| `plan_ahead` | Does the same given the coming windows, and sets back the items that can't finish in time |
-| `confirm` | Records bytes that the shore has, in any order |
-| `collect` | Returns each item that has left, once, as delivered, replaced, expired or thinned |
-| `expire` | Expires overdue items. `add`, `plan` and `plan_ahead` do this too |
-| `totals`, `unconfirmed_bytes`, `carry` | Report on the outbox, an item and a team |
-| `save`, `restore` | Turn the whole state into checksummed bytes, and back |
+## The finer points
+NOTES.md has the exact rules for ties, rounding and rare cases.
 
-- **Sharing.** Each budget is divided in proportion to the allowances. A team pays for the bytes that
-  are confirmed, and carries the rest of its share forward, up to its limit. What it can't use goes
-  to the others. Bytes that are planned and never confirmed come off every team's share in
-  proportion. So confirm the latest batch's bytes even if their item has since left: its team still
-  pays for them. A budget counts payload only, so subtract the radio's framing first.
-- **Order.** Among the urgent items, and again among the routine ones, essential items go first. That
-  settles what a team's bytes are spent on, and the order of the pieces. It gets a team no more bytes
-  in a batch, and a routine essential item still waits behind every urgent one.
-- **Planning ahead.** Give `plan_ahead` the windows that come after the batch, in order, each with a
-  time and the routine bytes that it should carry. The rest of the present window can be listed at the
-  present time. A team is expected to get the same fraction of them as it has of this batch's routine
-  bytes, and that's its *reach*. A routine item that's out of reach at its deadline is *set back*: it
-  goes last among the essential routine items, or among the others, and keeps waiting. No team's bytes
-  change. The result has the `pieces`, and lists in `set_back` each such item's `id`, `team` and the
-  bytes that it's `short_by`, so that the team can send something smaller. Free it with
-  `outbox_drop_Batch`. Each call judges anew, so an item may be listed by many.
-- **Patient items.** Set `is_patient` on each version of a report that may be renewed before it has
-  all been sent, if a whole report that's a little old is better than none. If any byte of the item
-  that it `replaces` is confirmed, that one is *left to finish*, with its progress, place and deadline.
-  The new one waits in its own place, and is essential if the old one is. Readings are thinned to
-  make room for both, and if that wouldn't be enough, the old one is replaced after all. The mark
-  speaks for one add, and doesn't protect the item that carries it. Leave it off if the old version
-  is wrong or useless, as when the new one corrects it.
-- **Thinning.** When space is short, readings go from the team that has the most thinnable bytes for
-  its allowance, or the most thinnable readings if only the count of items is short. So a team loses
-  none while it's within its allowance's part of the room that unthinnable items leave, both in bytes
-  and in number. The team's largest series is thinned first, evenly along its length.
-- **One batch at a time.** Each batch offers again whatever isn't confirmed, so pass on a batch's
-  acknowledgments before planning the next. On a lossy link, split a window into several batches, so
-  that gaps are filled before the item is replaced. Do the same if a window may close early, since
-  the last pieces are then cut off: those that aren't essential, and are set back or have the latest
-  deadlines.
-- **Collect regularly.** `add` is refused while `capacity.items` departures are uncollected.
-- **Restarts.** A restored outbox knows nothing after its snapshot: it sends later-confirmed bytes
-  again, and reuses later ids. So store a snapshot before sending new items or deleting files.
-- **Errors.** A bad number gives an `outbox_Problem`. Running out of memory aborts the process,
-  unless the call is in `outbox_TRY`. Use an outbox from one thread at a time.
+**Order.** Items marked `is_urgent` go before the rest, which are called *routine*. Within each of
+those two groups, items marked `is_essential` go first, and then those with the earliest deadlines.
+Being essential gets an item's team no more bytes.
 
-NOTES.md has the finer rules.
+**Expiry.** An item expires at the first `add`, `plan`, `plan_ahead` or `expire` after its deadline.
+
+**Sharing.** A team's *share* of each budget is in proportion to its allowance. It pays for the bytes
+that are confirmed, and carries the rest of its share forward, up to its limit. Its share and carry
+together are its *credit*. What one team can't use goes to the others as *spare* bytes. A team never
+owes for spare or urgent bytes beyond its credit.
+
+**Thinning.** An item with a `reading` is *thinnable* unless it's urgent, essential or partly
+confirmed. When space is short, readings are dropped from the team that has the most for its
+allowance, evenly along its largest series. An item is refused as `full` only if it wouldn't fit with
+every thinnable reading gone.
+
+**Replacing.** An item can name an outdated one of its team's in `replaces`. That one leaves, even if
+it's partly delivered. Name the latest version. If the old item is waiting and essential, the new one
+is essential too.
+
+**Patient items.** Mark each version `is_patient` if a whole report that's a little old is better
+than none, but not if it corrects the old one. If any of the old one is confirmed, and thinning can
+make room for both, it's then *left to finish*, and the new one waits in its own place.
+
+**Planning ahead.** If the timetable is known, call `plan_ahead` in place of `plan`, with the time and
+routine bytes of each coming window, including the rest of the present one. A team is expected to get
+the same fraction of those as it has of this batch's routine bytes, and that's its *reach*. A routine
+item that's out of reach at its deadline is *set back*: it keeps waiting, but goes after the equally
+essential routine items. The answer's `set_back` says how many bytes each is `short_by`, so that its
+team can send something smaller. Each call judges anew. Free the answer with `outbox_drop_Batch`.
+
+**Poor links.** If a window may lose bytes or close early, split it into several batches. Gaps are
+then filled before their item is replaced, and fewer pieces are cut off.
+
+**Restarts.** A restored outbox knows nothing after its snapshot. It forgets later items and reuses
+their ids, sends later-confirmed bytes again, and may report a departure twice. So also store a
+snapshot before sending new items.
+
+**Errors.** A bad number gives an `outbox_Problem`. Use an outbox from one thread at a time.
 
 ## Limits
-- **`plan` can waste an overloaded link.** If a team's items need more than one window and come
-  faster than they go, each gets its turn just before its deadline, and expires half sent. Use
-  `plan_ahead` if the timetable is known.
-- **Reach is only an estimate.** A team's fraction of one batch changes with carries, urgent traffic
-  and what the others have waiting, and new items may go ahead of its old ones. So an item that's set
-  back may still arrive, and one that isn't may still expire. **List only the bytes that are likely to
-  arrive,** less framing, losses and urgent traffic. With too many, items are begun that can't finish,
-  and with too few, items are set back that could have.
-- **Some items are never set back or warned of:** urgent ones, those due after the last listed window,
-  and those of a team with no routine bytes in the batch. So list windows up to the deadlines that
-  matter. An empty window extends the list.
-- **An item that's left to finish may never finish,** and may then use its team's bytes until it
-  expires. So give such reports a real deadline, or name the old one again in an unmarked item.
-  Naming only the latest version doesn't replace it. It may also arrive after a newer version.
-- **An item that's left to finish keeps its room.** So more readings may be thinned, including a
-  patient item that's a routine reading, and a later item may be refused as `full`.
-- **An essential item can still be set back, expire, or be replaced** by one with any deadline. Give
-  it the deadline `INT64_MAX` to have it never expire.
-- **Essential items can hold up the rest of their team's.** If they come faster than the team's share
-  carries them, as when a large one keeps being replaced, the team's other items of that urgency
-  aren't sent.
-- **A full outbox refuses even an urgent, essential item,** if it's full of what can't be thinned.
-  Nothing else is dropped to make room, and no space is reserved for a team.
-- **Urgent items may use up other teams' shares.** A team that marks everything urgent can keep all
-  routine data off the link.
-- **An allowance is a weight, not a cap.** A team may send more than its share if others have too
-  little to send.
-- **Every team pays for lost bytes,** by allowance, whoever's bytes they were. A team that loses more
-  than the others makes it up from its carry, so one with a small limit can't.
+### Items and room
+- A full outbox refuses even an urgent, essential item, if it's full of what can't be thinned. No
+  space is reserved for a team.
+- An essential item can still be set back, expire, or be replaced by one with any deadline. Give it
+  the deadline `INT64_MAX` to have it never expire.
+- One wrong time expires items for good, even in an `add` that's refused as `full`.
+- A replacement that takes the old item's place in line does so whatever its size. It isn't urgent
+  unless it's marked so.
+- An item that's left to finish may arrive after a newer version, or never finish and use its team's
+  bytes until it expires. So give such reports a real deadline, or name the old one again in an
+  unmarked item. Naming only the latest version doesn't replace it.
+- An item that's left to finish keeps its room. So more of any team's readings may be thinned,
+  including the patient item itself, and a later item may be refused as `full`.
+- Readings are only thinned for space. With more room they expire in blocks. With a 4 KB reading each
+  minute, due in 48 hours, and 60 KB sent every 90 minutes, the longest hole in what arrived was 8
+  minutes with an outbox of 1 MB, and 76 minutes with 20 MB.
+- With room for fewer than two readings of each series, whole series may never be sent.
+- In a full outbox, a reading that's larger than its team's part of the room can be thinned while
+  that team's share of the link goes unused.
+- Running out of memory aborts the process, unless the call is in `outbox_TRY`. In `outbox_TRY` with
+  a heap it loses the outbox, even in `save`.
+
+### The link
+- `plan` can waste an overloaded link. If a team's items need more than one window and come faster
+  than they go, each gets its turn just before its deadline, and expires half sent. `plan_ahead` is
+  meant for this.
+- Reach is only an estimate, since carries, urgent traffic and what's waiting all change. An item
+  that's set back may still arrive, and one that isn't may still expire. List only the bytes that are
+  likely to arrive, less framing, losses and urgent traffic. With too many, items are begun that can't
+  finish, and with too few, items are set back that could have.
+- Some items are never set back or warned of: urgent ones, those of a team with no routine bytes in
+  the batch, and those due after the last listed window. An empty window extends the list.
+- Essential items that come faster than their team's share carries them, as when a large one keeps
+  being replaced, keep its other items of that urgency from being sent.
+- A team that marks everything urgent can keep all routine data off the link.
+- An allowance is a weight, not a cap, so a team may send more than its share.
+- Every team pays for lost bytes by allowance, whoever's they were. A team that loses more than the
+  others makes it up from its carry, so one with a small limit can't.
 
 ### Choosing carry limits
 Busy teams share the link by their allowances, with three exceptions in which carry limits count too.
-- **Lasting urgent traffic.** The other teams' carries fill up, and then decide how they divide what's
-  left. So make the limits proportional to the allowances. With one large limit for all, the teams
-  with the larger allowances lose more than their part.
-- **Windows that keep closing early.** The team whose pieces come last is cut off until it has
-  carried enough to take more of a batch, and with a small limit it may get nothing. Any team's can
-  come last, since another's essential items go first. So give each a limit of at least
-  `budget × bytes cut off ÷ bytes that arrive`. That's one budget if windows close halfway, and three
-  if a quarter arrives. The shares may take hundreds of batches to settle. The same limits do if
-  other teams are idle or have little to send, since a busy team that's cut off then also carries the
-  spare bytes that it missed.
-- **A team whose own bytes keep being lost takes more of the link.** Bytes that are never
-  acknowledged stay lost, as when a team's file can't be read. That team pays nothing for them, so
-  its carry grows and it gets more of each batch. Only a smaller limit holds it back. The same goes for
-  a team with little to send whose pieces are always cut off, and the others may then share unevenly.
+- **Lasting urgent traffic** fills the other teams' carries, which then decide how they divide what's
+  left. So make the limits proportional to the allowances, or the larger teams lose more than their
+  part.
+- **Windows that keep closing early** cut off the team whose pieces come last, until it has carried
+  enough to take more of a batch. With a small limit it may get nothing. Any team can come last, so
+  give each a limit of at least `budget × bytes cut off ÷ bytes that arrive`, even if others are idle.
+  That's one budget if windows close halfway. The shares may take hundreds of batches to settle. With
+  urgent traffic as well, limits may not be enough, and smaller batches help.
+- **A team whose own bytes keep being lost,** as when its file can't be read, pays nothing for them.
+  So its carry grows and it takes more of each batch, and only a smaller limit holds it back. The same
+  goes for a team with little to send whose pieces are always cut off, and the others may then share
+  unevenly.
 
-If urgent traffic and early closing go on at once, limits may not be enough. Smaller batches then
-leave less to be cut off.
+### Times
+These are from hosts/c/load_test.c, run as `load_test 1000000`, and were up to three times as long on
+another machine.
+- With a million items waiting, `plan` takes under half a second, and `plan_ahead` up to twice as long
+  as `plan`, with one window or a thousand. The process peaks near 700 MB while saving and restoring.
+- An `add` takes 1 to 3 µs for each reading that it chooses to thin. It may choose thousands of small
+  ones, and spare them all once it has chosen a large one. Beside 1,200,000 readings of 100 bytes,
+  adding one of 3.5 MB took 9 ms and one of 17 MB took 240 ms, although each thinned just one. Adding
+  an item of half the capacity can take a few seconds.
+- A `confirm` takes longer the more gaps its item has after those bytes. Filling 250,000 gaps in order
+  took 22 µs each on average, or 48 µs if they were all in the latest batch.
 
 ## What's proved
-These hold for every call that returns, on an outbox that came from `new` or `restore`. They don't
-reach across a restore of an older snapshot, which can send confirmed bytes again, report an item
-twice, and forget items that were added since.
+These hold for every call that returns, on an outbox from `new` or `restore`, but not across a restore
+of an older snapshot. The C header lists the `every pub method` claims as "not proved". They're proved
+of each call that they cover, as `stet prove outbox.stet --list-claims` shows.
 
-### Batches
-What's said of a batch holds for both `plan` and `plan_ahead`.
-- **Budget.** A batch never holds more bytes than its budget, and no byte is in it twice. It uses all
-  of the budget, or else holds every unconfirmed byte.
-- **Never sent again.** A batch holds only bytes of waiting items that haven't been confirmed, and a
-  confirmed byte stays confirmed.
-- **Urgent first.** Urgent pieces come first, and a batch has a routine piece only if it has every
-  unconfirmed urgent byte.
-- **Essential first.** Essential pieces come first among the urgent ones, and again among the routine
-  ones. A batch has a byte of a team's non-essential item only if it has every unconfirmed byte of
-  that team's essential items of the same urgency.
-- **Set back goes last.** The items that `plan_ahead` sets back come last among the essential routine
-  pieces, and again among the other routine ones. A batch has a byte of one only if it has every
-  unconfirmed byte of its team's items in that group that aren't set back.
-- **Warned once in each call.** `set_back` is in order of id, with no item twice. Each is a waiting
-  routine item that's due by the last window. Its team is given correctly, and has routine bytes in
-  the batch. Which of those items are set back, and by how much, is only tested.
-- **Windows cost nobody a byte.** With any list of windows that it accepts, `plan_ahead` gives the
-  same urgent pieces as `plan` would, gives each team as many routine bytes, and leaves the outbox in
-  the same state, apart from its record of the batch's pieces. It refuses only a bad budget or a bad
-  list (see NOTES.md), and then changes nothing.
+### Batches, from both `plan` and `plan_ahead`
+- A batch never exceeds its budget. It uses all of it, or else holds every unconfirmed byte.
+- It holds only unconfirmed bytes of waiting items, and none twice. A confirmed byte stays confirmed.
+- Urgent pieces come first, and there's a routine piece only if no urgent byte is left out.
+- Essential pieces come first among those of their urgency, and a team has another piece of that
+  urgency only if none of its essential bytes is left out. In the same way, an item that's set back
+  yields to the equally essential routine items that aren't.
+- `set_back` is in order of id, with no item twice. Each is a waiting routine item that's due by the
+  last window, and its team is given correctly and has routine bytes in the batch.
+- Windows don't change the urgent pieces, any team's number of bytes, or the outbox's state apart
+  from its record of the pieces. Only a bad budget or a bad list is refused, and that changes nothing.
 
 ### Items
-- **Accounted for.** Every accepted item is waiting, or is reported by `collect` once with one fate.
-  The counts of waiting, delivered, replaced, expired and thinned items add up to the number
-  accepted, and each departure is counted once, under its own fate.
-- **Bounded.** The waiting items never exceed the capacity, in bytes or in number.
-- **Refused for a reason.** A valid item that fits beside what's waiting is accepted, unless too many
-  departures are uncollected, and an invalid one is refused. That expiry, replacement and thinning
-  make room for one that doesn't fit is only tested.
-- **Leaves for a reason.**
-  - An item is delivered when, and only when, all of it is confirmed while it's still waiting. One
-    that leaves between `plan` and `confirm` keeps its other fate, even if the shore has all of it.
-  - It only expires when a call gives a time after its deadline. An `add`, `plan`, `plan_ahead` or
-    `expire` that succeeds leaves no overdue item waiting.
-  - It's only replaced by an accepted item of its team that names it.
-  - It's only thinned by an `add` whose item didn't fit beside what was waiting before the call, and
-    never if it would fit in the room that's left afterward.
-- **Left to finish.** When a patient item is accepted, the waiting item that it names stays if that's
-  partly confirmed, isn't overdue, and the two fit once all that's overdue or thinnable is gone. It
-  keeps its confirmed bytes, place and deadline, and that add doesn't report it. Without the mark or
-  the room, it's replaced. That one with nothing confirmed is replaced despite the mark is only
-  tested, and so is the new item's place in line.
-- **The mark doesn't get its item refused.** An `add` is accepted with the patient mark just when it
-  would be without. But a patient reading may be thinned at once, and a later item may be refused.
-- **Essential items stay.** One waits until it's delivered, overdue or replaced. What replaces it, or
-  leaves it to finish, is essential too. That `add` makes no other item essential is only tested.
-- **Thinned fairly.** None of a team's readings is thinned while its thinnable ones, counting any new
-  one, are within its allowance's part of the room that unthinnable items leave, both in bytes and in
-  number. Which of the other teams loses each reading is only tested.
+- Every accepted item is waiting, or is reported by `collect` once with one fate, and `totals` counts
+  it accordingly. The waiting items never exceed the capacity, in bytes or in number.
+- An invalid item is refused. A valid one that fits beside what's waiting is accepted, unless too
+  many departures are uncollected. The patient mark never changes whether its item is accepted.
+- An item is delivered just when all of it is confirmed while it's still waiting. One that leaves
+  between `plan` and `confirm` keeps its other fate, even if the shore has all of it.
+- An item only expires after its deadline, and a successful call that's given the time leaves none
+  overdue. It's only replaced by an accepted item of its team that names it.
+- An item is only thinned by an `add` whose item didn't fit, and never if it would fit afterward. A
+  team loses no reading while its thinnable ones, counting any new one, are within its allowance's
+  part of the room that unthinnable items leave, both in bytes and in number.
+- A patient item leaves the one that it names with its progress, place and deadline, if that's partly
+  confirmed, isn't overdue, and both can be made to fit. Without the mark or the room, it's replaced.
+- An essential item waits until it's delivered, overdue or replaced, and what replaces it or leaves
+  it to finish is essential.
 
-That an essential item, or one that's left to finish, isn't thinned rests on the run-time check below.
+### Shares within one batch
+- A team's share is its exact proportion, rounded up or down, and its carry never exceeds its limit.
+- Urgent bytes are divided first, and then routine ones. Teams with bytes to send get them in
+  proportion to their remaining credit, and after that by allowance, to within a byte each.
+- Newly confirmed bytes come off their own team's credit and no other's, and no longer count as lost.
+  If their item has left, that goes for just those in the latest batch. No debt is carried.
+- A batch that filled its budget and is wholly lost changes no carry.
 
-### Shares
-These are about one batch. That a team's unused share is carried forward, and that sharing is fair
-over many batches, are only tested.
-- **Credit.** A team's *credit* for a batch is its share of the budget, rounded up or down, plus what
-  it carries, which is never more than its limit.
-- **Divided by credit.** Urgent bytes are divided first, and then routine ones by the credit that's
-  left. Each time, the teams that have bytes to send get them in proportion to their credit, until
-  that's used, and by allowance after that. Rounding moves each team's part by at most a byte.
-- **Paid for once.** Confirming bytes of a waiting item takes the new ones off its team's credit, and
-  off no other team's, and they no longer count as lost. If the item has left, the same goes for those
-  of the bytes that are in the latest batch and haven't been confirmed since it was planned, and for no
-  others. Credit stops at 0, or as far below as the spare bytes that were noted for the team. Which
-  are noted is only tested, and no debt is carried.
-- **A wholly lost batch changes no carry,** if it filled its budget. What any other loss does is only
-  tested, and it can add to the carry of the team whose bytes were lost.
-
-### Restarts
+### Snapshots
 `save` encodes the whole state, and `restore` keeps all that it decodes, including the uncollected
-departures in their order. That decoding gives back what was encoded is only tested, and so is that
-`restore` accepts what `save` wrote.
+departures in their order.
 
-### Claims that the C header calls "not proved"
-The header says that of `Outbox`'s `every pub method` claims, on which several of the rules above rest.
-They're proved for each call that changes an outbox, as `stet prove outbox.stet --list-claims` shows.
-They don't cover a daemon that swaps its outbox for another, such as one from an older snapshot.
-
-## What's checked at run time
-Essential, urgent and partly confirmed items, and any that aren't readings, are never thinned. An
-index proposes what to thin, and each proposal is checked on every call, so a fault in the index would
-abort the call rather than drop such an item. It's proved that nothing is thinned without that check.
+## What's checked on every call
+Only thinnable items are thinned. An index proposes what to thin, and each proposal is checked, so a
+fault in the index would abort the call rather than drop another item. It's proved that nothing is
+thinned without that check. The rules for essential items and those left to finish rest on it.
 
 ## What's only tested
-- That rounding doesn't add up. Over hundreds of confirmed batches, up to 16 busy teams each stay
-  within as many bytes of their shares as there are teams, and 12 equal ones within one byte.
-- That busy teams get their allowances of what arrives, when a link loses the same part of each
-  team's bytes. Over 60 batches of 50,000 bytes, each stays within 180 bytes of its share.
-- The advice on carry limits, for two teams of 3:1. For early closing, also with up to six teams, some
-  of them idle or light: no busy one falls behind by more than its limit and 2 bytes a batch of 1,000.
-- That items which are equally urgent and essential go by deadline, apart from being set back.
-- Which items are set back, and by how much. Also that `plan_ahead` leaves out no item that `plan`
-  would send whole, and that with one team and a true timetable, each item arrives in time unless
-  it's warned of, so long as no more are added. And that the size of an item that's set back changes
-  no other item's warning, for one team.
-- That snapshots from earlier versions are restored.
-- Which `Problem` an invalid item gets.
-- Which readings are thinned, and that thinning is even.
-- That a restored outbox behaves like the saved one, and a damaged snapshot is refused.
-- That no call aborts, even with the largest numbers, and the C interface itself.
-
-Most of what's only tested is compared with a byte-by-byte model over random runs, with restarts, in
-tests/model.tests.
-
-## Times
-hosts/c/load_test.c times each call. These are from `load_test 1000000`, and were up to three
-times as long on another machine. With a million items waiting, `plan` takes under half a second, and
-the process peaks near 700 MB while saving and restoring. `plan_ahead` takes up to twice as long as
-`plan`, with one window or a thousand.
-- **An `add` takes 1 to 3 µs for each reading that it chooses to thin,** including any that it then
-  spares. If the readings are all of one size, that's just those that are thinned. But a large item
-  may choose thousands of small readings, and put them all back once it has chosen a large one. Beside
-  1,200,000 readings of 100 bytes, adding one of 3.5 MB took 9 ms and one of 17 MB took 240 ms (15 ms
-  and 420 ms on the other machine), although each thinned just one. Adding an item of half the
-  capacity can take a few seconds, even if it's then the only one that's thinned.
-- **A `confirm` takes longer the more gaps its item has after those bytes,** since their list is
-  moved along. Filling 250,000 gaps in order took 22 µs each on average (60 µs on the other machine),
-  and the first take longest. It took 48 µs if they were all in the latest batch, which has a list of
-  its own.
+Most of this is compared with a byte-by-byte model over random runs, in tests/model.tests.
+- **Sharing over many batches** is tested, including what's carried after an unused share or a loss,
+  and which teams keep pace (see NOTES.md).
+  - Over hundreds of confirmed batches, up to 16 busy teams each stay within as many bytes of their
+    shares as there are teams, and 12 equal ones within one byte.
+  - If the link loses the same part of each team's bytes, each stays within 180 bytes of its share
+    over 60 batches of 50,000.
+  - The advice on carry limits works for two teams of 3:1. With early closing and up to six teams,
+    some idle or light, no busy one falls behind by more than its limit and 2 bytes a batch of 1,000.
+- **Order by deadline** is tested, and so is the place of an item that names another.
+- **Which items are set back,** and by how much, is tested. `plan_ahead` leaves out no item that
+  `plan` would send whole. For a lone team, the size of an item that's set back changes no other
+  warning, and with a true timetable and no more adds, each item arrives in time or is warned of.
+- **The rest of `add`** is tested: which `Problem` an invalid item gets, that expiry, replacement and
+  thinning make room, that a patient item replaces one with nothing confirmed, and that no other item
+  is made essential.
+- **Which readings are thinned,** from which team, and how evenly, is tested.
+- **Restoring** is tested. A snapshot from this version or an earlier one is accepted and behaves like
+  the outbox that was saved, and a damaged one is refused.
+- **The C interface** and the example above are tested, and so is that no call aborts, even with the
+  largest numbers.

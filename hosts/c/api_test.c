@@ -83,11 +83,11 @@ static void test_batch(void) {
   int64_t alarm = add(&box, (outbox_Item){.team = 1, .size = 5, .is_urgent = true});
   CHECK(outbox_Outbox_plan(&box, -1, 0).failed == outbox_Problem_bad_budget);
 
-  outbox_PieceList batch = outbox_Outbox_plan(&box, 100, 0).ok;
-  CHECK(batch.size == 3 && batch.data[0].id == alarm && batch.data[0].size == 5);
-  CHECK(batch.data[1].team == 0 && batch.data[1].size == 75);
-  CHECK(batch.data[2].team == 1 && batch.data[2].size == 20);
-  outbox_drop_PieceList(&batch);
+  outbox_PieceList pieces = outbox_Outbox_plan(&box, 100, 0).ok;
+  CHECK(pieces.size == 3 && pieces.data[0].id == alarm && pieces.data[0].size == 5);
+  CHECK(pieces.data[1].team == 0 && pieces.data[1].size == 75);
+  CHECK(pieces.data[2].team == 1 && pieces.data[2].size == 20);
+  outbox_drop_PieceList(&pieces);
 
   // Only 80 bytes arrive, and 20 of those were the second team's share.
   outbox_Outbox_confirm(&box, 1, 0, 75);
